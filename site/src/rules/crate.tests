@@ -1,0 +1,50 @@
+import ./floe { Pose, floe_place }
+import ./lane { Lane }
+import ./sea { Sea }
+import ./units { tick }
+
+test "the crate holds at the limit of its grip, and slides downhill just past it" (floe: Floe) {
+  var crate = Crate()
+  crate.ride(floe, floe.grip)
+  crate.ride(floe, -floe.grip)
+  expect crate.offset == 0
+  crate.ride(floe, floe.grip + 1)
+  expect crate.offset == -1
+  crate.ride(floe, -floe.grip - 30)
+  expect crate.offset == 9
+}
+
+test "the crate falls once its middle is past the edge, and stays fallen" {
+  var crate = Crate { offset: Floe.dawn.width / 2 }
+  expect not crate.is_overboard(:dawn)
+  crate.ride(:dawn, -1_000)
+  expect crate.is_overboard(:dawn)
+  for _ in 0..100 { crate.ride(:dawn, 1_000) }
+
+  expect crate.is_overboard(:dawn)
+}
+
+fn one_full_wave(lane: Lane) -> Sea {
+  var sea = Sea.calm(), now = 0
+  sea.raise(lane, floe_place - 40_000, now)
+  while sea.push(now) { now += tick }
+
+  sea
+}
+
+test "a wave lifts the near side of the floe first, and the far side last" {
+  sea = one_full_wave(:swell)
+  arrival = sea.waves[0].arrival_at(floe_place)
+  expect Floe.dawn.pose_on(sea, 1_000) == Pose { heave: 0, tilt: 0 }
+  expect Floe.dawn.pose_on(sea, arrival - 800).tilt < -200
+  expect Floe.dawn.pose_on(sea, arrival + 800).tilt > 200
+
+  // The floe's halves are 1.5 m from the crest, where the swell stands at 94.3% of 1.35 m.
+  expect 1_271 <= Floe.dawn.pose_on(sea, arrival).heave <= 1_274
+}
+
+test "no wave can move a crate by itself" {
+  floe = each(Floe.all)
+  sea = one_full_wave(each(floe.lanes()))
+  for time in 0..20_000 by tick { expect floe.pose_on(sea, time).tilt.abs() <= floe.grip }
+}

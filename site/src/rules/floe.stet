@@ -1,0 +1,32 @@
+// The floes to hunt at, and how each rides the water.
+import ./lane { Lane }
+import ./sea { Sea }
+import ./units { Millimeters, Milliseconds, Slope, Time }
+
+// Every floe floats with its middle here.
+pub const floe_place = 72_000
+
+// `grip` is the steepest slope on which the crate holds still, `air` is how long a breath lasts,
+// and `deepest` is the last lane above the seabed.
+pub table Floe | title: Str        | width: Millimeters | grip: Slope | air: Milliseconds | deepest: Lane {
+  dawn         | "First light"     | 6_000              | 300         | 30_000            | :swell
+  noon         | "Rough ice"       | 7_000              | 520         | 26_000            | :swell
+  shelf        | "The shallows"    | 5_000              | 500         | 24_000            | :roller
+  squall       | "Short of breath" | 7_000              | 500         | 9_000             | :swell
+  dusk         | "The big pan"     | 12_000             | 400         | 24_000            | :swell
+  aurora       | "All together"    | 7_000              | 900         | 24_000            | :swell
+}
+
+pub fn Floe.has_lane(self, lane: Lane) -> Bool { Int(lane) <= Int(@deepest) }
+pub fn Floe.lanes(self) -> List<Lane> { Lane.all.filter(lane => @has_lane(lane)) }
+pub fn Floe.next(self) -> Floe? { Floe.all.get(Int(self) + 1) }
+
+pub data Pose { heave: Millimeters, tilt: Slope }
+
+// Each half of the floe floats on the water under its own middle. So a wide floe bridges a short
+// wave, and hardly feels it.
+pub fn Floe.pose_on(self, sea: Sea, time: Time) -> Pose {
+  left = sea.height_at(floe_place - @width / 4, time)
+  right = sea.height_at(floe_place + @width / 4, time)
+  Pose { heave: (left + right) / 2, tilt: (right - left) * 1_000 / (@width / 2) }
+}
