@@ -1,0 +1,169 @@
+// One breath: from the moment the orca goes under until her waves have passed the floe.
+import ./crate { Crate }
+import ./floe { Floe, floe_place }
+import ./lane { Lane, lane_at }
+import ./orca { Orca }
+import ./sea { Sea, have_same_past }
+import ./units { Millimeters, Milliseconds, Slope, Time, tick }
+
+// Where the player wants her to be, and whether they're asking for a run.
+pub data Controls { x: Millimeters, depth: Millimeters, is_pushing: Bool = false }
+
+pub type Activity = swimming | running(Lane) | watching
+
+// Why she can't start a run where she is.
+pub type Obstacle = too_shallow | too_near | churned(Lane)
+
+// What can't be worked out again from the waves, and so is kept for the replay.
+pub data Frame { orca: Orca, crate: Crate }
+
+pub type Dive {
+  pub readonly floe: Floe,
+  pub readonly now: Time,
+  pub readonly sea: Sea,
+  pub readonly orca: Orca,
+  pub readonly crate: Crate,
+  pub readonly activity: Activity,
+  pub readonly surfaced_at: Time?,
+  pub readonly crate_fell_at: Time?,
+  frames: List<Frame>,
+  was_pushing: Bool,
+}
+
+// Any nearer to the floe than this, there's no room for a run.
+pub const open_water_end = 42_000
+
+pub const start_place = 24_000
+
+// No new wave could get to the floe in this time, so she may as well come up and look.
+const too_late = 4_000
+
+// The longest wave has cleared the widest floe this long after its crest arrived.
+const passing_time = 4_000
+
+pub fn Dive.new(floe: Floe) -> Dive {
+  claim result.orca.is_under() and result.floe == floe
+  claim result.sea.waves.is_empty() and result.crate.offset == 0
+
+  orca = Orca { x: start_place, depth: 100, speed_down: 4_000 }
+  Dive {
+    floe,
+    now: 0,
+    sea: Sea.calm(),
+    orca,
+    crate: Crate(),
+    activity: :swimming,
+    surfaced_at: none,
+    crate_fell_at: none,
+    frames: [Frame { orca, crate: Crate() }],
+    was_pushing: false,
+  }
+}
+
+pub fn Dive.tilt_at(self, time: Time) -> Slope { @floe.pose_on(@sea, time).tilt }
+
+pub fn Dive.frame_at(self, time: Time) -> Frame { @frames[time / tick] }
+
+pub fn Dive.air_left(self) -> Milliseconds { max(0, @floe.air - (@surfaced_at else @now)) }
+
+pub fn Dive.is_won(self) -> Bool { @crate.is_overboard(@floe) }
+
+pub fn Dive.last_arrival(self) -> Time? {
+  @sea.waves.map(wave => Time(wave.arrival_at(floe_place))).max()
+}
+
+// Whether she's up, and there's nothing left to see.
+pub fn Dive.is_over(self) -> Bool {
+  surfaced = @surfaced_at else return false
+  settled = match @crate_fell_at {
+    some(fell) => fell + passing_time
+    none => @last_arrival().map(arrival => arrival + passing_time) else 0
+  }
+
+  @now >= max(surfaced + 1_000, settled)
+}
+
+// The lane that a run would take from where she is now.
+pub fn Dive.lane_for_run(self) -> Lane {
+  lane = lane_at(@orca.depth) else fail Obstacle.too_shallow
+  if @sea.wave_in(lane) is not none { fail Obstacle.churned(lane) }
+  if @orca.x > open_water_end { fail Obstacle.too_near }
+  lane
+}
+
+// Ends the set, and sends her up.
+pub fn Dive.come_up(edit self) {
+  claim identical(self, Dive { ..old self, activity: :watching })
+
+  @activity = :watching
+}
+
+// Lets one tick go by.
+pub fn Dive.step(edit self, controls: Controls) {
+  // Nothing changes the water that has already been seen, so the replay shows what happened.
+  claim have_same_past(@sea, old @sea, old @now)
+  claim @frames == old @frames + [Frame { orca: @orca, crate: @crate }]
+  claim @now == old @now + tick and @floe == old @floe
+
+  // The crate moves exactly when it's on the floe, and the floe tilts past its grip.
+  claim (@crate != old @crate) == (@tilt_at(@now).abs() > @floe.grip and not old @is_won())
+
+  // A set is built on one breath. Once she's up she stays up, and without air she raises nothing.
+  claim if not old @orca.is_under() { not @orca.is_under() }
+  claim if not old @orca.is_under() or old @now >= @floe.air { identical(@sea, old @sea) }
+
+  if @has_finished_set() { @activity = :watching }
+  match @activity {
+    :swimming => @swim(controls)
+    :running(lane) => @run(lane, controls)
+    :watching => @go_and_watch()
+  }
+
+  @now += tick
+  @was_pushing = controls.is_pushing
+  @crate.ride(@floe, @tilt_at(@now))
+  @record()
+}
+
+fn Dive.has_finished_set(self) -> Bool {
+  if not @orca.is_under() or @now >= @floe.air { return true }
+  if @activity != :swimming { return false }
+  is_too_late = @last_arrival() is some(arrival) and arrival - @now < too_late
+  is_too_late or @is_won() or @sea.waves.size == @floe.lanes().size
+}
+
+// A run takes a fresh press, so that one which is still held doesn't spend the next lane too.
+fn Dive.swim(edit self, controls: Controls) {
+  if controls.is_pushing and not @was_pushing and @open_lane() is some(lane) {
+    @sea.raise(lane, @orca.x, @now)
+    @activity = :running(lane)
+    @run(lane, controls)
+  } else {
+    @orca.swim_toward(controls.x, controls.depth, @floe.deepest.bottom())
+  }
+}
+
+pub fn Dive.open_lane(self) -> Lane? {
+  @lane_for_run() catch _ { return none }
+}
+
+fn Dive.run(edit self, lane: Lane, controls: Controls) {
+  if not (controls.is_pushing and @sea.push(@now)) { @activity = :swimming }
+  wave = @sea.wave_in(lane) else panic("a run has no wave")
+  @orca.run_under(wave.crest_at(@now + tick), lane)
+}
+
+fn Dive.go_and_watch(edit self) {
+  lookout = floe_place - @floe.width / 2 - 6_500
+  if @orca.is_under() {
+    @orca.swim_toward(lookout, -2_000, @floe.deepest.bottom())
+  } else {
+    @orca.cruise_on_surface(lookout)
+  }
+}
+
+fn Dive.record(edit self) {
+  if not @orca.is_under() and @surfaced_at is none { @surfaced_at = @now }
+  if @is_won() and @crate_fell_at is none { @crate_fell_at = @now }
+  @frames.push(Frame { orca: @orca, crate: @crate })
+}

@@ -1,0 +1,96 @@
+import ./units { sea_width }
+import ./wave { full_push }
+
+fn hold(edit dive: Dive, controls: Controls, time: Milliseconds) {
+  for _ in 0..time by tick { dive.step(controls) }
+}
+
+fn go_to(edit dive: Dive, x: Millimeters, lane: Lane) {
+  hold(edit dive, Controls { x, depth: lane.middle() }, 3_500)
+}
+
+fn push(edit dive: Dive, time: Milliseconds) {
+  hold(edit dive, Controls { x: dive.orca.x, depth: dive.orca.depth, is_pushing: true }, time)
+}
+
+test "a run raises the wave of the lane that she's in, right above her" (lane: Lane) {
+  var dive = Dive(:dawn)
+  go_to(edit dive, 10_000, lane)
+  push(edit dive, 600)
+  [wave] = dive.sea.waves else panic("there should be one wave")
+  expect wave.lane == lane and (wave.origin - 10_000).abs() < 100
+  expect dive.sea.height_at(dive.orca.x, dive.now) == lane.full_height / 2
+}
+
+test "a run ends by itself at full height, and a press that's still held starts no other" {
+  var dive = Dive(:dawn)
+  go_to(edit dive, 10_000, :ripple)
+  hold(edit dive, Controls { x: 10_000, depth: Lane.chop.middle(), is_pushing: true }, 4_000)
+  expect dive.sea.waves.map(wave => (wave.lane, wave.pushed)) == [(Lane.ripple, full_push)]
+  expect dive.open_lane() == :chop
+}
+
+test "there's no run above the lanes, near the floe, or twice in one lane" {
+  var dive = Dive(:dawn)
+  expect dive.lane_for_run() fails Obstacle.too_shallow
+  push(edit dive, 50)
+  go_to(edit dive, 43_000, :chop)
+  expect dive.lane_for_run() fails Obstacle.too_near
+  push(edit dive, 50)
+  expect dive.sea.waves.is_empty()
+
+  go_to(edit dive, 20_000, :chop)
+  push(edit dive, 50)
+  go_to(edit dive, 20_000, :chop)
+  expect dive.lane_for_run() fails Obstacle.churned(:chop)
+  push(edit dive, 50)
+  expect dive.sea.waves.size == 1
+}
+
+test "the seabed keeps her out of the lanes below it" {
+  var dive = Dive(:shelf)
+  go_to(edit dive, 10_000, :swell)
+  expect dive.open_lane() == :roller
+}
+
+test "a run is cut short when her air runs out, and she comes up" {
+  var dive = Dive(:squall)
+  hold(edit dive, Controls { x: 10_000, depth: Lane.swell.middle() }, Floe.squall.air - 400)
+  push(edit dive, 5_000)
+  expect dive.sea.waves[0].pushed == 400
+  expect dive.air_left() == 0 and not dive.orca.is_under()
+}
+
+test "a dive with no waves is over a second after she surfaces" {
+  var dive = Dive(:dawn)
+  while dive.orca.is_under() { dive.step(Controls { x: start_place, depth: -1_000 }) }
+
+  hold(edit dive, Controls { x: 0, depth: 9_000 }, 995)
+  expect not dive.is_over()
+  dive.step(Controls { x: 0, depth: 9_000 })
+  expect dive.is_over()
+}
+
+type Meters = Int where -20 <= it <= 110
+type Tenths = Int where 1 <= it <= 20
+data Move { across: Meters, down: Meters, is_pushing: Bool, tenths: Tenths }
+
+test "however she's steered, she stays in the sea, and the dive ends" (floe: Floe, moves: [Move]) {
+  var dive = Dive(floe)
+  for move in moves[..min(moves.size, 12)] {
+    controls = Controls {
+      x: move.across * 1_000,
+      depth: move.down * 250,
+      is_pushing: move.is_pushing,
+    }
+
+    hold(edit dive, controls, move.tenths * 100)
+  }
+
+  while not dive.is_over() and dive.now < 60_000 { dive.step(Controls { x: 0, depth: 9_000 }) }
+
+  expect dive.is_over()
+  expect dive.frames.all(frame => 0 < frame.orca.x < sea_width)
+  expect dive.frames.all(frame => frame.orca.depth < floe.deepest.bottom())
+  expect Set.of(dive.sea.waves.map(wave => wave.lane)).size == dive.sea.waves.size
+}
