@@ -11,8 +11,8 @@ pub fn Crate.is_overboard(self, floe: Floe) -> Bool { @offset.abs() > floe.width
 
 // The crate drags through wet snow, so it doesn't coast. Its speed follows how far the tilt is past
 // its grip: this much slope for each millimeter a tick, up to a limit.
-const slope_per_step = 3
-const longest_step = 36
+const slope_per_step = 2
+const longest_step = 45
 
 // Lets one tick go by at this tilt.
 pub fn Crate.ride(edit self, floe: Floe, tilt: Slope) {
@@ -20,7 +20,7 @@ pub fn Crate.ride(edit self, floe: Floe, tilt: Slope) {
 
   // It never slides uphill, and never jumps.
   claim if tilt > 0 { @offset <= old @offset } else { @offset >= old @offset }
-  claim (@offset - old @offset).abs() <= 36
+  claim (@offset - old @offset).abs() <= 45
 
   excess = tilt.abs() - floe.grip
   if excess <= 0 or @is_overboard(floe) { return }

@@ -11,7 +11,7 @@ test "the crate holds at the limit of its grip, and slides downhill just past it
   crate.ride(floe, floe.grip + 1)
   expect crate.offset == -1
   crate.ride(floe, -floe.grip - 30)
-  expect crate.offset == 9
+  expect crate.offset == 14
 }
 
 test "the crate falls once its middle is past the edge, and stays fallen" {

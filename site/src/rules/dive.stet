@@ -36,7 +36,7 @@ pub const open_water_end = 42_000
 pub const start_place = 24_000
 
 // No new wave could get to the floe in this time, so she may as well come up and look.
-const too_late = 4_000
+pub const too_late = 4_000
 
 // The longest wave has cleared the widest floe this long after its crest arrived.
 const passing_time = 4_000

@@ -10,11 +10,11 @@ pub const floe_place = 72_000
 // and `deepest` is the last lane above the seabed.
 pub table Floe | title: Str        | width: Millimeters | grip: Slope | air: Milliseconds | deepest: Lane {
   dawn         | "First light"     | 6_000              | 300         | 30_000            | :swell
-  noon         | "Rough ice"       | 7_000              | 520         | 26_000            | :swell
-  shelf        | "The shallows"    | 5_000              | 500         | 24_000            | :roller
-  squall       | "Short of breath" | 7_000              | 500         | 9_000             | :swell
-  dusk         | "The big pan"     | 12_000             | 400         | 24_000            | :swell
-  aurora       | "All together"    | 7_000              | 900         | 24_000            | :swell
+  noon         | "Rough ice"       | 7_000              | 450         | 26_000            | :swell
+  shelf        | "The shallows"    | 5_000              | 520         | 24_000            | :roller
+  squall       | "Short of breath" | 7_000              | 480         | 9_000             | :swell
+  dusk         | "The big pan"     | 12_000             | 390         | 24_000            | :swell
+  aurora       | "All together"    | 7_000              | 820         | 24_000            | :swell
 }
 
 pub fn Floe.has_lane(self, lane: Lane) -> Bool { Int(lane) <= Int(@deepest) }

@@ -1,0 +1,47 @@
+// A hunt is all the dives at one floe, until its crate is won. It counts her breaths.
+import ./dive { Controls, Dive }
+import ./floe { Floe }
+
+pub type Hunt { pub readonly dive: Dive, pub readonly dives: Int, pub readonly breaths: Int }
+  // She has had one breath for each dive that she's come up from.
+  claim @breaths == @dives - (if @dive.orca.is_under() { 1 } else { 0 })
+
+// Begins with her first dive.
+pub fn Hunt.new(floe: Floe) -> Hunt {
+  claim result.breaths == 0
+
+  Hunt { dive: Dive(floe), dives: 1, breaths: 0 }
+}
+
+pub fn Hunt.step(edit self, controls: Controls) {
+  claim if old @dive.orca.depth > 0 and @dive.orca.depth == 0 {
+    @breaths == old @breaths + 1
+  } else {
+    @breaths == old @breaths
+  }
+
+  was_under = @dive.orca.is_under()
+  @dive.step(controls)
+  if was_under and not @dive.orca.is_under() { @breaths += 1 }
+}
+
+pub fn Hunt.come_up(edit self) {
+  claim @breaths == old @breaths
+
+  @dive.come_up()
+}
+
+// Starts another dive, on a calm sea and with the crate back in the middle. It does nothing while
+// she's under, so no dive can be dropped without its breath.
+pub fn Hunt.dive_again(edit self) {
+  claim @breaths == old @breaths and @dive.orca.is_under()
+  claim if old @dive.orca.is_under() {
+    identical(self, old self)
+  } else {
+    @dive.sea.waves.is_empty() and @dive.crate.offset == 0
+  }
+
+  if @dive.orca.is_under() { return }
+  @dive = Dive(@dive.floe)
+  @dives += 1
+}

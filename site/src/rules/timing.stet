@@ -1,0 +1,36 @@
+// When and where to start a run, so that its wave gets to the floe along with an earlier one.
+import ./dive { Dive, too_late }
+import ./floe { floe_place }
+import ./lane { Lane }
+import ./units { Millimeters, Milliseconds, Place, Time, second }
+import ./wave { Wave }
+
+// How long a wave would take to get from `place` to the floe.
+pub fn travel_time(lane: Lane, place: Place) -> Milliseconds {
+  Wave { lane, origin: place, born: 0 }.arrival_at(floe_place)
+}
+
+// Where a crest has to be, with this long to go, to get to the floe on time.
+pub fn place_to_be(lane: Lane, time_to_go: Time) -> Millimeters {
+  floe_place - (lane.speed() * time_to_go).floor_div(second)
+}
+
+pub proof fn a_run_from_there_is_on_time(lane: Lane, now: Time, time_to_go: Time) {
+  require 0 <= now <= 1_000_000, 0 <= time_to_go <= 100_000
+
+  spec wave = Wave { lane, origin: place_to_be(lane, time_to_go), born: now }
+  claim wave.arrival_at(floe_place) == now + time_to_go
+  claim wave.crest_at(now + time_to_go) == floe_place
+}
+
+// How long the wave to catch still has to go. That's the first one which another could still join.
+pub fn time_to_meet(dive: Dive) -> Milliseconds? {
+  times = dive.sea.waves.map(wave => wave.arrival_at(floe_place) - dive.now)
+  times.first_where(time => time >= too_late)
+}
+
+// The timing ring of a lane that she hasn't used, which moves as that lane's wave would.
+pub fn ring_place(dive: Dive, lane: Lane) -> Millimeters? {
+  if dive.activity == :watching or dive.sea.wave_in(lane) is not none { return none }
+  place_to_be(lane, try time_to_meet(dive))
+}
