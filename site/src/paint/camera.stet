@@ -1,0 +1,52 @@
+// Turns places in the sea into pixels on the canvas, and back.
+import ../rules/floe { floe_place }
+import ../rules/units { Millimeters, sea_width }
+
+// The lanes and a strip of seabed always fill the space below the waterline.
+const deepest_shown = 22_600.0
+
+// Each scale is in pixels per millimeter. `across` is for places and `down` for depths. `up` is for
+// the heights of waves and the sizes of things, which a narrow screen enlarges.
+pub data Camera {
+  width: F64,
+  height: F64,
+  waterline: F64,
+  left: F64,
+  across: F64,
+  down: F64,
+  up: F64,
+}
+
+// A `zoom` of 0 shows the whole sea, and 1 is a close-up of the floe.
+pub fn Camera.new(width: F64, height: F64, zoom: F64 = 0.0) -> Camera {
+  wide = width / F64(sea_width)
+  close = max(wide, min(width / 32_000.0, height / 17_000.0))
+  across = mix(wide, close, zoom)
+  floe_x = mix(F64(floe_place) * wide, width * 0.6, zoom)
+  Camera {
+    width,
+    height,
+    waterline: height * mix(0.4, 0.56, zoom),
+    left: F64(floe_place) - floe_x / across,
+    across,
+    down: max(height * 0.6 / deepest_shown, mix(0.0, close, zoom)),
+    up: max(across, 0.008),
+  }
+}
+
+pub fn mix(from: F64, to: F64, part: F64) -> F64 { from + (to - from) * part }
+
+pub fn Camera.x_of(self, place: Millimeters) -> F64 { (F64(place) - @left) * @across }
+pub fn Camera.y_of_depth(self, depth: Millimeters) -> F64 { @waterline + F64(depth) * @down }
+pub fn Camera.y_of_height(self, height: Millimeters) -> F64 { @waterline - F64(height) * @up }
+
+// The pixels in a meter of an orca or a crate.
+pub fn Camera.meter(self) -> F64 { @up * 1_000.0 }
+
+pub fn Camera.place_at(self, x: F64) -> Millimeters {
+  (@left + x / @across).round().to_int_clamped(-1_000_000, 1_000_000)
+}
+
+pub fn Camera.depth_at(self, y: F64) -> Millimeters {
+  ((y - @waterline) / @down).round().to_int_clamped(-1_000_000, 1_000_000)
+}

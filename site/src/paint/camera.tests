@@ -1,0 +1,19 @@
+test "the wide view has the whole sea, with the waterline two fifths of the way down" {
+  camera = Camera(860.0, 500.0)
+  expect camera.x_of(0).is_near(0.0, 0.001) and camera.x_of(sea_width).is_near(860.0, 0.001)
+  expect camera.y_of_depth(0) == 200.0 and camera.y_of_height(1_000).is_near(190.0, 0.001)
+}
+
+type Pixels = Int where 200 <= it <= 4_000
+type Percent = Int where 0 <= it <= 100
+
+test "a pointer finds the place that's drawn under it, and the floe is always in view" (
+  width: Pixels,
+  height: Pixels,
+  zoom: Percent,
+) {
+  camera = Camera(F64(width), F64(height), zoom: F64(zoom) / 100.0)
+  expect camera.place_at(camera.x_of(12_345)) == 12_345
+  expect camera.depth_at(camera.y_of_depth(6_789)) == 6_789
+  expect 0.0 < camera.x_of(floe_place - 6_000) and camera.x_of(floe_place + 6_000) < F64(width)
+}
