@@ -5,9 +5,11 @@ import ../rules/dive { Dive }
 import ../rules/units { Time }
 import ./camera { Camera }
 import ./colors { light_at }
+import ./ice { paint_crate, paint_floe }
 import ./shapes { Pen }
 import ./sky { paint_sky }
 import ./water { paint_water, paint_waterline, surface_line }
+import ./whale { paint_orca }
 
 // `seconds` only moves the scenery, which goes on while the dive is stopped.
 pub fn paint_scene(pen: Pen, camera: Camera, dive: Dive, time: Time, seconds: F64) {
@@ -16,5 +18,8 @@ pub fn paint_scene(pen: Pen, camera: Camera, dive: Dive, time: Time, seconds: F6
   pen.line_cap = :round
   paint_sky(pen, camera, light_at(dive.floe), seconds)
   paint_water(pen, camera, dive.floe, surface, seconds)
+  paint_floe(pen, camera, dive, time)
+  paint_crate(pen, camera, dive, time)
+  paint_orca(pen, camera, dive, time, seconds)
   paint_waterline(pen, camera, dive.floe, surface)
 }

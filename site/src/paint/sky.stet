@@ -29,6 +29,7 @@ fn paint_sun(pen: Pen, x: F64, y: F64, light: Light) {
   strength = if light is :night | :squall { 0.2 } else { 0.65 }
   glow = pen.create_radial_gradient(x, y, 10, x, y, 190)
   glow.add_color_stop(0, "rgb(255 244 220 / {strength})")
+  glow.add_color_stop(0.35, "rgb(255 244 220 / {strength * 0.3})")
   glow.add_color_stop(1, "rgb(255 244 220 / 0)")
   pen.fill_style = glow
   pen.fill_rect(x - 190.0, y - 190.0, 380, 380)
@@ -97,16 +98,18 @@ fn paint_range(pen: Pen, camera: Camera, light: Light, horizon: F64, range: Int)
   pen.global_alpha = 1
 }
 
+const peak: List<Point> = [
+  (-2.1, 0.0), (-0.9, 0.55), (-0.6, 0.6), (0.0, 1.0), (0.7, 0.5), (1.0, 0.45), (1.9, 0.0),
+]
+
+const snowfield: List<Point> = [
+  (0.0, 1.0), (0.7, 0.5), (1.0, 0.45), (1.5, 0.2), (0.6, 0.3), (0.3, 0.15), (0.15, 0.55),
+]
+
 fn paint_peak(pen: Pen, light: Light, foot: Point, height: F64) {
   (x, y) = foot
-  outline = [
-    (-2.1, 0.0), (-0.9, 0.55), (-0.6, 0.6), (0.0, 1.0), (0.7, 0.5), (1.0, 0.45), (1.9, 0.0),
-  ]
-  sunny_side = [
-    (0.0, 1.0), (0.7, 0.5), (1.0, 0.45), (1.5, 0.2), (0.6, 0.3), (0.3, 0.15), (0.15, 0.55),
-  ]
-  fill_polygon(pen, outline.map(((dx, dy)) => (x + dx * height, y - dy * height)), light.peaks)
-  fill_polygon(pen, sunny_side.map(((dx, dy)) => (x + dx * height, y - dy * height)), light.snow)
+  fill_polygon(pen, peak.map(((dx, dy)) => (x + dx * height, y - dy * height)), light.peaks)
+  fill_polygon(pen, snowfield.map(((dx, dy)) => (x + dx * height, y - dy * height)), light.snow)
 }
 
 fn paint_snow(pen: Pen, camera: Camera, flakes: Int, seconds: F64) {

@@ -45,7 +45,7 @@ pub fn Dive.new(floe: Floe) -> Dive {
   claim result.orca.is_under() and result.floe == floe
   claim result.sea.waves.is_empty() and result.crate.offset == 0
 
-  orca = Orca { x: start_place, depth: 100, speed_down: 4_000 }
+  orca = Orca { x: start_place, depth: 100 }
   Dive {
     floe,
     now: 0,
