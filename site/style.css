@@ -23,3 +23,33 @@ h1 { margin: 0 auto 0 0; font-size: 1.3rem; font-weight: 600; white-space: nowra
 
 .stage { position: relative }
 canvas { position: absolute; width: 100%; height: 100%; touch-action: none }
+
+.breaths { margin: 0; padding: 0 8px; font-variant-numeric: tabular-nums; white-space: nowrap }
+
+/* The card in the sky. */
+.notice {
+  position: absolute;
+  top: 16px;
+  left: 16px;
+  display: grid;
+  gap: 8px;
+  width: min(31rem, 100% - 32px);
+  padding: 14px 18px 16px;
+  border-radius: 14px;
+  background: #061726d9;
+  box-shadow: 0 8px 30px #0004;
+}
+.notice h2 { margin: 0; font-size: 1.45rem }
+.notice p { margin: 0; line-height: 1.4; color: #d0e4ef }
+.notice .row { --gap: 8px; margin-top: 4px }
+
+/* The strip below the sea. */
+main > footer { display: grid; gap: 8px; padding: 4px 16px 12px }
+.controls { display: flex; align-items: center; gap: 10px; height: 46px }
+.air { display: flex; flex: 1; align-items: center; gap: 10px; min-width: 0; font-variant-numeric: tabular-nums }
+.air progress { flex: 1; width: 0 }
+.air span { width: 3.2em; text-align: right; white-space: nowrap }
+.air.low { --primary: #ff7a6b; color: #ff9d91 }
+
+.push { display: none; height: 46px; touch-action: none; user-select: none; -webkit-user-select: none }
+@media (any-pointer: coarse) { .push { display: inline-flex } }

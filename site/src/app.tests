@@ -1,4 +1,5 @@
 import test_tabs { css, open_tab, wait }
+import ./helpers { hold_key, is_orca_at, open_game, point_to, text_of }
 
 with test_tabs
 
@@ -10,4 +11,58 @@ test "the page opens on a calm sea under a morning sky" {
     expect tab.color_at(css("canvas"), x, waterline - 4.0).r > 200
     expect tab.color_at(css("canvas"), x, waterline + 4.0).r < 120
   }
+}
+
+test "her air only runs once she has dived" {
+  tab = open_game()
+  wait(1s)
+  expect text_of(tab, ".air span") == "30.0 s"
+  tab.click("Dive")
+  wait(2s)
+  expect text_of(tab, ".air span") == "28.0 s"
+}
+
+test "she follows the pointer, and the keys can take over" {
+  tab = open_game()
+  tab.click("Dive")
+  point_to(tab, 12.0, 11.4)
+  wait(3s)
+  expect is_orca_at(tab, 12.0, 11.4)
+
+  tab.press("down")
+  hold_key(tab, "right", 2s)
+  wait(1s)
+  expect is_orca_at(tab, 27.6, 15.0) and not is_orca_at(tab, 12.0, 11.4)
+}
+
+test "each way of surfacing counts one breath" {
+  tab = open_game()
+  tab.click("Dive")
+  wait(1s)
+  expect text_of(tab, ".breaths") == "0 breaths"
+  tab.press("up")
+  tab.press("up")
+  wait(3s)
+  expect text_of(tab, ".breaths") == "1 breath"
+
+  tab.click("Dive again")
+  point_to(tab, 20.0, 8.0)
+  wait(1s)
+  point_to(tab, 20.0, -3.0)
+  wait(3s)
+  expect text_of(tab, ".breaths") == "2 breaths"
+
+  tab.click("Dive again")
+  wait(1s)
+  tab.click("Surface")
+  tab.click("Skip ahead")
+  expect text_of(tab, ".breaths") == "3 breaths"
+}
+
+test "a pointer that's still in the sky after pressing Dive doesn't waste the breath" {
+  tab = open_game()
+  tab.click("Dive")
+  point_to(tab, 20.0, -8.0)
+  wait(2s)
+  expect text_of(tab, ".breaths") == "0 breaths" and is_orca_at(tab, 24.0, 4.2)
 }

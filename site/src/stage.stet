@@ -1,19 +1,43 @@
-// The canvas, and the loop that paints it.
+// The canvas, the pointer on it, and the loop that runs the game and paints it.
 import browser
+import ./game
 import ./paint/camera { Camera }
 import ./paint/scene { paint_scene }
-import ./rules/dive { Dive }
+
+// A hidden tab gets no frames, and a longer gap than this counts as a pause.
+const longest_frame_ms = 100.0
 
 pub view Stage() {
-  <canvas role="img" aria-label="The sea" on.mount={await animate(element)}></canvas>
+  <canvas
+    role="img"
+    aria-label="The sea from the side, with the orca on the left and the floe on the right"
+    on.mount={await animate(element)}
+    on.pointermove={steer(event)}
+    on.pointerdown={
+      steer(event)
+
+      // A finger has to be down to steer, so it pushes with a button of its own.
+      if event.button == 0 and not event.touch { game.hold(:push_pointer) }
+    }
+    on.pointerup={game.let_go(:push_pointer)}
+    on.pointercancel={game.let_go(:push_pointer)}
+  ></canvas>
+}
+
+fn steer(event: PointerEvent) {
+  camera = Camera(event.width, event.height)
+  game.point_at(camera.place_at(event.x), camera.depth_at(event.y))
 }
 
 fn animate(canvas: HTMLCanvasElement) {
   pen = canvas.get_context("2d") else return
+  var last_frame = await Window.next_frame()
   loop {
     now = await Window.next_frame()
+    game.advance(min(now - last_frame, longest_frame_ms))
+    last_frame = now
     (width, height) = fit(canvas, pen)
-    paint_scene(pen, Camera(width, height), Dive(:dawn), 0, now / 1_000.0)
+    paint_scene(pen, Camera(width, height), game.hunt.dive, game.hunt.dive.now, now / 1_000.0)
   }
 }
 

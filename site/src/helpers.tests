@@ -1,0 +1,35 @@
+import test_tabs { BrowserTab, css, open_tab, wait }
+
+// Ten frames a second is the slowest rate at which the game keeps real time.
+pub fn open_game() -> BrowserTab {
+  tab = open_tab("/")
+  tab.set_frame_rate(10)
+  wait(200ms)
+  tab
+}
+
+pub fn text_of(tab: BrowserTab, selector: Str) -> Text { tab.texts(css(selector)).join(" | ") }
+
+// Where a place and a depth, in meters, are on the canvas when it shows the whole sea. This is
+// worked out here, so that it checks the camera.
+pub fn pixel(tab: BrowserTab, place: F64, depth: F64) -> (F64, F64) {
+  box = tab.bounding_box(css("canvas"))
+  (box.width * place / 86.0, box.height * (0.4 + 0.6 * depth / 22.6))
+}
+
+pub fn point_to(tab: BrowserTab, place: F64, depth: F64) {
+  (x, y) = pixel(tab, place, depth)
+  tab.point_at(css("canvas"), x, y)
+}
+
+pub fn is_orca_at(tab: BrowserTab, place: F64, depth: F64) -> Bool {
+  (x, y) = pixel(tab, place, depth)
+  color = tab.color_at(css("canvas"), x, y)
+  color.g < 35 and color.b < 50
+}
+
+pub fn hold_key(tab: BrowserTab, key: Str, time: Duration) {
+  tab.key_down(key)
+  wait(time)
+  tab.key_up(key)
+}

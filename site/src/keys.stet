@@ -1,0 +1,25 @@
+// The keyboard. The letters go by where they are, so WASD works on any layout.
+import ./game
+import ./rules/helm { Hold }
+
+table hold_for(code: Str) -> Hold? {
+  "ArrowLeft" or "KeyA"  => :left
+  "ArrowRight" or "KeyD" => :right
+  "Space"                => :push_key
+  else                   => none
+}
+
+pub fn press(event: KeyEvent) {
+  if game.phase != :diving or event.ctrl or event.meta or event.alt { return }
+  match event.code {
+    "ArrowUp" | "KeyW" => game.go_up(not event.repeat)
+    "ArrowDown" | "KeyS" => game.go_down()
+    else => game.hold(hold_for(event.code) else return)
+  }
+
+  event.prevent_default()
+}
+
+pub fn release(event: KeyEvent) {
+  if hold_for(event.code) is some(held) { game.let_go(held) }
+}
