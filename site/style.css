@@ -53,3 +53,41 @@ main > footer { display: grid; gap: 8px; padding: 4px 16px 12px }
 
 .push { display: none; height: 46px; touch-action: none; user-select: none; -webkit-user-select: none }
 @media (any-pointer: coarse) { .push { display: inline-flex } }
+
+.switch { display: flex; align-items: center; gap: 8px; white-space: nowrap }
+
+.hint {
+  position: absolute;
+  top: 20px;
+  left: 50%;
+  translate: -50%;
+  width: max-content;
+  max-width: calc(100% - 24px);
+  margin: 0;
+  padding: 8px 18px;
+  border-radius: 20px;
+  background: #061726bb;
+  font-size: 1.1rem;
+  text-align: center;
+  pointer-events: none;
+}
+
+.waves { display: grid; grid-template-columns: repeat(5, minmax(0, 1fr)); gap: 8px; margin: 0; padding: 0; list-style: none }
+.waves li {
+  display: flex;
+  flex-wrap: wrap;
+  align-items: baseline;
+  justify-content: space-between;
+  margin: 0;
+  padding: 6px 12px 7px;
+  border: 1px solid #ffffff1c;
+  border-radius: 10px;
+  font-variant-numeric: tabular-nums;
+  white-space: nowrap;
+}
+.waves b { color: var(--wave) }
+.waves small { display: flex; gap: 0 8px; color: #9db8c8 }
+.waves p { width: 100%; margin: 0 }
+.waves .here { border-color: var(--wave) }
+.waves .raised { background: color-mix(in srgb, var(--wave) 17%, transparent) }
+.waves .absent { opacity: 0.45 }

@@ -1,10 +1,11 @@
 // The card that hangs in the sky before and after a dive.
 import ./game
+import ./hints { hint_for }
 
 pub view Card() {
   match game.phase {
     :ready => <Briefing/>
-    :diving => {}
+    :diving => <p class="hint" role="status">{hint_for(game.hunt.dive, game.has_rings)}</p>
     :reviewing => <Outcome/>
   }
 }

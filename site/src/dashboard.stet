@@ -1,9 +1,33 @@
 // The strip below the sea.
 import ./game
-import ./words { in_seconds }
+import ./hints { countdown_for }
+import ./paint/colors { color_of }
+import ./rules/lane { Lane }
+import ./words { in_meters, in_seconds }
 
 pub view Dashboard() {
-  <footer><DiveControls/></footer>
+  <footer>
+    <DiveControls/>
+    <ul class="waves" aria-label="Waves">
+      for lane in Lane.all { <WaveCard lane={lane}/> }
+    </ul>
+  </footer>
+}
+
+view WaveCard(lane: Lane) {
+  <li
+    style.--wave={color_of(lane)}
+    class.raised={game.hunt.dive.sea.wave_in(lane) is not none}
+    class.here={game.phase == :diving and game.hunt.dive.open_lane() == lane}
+    class.absent={not game.hunt.dive.floe.has_lane(lane)}
+  >
+    <b>{lane.title}</b>
+    <small>
+      <span>"{in_meters(lane.length, places: 0)} long"</span>
+      <span>"{in_meters(lane.speed())}/s"</span>
+    </small>
+    <p>{countdown_for(game.hunt.dive, lane)}</p>
+  </li>
 }
 
 view DiveControls() {
@@ -16,6 +40,7 @@ view DiveControls() {
       <progress max={game.hunt.dive.floe.air} value={@air}></progress>
       <span>{in_seconds(@air)}</span>
     </label>
+    if game.phase != :diving { <RingSwitch/> }
     if game.phase == :diving {
       if @is_watching {
         <button on.click={game.skip_ahead()}>"Skip ahead"</button>
@@ -34,4 +59,17 @@ view DiveControls() {
       }
     }
   </div>
+}
+
+// This is only offered between dives, so a dive has rings throughout or not at all.
+view RingSwitch() {
+  <label class="switch">
+    <input
+      type="checkbox"
+      role="switch"
+      checked={game.has_rings}
+      on.change={game.set_rings(checked)}
+    />
+    "Timing rings"
+  </label>
 }

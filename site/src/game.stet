@@ -8,6 +8,7 @@ pub type Phase = ready | diving | reviewing
 
 pub var phase = Phase.ready
 pub var hunt = Hunt(:dawn)
+pub var has_rings = true
 var helm = Helm()
 
 // The time that has passed, but doesn't yet make a whole tick.
@@ -19,6 +20,8 @@ pub fn start_dive() {
   @helm = Helm()
   @phase = :diving
 }
+
+pub fn set_rings(is_on: Bool) { @has_rings = is_on }
 
 pub fn come_up() { @hunt.come_up() }
 

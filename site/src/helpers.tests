@@ -33,3 +33,15 @@ pub fn hold_key(tab: BrowserTab, key: Str, time: Duration) {
   wait(time)
   tab.key_up(key)
 }
+
+pub fn is_colored(tab: BrowserTab, at: (F64, F64), rgb: (Int, Int, Int)) -> Bool {
+  color = tab.color_at(css("canvas"), at.0, at.1)
+  (color.r - rgb.0).abs() + (color.g - rgb.1).abs() + (color.b - rgb.2).abs() < 40
+}
+
+// Dives, and raises a whole ripple from 24 m, one second in. It's due 15.7 s after that.
+pub fn raise_ripple(tab: BrowserTab) {
+  tab.press("enter")
+  wait(1s)
+  hold_key(tab, "space", 1_300ms)
+}

@@ -1,8 +1,8 @@
 // The canvas, the pointer on it, and the loop that runs the game and paints it.
 import browser
 import ./game
-import ./paint/camera { Camera }
-import ./paint/scene { paint_scene }
+import ./paint/camera { Camera, zoom_for }
+import ./paint/scene { paint_dive }
 
 // A hidden tab gets no frames, and a longer gap than this counts as a pause.
 const longest_frame_ms = 100.0
@@ -36,9 +36,18 @@ fn animate(canvas: HTMLCanvasElement) {
     now = await Window.next_frame()
     game.advance(min(now - last_frame, longest_frame_ms))
     last_frame = now
-    (width, height) = fit(canvas, pen)
-    paint_scene(pen, Camera(width, height), game.hunt.dive, game.hunt.dive.now, now / 1_000.0)
+    paint(canvas, pen, now / 1_000.0)
   }
+}
+
+// Someone who asks for less motion gets still scenery, and a camera that stays put.
+fn paint(canvas: HTMLCanvasElement, pen: CanvasRenderingContext2D, clock: F64) {
+  (width, height) = fit(canvas, pen)
+  is_calm = Window.matches_media("(prefers-reduced-motion: reduce)")
+  seconds = if is_calm { 0.0 } else { clock }
+  dive = game.hunt.dive
+  camera = Camera(width, height, zoom: if is_calm { 0.0 } else { zoom_for(dive) })
+  paint_dive(pen, camera, dive, game.has_rings, seconds)
 }
 
 // Gives the canvas as many pixels as the screen has under it, and returns its size in CSS pixels.

@@ -1,4 +1,5 @@
 // Turns places in the sea into pixels on the canvas, and back.
+import ../rules/dive { Dive }
 import ../rules/floe { floe_place }
 import ../rules/units { Millimeters, sea_width }
 
@@ -6,7 +7,7 @@ import ../rules/units { Millimeters, sea_width }
 const deepest_shown = 22_600.0
 
 // Each scale is in pixels per millimeter. `across` is for places and `down` for depths. `up` is for
-// the heights of waves and the sizes of things, which a narrow screen enlarges.
+// the heights of waves and the sizes of things, which are enlarged from afar, to be easier to see.
 pub data Camera {
   width: F64,
   height: F64,
@@ -22,6 +23,7 @@ pub fn Camera.new(width: F64, height: F64, zoom: F64 = 0.0) -> Camera {
   wide = width / F64(sea_width)
   close = max(wide, min(width / 32_000.0, height / 17_000.0))
   across = mix(wide, close, zoom)
+  down = max(height * 0.6 / deepest_shown, close * zoom)
   floe_x = mix(F64(floe_place) * wide, width * 0.6, zoom)
   Camera {
     width,
@@ -29,8 +31,8 @@ pub fn Camera.new(width: F64, height: F64, zoom: F64 = 0.0) -> Camera {
     waterline: height * mix(0.4, 0.56, zoom),
     left: F64(floe_place) - floe_x / across,
     across,
-    down: max(height * 0.6 / deepest_shown, mix(0.0, close, zoom)),
-    up: max(across, 0.008),
+    down,
+    up: max(max(across, 0.008), min(wide * 1.3, down * 1.2)),
   }
 }
 
@@ -49,4 +51,11 @@ pub fn Camera.place_at(self, x: F64) -> Millimeters {
 
 pub fn Camera.depth_at(self, y: F64) -> Millimeters {
   ((y - @waterline) / @down).round().to_int_clamped(-1_000_000, 1_000_000)
+}
+
+// The camera closes in on the floe for the last few seconds before the set gets there.
+pub fn zoom_for(dive: Dive) -> F64 {
+  arrival = dive.last_arrival() else return 0.0
+  part = (F64(dive.now - arrival + 3_500) / 2_200.0).clamp(0.0, 1.0)
+  part * part * (3.0 - 2.0 * part)
 }

@@ -1,7 +1,7 @@
 test "the wide view has the whole sea, with the waterline two fifths of the way down" {
   camera = Camera(860.0, 500.0)
   expect camera.x_of(0).is_near(0.0, 0.001) and camera.x_of(sea_width).is_near(860.0, 0.001)
-  expect camera.y_of_depth(0) == 200.0 and camera.y_of_height(1_000).is_near(190.0, 0.001)
+  expect camera.y_of_depth(0) == 200.0 and camera.y_of_height(1_000).is_near(187.0, 0.001)
 }
 
 type Pixels = Int where 200 <= it <= 4_000

@@ -21,7 +21,7 @@ const sunny_facet: List<Point> = [
 
 const shaded_facet: List<Point> = [(-1.04, 0.4), (-0.55, 0.65), (-0.35, 1.5), (-0.8, 1.35)]
 
-// The floe's angle on the canvas, clockwise. A narrow screen that enlarges heights steepens it too.
+// The floe's angle on the canvas, clockwise. A camera that enlarges heights steepens it too.
 fn angle_at(camera: Camera, dive: Dive, time: Time) -> F64 {
   (-F64(dive.tilt_at(time)) / 1_000.0 * camera.up / camera.across).atan()
 }

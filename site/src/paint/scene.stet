@@ -1,25 +1,37 @@
-// Paints one moment of a dive. It keeps nothing between frames, so the replay can ask for any
-// moment.
+// Paints whole frames. Nothing is kept between them, so the replay can ask for any moment.
 import browser
 import ../rules/dive { Dive }
 import ../rules/units { Time }
 import ./camera { Camera }
 import ./colors { light_at }
+import ./guides { paint_lanes, paint_push_dial, paint_rings, paint_tags }
 import ./ice { paint_crate, paint_floe }
-import ./shapes { Pen }
+import ./shapes { Pen, Point }
 import ./sky { paint_sky }
 import ./water { paint_water, paint_waterline, surface_line }
 import ./whale { paint_orca }
 
 // `seconds` only moves the scenery, which goes on while the dive is stopped.
-pub fn paint_scene(pen: Pen, camera: Camera, dive: Dive, time: Time, seconds: F64) {
-  surface = surface_line(camera, dive.sea, time)
+pub fn paint_dive(pen: Pen, camera: Camera, dive: Dive, has_rings: Bool, seconds: F64) {
+  surface = surface_line(camera, dive.sea, dive.now)
+  paint_backdrop(pen, camera, dive, surface, seconds)
+  paint_lanes(pen, camera, dive)
+  paint_tags(pen, camera, dive)
+  paint_figures(pen, camera, dive, dive.now, seconds)
+  paint_waterline(pen, camera, dive.floe, surface)
+  if has_rings { paint_rings(pen, camera, dive) }
+  paint_push_dial(pen, camera, dive)
+}
+
+fn paint_backdrop(pen: Pen, camera: Camera, dive: Dive, surface: [Point], seconds: F64) {
   pen.line_join = :round
   pen.line_cap = :round
   paint_sky(pen, camera, light_at(dive.floe), seconds)
   paint_water(pen, camera, dive.floe, surface, seconds)
+}
+
+fn paint_figures(pen: Pen, camera: Camera, dive: Dive, time: Time, seconds: F64) {
   paint_floe(pen, camera, dive, time)
   paint_crate(pen, camera, dive, time)
   paint_orca(pen, camera, dive, time, seconds)
-  paint_waterline(pen, camera, dive.floe, surface)
 }

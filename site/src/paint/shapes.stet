@@ -59,3 +59,17 @@ pub fn shade(pen: Pen, top: F64, top_color: Str, bottom: F64, bottom_color: Str)
   gradient.add_color_stop(1, bottom_color)
   pen.fill_style = gradient
 }
+
+pub fn stroke_dashed(pen: Pen, points: [Point], color: Str) {
+  pen.set_line_dash([3.0, 6.0])
+  stroke_line(pen, points, color, 1.5)
+  pen.set_line_dash(List<F64>())
+}
+
+pub fn write(pen: Pen, text: Str, at: Point, color: Str, align: CanvasTextAlign) {
+  pen.font = "600 13px system-ui, sans-serif"
+  pen.text_align = align
+  pen.text_baseline = :middle
+  pen.fill_style = color
+  pen.fill_text(text, at.0, at.1)
+}

@@ -1,7 +1,10 @@
 import ./coach { Plan }
 import ./dive { Dive }
 import ./floe { Floe }
-import ./units { Millimeters }
+import ./lane { Lane }
+import ./sea { Sea }
+import ./units { Millimeters, Place, Time, tick }
+import ./wave { full_push }
 
 // A whole dive, as the coach plays it.
 pub fn played(floe: Floe, plan: Plan, lag: Millimeters = 0) -> Dive {
@@ -9,4 +12,15 @@ pub fn played(floe: Floe, plan: Plan, lag: Millimeters = 0) -> Dive {
   while not dive.is_over() { dive.step(plan.controls(dive, lag: lag)) }
 
   dive
+}
+
+// A sea of whole waves, each given by its lane, where it starts and when.
+pub fn sea_of(runs: [(Lane, Place, Time)]) -> Sea {
+  var sea = Sea.calm()
+  for (lane, origin, born) in runs {
+    sea.raise(lane, origin, born)
+    for now in born..born + full_push by tick { _ = sea.push(now) }
+  }
+
+  sea
 }

@@ -1,5 +1,5 @@
 // When and where to start a run, so that its wave gets to the floe along with an earlier one.
-import ./dive { Dive, too_late }
+import ./dive { Dive, open_water_end, too_late }
 import ./floe { floe_place }
 import ./lane { Lane }
 import ./units { Millimeters, Milliseconds, Place, Time, second }
@@ -33,4 +33,21 @@ pub fn time_to_meet(dive: Dive) -> Milliseconds? {
 pub fn ring_place(dive: Dive, lane: Lane) -> Millimeters? {
   if dive.activity == :watching or dive.sea.wave_in(lane) is not none { return none }
   place_to_be(lane, try time_to_meet(dive))
+}
+
+// How long after the wave to catch a run from where she is would arrive. It's negative if it's
+// early.
+pub fn lateness(dive: Dive, lane: Lane) -> Milliseconds? {
+  travel_time(lane, dive.orca.x) - (try time_to_meet(dive))
+}
+
+pub fn is_on_time(dive: Dive, lane: Lane) -> Bool {
+  lateness(dive, lane) is some(late) and late.abs() <= 250
+}
+
+// This is false once every ring has left the open water.
+pub fn can_add_to_set(dive: Dive) -> Bool {
+  time_to_meet(dive) is none
+    or dive.floe.lanes()
+      .any(lane => ring_place(dive, lane) is some(place) and place <= open_water_end)
 }

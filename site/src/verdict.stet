@@ -1,0 +1,67 @@
+// What the page says about a dive that's over.
+import ./rules/dive { Dive }
+import ./rules/floe { Floe, floe_place }
+import ./rules/lane { Lane }
+import ./rules/review { Meeting, lag_of, steepest_tilt }
+import ./rules/sea { Sea }
+import ./rules/wave { full_push }
+import ./words { in_degrees, in_meters, in_seconds }
+
+const counts: List<Text> = ["No", "One", "Two", "Three", "Four", "Five"]
+
+pub fn describe_meeting(meeting: Meeting?, sea: Sea, floe: Floe) -> Text {
+  found = meeting else return match sea.waves.size {
+    0 => "She came up without raising a wave."
+    1 => "Her wave had no other to meet."
+    else => "The waves never met."
+  }
+
+  beyond = found.place - floe_place
+  distance = in_meters(beyond.abs(), places: 0)
+  place = if beyond.abs() <= floe.width / 2 {
+    "at the floe"
+  } else if beyond < 0 {
+    "{distance} short of the floe"
+  } else {
+    "{distance} past the floe"
+  }
+
+  "{counts[found.crests]} waves met {place}, {in_meters(sea.height_at(found.place, found.time))} high."
+}
+
+pub fn describe_tilt(dive: Dive) -> Text {
+  "The ice tilted {in_degrees(steepest_tilt(dive))}, and the crate slips past {in_degrees(dive.floe.grip)}."
+}
+
+// The change that would most help the next dive, after one that was lost.
+pub fn advice_for(sea: Sea, floe: Floe) -> Text {
+  worst = sea.waves.max_by(wave => lag_of(wave, sea).abs())
+    else return "Swim into a colored lane, then press and hold."
+
+  if sea.waves.size == 1 {
+    return "Follow a slow wave with a faster one from a deeper lane."
+  }
+
+  lag = lag_of(worst, sea)
+  if lag > 600 {
+    return "Start the {worst.lane.name} sooner, or farther right."
+  }
+
+  if lag < -600 { return "Start the {worst.lane.name} later, or farther left." }
+  if sea.waves.first_where(wave => wave.pushed < full_push * 5 / 6) is some(weak) {
+    return "Hold the {weak.lane.name} until its dial is full."
+  }
+
+  if sea.waves.size < floe.lanes().size { return "That was well timed. Now add another wave." }
+  "That was close. Tighten the timing a little more."
+}
+
+// How a lane's wave did, for its card in the replay.
+pub fn result_for(sea: Sea, floe: Floe, lane: Lane) -> Text {
+  if not floe.has_lane(lane) { return "Too shallow" }
+  wave = sea.wave_in(lane) else return "Not used"
+  if wave == sea.waves[0] { return "Set the time" }
+  lag = lag_of(wave, sea)
+  if lag.abs() <= 50 { return "On time" }
+  "{in_seconds(lag.abs())} {if lag < 0 { "early" } else { "late" }}"
+}
