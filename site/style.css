@@ -54,7 +54,7 @@ main > footer { display: grid; gap: 8px; padding: 4px 16px 12px }
 .push { display: none; height: 46px; touch-action: none; user-select: none; -webkit-user-select: none }
 @media (any-pointer: coarse) { .push { display: inline-flex } }
 
-.switch { display: flex; align-items: center; gap: 8px; white-space: nowrap }
+.switch { margin-left: auto; display: flex; align-items: center; gap: 8px; white-space: nowrap }
 
 .hint {
   position: absolute;
@@ -91,3 +91,19 @@ main > footer { display: grid; gap: 8px; padding: 4px 16px 12px }
 .waves .here { border-color: var(--wave) }
 .waves .raised { background: color-mix(in srgb, var(--wave) 17%, transparent) }
 .waves .absent { opacity: 0.45 }
+
+/* The replay. */
+.notice .advice { color: #ffe9a8 }
+.readout { display: grid; width: 4em; margin: 0; line-height: 1.25; text-align: right; white-space: nowrap; font-variant-numeric: tabular-nums }
+.timeline { position: relative; flex: 1; height: 100% }
+.timeline > * { position: absolute; inset: 0; width: 100%; height: 100%; margin: 0; padding: 0 }
+.timeline svg * { vector-effect: non-scaling-stroke }
+.timeline rect { fill: #5cc8f022 }
+.timeline polyline { fill: none; stroke: #fff; stroke-width: 1.5 }
+.timeline .run { stroke-width: 10 }
+.timeline .arrival { stroke-width: 2 }
+.timeline input { appearance: none; background: none; cursor: ew-resize }
+.timeline input::-webkit-slider-runnable-track { height: 100%; background: none }
+.timeline input::-moz-range-track { background: none }
+.timeline input::-webkit-slider-thumb { appearance: none; width: 4px; height: 46px; margin: 0; border: 0; border-radius: 2px; background: #5cc8f0 }
+.timeline input::-moz-range-thumb { width: 4px; height: 46px; border: 0; border-radius: 2px; background: #5cc8f0 }

@@ -1,4 +1,5 @@
 // A game in which an orca times slow and fast waves to meet at an ice floe.
+import widgets/tooltips
 import ./cards { Card }
 import ./dashboard { Dashboard }
 import ./game
@@ -16,5 +17,6 @@ view Page() {
       <Card/>
     </div>
     <Dashboard/>
+    <tooltips.Tooltips/>
   </main>
 }

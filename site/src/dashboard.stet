@@ -3,11 +3,16 @@ import ./game
 import ./hints { countdown_for }
 import ./paint/colors { color_of }
 import ./rules/lane { Lane }
+import ./timeline { ReplayControls }
+import ./verdict { result_for }
 import ./words { in_meters, in_seconds }
 
 pub view Dashboard() {
   <footer>
-    <DiveControls/>
+    <div class="controls">
+      if game.phase == :reviewing { <ReplayControls/> } else { <AirGauge/> }
+      if game.phase == :diving { <DiveControls/> }
+    </div>
     <ul class="waves" aria-label="Waves">
       for lane in Lane.all { <WaveCard lane={lane}/> }
     </ul>
@@ -26,50 +31,40 @@ view WaveCard(lane: Lane) {
       <span>"{in_meters(lane.length, places: 0)} long"</span>
       <span>"{in_meters(lane.speed())}/s"</span>
     </small>
-    <p>{countdown_for(game.hunt.dive, lane)}</p>
+    <p>
+      if game.phase == :reviewing {
+        {result_for(game.hunt.dive.sea, game.hunt.dive.floe, lane)}
+      } else {
+        {countdown_for(game.hunt.dive, lane)}
+      }
+    </p>
   </li>
 }
 
-view DiveControls() {
+view AirGauge() {
   live air = game.hunt.dive.air_left()
-  live is_watching = game.hunt.dive.activity == :watching
 
-  <div class="controls">
-    <label class="air" class.low={@air < 4_000}>
-      "Air"
-      <progress max={game.hunt.dive.floe.air} value={@air}></progress>
-      <span>{in_seconds(@air)}</span>
-    </label>
-    if game.phase != :diving { <RingSwitch/> }
-    if game.phase == :diving {
-      if @is_watching {
-        <button on.click={game.skip_ahead()}>"Skip ahead"</button>
-      } else {
-        <button on.click={game.come_up()}>"Surface"</button>
-        <button
-          class="primary push"
-          on.pointerdown={game.hold(:push_button)}
-          on.pointermove={}
-          on.pointerup={game.let_go(:push_button)}
-          on.pointercancel={game.let_go(:push_button)}
-          on.contextmenu.prevent={}
-        >
-          "Hold to push"
-        </button>
-      }
-    }
-  </div>
+  <label class="air" class.low={@air < 4_000}>
+    "Air"
+    <progress max={game.hunt.dive.floe.air} value={@air}></progress>
+    <span>{in_seconds(@air)}</span>
+  </label>
 }
 
-// This is only offered between dives, so a dive has rings throughout or not at all.
-view RingSwitch() {
-  <label class="switch">
-    <input
-      type="checkbox"
-      role="switch"
-      checked={game.has_rings}
-      on.change={game.set_rings(checked)}
-    />
-    "Timing rings"
-  </label>
+view DiveControls() {
+  if game.hunt.dive.activity == :watching {
+    <button on.click={game.skip_ahead()}>"Skip ahead"</button>
+  } else {
+    <button on.click={game.come_up()}>"Surface"</button>
+    <button
+      class="primary push"
+      on.pointerdown={game.hold(:push_button)}
+      on.pointermove={}
+      on.pointerup={game.let_go(:push_button)}
+      on.pointercancel={game.let_go(:push_button)}
+      on.contextmenu.prevent={}
+    >
+      "Hold to push"
+    </button>
+  }
 }

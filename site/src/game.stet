@@ -1,8 +1,8 @@
 // The state of the game, and everything that changes it.
-import ./rules/floe { Floe }
+import ./replay
 import ./rules/helm { Helm, Hold }
 import ./rules/hunt { Hunt }
-import ./rules/units { Millimeters, Time, tick }
+import ./rules/units { Millimeters, tick }
 
 pub type Phase = ready | diving | reviewing
 
@@ -31,6 +31,7 @@ pub fn skip_ahead() {
 }
 
 pub fn advance(elapsed_ms: F64) {
+  if @phase == :reviewing { replay.advance(elapsed_ms) }
   @spare_ms += elapsed_ms
   while @spare_ms >= F64(tick) {
     @spare_ms -= F64(tick)
@@ -41,7 +42,12 @@ pub fn advance(elapsed_ms: F64) {
 fn step() {
   controls = @helm.controls(@hunt.dive)
   @hunt.step(controls)
-  if @hunt.dive.is_over() { @phase = :reviewing }
+  if @hunt.dive.is_over() { finish_dive() }
+}
+
+fn finish_dive() {
+  replay.open(@hunt.dive)
+  @phase = :reviewing
 }
 
 pub fn point_at(place: Millimeters, depth: Millimeters) { @helm.point_at(place, depth) }

@@ -45,3 +45,20 @@ pub fn raise_ripple(tab: BrowserTab) {
   wait(1s)
   hold_key(tab, "space", 1_300ms)
 }
+
+// Follows the ripple with a whole roller from 20 m, which is on time if it starts 2.9 s after this
+// is called. Then it skips to the replay.
+pub fn send_roller(tab: BrowserTab, after: Duration) {
+  point_to(tab, 20.0, 11.4)
+  wait(after)
+  tab.pointer_down()
+  wait(1_300ms)
+  tab.pointer_up()
+  tab.click("Surface")
+  tab.click("Skip ahead")
+}
+
+pub fn win_first_floe(tab: BrowserTab) {
+  raise_ripple(tab)
+  send_roller(tab, 2_900ms)
+}

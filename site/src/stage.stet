@@ -2,7 +2,8 @@
 import browser
 import ./game
 import ./paint/camera { Camera, zoom_for }
-import ./paint/scene { paint_dive }
+import ./paint/scene { paint_dive, paint_replay }
+import ./replay
 
 // A hidden tab gets no frames, and a longer gap than this counts as a pause.
 const longest_frame_ms = 100.0
@@ -46,8 +47,12 @@ fn paint(canvas: HTMLCanvasElement, pen: CanvasRenderingContext2D, clock: F64) {
   is_calm = Window.matches_media("(prefers-reduced-motion: reduce)")
   seconds = if is_calm { 0.0 } else { clock }
   dive = game.hunt.dive
-  camera = Camera(width, height, zoom: if is_calm { 0.0 } else { zoom_for(dive) })
-  paint_dive(pen, camera, dive, game.has_rings, seconds)
+  if game.phase == :reviewing {
+    paint_replay(pen, Camera(width, height), dive, replay.meeting, replay.time, seconds)
+  } else {
+    camera = Camera(width, height, zoom: if is_calm { 0.0 } else { zoom_for(dive) })
+    paint_dive(pen, camera, dive, game.has_rings, seconds)
+  }
 }
 
 // Gives the canvas as many pixels as the screen has under it, and returns its size in CSS pixels.

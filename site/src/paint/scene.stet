@@ -1,11 +1,13 @@
 // Paints whole frames. Nothing is kept between them, so the replay can ask for any moment.
 import browser
 import ../rules/dive { Dive }
+import ../rules/review { Meeting }
 import ../rules/units { Time }
 import ./camera { Camera }
 import ./colors { light_at }
 import ./guides { paint_lanes, paint_push_dial, paint_rings, paint_tags }
 import ./ice { paint_crate, paint_floe }
+import ./layers { dim_the_depths, paint_layers, paint_meeting }
 import ./shapes { Pen, Point }
 import ./sky { paint_sky }
 import ./water { paint_water, paint_waterline, surface_line }
@@ -21,6 +23,23 @@ pub fn paint_dive(pen: Pen, camera: Camera, dive: Dive, has_rings: Bool, seconds
   paint_waterline(pen, camera, dive.floe, surface)
   if has_rings { paint_rings(pen, camera, dive) }
   paint_push_dial(pen, camera, dive)
+}
+
+pub fn paint_replay(
+  pen: Pen,
+  camera: Camera,
+  dive: Dive,
+  meeting: Meeting?,
+  time: Time,
+  seconds: F64,
+) {
+  surface = surface_line(camera, dive.sea, time)
+  paint_backdrop(pen, camera, dive, surface, seconds)
+  dim_the_depths(pen, camera)
+  if meeting is some(found) { paint_meeting(pen, camera, dive.sea, found, time) }
+  paint_figures(pen, camera, dive, time, seconds)
+  paint_waterline(pen, camera, dive.floe, surface)
+  paint_layers(pen, camera, dive.sea, time)
 }
 
 fn paint_backdrop(pen: Pen, camera: Camera, dive: Dive, surface: [Point], seconds: F64) {

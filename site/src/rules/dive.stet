@@ -154,7 +154,7 @@ fn Dive.run(edit self, lane: Lane, controls: Controls) {
 }
 
 fn Dive.go_and_watch(edit self) {
-  lookout = floe_place - @floe.width / 2 - 6_500
+  lookout = floe_place - @floe.width / 2 - 7_500
   if @orca.is_under() {
     @orca.swim_toward(lookout, -2_000, @floe.deepest.bottom())
   } else {

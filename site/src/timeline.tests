@@ -1,0 +1,74 @@
+import test_tabs { css, wait }
+import ./helpers {
+  is_colored, open_game, pixel, raise_ripple, send_roller, text_of, win_first_floe,
+}
+
+with test_tabs
+
+test "a set that's on time wins, and the replay stops where it met" {
+  tab = open_game()
+  win_first_floe(tab)
+  expect text_of(tab, "h2") == "The fish are hers!"
+
+  // The ripple and the roller add up to 1.25 m, and the grip is a slope of 0.3.
+  expect text_of(tab, ".summary").starts_with("Two waves met at the floe, 1.3 m high.")
+  expect text_of(tab, ".summary").ends_with("and the crate slips past 17°.")
+  expect tab.texts(css(".raised p")) == ["Set the time", "On time"]
+
+  // The roller starts at 20.06 m, and 20.06 + 4.504 (t - 5.2) = 24 + 3.06 (t - 1) when t is 16.8.
+  wait(4s)
+  expect tab.is_visible("Play") and tab.texts(css(".readout span"))[0] == "16.8 s"
+}
+
+test "a late roller loses, and the page says how late it was" {
+  tab = open_game()
+  raise_ripple(tab)
+  send_roller(tab, 5_900ms)
+  expect text_of(tab, "h2") == "The crate held on"
+  expect text_of(tab, ".summary")
+    == "The waves never met. The ice tilted 16°, and the crate slips past 17°."
+  expect text_of(tab, ".advice") == "Start the roller sooner, or farther right."
+  expect tab.texts(css(".raised p")) == ["Set the time", "3.0 s late"]
+  expect not tab.is_visible("Go to the meeting")
+}
+
+test "the replay draws each wave in its color, where its speed had taken it" {
+  tab = open_game()
+  win_first_floe(tab)
+  tab.type("Replay time", "10000")
+  wait(200ms)
+
+  // A meter of height is drawn as 1.3 meters across.
+  meter = 1.3 * pixel(tab, 1.0, 0.0).0
+  ripple = pixel(tab, 24.0 + 9.0 * 3.06, 4.2)
+  roller = pixel(tab, 20.0 + 4.8 * 4.504, 11.4)
+  expect is_colored(tab, (ripple.0, ripple.1 - 0.45 * meter), (255, 228, 102))
+  expect is_colored(tab, (roller.0, roller.1 - 0.8 * meter), (255, 122, 168))
+
+  // At the meeting, the surface is as high as the two together.
+  tab.click("Go to the meeting")
+  wait(200ms)
+  (x, calm) = pixel(tab, 72.0, 0.0)
+  expect is_colored(tab, (x, calm - 1.25 * meter), (242, 253, 255))
+  expect tab.color_at(css("canvas"), x, pixel(tab, 72.0, 17.0).1).r
+    > tab.color_at(css("canvas"), x - 40.0, pixel(tab, 72.0, 17.0).1).r + 15
+}
+
+test "the replay can be paused, dragged and played again, and takes no breath" {
+  tab = open_game()
+  win_first_floe(tab)
+  tab.type("Replay time", "2000")
+  wait(1s)
+  expect text_of(tab, ".readout span") == "2.0 s | Tilt 0°"
+  tab.click("Play")
+  wait(1s)
+  tab.click("Pause")
+  wait(1s)
+  expect text_of(tab, ".readout span") == "3.0 s | Tilt 0°"
+
+  tab.press_in("Replay time", "end")
+  tab.click("Play")
+  wait(500ms)
+  expect text_of(tab, ".readout span") == "0.5 s | Tilt 0°"
+  expect text_of(tab, ".breaths") == "1 breath"
+}
