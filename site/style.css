@@ -24,7 +24,7 @@ h1 { margin: 0 auto 0 0; font-size: 1.3rem; font-weight: 600; white-space: nowra
 .stage { position: relative }
 canvas { position: absolute; width: 100%; height: 100%; touch-action: none }
 
-.breaths { margin: 0; padding: 0 8px; font-variant-numeric: tabular-nums; white-space: nowrap }
+.breaths { display: flex; align-items: center; gap: 6px; margin: 0; padding: 0 8px; font-variant-numeric: tabular-nums; white-space: nowrap }
 
 /* The card in the sky. */
 .notice {
@@ -107,3 +107,24 @@ main > footer { display: grid; gap: 8px; padding: 4px 16px 12px }
 .timeline input::-moz-range-track { background: none }
 .timeline input::-webkit-slider-thumb { appearance: none; width: 4px; height: 46px; margin: 0; border: 0; border-radius: 2px; background: #5cc8f0 }
 .timeline input::-moz-range-thumb { width: 4px; height: 46px; border: 0; border-radius: 2px; background: #5cc8f0 }
+
+/* Stars, and the dialogs. */
+h1, h2 { font-family: var(--font-heading) }
+.notice h2 small { margin-left: 4px; font: 0.95rem var(--font-sans); color: #9db8c8 }
+.stars { display: flex; flex-wrap: wrap; gap: 2px 16px; margin: 0; padding: 0; list-style: none; color: #8ba5b5 }
+.stars li { display: flex; align-items: center; gap: 5px; margin: 0 }
+.earned { color: #ffe466 }
+svg.earned, .earned svg { fill: currentColor }
+
+dialog { width: min(36rem, 100% - 24px); max-width: none; background: #0b2336 }
+.floes { display: grid; grid-template-columns: repeat(auto-fit, minmax(9rem, 1fr)); gap: 10px }
+.floes button { display: grid; gap: 2px; padding: 0 12px 10px; overflow: hidden; border-radius: 10px; background: var(--abyss); text-align: left }
+.floes button::before { content: ""; height: 44px; margin: 0 -12px 6px; background: linear-gradient(var(--zenith), var(--horizon)) }
+.floes button:hover { background: #12354f }
+.floes [aria-current="true"] { box-shadow: 0 0 0 2px var(--primary) }
+.floes small, .floes .best { color: #9db8c8 }
+.floes .best { display: flex; justify-content: space-between; gap: 6px; white-space: nowrap }
+.steps { display: grid; gap: 6px; margin: 0 }
+.inputs { display: grid; grid-template-columns: auto 1fr; gap: 4px 14px; margin: 0 }
+.inputs dt { font-weight: 600 }
+.inputs dd { margin: 0 }

@@ -1,22 +1,41 @@
 // A game in which an orca times slow and fast waves to meet at an ice floe.
+import icons { Icon }
 import widgets/tooltips
 import ./cards { Card }
 import ./dashboard { Dashboard }
+import ./dialogs { Dialogs }
 import ./game
 import ./keys
 import ./stage { Stage }
+import ./words { in_breaths }
 
 view Page() {
   <main class="dark" on.keydown={keys.press(event)} on.keyup={keys.release(event)}>
-    <header>
-      <h1>"Make the Waves Meet"</h1>
-      <p class="breaths">{game.hunt.breaths.with_noun("breath", "breaths")}</p>
-    </header>
+    <Header/>
     <div class="stage">
       <Stage/>
       <Card/>
     </div>
     <Dashboard/>
+    <Dialogs/>
     <tooltips.Tooltips/>
   </main>
+}
+
+view Header() {
+  <header>
+    <h1>"Make the Waves Meet"</h1>
+    <p class="breaths"><Icon name={icons.wind}/>{in_breaths(game.hunt.breaths)}</p>
+    <button class="ghost" aria-label="Floes" on.click={game.show(:floes)}>
+      <Icon name={icons.map}/><span class="wide-only">"Floes"</span>
+    </button>
+    <button
+      class="ghost icon"
+      aria-label="How to play"
+      data-tip="How to play"
+      on.click={game.show(:help)}
+    >
+      <Icon name={icons.circle_help}/>
+    </button>
+  </header>
 }

@@ -1,23 +1,27 @@
 // The card that hangs in the sky before and after a dive.
+import icons { Icon }
 import ./game
 import ./hints { hint_for }
 import ./replay
+import ./rules/floe { Floe }
+import ./rules/logbook { Score }
 import ./verdict { advice_for, describe_meeting, describe_tilt }
+import ./words { briefing_for, in_breaths }
 
 pub view Card() {
   match game.phase {
     :ready => <Briefing/>
     :diving => <p class="hint" role="status">{hint_for(game.hunt.dive, game.has_rings)}</p>
-    :reviewing => <Outcome/>
+    :reviewing => if game.score is some(score) { <Victory score={score}/> } else { <Defeat/> }
   }
 }
 
 view Briefing() {
+  live floe = game.hunt.dive.floe
+
   <section class="notice">
-    <h2>{game.hunt.dive.floe.title}</h2>
-    <p>
-      "Long waves outrun short ones. Send a slow wave, then a fast one to catch it at the floe."
-    </p>
+    <h2>{@floe.title}" "<small>"Floe {Int(@floe) + 1} of {Floe.all.size}"</small></h2>
+    <p>{briefing_for(@floe)}</p>
     <div class="row">
       <button class="primary" autofocus on.click={game.start_dive()}>"Dive"</button>
       <RingSwitch/>
@@ -25,24 +29,52 @@ view Briefing() {
   </section>
 }
 
-view Outcome() {
-  live sea = game.hunt.dive.sea
-  live floe = game.hunt.dive.floe
-  live is_won = game.hunt.dive.is_won()
-
+view Victory(score: Score) {
   <section class="notice">
-    <h2>
-      if @is_won { "The fish are hers!" } else { "The crate held on" }
-    </h2>
-    <p class="summary">
-      "{describe_meeting(replay.meeting, @sea, @floe)} {describe_tilt(game.hunt.dive)}"
-    </p>
-    if not @is_won { <p class="advice">{advice_for(@sea, @floe)}</p> }
+    <h2>"The fish are hers "<small>"in {in_breaths(score.breaths)}"</small></h2>
+    <Summary/>
+    <ul class="stars">
+      <Star label="Crate won" is_earned={true}/>
+      <Star label="Crests within 0.3 s" is_earned={score.is_tight}/>
+      <Star label="No rings" is_earned={score.is_unaided}/>
+    </ul>
+    <div class="row">
+      if game.hunt.dive.floe.next() is some(next) {
+        <button class="primary" autofocus on.click={game.choose(next)}>"Next floe"</button>
+      } else {
+        <button class="primary" autofocus on.click={game.show(:floes)}>"See your stars"</button>
+      }
+      <button on.click={game.start_dive()}>"Play again"</button>
+      <RingSwitch/>
+    </div>
+  </section>
+}
+
+view Star(label: Str, is_earned: Bool) {
+  <li class.earned={is_earned}>
+    <Icon name={icons.star}/>
+    if not is_earned { <span class="sr-only">"Not earned: "</span> }
+    {label}
+  </li>
+}
+
+view Defeat() {
+  <section class="notice">
+    <h2>"The crate held on"</h2>
+    <Summary/>
+    <p class="advice">{advice_for(game.hunt.dive.sea, game.hunt.dive.floe)}</p>
     <div class="row">
       <button class="primary" autofocus on.click={game.start_dive()}>"Dive again"</button>
       <RingSwitch/>
     </div>
   </section>
+}
+
+view Summary() {
+  <p class="summary">
+    {describe_meeting(replay.meeting, game.hunt.dive.sea, game.hunt.dive.floe)}
+    " {describe_tilt(game.hunt.dive)}"
+  </p>
 }
 
 // This is only offered between dives, so a dive has rings throughout or not at all.

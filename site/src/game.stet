@@ -1,18 +1,46 @@
 // The state of the game, and everything that changes it.
+import storage
 import ./replay
+import ./rules/floe { Floe }
 import ./rules/helm { Helm, Hold }
 import ./rules/hunt { Hunt }
+import ./rules/logbook { Logbook, Score, score_of }
 import ./rules/units { Millimeters, tick }
 
 pub type Phase = ready | diving | reviewing
 
+pub type Dialog = floes | help
+
+pub live logbook = storage.slot("logbook", Logbook {})
+
 pub var phase = Phase.ready
-pub var hunt = Hunt(:dawn)
+pub var hunt = Hunt(@logbook.value.first_unwon())
 pub var has_rings = true
 var helm = Helm()
 
+// What the last dive earned, if it was won.
+pub var score: Score? = none
+
+// The game is paused while a dialog is open.
+pub var open_dialog: Dialog? = none
+
 // The time that has passed, but doesn't yet make a whole tick.
 var spare_ms = 0.0
+
+// Another floe is another hunt. Choosing this one again changes nothing, so it can't hide a breath.
+pub fn choose(floe: Floe) {
+  @open_dialog = none
+  if floe == @hunt.dive.floe { return }
+  @hunt = Hunt(floe)
+  @phase = :ready
+}
+
+pub fn show(dialog: Dialog) {
+  @open_dialog = dialog
+  @helm.let_go_of_all()
+}
+
+pub fn close_dialog() { @open_dialog = none }
 
 pub fn start_dive() {
   if @phase == :diving { return }
@@ -31,6 +59,7 @@ pub fn skip_ahead() {
 }
 
 pub fn advance(elapsed_ms: F64) {
+  if @open_dialog is not none { return }
   if @phase == :reviewing { replay.advance(elapsed_ms) }
   @spare_ms += elapsed_ms
   while @spare_ms >= F64(tick) {
@@ -46,6 +75,9 @@ fn step() {
 }
 
 fn finish_dive() {
+  floe = @hunt.dive.floe
+  @score = score_of(@hunt, @has_rings)
+  if @score is some(score) { @logbook.change(it => it.record(floe, score)) }
   replay.open(@hunt.dive)
   @phase = :reviewing
 }

@@ -8,7 +8,7 @@ with test_tabs
 test "a set that's on time wins, and the replay stops where it met" {
   tab = open_game()
   win_first_floe(tab)
-  expect text_of(tab, "h2") == "The fish are hers!"
+  expect text_of(tab, "h2") == "The fish are hers in 1 breath"
 
   // The ripple and the roller add up to 1.25 m, and the grip is a slope of 0.3.
   expect text_of(tab, ".summary").starts_with("Two waves met at the floe, 1.3 m high.")

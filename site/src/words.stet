@@ -1,7 +1,10 @@
 // How the game's numbers are written.
+import ./rules/floe { Floe }
 import ./rules/units { Millimeters, Milliseconds, Slope }
 
-pub fn in_seconds(time: Milliseconds) -> Text { "{(F64(time) / 1_000.0).to_fixed(1)} s" }
+pub fn in_seconds(time: Milliseconds, places: Int = 1) -> Text {
+  "{(F64(time) / 1_000.0).to_fixed(places)} s"
+}
 
 pub fn in_meters(length: Millimeters, places: Int = 1) -> Text {
   "{(F64(length) / 1_000.0).to_fixed(places)} m"
@@ -9,4 +12,15 @@ pub fn in_meters(length: Millimeters, places: Int = 1) -> Text {
 
 pub fn in_degrees(slope: Slope) -> Text {
   "{(F64(slope.abs()) / 1_000.0).atan().to_degrees().to_fixed(0)}°"
+}
+
+pub fn in_breaths(count: Int) -> Text { count.with_noun("breath", "breaths") }
+
+pub table briefing_for(floe: Floe) -> Str {
+  :dawn   => "Long waves outrun short ones. Raise a slow wave near the surface, then go deeper and send a fast one to catch it at the floe."
+  :noon   => "This crate sits on rougher ice. Bring three waves in together."
+  :shelf  => "There's no deep water here. You have three slow waves, and little room for error."
+  :squall => "Nine seconds of air. There's no time for a ripple, so start deep and work fast."
+  :dusk   => "A wide floe hardly feels short waves. Use the three longest."
+  :aurora => "The crate is frozen on. It will take four or five waves, all at once."
 }

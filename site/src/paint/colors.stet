@@ -2,8 +2,8 @@
 import ../rules/floe { Floe }
 import ../rules/lane { Lane }
 
-pub table Light | zenith: Str | horizon: Str | peaks: Str | snow: Str | shallows: Str | deeps: Str
-    | sun_height: F64 {
+pub table Light | zenith: Literal | horizon: Literal | peaks: Str | snow: Str | shallows: Str
+    | deeps: Str | sun_height: F64 {
   dawn   | "#41629f" | "#ffd0b0" | "#8386b4" | "#ffe6dc" | "#2386a6" | "#0c2f4e" | 0.3
   noon   | "#2f7fd0" | "#d4efff" | "#6f9cc6" | "#ffffff" | "#1690b4" | "#093658" | 0.78
   haze   | "#4d9cb0" | "#f3f2d4" | "#7fabb0" | "#fbfff2" | "#1d9a9c" | "#0b3f4c" | 0.6

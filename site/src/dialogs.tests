@@ -1,0 +1,80 @@
+import test_tabs { css, wait }
+import ./helpers { hold_key, open_game, raise_ripple, text_of, win_first_floe }
+
+with test_tabs
+
+test "a win is scored, and is still there after a reload" {
+  tab = open_game()
+  tab.click("Dive")
+  tab.click("Surface")
+  tab.click("Skip ahead")
+  win_first_floe(tab)
+  expect text_of(tab, "h2") == "The fish are hers in 2 breaths"
+  expect tab.texts(css("li.earned")) == ["Crate won", "Crests within 0.3 s"]
+
+  // Turning the rings off afterward earns nothing.
+  tab.click("Timing rings")
+  expect tab.count(css("li.earned")) == 2
+
+  tab.reload()
+  expect text_of(tab, "h2") == "Rough ice Floe 2 of 6"
+  tab.click("Floes")
+  expect tab.texts(css(".best")) == ["2 breaths", "", "", "", "", ""]
+  expect tab.count(css(".best .earned")) == 2
+}
+
+test "a win without rings earns the third star, and the next floe is a new hunt" {
+  tab = open_game()
+  tab.click("Timing rings")
+  tab.focus("Dive")
+  win_first_floe(tab)
+  expect tab.count(css("li.earned")) == 3
+  tab.click("Next floe")
+  expect text_of(tab, "h2") == "Rough ice Floe 2 of 6" and text_of(tab, ".breaths") == "0 breaths"
+  expect text_of(tab, ".air span") == "26.0 s"
+}
+
+test "the list gives each floe's grip and air, and the shallows have no deep lanes" {
+  tab = open_game()
+  tab.click("Floes")
+  expect tab.texts(css(".floes small")) == [
+    "Grip 17° · Air 30 s", "Grip 24° · Air 26 s", "Grip 27° · Air 24 s", "Grip 26° · Air 9 s",
+    "Grip 21° · Air 24 s", "Grip 39° · Air 24 s",
+  ]
+
+  tab.click(css(".floes b", text: "The shallows"))
+  expect tab.texts(css(".absent b")) == ["Surge", "Swell"]
+}
+
+test "a dialog pauses the dive, and choosing the same floe carries on with it" {
+  tab = open_game()
+  raise_ripple(tab)
+  tab.click("Floes")
+  wait(2s)
+  tab.click(css(".floes b", text: "First light"))
+  expect text_of(tab, ".air span") == "27.7 s" and tab.count(css(".raised")) == 1
+
+  // The focus is back on the Floes button, but Space still pushes.
+  tab.press("down")
+  wait(1s)
+  hold_key(tab, "space", 300ms)
+  expect tab.count(css(".raised")) == 2 and tab.count(css("dialog")) == 0
+}
+
+test "a key that's let go behind a dialog doesn't stay held" {
+  tab = open_game()
+  tab.click("Dive")
+  tab.key_down("right")
+  tab.click("How to play")
+  tab.key_up("right")
+  tab.press("escape")
+  wait(2s)
+  expect tab.texts(css(".waves p"))[0] == "Takes 15.7 s"
+}
+
+test "a logbook that can't be read starts again from the first floe" {
+  tab = open_game()
+  tab.store(:local, "logbook", "not json")
+  tab.reload()
+  expect text_of(tab, "h2") == "First light Floe 1 of 6"
+}
