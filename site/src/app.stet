@@ -25,7 +25,10 @@ view Page() {
 view Header() {
   <header>
     <h1>"Make the Waves Meet"</h1>
-    <p class="breaths"><Icon name={icons.wind}/>{in_breaths(game.hunt.breaths)}</p>
+    <p class="breaths">
+      <Icon name={icons.wind}/>
+      if game.is_demo { "Demo" } else { {in_breaths(game.hunt.breaths)} }
+    </p>
     <button class="ghost" aria-label="Floes" on.click={game.show(:floes)}>
       <Icon name={icons.map}/><span class="wide-only">"Floes"</span>
     </button>

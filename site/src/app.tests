@@ -66,3 +66,34 @@ test "a pointer that's still in the sky after pressing Dive doesn't waste the br
   wait(2s)
   expect text_of(tab, ".breaths") == "0 breaths" and is_orca_at(tab, 24.0, 4.2)
 }
+
+test "Show me plays a winning dive, which costs no breath and earns no star" {
+  tab = open_game()
+  tab.click("Dive")
+  tab.click("Surface")
+  tab.click("Skip ahead")
+  tab.click("Show me")
+
+  // The player's keys do nothing to it.
+  tab.press("up")
+  wait(6s)
+  expect tab.texts(css(".raised b")) == ["Ripple", "Surge"] and text_of(tab, ".breaths") == "Demo"
+  tab.click("Skip ahead")
+  expect text_of(tab, ".summary").starts_with("Two waves met at the floe, 1.5 m high.")
+
+  tab.click("Dive")
+  expect text_of(tab, ".breaths") == "1 breath" and tab.count(css(".raised")) == 0
+  tab.click("Floes")
+  expect tab.count(css(".best .earned")) == 0
+}
+
+test "choosing another floe in the middle of a demo ends it" {
+  tab = open_game()
+  tab.click("Show me")
+  wait(1s)
+  tab.click("Floes")
+  tab.click(css(".floes b", text: "Short of breath"))
+  tab.click("Dive")
+  wait(1s)
+  expect text_of(tab, ".air span") == "8.0 s" and text_of(tab, ".breaths") == "0 breaths"
+}

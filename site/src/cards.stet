@@ -11,7 +11,8 @@ import ./words { briefing_for, in_breaths }
 pub view Card() {
   match game.phase {
     :ready => <Briefing/>
-    :diving => <p class="hint" role="status">{hint_for(game.hunt.dive, game.has_rings)}</p>
+    :diving => <p class="hint" role="status">{hint_for(game.hunt.dive, game.shows_rings)}</p>
+    :reviewing if game.is_demo => <YourTurn/>
     :reviewing => if game.score is some(score) { <Victory score={score}/> } else { <Defeat/> }
   }
 }
@@ -24,6 +25,7 @@ view Briefing() {
     <p>{briefing_for(@floe)}</p>
     <div class="row">
       <button class="primary" autofocus on.click={game.start_dive()}>"Dive"</button>
+      <button on.click={game.start_demo()}>"Show me"</button>
       <RingSwitch/>
     </div>
   </section>
@@ -65,6 +67,18 @@ view Defeat() {
     <p class="advice">{advice_for(game.hunt.dive.sea, game.hunt.dive.floe)}</p>
     <div class="row">
       <button class="primary" autofocus on.click={game.start_dive()}>"Dive again"</button>
+      <button on.click={game.start_demo()}>"Show me"</button>
+      <RingSwitch/>
+    </div>
+  </section>
+}
+
+view YourTurn() {
+  <section class="notice">
+    <h2>"Your turn"</h2>
+    <Summary/>
+    <div class="row">
+      <button class="primary" autofocus on.click={game.start_dive()}>"Dive"</button>
       <RingSwitch/>
     </div>
   </section>

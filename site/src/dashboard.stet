@@ -52,7 +52,7 @@ view AirGauge() {
 }
 
 view DiveControls() {
-  if game.hunt.dive.activity == :watching {
+  if game.can_skip {
     <button on.click={game.skip_ahead()}>"Skip ahead"</button>
   } else {
     <button on.click={game.come_up()}>"Surface"</button>

@@ -1,6 +1,7 @@
 // The state of the game, and everything that changes it.
 import storage
 import ./replay
+import ./rules/coach { plan_for }
 import ./rules/floe { Floe }
 import ./rules/helm { Helm, Hold }
 import ./rules/hunt { Hunt }
@@ -16,7 +17,15 @@ pub live logbook = storage.slot("logbook", Logbook {})
 pub var phase = Phase.ready
 pub var hunt = Hunt(@logbook.value.first_unwon())
 pub var has_rings = true
+pub live shows_rings = @has_rings or @is_demo
 var helm = Helm()
+
+// While the coach shows how it's done, the player's own hunt waits here.
+var set_aside: Hunt? = none
+pub live is_demo = @set_aside is not none
+
+// Whether the player has nothing more to do in this dive.
+pub live can_skip = @phase == :diving and (@is_demo or @hunt.dive.activity == :watching)
 
 // What the last dive earned, if it was won.
 pub var score: Score? = none
@@ -31,6 +40,7 @@ var spare_ms = 0.0
 pub fn choose(floe: Floe) {
   @open_dialog = none
   if floe == @hunt.dive.floe { return }
+  @set_aside = none
   @hunt = Hunt(floe)
   @phase = :ready
 }
@@ -44,8 +54,16 @@ pub fn close_dialog() { @open_dialog = none }
 
 pub fn start_dive() {
   if @phase == :diving { return }
+  if @set_aside.take() is some(own) { @hunt = own }
   if @hunt.dive.is_won() { @hunt = Hunt(@hunt.dive.floe) } else { @hunt.dive_again() }
   @helm = Helm()
+  @phase = :diving
+}
+
+pub fn start_demo() {
+  if @phase == :diving { return }
+  if not @is_demo { @set_aside = @hunt }
+  @hunt = Hunt(@hunt.dive.floe)
   @phase = :diving
 }
 
@@ -53,9 +71,9 @@ pub fn set_rings(is_on: Bool) { @has_rings = is_on }
 
 pub fn come_up() { @hunt.come_up() }
 
-// Plays out the rest of a dive at once, when she has nothing more to do in it.
+// Plays out the rest of a dive at once.
 pub fn skip_ahead() {
-  while @phase == :diving and @hunt.dive.activity == :watching { step() }
+  while @can_skip { step() }
 }
 
 pub fn advance(elapsed_ms: F64) {
@@ -69,14 +87,19 @@ pub fn advance(elapsed_ms: F64) {
 }
 
 fn step() {
-  controls = @helm.controls(@hunt.dive)
+  controls = if @is_demo {
+    plan_for(@hunt.dive.floe).controls(@hunt.dive)
+  } else {
+    @helm.controls(@hunt.dive)
+  }
+
   @hunt.step(controls)
   if @hunt.dive.is_over() { finish_dive() }
 }
 
 fn finish_dive() {
   floe = @hunt.dive.floe
-  @score = score_of(@hunt, @has_rings)
+  @score = if @is_demo { none } else { score_of(@hunt, @has_rings) }
   if @score is some(score) { @logbook.change(it => it.record(floe, score)) }
   replay.open(@hunt.dive)
   @phase = :reviewing

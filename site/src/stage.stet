@@ -51,7 +51,7 @@ fn paint(canvas: HTMLCanvasElement, pen: CanvasRenderingContext2D, clock: F64) {
     paint_replay(pen, Camera(width, height), dive, replay.meeting, replay.time, seconds)
   } else {
     camera = Camera(width, height, zoom: if is_calm { 0.0 } else { zoom_for(dive) })
-    paint_dive(pen, camera, dive, game.has_rings, seconds)
+    paint_dive(pen, camera, dive, game.shows_rings, seconds)
   }
 }
 
