@@ -9,6 +9,8 @@
 }
 
 body { background: var(--abyss) }
+button:not(.primary, .ghost, .plain) { background: #1d4058 }
+button:not(.primary, .ghost, .plain):hover { background: #295572 }
 
 main {
   display: grid;
@@ -41,6 +43,7 @@ canvas { position: absolute; width: 100%; height: 100%; touch-action: none }
 }
 .notice h2 { margin: 0; font-size: 1.45rem }
 .notice p { margin: 0; line-height: 1.4; color: #d0e4ef }
+.notice .primary { padding-inline: 20px; font-weight: 600 }
 .notice .row { --gap: 8px; margin-top: 4px }
 
 /* The strip below the sea. */
@@ -118,7 +121,7 @@ svg.earned, .earned svg { fill: currentColor }
 
 dialog { width: min(36rem, 100% - 24px); max-width: none; background: #0b2336 }
 .floes { display: grid; grid-template-columns: repeat(auto-fit, minmax(9rem, 1fr)); gap: 10px }
-.floes button { display: grid; gap: 2px; padding: 0 12px 10px; overflow: hidden; border-radius: 10px; background: var(--abyss); text-align: left }
+.floes button { display: grid; grid-template-columns: 1fr; gap: 2px; padding: 0 12px 10px; overflow: hidden; border-radius: 10px; background: var(--abyss); text-align: left }
 .floes button::before { content: ""; height: 44px; margin: 0 -12px 6px; background: linear-gradient(var(--zenith), var(--horizon)) }
 .floes button:hover { background: #12354f }
 .floes [aria-current="true"] { box-shadow: 0 0 0 2px var(--primary) }

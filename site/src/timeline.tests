@@ -1,7 +1,9 @@
-import test_tabs { css, wait }
+import test_tabs { BrowserTab, css, wait }
 import ./helpers {
   is_colored, open_game, pixel, raise_ripple, send_roller, text_of, win_first_floe,
 }
+
+import ./rules/floe { Floe }
 
 with test_tabs
 
@@ -13,7 +15,7 @@ test "a set that's on time wins, and the replay stops where it met" {
   // The ripple and the roller add up to 1.25 m, and the grip is a slope of 0.3.
   expect text_of(tab, ".summary").starts_with("Two waves met at the floe, 1.3 m high.")
   expect text_of(tab, ".summary").ends_with("and the crate slips past 17°.")
-  expect tab.texts(css(".raised p")) == ["Set the time", "On time"]
+  expect tab.texts(css(".raised p")) == ["First wave", "On time"]
 
   // The roller starts at 20.06 m, and 20.06 + 4.504 (t - 5.2) = 24 + 3.06 (t - 1) when t is 16.8.
   wait(4s)
@@ -28,7 +30,7 @@ test "a late roller loses, and the page says how late it was" {
   expect text_of(tab, ".summary")
     == "The waves never met. The ice tilted 16°, and the crate slips past 17°."
   expect text_of(tab, ".advice") == "Start the roller sooner, or farther right."
-  expect tab.texts(css(".raised p")) == ["Set the time", "3.0 s late"]
+  expect tab.texts(css(".raised p")) == ["First wave", "3.0 s late"]
   expect not tab.is_visible("Go to the meeting")
 }
 
@@ -71,4 +73,22 @@ test "the replay can be paused, dragged and played again, and takes no breath" {
   wait(500ms)
   expect text_of(tab, ".readout span") == "0.5 s | Tilt 0°"
   expect text_of(tab, ".breaths") == "1 breath"
+}
+
+test "the demo meets at every floe, and its replay can be drawn from start to end" {
+  tab = open_game()
+  tab.click("Floes")
+  tab.click(css(".floes b", text: each(Floe.all).title))
+  tab.click("Show me")
+  tab.click("Skip ahead")
+  for time in 0..25_000 by 3_100 {
+    tab.type("Replay time", "{min(time, last_time(tab))}")
+    wait(100ms)
+  }
+
+  expect text_of(tab, ".summary").contains("waves met at the floe")
+}
+
+fn last_time(tab: BrowserTab) -> Int {
+  tab.attribute("Replay time", "max")?.to_int() else panic("the slider has no end")
 }

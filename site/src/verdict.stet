@@ -60,7 +60,7 @@ pub fn advice_for(sea: Sea, floe: Floe) -> Text {
 pub fn result_for(sea: Sea, floe: Floe, lane: Lane) -> Text {
   if not floe.has_lane(lane) { return "Too shallow" }
   wave = sea.wave_in(lane) else return "Not used"
-  if wave == sea.waves[0] { return "Set the time" }
+  if wave == sea.waves[0] { return "First wave" }
   lag = lag_of(wave, sea)
   if lag.abs() <= 50 { return "On time" }
   "{in_seconds(lag.abs())} {if lag < 0 { "early" } else { "late" }}"

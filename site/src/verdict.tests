@@ -42,12 +42,12 @@ expect told(Sea.calm()) == [
 
 expect told(sea_of([(:swell, 0, 0)])) == [
   "Her wave had no other to meet.",
-  "Set the time",
+  "First wave",
   "Follow a slow wave with a faster one from a deeper lane.",
 ]
 
 expect told(sea_of([(:swell, 20_000, 0), (:chop, 20_000, 3_000)]))
-  == ["The waves never met.", "Set the time", "Start the chop sooner, or farther right."]
+  == ["The waves never met.", "First wave", "Start the chop sooner, or farther right."]
 
 test "a wave that was let go too soon is named" {
   var sea = sea_of([(:ripple, 24_000, 0)])

@@ -9,7 +9,7 @@ pub table Light | zenith: Literal | horizon: Literal | peaks: Str | snow: Str | 
   haze   | "#4d9cb0" | "#f3f2d4" | "#7fabb0" | "#fbfff2" | "#1d9a9c" | "#0b3f4c" | 0.6
   squall | "#3a4658" | "#aab8c4" | "#66778b" | "#dbe4ec" | "#356f84" | "#101f30" | 0.55
   dusk   | "#352a66" | "#ff9a70" | "#6a4a82" | "#ffc2b0" | "#35689a" | "#141c44" | 0.2
-  night  | "#040a20" | "#1c4660" | "#17304c" | "#7fa9c4" | "#15587a" | "#06152c" | 0.74
+  night  | "#040a20" | "#1c4660" | "#091a30" | "#7fa9c4" | "#15587a" | "#06152c" | 0.74
 }
 
 pub table light_at(floe: Floe) -> Light {

@@ -8,7 +8,7 @@ import ../rules/timing { is_on_time, ring_place }
 import ../rules/wave { Wave, full_push }
 import ./camera { Camera }
 import ./colors { color_of }
-import ./shapes { Pen, fill_circle, fill_polygon, stroke_dashed, write }
+import ./shapes { Pen, fill_circle, fill_polygon, stroke_dashed, stroke_line, write }
 import ./whale { orca_point }
 
 pub fn paint_lanes(pen: Pen, camera: Camera, dive: Dive) {
@@ -93,4 +93,26 @@ pub fn paint_push_dial(pen: Pen, camera: Camera, dive: Dive) {
     pen.line_width = 4
     pen.stroke()
   }
+}
+
+// A needle above the floe shows its tilt. The pale part of the dial is where the crate holds.
+pub fn paint_tilt_dial(pen: Pen, camera: Camera, dive: Dive) {
+  radius = 34.0
+  (x, y) = (camera.x_of(floe_place), max(radius + 64.0, camera.y_of_height(6_200) - 14.0))
+  tilt = dive.tilt_at(dive.now)
+  grip = (F64(dive.floe.grip) / 1_000.0).atan()
+  for (half, color, width) in [(1.15, "#06172699", 11), (1.1, "#ff7a6b", 5), (grip, "#d9f3fb", 5)] {
+    pen.begin_path()
+    pen.arc(x, y, radius, -pi / 2.0 - half, -pi / 2.0 + half)
+    pen.stroke_style = color
+    pen.line_width = width
+    pen.line_cap = if width > 5 { :round } else { :butt }
+    pen.stroke()
+  }
+
+  pen.line_cap = :round
+  angle = (-F64(tilt) / 1_000.0).atan()
+  needle = [18.0, radius + 7.0].map(reach => (x + reach * angle.sin(), y - reach * angle.cos()))
+  stroke_line(pen, needle, "#061726", 6.0)
+  stroke_line(pen, needle, if tilt.abs() > dive.floe.grip { "#ff7a6b" } else { "#ffffff" }, 3.0)
 }

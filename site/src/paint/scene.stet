@@ -5,7 +5,8 @@ import ../rules/review { Meeting }
 import ../rules/units { Time }
 import ./camera { Camera }
 import ./colors { light_at }
-import ./guides { paint_lanes, paint_push_dial, paint_rings, paint_tags }
+import ./effects { paint_effects }
+import ./guides { paint_lanes, paint_push_dial, paint_rings, paint_tags, paint_tilt_dial }
 import ./ice { paint_crate, paint_floe }
 import ./layers { dim_the_depths, paint_layers, paint_meeting }
 import ./shapes { Pen, Point }
@@ -23,6 +24,7 @@ pub fn paint_dive(pen: Pen, camera: Camera, dive: Dive, has_rings: Bool, seconds
   paint_waterline(pen, camera, dive.floe, surface)
   if has_rings { paint_rings(pen, camera, dive) }
   paint_push_dial(pen, camera, dive)
+  if dive.activity == :watching { paint_tilt_dial(pen, camera, dive) }
 }
 
 pub fn paint_replay(
@@ -53,4 +55,5 @@ fn paint_figures(pen: Pen, camera: Camera, dive: Dive, time: Time, seconds: F64)
   paint_floe(pen, camera, dive, time)
   paint_crate(pen, camera, dive, time)
   paint_orca(pen, camera, dive, time, seconds)
+  paint_effects(pen, camera, dive, time)
 }

@@ -2,7 +2,7 @@
 import browser
 import ../rules/dive { Dive }
 import ../rules/orca { Orca }
-import ../rules/units { Time }
+import ../rules/units { Millimeters, Time }
 import ./camera { Camera }
 import ./shapes { Pen, Point, fill_blob, fill_circle, trace_blob }
 
@@ -36,22 +36,33 @@ const eye_patch: List<Point> = [(2.6, -0.2), (2.3, -0.46), (1.5, -0.52), (1.5, -
 
 // Where she's drawn. Near the surface she rises and falls with the waves.
 pub fn orca_point(camera: Camera, dive: Dive, orca: Orca, time: Time) -> Point {
-  lift = F64(dive.sea.height_at(orca.x, time)) * (-F64(orca.depth) / 5_000.0).exp()
+  lift = lift_at(dive, orca.x, orca.depth, time)
   (camera.x_of(orca.x), camera.y_of_depth(orca.depth) - (lift - 250.0) * camera.up)
+}
+
+fn lift_at(dive: Dive, place: Millimeters, depth: Millimeters, time: Time) -> F64 {
+  F64(dive.sea.height_at(place, time)) * (-F64(depth) / 5_000.0).exp()
+}
+
+// She points the way that she's swimming, and lies along the wave that's lifting her.
+fn pitch_of(dive: Dive, orca: Orca, time: Time) -> F64 {
+  nose = orca.x + orca.facing * 3
+  tail = orca.x - orca.facing * 3
+  rise = lift_at(dive, nose, orca.depth, time) - lift_at(dive, tail, orca.depth, time)
+  F64(orca.speed_down).atan2(F64(orca.speed_right.abs()) + 6_000.0) - rise.atan2(6_000.0)
 }
 
 pub fn paint_orca(pen: Pen, camera: Camera, dive: Dive, time: Time, seconds: F64) {
   orca = dive.frame_at(time).orca
   (x, y) = orca_point(camera, dive, orca, time)
   facing = (F64(orca.facing) / 1_000.0 * 1.57).sin()
-  pitch = F64(orca.speed_down).atan2(F64(orca.speed_right.abs()) + 6_000.0)
   beat = F64(orca.strokes) / 1_000.0 + seconds * 0.8
   pen.save()
   pen.translate(x, y)
 
   // Halfway through a turn she's seen end on, and is still as wide as her body.
   pen.scale(camera.meter() * max(facing.abs(), 0.25).copysign(facing), camera.meter())
-  pen.rotate(pitch + 0.025 * beat.cos())
+  pen.rotate(pitch_of(dive, orca, time) + 0.025 * beat.cos())
   paint_body(pen, beat)
   pen.restore()
 }

@@ -31,6 +31,6 @@ pub fn Plan.controls(self, dive: Dive, lag: Millimeters = 0) -> Controls {
 
   // She trails a moving point by a third of a second, so she aims that far ahead of a ring.
   lead = if ring is none { 0 } else { lane.speed() / 3 }
-  is_there = dive.open_lane() == lane and (orca.x - goal).abs() < 300
+  is_there = dive.open_lane() == lane and (orca.x - goal).abs() < 150
   Controls { x: goal + lead, depth: lane.middle(), is_pushing: is_there }
 }
