@@ -6,6 +6,7 @@ import ./dashboard { Dashboard }
 import ./dialogs { Dialogs }
 import ./game
 import ./keys
+import ./sound
 import ./stage { Stage }
 import ./words { in_breaths }
 
@@ -23,6 +24,8 @@ view Page() {
 }
 
 view Header() {
+  live sound_label = if sound.is_on { "Turn sound off" } else { "Turn sound on" }
+
   <header>
     <h1>"Make the Waves Meet"</h1>
     <p class="breaths">
@@ -31,6 +34,14 @@ view Header() {
     </p>
     <button class="ghost" aria-label="Floes" on.click={game.show(:floes)}>
       <Icon name={icons.map}/><span class="wide-only">"Floes"</span>
+    </button>
+    <button
+      class="ghost icon"
+      aria-label={@sound_label}
+      data-tip={@sound_label}
+      on.click={sound.toggle()}
+    >
+      <Icon name={if sound.is_on { icons.volume_2 } else { icons.volume_x }}/>
     </button>
     <button
       class="ghost icon"

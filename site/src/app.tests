@@ -97,3 +97,11 @@ test "choosing another floe in the middle of a demo ends it" {
   wait(1s)
   expect text_of(tab, ".air span") == "8.0 s" and text_of(tab, ".breaths") == "0 breaths"
 }
+
+test "the sound stays off after a reload" {
+  tab = open_game()
+  tab.click("Turn sound off")
+  tab.reload()
+  tab.click("Turn sound on")
+  expect tab.is_visible("Turn sound off")
+}

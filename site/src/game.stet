@@ -2,11 +2,13 @@
 import storage
 import ./replay
 import ./rules/coach { plan_for }
+import ./rules/cues { cues_between }
 import ./rules/floe { Floe }
 import ./rules/helm { Helm, Hold }
 import ./rules/hunt { Hunt }
 import ./rules/logbook { Logbook, Score, score_of }
-import ./rules/units { Millimeters, tick }
+import ./rules/units { Millimeters, Time, tick }
+import ./sound
 
 pub type Phase = ready | diving | reviewing
 
@@ -54,6 +56,7 @@ pub fn close_dialog() { @open_dialog = none }
 
 pub fn start_dive() {
   if @phase == :diving { return }
+  sound.wake()
   if @set_aside.take() is some(own) { @hunt = own }
   if @hunt.dive.is_won() { @hunt = Hunt(@hunt.dive.floe) } else { @hunt.dive_again() }
   @helm = Helm()
@@ -62,6 +65,7 @@ pub fn start_dive() {
 
 pub fn start_demo() {
   if @phase == :diving { return }
+  sound.wake()
   if not @is_demo { @set_aside = @hunt }
   @hunt = Hunt(@hunt.dive.floe)
   @phase = :diving
@@ -76,13 +80,28 @@ pub fn skip_ahead() {
   while @can_skip { step() }
 }
 
+// The moment of the dive that's on the screen.
+fn shown_time() -> Time {
+  if @phase == :reviewing { replay.time } else { @hunt.dive.now }
+}
+
 pub fn advance(elapsed_ms: F64) {
   if @open_dialog is not none { return }
-  if @phase == :reviewing { replay.advance(elapsed_ms) }
+  before = shown_time()
+  match @phase {
+    :ready => return
+    :diving => play_for(elapsed_ms)
+    :reviewing => replay.advance(elapsed_ms)
+  }
+
+  for cue in cues_between(@hunt.dive, before, shown_time()) { sound.play(cue) }
+}
+
+fn play_for(elapsed_ms: F64) {
   @spare_ms += elapsed_ms
-  while @spare_ms >= F64(tick) {
+  while @spare_ms >= F64(tick) and @phase == :diving {
     @spare_ms -= F64(tick)
-    if @phase == :diving { step() }
+    step()
   }
 }
 
@@ -102,6 +121,7 @@ fn finish_dive() {
   @score = if @is_demo { none } else { score_of(@hunt, @has_rings) }
   if @score is some(score) { @logbook.change(it => it.record(floe, score)) }
   replay.open(@hunt.dive)
+  @spare_ms = 0.0
   @phase = :reviewing
 }
 
