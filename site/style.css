@@ -46,6 +46,10 @@ canvas { position: absolute; width: 100%; height: 100%; touch-action: none }
 .notice .primary { padding-inline: 20px; font-weight: 600 }
 .notice .row { --gap: 8px; margin-top: 4px }
 
+.notice .how { color: #9db8c8 }
+.by-touch { display: none }
+@media (pointer: coarse) { .by-touch { display: inline } .by-mouse { display: none } }
+
 /* The strip below the sea. */
 main > footer { display: grid; gap: 8px; padding: 4px 16px 12px }
 .controls { display: flex; align-items: center; gap: 10px; height: 46px }
@@ -131,3 +135,33 @@ dialog { width: min(36rem, 100% - 24px); max-width: none; background: #0b2336 }
 .inputs { display: grid; grid-template-columns: auto 1fr; gap: 4px 14px; margin: 0 }
 .inputs dt { font-weight: 600 }
 .inputs dd { margin: 0 }
+
+/* A phone held upright. */
+@media (max-width: 760px) {
+  main > header { gap: 0; padding: 4px 4px 4px 10px }
+  h1 { font-size: 1rem; white-space: normal; line-height: 1.1 }
+  main > footer { padding: 4px 8px 8px }
+  .notice { top: 8px; left: 8px; gap: 5px; width: min(31rem, 100% - 16px); padding: 8px 12px 10px; font-size: 0.9rem }
+  .notice h2 { font-size: 1.15rem }
+  .notice .row { --gap: 6px; margin-top: 0 }
+  .notice .row button { padding-inline: 10px }
+  .stars { gap: 0 10px }
+  .hint { top: 10px; font-size: 1rem }
+  .waves { gap: 4px }
+  .waves li { display: block; padding: 4px 0; font-size: min(0.8rem, 2.7vw); text-align: center }
+  .waves small { display: grid; font-size: inherit }
+}
+
+/* A phone on its side has no height to spare, so everything is made smaller. */
+@media (max-height: 520px) {
+  main { grid-template-rows: auto minmax(160px, 1fr) auto }
+  main > header { padding-block: 0 }
+  main > footer { gap: 2px; padding-block: 2px 4px }
+  .notice { top: 6px; left: 6px; gap: 3px; width: min(29rem, 56%); padding: 6px 10px 8px; font-size: 0.85rem }
+  .notice h2 { font-size: 1.05rem }
+  .notice .row { margin-top: 0 }
+  .hint { top: 6px; padding-block: 4px; font-size: 0.95rem }
+  .waves li { padding: 2px 6px; font-size: 0.78rem }
+  .waves small { display: none }
+  .waves p { width: auto }
+}

@@ -23,6 +23,12 @@ view Briefing() {
   <section class="notice">
     <h2>{@floe.title}" "<small>"Floe {Int(@floe) + 1} of {Floe.all.size}"</small></h2>
     <p>{briefing_for(@floe)}</p>
+    <p class="how">
+      <span class="by-mouse">
+        "Point or use the arrows to swim. Hold a click or Space to push."
+      </span>
+      <span class="by-touch">"Touch the sea to swim. Hold the blue button to push."</span>
+    </p>
     <div class="row">
       <button class="primary" autofocus on.click={game.start_dive()}>"Dive"</button>
       <button on.click={game.start_demo()}>"Show me"</button>

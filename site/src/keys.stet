@@ -21,5 +21,8 @@ pub fn press(event: KeyEvent) {
 }
 
 pub fn release(event: KeyEvent) {
-  if hold_for(event.code) is some(held) { game.let_go(held) }
+  game.let_go(hold_for(event.code) else return)
+
+  // Some browsers press the focused button when Space comes up.
+  if game.phase == :diving and game.open_dialog is none { event.prevent_default() }
 }

@@ -17,7 +17,7 @@ pub fn in_degrees(slope: Slope) -> Text {
 pub fn in_breaths(count: Int) -> Text { count.with_noun("breath", "breaths") }
 
 pub table briefing_for(floe: Floe) -> Str {
-  :dawn   => "Long waves outrun short ones. Raise a slow wave near the surface, then go deeper and send a fast one to catch it at the floe."
+  :dawn   => "Rock that crate of fish off the ice, on one breath. Long waves outrun short ones, so raise a slow wave up high, then go deep and send a fast one after it."
   :noon   => "This crate sits on rougher ice. Bring three waves in together."
   :shelf  => "There's no deep water here. You have three slow waves, and little room for error."
   :squall => "Nine seconds of air. There's no time for a ripple, so start deep and work fast."

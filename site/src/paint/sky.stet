@@ -89,13 +89,11 @@ fn paint_range(pen: Pen, camera: Camera, light: Light, horizon: F64, range: Int)
   spacing = if range == 1 { 170.0 } else { 110.0 }
   tallest = min(camera.waterline * 0.4, 110.0) / F64(range)
   shift = camera.left * 0.0008 * F64(range)
-  pen.global_alpha = if range == 1 { 0.55 } else { 0.9 }
+  haze = if range == 1 { "77" } else { "18" }
   for i in -1..(camera.width / spacing).to_int_clamped(0, 100) + 3 {
     x = (F64(i) + scatter(i, range) * 0.7) * spacing - shift
-    paint_peak(pen, light, (x, horizon), tallest * (0.3 + 0.7 * scatter(i, range + 20)))
+    paint_peak(pen, light, (x, horizon), tallest * (0.3 + 0.7 * scatter(i, range + 20)), haze)
   }
-
-  pen.global_alpha = 1
 }
 
 const peak: List<Point> = [
@@ -106,10 +104,13 @@ const snowfield: List<Point> = [
   (0.0, 1.0), (0.7, 0.5), (1.0, 0.45), (1.5, 0.2), (0.6, 0.3), (0.3, 0.15), (0.15, 0.55),
 ]
 
-fn paint_peak(pen: Pen, light: Light, foot: Point, height: F64) {
+// `haze` is the opacity of the air in front of it, as two hex digits.
+fn paint_peak(pen: Pen, light: Light, foot: Point, height: F64, haze: Str) {
   (x, y) = foot
-  fill_polygon(pen, peak.map(((dx, dy)) => (x + dx * height, y - dy * height)), light.peaks)
+  outline = peak.map(((dx, dy)) => (x + dx * height, y - dy * height))
+  fill_polygon(pen, outline, light.peaks)
   fill_polygon(pen, snowfield.map(((dx, dy)) => (x + dx * height, y - dy * height)), light.snow)
+  fill_polygon(pen, outline, "{light.horizon}{haze}")
 }
 
 fn paint_snow(pen: Pen, camera: Camera, flakes: Int, seconds: F64) {
