@@ -132,9 +132,18 @@ dialog { width: min(36rem, 100% - 24px); max-width: none; background: #0b2336 }
 .floes small, .floes .best { color: #9db8c8 }
 .floes .best { display: flex; justify-content: space-between; gap: 6px; white-space: nowrap }
 .steps { display: grid; gap: 6px; margin: 0 }
-.inputs { display: grid; grid-template-columns: auto 1fr; gap: 4px 14px; margin: 0 }
+.inputs { display: grid; grid-template-columns: auto 1fr; align-items: baseline; gap: 4px 14px; margin: 16px 0; padding: 12px 14px; border-radius: 10px; background: var(--abyss) }
 .inputs dt { font-weight: 600 }
 .inputs dd { margin: 0 }
+
+/* A laptop has little sky, so the buttons go beside the words, and the card clears the waves. */
+@media (min-width: 1000px) and (max-height: 820px) {
+  .notice { grid-template-columns: 1fr 13.5rem; gap: 6px 20px; width: min(48rem, 64%) }
+  .notice > * { grid-column: 1 }
+  .notice .row { grid-area: 1 / 2 / span 3; align-self: center; margin: 0 }
+  .notice .row button { flex: 1; padding-inline: 8px }
+  .notice .switch { justify-content: center; width: 100%; margin: 4px 0 0 }
+}
 
 /* A phone held upright. */
 @media (max-width: 760px) {

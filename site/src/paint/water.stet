@@ -3,7 +3,7 @@ import browser
 import ../rules/floe { Floe }
 import ../rules/sea { Sea }
 import ../rules/units { Time }
-import ./camera { Camera }
+import ./camera { Camera, mix }
 import ./colors { Light, light_at }
 import ./shapes { Pen, Point, fill_blob, fill_circle, scatter, shade, stroke_line, trace_line }
 
@@ -85,9 +85,9 @@ fn paint_seabed(pen: Pen, camera: Camera, floe: Floe, seconds: F64) {
     if scatter(i, 15) > 0.4 { paint_kelp(pen, camera, foot, i, seconds) }
   }
 
-  // The second layer of rock is nearer, and so lower and darker.
-  for layer, color in ["#0a2438", "#061726"] {
-    floor = bed + F64(layer) * 900.0 * camera.down
+  // Each layer of rock is nearer than the last, and so lower and darker.
+  for layer, color in ["#0d2e44", "#0a2236", "#061726"] {
+    floor = mix(bed, camera.y_of_depth(22_200), F64(layer) * 0.4)
     ridge = List.filled_by(
       40,
       i => (
