@@ -63,3 +63,18 @@ test "a push near the floe raises nothing, and the hint says why" {
   expect text_of(tab, ".hint") == "There's no room for a run here. Swim back to the left."
   expect tab.count(css(".raised")) == 0
 }
+
+test "she comes up by herself when her air runs out, and that's one breath" {
+  tab = open_game()
+  tab.click("Floes")
+  tab.click(css(".floes b", text: "Short of breath"))
+  tab.click("Dive")
+  point_to(tab, 20.0, 18.6)
+  wait(8s)
+  expect text_of(tab, ".hint") == "Nothing can catch a wave from this deep. Start higher up."
+  wait(1_500ms)
+  expect text_of(tab, ".hint") == "Out of air!" and text_of(tab, ".air span") == "0.0 s"
+  hold_key(tab, "space", 4s)
+  expect text_of(tab, ".breaths") == "1 breath"
+  expect text_of(tab, ".summary").starts_with("She came up without raising a wave.")
+}

@@ -1,5 +1,5 @@
 import test_tabs { BrowserTab, css, open_blank_tab, wait }
-import ./helpers { is_orca_at, open_game, pixel, point_to, text_of }
+import ./helpers { is_colored, is_orca_at, open_game, pixel, point_to, text_of, win_first_floe }
 
 with test_tabs
 
@@ -63,3 +63,17 @@ test "a push ends when the mouse is let go outside the sea" {
 }
 
 test "nothing that's clicked at random breaks the page" { open_game().run_random_steps(40) }
+
+test "the crate is drawn on the ice until it falls" {
+  tab = open_game()
+  (x, y) = pixel(tab, 72.0, 0.0)
+  middle = (x - 7.0, y - 1.35 * 1.3 * pixel(tab, 1.0, 0.0).0)
+  expect is_colored(tab, middle, (217, 128, 58))
+  win_first_floe(tab)
+  tab.press_in("Replay time", "end")
+  wait(200ms)
+  expect not is_colored(tab, middle, (217, 128, 58))
+  tab.press_in("Replay time", "home")
+  wait(200ms)
+  expect is_colored(tab, middle, (217, 128, 58))
+}

@@ -92,3 +92,21 @@ test "the demo meets at every floe, and its replay can be drawn from start to en
 fn last_time(tab: BrowserTab) -> Int {
   tab.attribute("Replay time", "max")?.to_int() else panic("the slider has no end")
 }
+
+test "the chart shows the grip, each run and arrival, and the tilt that the readout gives" {
+  tab = open_game()
+  raise_ripple(tab)
+  tab.click("Surface")
+  tab.click("Skip ahead")
+  expect tab.attribute(css(".timeline rect"), "y") == "-300"
+  expect tab.attribute(css(".timeline rect"), "height") == "600"
+  expect tab.attribute(css(".timeline .run"), "d") == "M 1000 0 h 1200"
+  expect tab.attribute(css(".timeline .arrival"), "d")?.starts_with("M 16687 ") == true
+
+  // At 16.2 s the crest is under the floe's left half, 0.45 m up. The right half is 3 m on, in a
+  // trough 0.266 m down. That's a slope of 0.238, or 13°.
+  points = tab.attribute(css(".timeline polyline"), "points") else ""
+  expect points.contains(" 16200,-238 ")
+  tab.type("Replay time", "16200")
+  expect text_of(tab, ".readout span") == "16.2 s | Tilt 13°"
+}

@@ -5,6 +5,7 @@ import ./lane { Lane, lane_at }
 import ./orca { Orca }
 import ./sea { Sea, have_same_past }
 import ./units { Millimeters, Milliseconds, Slope, Time, tick }
+import ./wave { Wave }
 
 // Where the player wants her to be, and whether they're asking for a run.
 pub data Controls { x: Millimeters, depth: Millimeters, is_pushing: Bool = false }
@@ -29,6 +30,10 @@ pub type Dive {
   frames: List<Frame>,
   was_pushing: Bool,
 }
+  // The replay has a frame for the start, and one for each tick since.
+  claim @frames.size * tick == @now + tick
+  // Calm water never moves the crate.
+  claim if @sea.waves.is_empty() { @crate.offset == 0 }
 
 // Any nearer to the floe than this, there's no room for a run.
 pub const open_water_end = 42_000
@@ -105,6 +110,12 @@ pub fn Dive.step(edit self, controls: Controls) {
   claim @frames == old @frames + [Frame { orca: @orca, crate: @crate }]
   claim @now == old @now + tick and @floe == old @floe
 
+  // A wave that has been raised stays in the sea, and keeps its length and its course.
+  claim @sea.waves.size >= old @sea.waves.size
+  claim every i, wave in old @sea.waves {
+    @sea.waves[i] == Wave { ..wave, pushed: @sea.waves[i].pushed }
+  }
+
   // The crate moves exactly when it's on the floe, and the floe tilts past its grip.
   claim (@crate != old @crate) == (@tilt_at(@now).abs() > @floe.grip and not old @is_won())
 
@@ -119,10 +130,9 @@ pub fn Dive.step(edit self, controls: Controls) {
     :watching => @go_and_watch()
   }
 
-  @now += tick
   @was_pushing = controls.is_pushing
-  @crate.ride(@floe, @tilt_at(@now))
-  @record()
+  @crate.ride(@floe, @tilt_at(@now + tick))
+  @end_tick()
 }
 
 fn Dive.has_finished_set(self) -> Bool {
@@ -162,8 +172,9 @@ fn Dive.go_and_watch(edit self) {
   }
 }
 
-fn Dive.record(edit self) {
+fn Dive.end_tick(edit self) {
+  @now += tick
+  @frames.push(Frame { orca: @orca, crate: @crate })
   if not @orca.is_under() and @surfaced_at is none { @surfaced_at = @now }
   if @is_won() and @crate_fell_at is none { @crate_fell_at = @now }
-  @frames.push(Frame { orca: @orca, crate: @crate })
 }

@@ -1,6 +1,6 @@
 // The floes to hunt at, and how each rides the water.
 import ./lane { Lane }
-import ./sea { Sea }
+import ./sea { Sea, sum_of_waves }
 import ./units { Millimeters, Milliseconds, Slope, Time }
 
 // Every floe floats with its middle here.
@@ -26,6 +26,11 @@ pub data Pose { heave: Millimeters, tilt: Slope }
 // Each half of the floe floats on the water under its own middle. So a wide floe bridges a short
 // wave, and hardly feels it.
 pub fn Floe.pose_on(self, sea: Sea, time: Time) -> Pose {
+  // The tilt is the slope of the summed waves between those two places, to a millimeter a meter.
+  spec rise = sum_of_waves(sea, floe_place + @width / 4, time)
+    - sum_of_waves(sea, floe_place - @width / 4, time)
+  claim (result.tilt * (@width / 2) - rise * 1_000).abs() < @width / 2
+
   left = sea.height_at(floe_place - @width / 4, time)
   right = sea.height_at(floe_place + @width / 4, time)
   Pose { heave: (left + right) / 2, tilt: (right - left) * 1_000 / (@width / 2) }

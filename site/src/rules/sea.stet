@@ -45,6 +45,7 @@ pub fn Sea.raise(edit self, lane: Lane, origin: Place, now: Time) {
 pub fn Sea.push(edit self, now: Time) -> Bool {
   claim have_same_past(self, old self, now)
   claim @waves.size == old @waves.size
+  claim every i, wave in old @waves { @waves[i] == Wave { ..wave, pushed: @waves[i].pushed } }
 
   newest = @waves.last() else return false
   if newest.born + newest.pushed != now or newest.pushed + tick > full_push { return false }
