@@ -1,5 +1,5 @@
 import test_tabs { css, open_tab, wait }
-import ./helpers { hold_key, is_orca_at, open_game, point_to, text_of }
+import ./helpers { hold_key, is_orca_at, open_game, point_to, text_of, win_first_floe }
 
 with test_tabs
 
@@ -104,4 +104,21 @@ test "the sound stays off after a reload" {
   tab.reload()
   tab.click("Turn sound on")
   expect tab.is_visible("Turn sound off")
+}
+
+test "holding the up key stops at the first lane, short of the surface" {
+  tab = open_game()
+  tab.click("Dive")
+  tab.press("down")
+  tab.key_down("up")
+  tab.key_repeat("up")
+  wait(2s)
+  expect text_of(tab, ".breaths") == "0 breaths" and is_orca_at(tab, 24.0, 4.2)
+}
+
+test "playing a floe again after a win counts her breaths from none" {
+  tab = open_game()
+  win_first_floe(tab)
+  tab.click("Play again")
+  expect text_of(tab, ".breaths") == "0 breaths"
 }

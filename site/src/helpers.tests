@@ -62,3 +62,13 @@ pub fn win_first_floe(tab: BrowserTab) {
   raise_ripple(tab)
   send_roller(tab, 2_900ms)
 }
+
+// Whether the surface on the first floe's sea is within 0.15 m of `height` at `place`. There, the
+// air is redder than the water.
+pub fn is_surface_at(tab: BrowserTab, place: F64, height: F64) -> Bool {
+  (x, calm) = pixel(tab, place, 0.0)
+  meter = 1.3 * pixel(tab, 1.0, 0.0).0
+  above = tab.color_at(css("canvas"), x, calm - (height + 0.15) * meter)
+  below = tab.color_at(css("canvas"), x, calm - (height - 0.15) * meter)
+  above.r > 120 and below.r < 120
+}

@@ -1,5 +1,8 @@
 import test_tabs { BrowserTab, css, open_blank_tab, wait }
-import ./helpers { is_colored, is_orca_at, open_game, pixel, point_to, text_of, win_first_floe }
+import ./helpers {
+  is_colored, is_orca_at, is_surface_at, open_game, pixel, point_to, raise_ripple, text_of,
+  win_first_floe,
+}
 
 with test_tabs
 
@@ -76,4 +79,36 @@ test "the crate is drawn on the ice until it falls" {
   tab.press_in("Replay time", "home")
   wait(200ms)
   expect is_colored(tab, middle, (217, 128, 58))
+}
+
+test "the surface has the same crests and troughs in the dive and in its replay" {
+  tab = open_game()
+  raise_ripple(tab)
+  wait(3_700ms)
+
+  // Six seconds in, the crest is at 39.3 m. It's read a little to one side of its tag.
+  shape = [(30.0, 0.0), (36.3, -0.27), (38.7, 0.36), (42.3, -0.27), (50.0, 0.0)]
+  for (place, height) in shape { expect is_surface_at(tab, place, height) }
+
+  tab.click("Surface")
+  tab.click("Skip ahead")
+  tab.type("Replay time", "6000")
+  wait(200ms)
+  for (place, height) in shape { expect is_surface_at(tab, place, height) }
+}
+
+test "the tilt dial's needle leans the way that the floe does" {
+  tab = open_blank_tab()
+  tab.set_reduced_motion(true)
+  tab.visit("/")
+  tab.set_frame_rate(10)
+  wait(200ms)
+  raise_ripple(tab)
+  tab.click("Surface")
+
+  // At 16.2 s the floe leans 13° to the right. With less motion, the camera hasn't moved.
+  wait(13_900ms)
+  (x, calm) = pixel(tab, 72.0, 0.0)
+  pivot = calm - 6.2 * 1.3 * pixel(tab, 1.0, 0.0).0 - 14.0
+  expect is_colored(tab, (x + 23.0 * 0.232, pivot - 23.0 * 0.973), (255, 255, 255))
 }
