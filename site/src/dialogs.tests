@@ -1,5 +1,5 @@
 import test_tabs { css, wait }
-import ./helpers { hold_key, open_game, raise_ripple, text_of, win_first_floe }
+import ./helpers { hold_key, open_game, point_to, raise_ripple, text_of, win_first_floe }
 
 with test_tabs
 
@@ -77,4 +77,18 @@ test "a logbook that can't be read starts again from the first floe" {
   tab.store(:local, "logbook", "not json")
   tab.reload()
   expect text_of(tab, "h2") == "First light Floe 1 of 6"
+}
+
+test "a winning set still counts if the player leaves for another floe before it lands" {
+  tab = open_game()
+  raise_ripple(tab)
+  point_to(tab, 20.0, 11.4)
+  wait(2_900ms)
+  hold_key(tab, "space", 1_300ms)
+  tab.click("Surface")
+  tab.click("Floes")
+  tab.click(css(".floes b", text: "The big pan"))
+  expect text_of(tab, "h2") == "The big pan Floe 5 of 6"
+  tab.click("Floes")
+  expect tab.texts(css(".best")) == ["1 breath", "", "", "", "", ""]
 }

@@ -11,7 +11,6 @@ import ./rules/units { Millimeters, Time, tick }
 import ./sound
 
 pub type Phase = ready | diving | reviewing
-
 pub type Dialog = floes | help
 
 pub live logbook = storage.slot("logbook", Logbook {})
@@ -42,6 +41,9 @@ var spare_ms = 0.0
 pub fn choose(floe: Floe) {
   @open_dialog = none
   if floe == @hunt.dive.floe { return }
+
+  // A set that's already on its way may still earn its stars.
+  skip_ahead()
   @set_aside = none
   @hunt = Hunt(floe)
   @phase = :ready

@@ -1,5 +1,4 @@
-// Each wave has a note, which rings as its crest gets to the floe. So a tight set sounds as a
-// chord.
+// Each wave has a note, which rings as its crest gets to the floe. A tight set is a chord.
 import browser
 import random
 import storage

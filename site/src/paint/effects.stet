@@ -18,13 +18,8 @@ pub fn paint_effects(pen: Pen, camera: Camera, dive: Dive, time: Time) {
   }
 
   if dive.crate_fell_at is some(fell) {
-    paint_spray(
-      pen,
-      camera,
-      fallen_crate_point(camera, dive, fell, fell + 200),
-      time - fell - 200,
-      3.5,
-    )
+    splash = fell + 200
+    paint_spray(pen, camera, fallen_crate_point(camera, dive, fell, splash), time - splash, 3.5)
     for fish in 0..fish_count { paint_loose_fish(pen, camera, dive, fell, fish, time) }
   }
 }
@@ -55,20 +50,15 @@ const spray_life = 1_100
 // `fan` is how fast the drops spread sideways, in meters a second.
 fn paint_spray(pen: Pen, camera: Camera, from: Point, age: Int, fan: F64) {
   if not (0 < age < spray_life) { return }
+  meter = camera.meter()
   seconds = F64(age) / 1_000.0
   pen.global_alpha = 0.85 * (1.0 - (F64(age) / F64(spray_life)).powi(2))
   for i in 0..46 {
     across = (scatter(i, 33) * 2.0 - 1.0) * fan * seconds
     up = (3.0 + 5.5 * scatter(i, 34)) * seconds - 4.9 * seconds * seconds
     if up < 0.0 { continue }
-    radius = (0.04 + 0.1 * scatter(i, 35)) * camera.meter()
-    fill_circle(
-      pen,
-      from.0 + across * camera.meter(),
-      from.1 - up * camera.meter(),
-      radius,
-      "#ffffff",
-    )
+    radius = (0.04 + 0.1 * scatter(i, 35)) * meter
+    fill_circle(pen, from.0 + across * meter, from.1 - up * meter, radius, "#ffffff")
   }
 
   pen.global_alpha = 1

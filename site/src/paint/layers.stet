@@ -56,13 +56,7 @@ pub fn paint_meeting(pen: Pen, camera: Camera, sea: Sea, meeting: Meeting, time:
   label = max(14.0, crest - 3.2 * camera.meter() - 16.0)
   glow = 0.07 + 0.13 * (-(F64(time - meeting.time) / 900.0).powi(2)).exp()
   half = max(8.0, 1_200.0 * camera.across)
-  shade(
-    pen,
-    label,
-    "rgb(255 255 255 / {glow * 2.0})",
-    camera.height,
-    "rgb(255 255 255 / {glow / 2.0})",
-  )
+  shade(pen, label, white(glow * 2.0), camera.height, white(glow / 2.0))
   pen.fill_rect(x - half, label, half * 2.0, camera.height)
 
   middle = min(max(x, 66.0), camera.width - 66.0)
@@ -72,3 +66,5 @@ pub fn paint_meeting(pen: Pen, camera: Camera, sea: Sea, meeting: Meeting, time:
   pen.fill()
   write(pen, "They met here", (middle, label + 1.0), "#061726", :center)
 }
+
+fn white(opacity: F64) -> Text { "rgb(255 255 255 / {opacity})" }

@@ -118,12 +118,6 @@ fn paint_snow(pen: Pen, camera: Camera, flakes: Int, seconds: F64) {
     nearness = 0.4 + scatter(i, 8)
     x = scatter(i, 9) * camera.width + seconds * F64(flakes) * 0.5 * nearness
     y = scatter(i, 10) * camera.height + seconds * 20.0 * nearness
-    fill_circle(
-      pen,
-      x.floor_mod(camera.width),
-      y.floor_mod(camera.height),
-      nearness * 1.2,
-      "#ffffffaa",
-    )
+    fill_circle(pen, x.floor_mod(camera.width), y.floor_mod(camera.height), nearness, "#ffffffaa")
   }
 }

@@ -16,6 +16,9 @@ pub type Helm {
 
 const above_water = -2_000
 
+// A pointer just under the surface holds her here, with only her fin showing.
+const skimming = 1_400
+
 // A dive begins by heading for the first lane.
 pub fn Helm.new() -> Helm {
   Helm { pointer_place: none, depth: Lane.ripple.middle(), held: Set() }
@@ -26,7 +29,7 @@ pub fn Helm.new() -> Helm {
 pub fn Helm.point_at(edit self, place: Millimeters, depth: Millimeters) {
   if @pointer_place is none and depth < lanes_top { return }
   @pointer_place = place
-  @depth = if depth < 0 { above_water } else { max(depth, 600) }
+  @depth = if depth < 0 { above_water } else { max(depth, skimming) }
 }
 
 pub fn Helm.hold(edit self, hold: Hold) {

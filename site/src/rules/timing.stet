@@ -35,8 +35,7 @@ pub fn ring_place(dive: Dive, lane: Lane) -> Millimeters? {
   place_to_be(lane, try time_to_meet(dive))
 }
 
-// How long after the wave to catch a run from where she is would arrive. It's negative if it's
-// early.
+// How late a wave that she raised here and now would be. It's negative if it would be early.
 pub fn lateness(dive: Dive, lane: Lane) -> Milliseconds? {
   travel_time(lane, dive.orca.x) - (try time_to_meet(dive))
 }
