@@ -117,7 +117,9 @@ pub fn Dive.step(edit self, controls: Controls) {
   }
 
   // The crate moves exactly when it's on the floe, and the floe tilts past its grip.
-  claim (@crate != old @crate) == (@tilt_at(@now).abs() > @floe.grip and not old @is_won())
+  spec was_on_floe = (old @crate.offset).abs() <= (old @floe).width / 2
+  claim (@crate != old @crate)
+    == (was_on_floe and @floe.pose_on(@sea, @now).tilt.abs() > @floe.grip)
 
   // A set is built on one breath. Once she's up she stays up, and without air she raises nothing.
   claim if not old @orca.is_under() { not @orca.is_under() }
