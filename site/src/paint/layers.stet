@@ -22,17 +22,24 @@ pub fn dim_the_depths(pen: Pen, camera: Camera) {
 }
 
 pub fn paint_layers(pen: Pen, camera: Camera, sea: Sea, time: Time) {
+  // Each of the sea's waves gets a layer, as it was at this time, and there are no others.
+  claim every wave in sea.waves { paint_layer(wave: wave, time: time) called }
+  claim paint_layer.calls.size == sea.waves.size
+
   write(pen, "Surface", (12.0, camera.waterline + 12.0), "#ffffff", :left)
   for i, wave in sea.waves.sorted_by(wave => Int(wave.lane)) {
-    color = color_of(wave.lane)
-    level = camera.y_of_depth(wave.lane.middle())
-    line = layer_line(camera, wave, time, level)
-    fill_polygon(pen, line + [(camera.width + 6.0, level), (-3.0, level)], "{color}55")
-    stroke_line(pen, line, color, 2.0)
-    sign = if i == 0 { "=" } else { "+" }
-    write(pen, "{sign} {wave.lane.title}", (12.0, level - 12.0), color, :left)
+    paint_layer(pen, camera, wave, time, if i == 0 { "=" } else { "+" })
     if wave.size_at(time) > 0 { paint_on_surface(pen, camera, sea, wave, time) }
   }
+}
+
+fn paint_layer(pen: Pen, camera: Camera, wave: Wave, time: Time, sign: Str) {
+  color = color_of(wave.lane)
+  level = camera.y_of_depth(wave.lane.middle())
+  line = layer_line(camera, wave, time, level)
+  fill_polygon(pen, line + [(camera.width + 6.0, level), (-3.0, level)], "{color}55")
+  stroke_line(pen, line, color, 2.0)
+  write(pen, "{sign} {wave.lane.title}", (12.0, level - 12.0), color, :left)
 }
 
 // The wave is also laid over the surface, with a line up from its crest below.

@@ -35,6 +35,11 @@ pub fn paint_replay(
   time: Time,
   seconds: F64,
 ) {
+  // The surface and its layers are of the same sea, at the same moment.
+  claim surface_line(camera: camera, sea: dive.sea, time: time) called
+  claim paint_layers(camera: camera, sea: dive.sea, time: time) called
+  claim surface_line.calls.size == 1 and paint_layers.calls.size == 1
+
   surface = surface_line(camera, dive.sea, time)
   paint_backdrop(pen, camera, dive, surface, seconds)
   dim_the_depths(pen, camera)
