@@ -1,9 +1,6 @@
+import ./helpers { hold }
 import ./units { sea_width }
 import ./wave { full_push }
-
-fn hold(edit dive: Dive, controls: Controls, time: Milliseconds) {
-  for _ in 0..time by tick { dive.step(controls) }
-}
 
 fn go_to(edit dive: Dive, x: Millimeters, lane: Lane) {
   hold(edit dive, Controls { x, depth: lane.middle() }, 3_500)

@@ -1,10 +1,14 @@
 import ./coach { Plan }
-import ./dive { Dive }
+import ./dive { Controls, Dive }
 import ./floe { Floe }
 import ./lane { Lane }
 import ./sea { Sea }
-import ./units { Millimeters, Place, Time, tick }
+import ./units { Millimeters, Milliseconds, Place, Time, tick }
 import ./wave { full_push }
+
+pub fn hold(edit dive: Dive, controls: Controls, time: Milliseconds) {
+  for _ in 0..time by tick { dive.step(controls) }
+}
 
 // A whole dive, as the coach plays it.
 pub fn played(floe: Floe, plan: Plan, lag: Millimeters = 0) -> Dive {
