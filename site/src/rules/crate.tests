@@ -48,3 +48,21 @@ test "no wave can move a crate by itself" {
   sea = one_full_wave(each(floe.lanes()))
   for time in 0..20_000 by tick { expect floe.pose_on(sea, time).tilt.abs() <= floe.grip }
 }
+
+type OpenWater = Int where 0 <= it <= 42_000
+type Ticks = Int where 1 <= it <= 240
+
+// A long wave that starts near the floe is already under it as it grows.
+test "nor can one that starts anywhere else, or is let go early" (
+  floe: Floe,
+  lane: Lane,
+  origin: OpenWater,
+  ticks: Ticks,
+) {
+  var sea = Sea.calm()
+  sea.raise(lane, origin, 0)
+  for now in 0..ticks * tick by tick { _ = sea.push(now) }
+
+  if not floe.has_lane(lane) { return }
+  for time in 0..28_000 by tick { expect floe.pose_on(sea, time).tilt.abs() <= floe.grip }
+}

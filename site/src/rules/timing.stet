@@ -25,12 +25,29 @@ pub proof fn a_run_from_there_is_on_time(lane: Lane, now: Time, time_to_go: Time
 
 // How long the wave to catch still has to go. That's the first one which another could still join.
 pub fn time_to_meet(dive: Dive) -> Milliseconds? {
+  claim match result {
+    some(time) => any i, wave in dive.sea.waves {
+      wave.arrival_at(floe_place) == dive.now + time
+        and time >= too_late
+        and every earlier in dive.sea.waves[..i] {
+          earlier.arrival_at(floe_place) < dive.now + too_late
+        }
+    }
+    none => every wave in dive.sea.waves { wave.arrival_at(floe_place) < dive.now + too_late }
+  }
+
   times = dive.sea.waves.map(wave => wave.arrival_at(floe_place) - dive.now)
   times.first_where(time => time >= too_late)
 }
 
 // The timing ring of a lane that she hasn't used, which moves as that lane's wave would.
 pub fn ring_place(dive: Dive, lane: Lane) -> Millimeters? {
+  // A run that starts on the ring gets to the floe in the same millisecond as the wave to catch.
+  claim if result is some(place) {
+    time_to_meet(dive) is some(time)
+      and Wave { lane, origin: place, born: dive.now }.arrival_at(floe_place) == dive.now + time
+  }
+
   if dive.activity == :watching or dive.sea.wave_in(lane) is not none { return none }
   place_to_be(lane, try time_to_meet(dive))
 }

@@ -10,16 +10,27 @@ pub type Push = Int where 0 <= it <= full_push
 pub data Wave { lane: Lane, origin: Place, born: Time, pushed: Push = 0 }
 
 pub fn Wave.crest_at(self, time: Time) -> Millimeters {
+  // At every moment, and not just on the second, it has gone as far as its speed takes it.
+  spec gone = result - @origin
+  claim gone * 1_000 <= @lane.speed() * (time - @born) < (gone + 1) * 1_000
+
   @origin + (@lane.speed() * (time - @born)).floor_div(second)
 }
 
 // When the crest gets to `place`.
 pub fn Wave.arrival_at(self, place: Place) -> Milliseconds {
+  // That's the first millisecond at which it's there or beyond.
+  claim every time: Time { (@crest_at(time) >= place) == (time >= result) }
+
   @born + ((place - @origin) * second).ceil_div(@lane.speed())
 }
 
 // How high the crest stands. Before the wave is born, that's 0.
 pub fn Wave.size_at(self, time: Time) -> Millimeters {
+  claim 0 <= result <= @lane.full_height
+  claim if time <= @born { result == 0 }
+  claim (result == @lane.full_height) == (@pushed == full_push and time >= @born + full_push)
+
   @lane.full_height * (time - @born).clamp(0, @pushed) / full_push
 }
 
@@ -34,11 +45,18 @@ pub fn reach(lane: Lane) -> Millimeters { lane.length * 866 / 1000 }
 // The shape is (1 - u²)³(1 - 9u²), for u from -1 to 1. Its troughs lack just as much water as its
 // crest holds, so a wave that comes at the wrong time takes away from the others.
 fn profile(size: Millimeters, width: Millimeters, offset: Millimeters) -> Millimeters {
+  claim if size >= 0 { result <= size }
+
   if size == 0 or offset.abs() >= width { return 0 }
   one = 100_000
   square = offset * offset * one / (width * width)
   rest = one - square
-  size * (rest * rest / one * rest / one) * (one - 9 * square) / (one * one)
+  cube = rest * rest / one * rest / one
+  prove 0 <= square <= one
+  prove 0 <= rest * rest / one <= one
+  prove 0 <= cube <= one
+  prove cube * (one - 9 * square) <= one * one
+  size * cube * (one - 9 * square) / (one * one)
 }
 
 pub proof fn travels_at_its_speed(wave: Wave, place: Place, time: Time) {
@@ -50,4 +68,13 @@ pub proof fn travels_at_its_speed(wave: Wave, place: Place, time: Time) {
   claim if time >= wave.born + wave.pushed {
     wave.height_at(place + wave.lane.speed(), time + second) == wave.height_at(place, time)
   }
+}
+
+pub proof fn peaks_at_its_crest(wave: Wave, place: Place, time: Time) {
+  spec crest = wave.crest_at(time)
+  claim wave.height_at(place, time) <= wave.size_at(time)
+  claim if place == crest { wave.height_at(place, time) == wave.size_at(time) }
+
+  // It moves no water that's a whole length away.
+  claim if (place - crest).abs() >= wave.lane.length { wave.height_at(place, time) == 0 }
 }
