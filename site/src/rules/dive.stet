@@ -32,8 +32,29 @@ pub type Dive {
 }
   // The replay has a frame for the start, and one for each tick since.
   claim @frames.size * tick == @now + tick
+  // Its first frame has the crate in the middle, and its last is the present.
+  claim @frames[0].crate.offset == 0
+  claim @frames[@frames.size - 1] == Frame { orca: @orca, crate: @crate }
+  // She's at the surface in just the frames from `surfaced_at` on.
+  claim @surfaced_at is none or is_a_tick_so_far(@surfaced_at, @now)
+  claim every i, frame in @frames { (frame.orca.depth == 0) == has_come(@surfaced_at, i * tick) }
+  // The crate is past the edge in just the frames from `crate_fell_at` on, and lies where it fell.
+  claim @crate_fell_at is none or is_a_tick_so_far(@crate_fell_at, @now)
+  claim every i, frame in @frames {
+    if has_come(@crate_fell_at, i * tick) {
+      frame.crate.offset.abs() > @floe.width / 2 and frame.crate == @crate
+    } else {
+      frame.crate.offset.abs() <= @floe.width / 2
+    }
+  }
   // Calm water never moves the crate.
   claim if @sea.waves.is_empty() { @crate.offset == 0 }
+
+spec fn is_a_tick_so_far(event: Time?, now: Time) -> Bool {
+  event is some(time) and 0 < time <= now and time % tick == 0
+}
+
+spec fn has_come(event: Time?, time: Int) -> Bool { event is some(start) and start <= time }
 
 // Any nearer to the floe than this, there's no room for a run.
 pub const open_water_end = 42_000
@@ -67,7 +88,20 @@ pub fn Dive.new(floe: Floe) -> Dive {
 
 pub fn Dive.tilt_at(self, time: Time) -> Slope { @floe.pose_on(@sea, time).tilt }
 
-pub fn Dive.frame_at(self, time: Time) -> Frame { @frames[time / tick] }
+// The frame of the last tick at or before `time`.
+pub fn Dive.frame_at(self, time: Time) -> Frame {
+  claim every i, frame in @frames {
+    if i * tick <= time < (i + 1) * tick { result == frame }
+  }
+
+  claim if time == @now { result == Frame { orca: @orca, crate: @crate } }
+
+  // The spray and the splash are drawn from these two times, so they agree with every frame.
+  claim (result.orca.depth == 0) == has_come(@surfaced_at, time)
+  claim (result.crate.offset.abs() > @floe.width / 2) == has_come(@crate_fell_at, time)
+
+  @frames[time / tick]
+}
 
 pub fn Dive.air_left(self) -> Milliseconds { max(0, @floe.air - (@surfaced_at else @now)) }
 
@@ -126,15 +160,14 @@ pub fn Dive.step(edit self, controls: Controls) {
   claim if not old @orca.is_under() or old @now >= @floe.air { identical(@sea, old @sea) }
 
   if @has_finished_set() { @activity = :watching }
-  match @activity {
+  orca = match @activity {
     :swimming => @swim(controls)
     :running(lane) => @run(lane, controls)
     :watching => @go_and_watch()
   }
 
   @was_pushing = controls.is_pushing
-  @crate.ride(@floe, @tilt_at(@now + tick))
-  @end_tick()
+  @end_tick(orca)
 }
 
 fn Dive.has_finished_set(self) -> Bool {
@@ -144,39 +177,53 @@ fn Dive.has_finished_set(self) -> Bool {
   is_too_late or @is_won() or @sea.waves.size == @floe.lanes().size
 }
 
+// This and the next two activities return the orca as she'll be at the end of the tick.
 // A run takes a fresh press, so that one which is still held doesn't spend the next lane too.
-fn Dive.swim(edit self, controls: Controls) {
+fn Dive.swim(edit self, controls: Controls) -> Orca {
   if controls.is_pushing and not @was_pushing and @open_lane() is some(lane) {
     @sea.raise(lane, @orca.x, @now)
     @activity = :running(lane)
-    @run(lane, controls)
-  } else {
-    @orca.swim_toward(controls.x, controls.depth, @floe.deepest.bottom())
+    return @run(lane, controls)
   }
+
+  var orca = @orca
+  orca.swim_toward(controls.x, controls.depth, @floe.deepest.bottom())
+  orca
 }
 
 pub fn Dive.open_lane(self) -> Lane? {
   @lane_for_run() catch _ { return none }
 }
 
-fn Dive.run(edit self, lane: Lane, controls: Controls) {
+fn Dive.run(edit self, lane: Lane, controls: Controls) -> Orca {
   if not (controls.is_pushing and @sea.push(@now)) { @activity = :swimming }
   wave = @sea.wave_in(lane) else panic("a run has no wave")
-  @orca.run_under(wave.crest_at(@now + tick), lane)
+  var orca = @orca
+  orca.run_under(wave.crest_at(@now + tick), lane)
+  orca
 }
 
-fn Dive.go_and_watch(edit self) {
+fn Dive.go_and_watch(self) -> Orca {
   lookout = floe_place - @floe.width / 2 - 7_500
-  if @orca.is_under() {
-    @orca.swim_toward(lookout, -2_000, @floe.deepest.bottom())
+  var orca = @orca
+  if orca.is_under() {
+    orca.swim_toward(lookout, -2_000, @floe.deepest.bottom())
   } else {
-    @orca.cruise_on_surface(lookout)
+    orca.cruise_on_surface(lookout)
   }
+
+  orca
 }
 
-fn Dive.end_tick(edit self) {
+// The orca, the crate and their record all move on together, so that they never disagree.
+fn Dive.end_tick(edit self, take orca: Orca) {
+  proved require @orca.is_under() or not orca.is_under()
+
+  tilt = @tilt_at(@now + tick)
   @now += tick
+  @orca = orca
+  @crate.ride(@floe, tilt)
   @frames.push(Frame { orca: @orca, crate: @crate })
   if not @orca.is_under() and @surfaced_at is none { @surfaced_at = @now }
-  if @is_won() and @crate_fell_at is none { @crate_fell_at = @now }
+  if @crate.is_overboard(@floe) and @crate_fell_at is none { @crate_fell_at = @now }
 }
