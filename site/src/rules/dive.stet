@@ -1,6 +1,6 @@
 // One breath: from the moment the orca goes under until her waves have passed the floe.
 import ./crate { Crate }
-import ./floe { Floe, floe_place }
+import ./floe { Floe, floe_place, rise_under }
 import ./lane { Lane, lane_at }
 import ./orca { Orca }
 import ./sea { Sea, have_same_past }
@@ -47,8 +47,21 @@ pub type Dive {
       frame.crate.offset.abs() <= @floe.width / 2
     }
   }
+  // From each frame to the next, the crate obeys its grip on the sea that the replay shows.
+  claim every i in 1..@frames.size {
+    obeys_grip(@floe, rise_under(@floe, @sea, i * tick), @frames[i - 1].crate, @frames[i].crate)
+  }
   // Calm water never moves the crate.
   claim if @sea.waves.is_empty() { @crate.offset == 0 }
+
+// The crate moves exactly when it's on the floe and the slope under it is past its grip, by at
+// least a millimeter a meter. It then moves toward the lower water.
+spec fn obeys_grip(floe: Floe, rise: Int, before: Crate, after: Crate) -> Bool {
+  is_on_floe = before.offset.abs() <= floe.width / 2
+  is_past_grip = rise.abs() * 1_000 >= (floe.grip + 1) * (floe.width / 2)
+  if not (is_on_floe and is_past_grip) { return after.offset == before.offset }
+  if rise > 0 { after.offset < before.offset } else { after.offset > before.offset }
+}
 
 spec fn is_a_tick_so_far(event: Time?, now: Time) -> Bool {
   event is some(time) and 0 < time <= now and time % tick == 0
@@ -155,6 +168,10 @@ pub fn Dive.step(edit self, controls: Controls) {
   claim (@crate != old @crate)
     == (was_on_floe and @floe.pose_on(@sea, @now).tilt.abs() > @floe.grip)
 
+  // It only moves downhill, toward the side where the summed waves are lower.
+  claim if @crate.offset > old @crate.offset { rise_under(@floe, @sea, @now) < 0 }
+  claim if @crate.offset < old @crate.offset { rise_under(@floe, @sea, @now) > 0 }
+
   // A set is built on one breath. Once she's up she stays up, and without air she raises nothing.
   claim if not old @orca.is_under() { not @orca.is_under() }
   claim if not old @orca.is_under() or old @now >= @floe.air { identical(@sea, old @sea) }
@@ -180,6 +197,8 @@ fn Dive.has_finished_set(self) -> Bool {
 // This and the next two activities return the orca as she'll be at the end of the tick.
 // A run takes a fresh press, so that one which is still held doesn't spend the next lane too.
 fn Dive.swim(edit self, controls: Controls) -> Orca {
+  claim have_same_past(@sea, old @sea, old @now)
+
   if controls.is_pushing and not @was_pushing and @open_lane() is some(lane) {
     @sea.raise(lane, @orca.x, @now)
     @activity = :running(lane)
@@ -196,6 +215,8 @@ pub fn Dive.open_lane(self) -> Lane? {
 }
 
 fn Dive.run(edit self, lane: Lane, controls: Controls) -> Orca {
+  claim have_same_past(@sea, old @sea, old @now)
+
   if not (controls.is_pushing and @sea.push(@now)) { @activity = :swimming }
   wave = @sea.wave_in(lane) else panic("a run has no wave")
   var orca = @orca

@@ -23,12 +23,17 @@ pub fn Floe.next(self) -> Floe? { Floe.all.get(Int(self) + 1) }
 
 pub data Pose { heave: Millimeters, tilt: Slope }
 
+// How much higher the summed waves are under the middle of the floe's right half than its left.
+pub spec fn rise_under(floe: Floe, sea: Sea, time: Time) -> Int {
+  sum_of_waves(sea, floe_place + floe.width / 4, time)
+    - sum_of_waves(sea, floe_place - floe.width / 4, time)
+}
+
 // Each half of the floe floats on the water under its own middle. So a wide floe bridges a short
 // wave, and hardly feels it.
 pub fn Floe.pose_on(self, sea: Sea, time: Time) -> Pose {
   // The tilt is the slope of the summed waves between those two places, to a millimeter a meter.
-  spec rise = sum_of_waves(sea, floe_place + @width / 4, time)
-    - sum_of_waves(sea, floe_place - @width / 4, time)
+  spec rise = rise_under(self, sea, time)
   claim (result.tilt * (@width / 2) - rise * 1_000).abs() < @width / 2
 
   left = sea.height_at(floe_place - @width / 4, time)
