@@ -3,9 +3,9 @@ import ./crate { Crate }
 import ./floe { Floe, floe_place, rise_under }
 import ./lane { Lane, lane_at }
 import ./orca { Orca }
-import ./sea { Sea, have_same_past }
+import ./sea { Sea, have_same_past, is_flat_without_waves }
 import ./units { Millimeters, Milliseconds, Slope, Time, tick }
-import ./wave { Wave }
+import ./wave { Wave, reach }
 
 // Where the player wants her to be, and whether they're asking for a run.
 pub data Controls { x: Millimeters, depth: Millimeters, is_pushing: Bool = false }
@@ -53,6 +53,11 @@ pub type Dive {
   }
   // Calm water never moves the crate.
   claim if @sea.waves.is_empty() { @crate.offset == 0 }
+  // Each lane gives one wave, which starts 30 m or more from the middle of the floe.
+  claim every i, wave in @sea.waves {
+    every earlier in 0..i { @sea.waves[earlier].lane != wave.lane }
+  }
+  claim every wave in @sea.waves { floe_place - wave.origin >= 30_000 }
 
 // The crate moves exactly when it's on the floe and the slope under it is past its grip, by at
 // least a millimeter a meter. It then moves toward the lower water.
@@ -118,21 +123,65 @@ pub fn Dive.frame_at(self, time: Time) -> Frame {
 
 pub fn Dive.air_left(self) -> Milliseconds { max(0, @floe.air - (@surfaced_at else @now)) }
 
-pub fn Dive.is_won(self) -> Bool { @crate.is_overboard(@floe) }
+pub fn Dive.is_won(self) -> Bool {
+  claim result == (@crate_fell_at is not none)
+
+  @crate.is_overboard(@floe)
+}
 
 pub fn Dive.last_arrival(self) -> Time? {
+  claim every wave in @sea.waves { result is some(last) and wave.arrival_at(floe_place) <= last }
+  claim if result is some(last) {
+    any wave in @sea.waves { wave.arrival_at(floe_place) == last }
+  }
+
   @sea.waves.map(wave => Time(wave.arrival_at(floe_place))).max()
 }
 
 // Whether she's up, and there's nothing left to see.
 pub fn Dive.is_over(self) -> Bool {
+  claim if result { @orca.depth == 0 }
+
+  // A dive is never called lost while a wave could still rock the floe.
+  claim if result and @crate.offset.abs() <= @floe.width / 2 {
+    every later: Time {
+      if later >= @now { rise_under(@floe, @sea, later) == 0 }
+    }
+  }
+
   surfaced = @surfaced_at else return false
   settled = match @crate_fell_at {
     some(fell) => fell + passing_time
     none => @last_arrival().map(arrival => arrival + passing_time) else 0
   }
 
+  prove every later: Time {
+    if @crate_fell_at is none and later >= settled { rise_under(@floe, @sea, later) == 0 }
+  } by {
+    is_level_once_passed(@floe, @sea, later)
+  }
+
   @now >= max(surfaced + 1_000, settled)
+}
+
+proof fn is_level_once_passed(floe: Floe, sea: Sea, time: Time) {
+  require every wave in sea.waves { wave.arrival_at(floe_place) + passing_time <= time }
+
+  claim rise_under(floe, sea, time) == 0
+
+  spec left = floe_place - floe.width / 4
+  spec right = floe_place + floe.width / 4
+  prove every wave in sea.waves {
+    wave.height_at(left, time) == 0 and wave.height_at(right, time) == 0
+  } by {
+    prove wave.lane.speed() * (time - wave.born)
+      >= (floe_place - wave.origin) * 1_000 + wave.lane.speed() * passing_time
+    prove wave.crest_at(time) >= floe_place + wave.lane.speed() * 4
+    prove wave.crest_at(time) >= right + reach(wave.lane)
+  }
+
+  is_flat_without_waves(sea, left, time)
+  is_flat_without_waves(sea, right, time)
 }
 
 // The lane that a run would take from where she is now.
@@ -163,6 +212,14 @@ pub fn Dive.step(edit self, controls: Controls) {
     @sea.waves[i] == Wave { ..wave, pushed: @sea.waves[i].pushed }
   }
 
+  // A new wave takes a push. It starts right where she is, and her depth sets its lane.
+  claim @sea.waves.size <= old @sea.waves.size + 1
+  claim if @sea.waves.get(old @sea.waves.size) is some(wave) {
+    controls.is_pushing
+      and wave == Wave { lane: wave.lane, origin: old @orca.x, born: old @now, pushed: tick }
+      and wave.lane.top() <= old @orca.depth < wave.lane.bottom()
+  }
+
   // The crate moves exactly when it's on the floe, and the floe tilts past its grip.
   spec was_on_floe = (old @crate.offset).abs() <= (old @floe).width / 2
   claim (@crate != old @crate)
@@ -176,6 +233,10 @@ pub fn Dive.step(edit self, controls: Controls) {
   claim if not old @orca.is_under() { not @orca.is_under() }
   claim if not old @orca.is_under() or old @now >= @floe.air { identical(@sea, old @sea) }
 
+  // The set ends just when it has to, or has been told to, and no wave grows after that.
+  claim (@activity == :watching) == (old @activity == :watching or must_end_set(old self))
+  claim if @activity == :watching { identical(@sea, old @sea) }
+
   if @has_finished_set() { @activity = :watching }
   orca = match @activity {
     :swimming => @swim(controls)
@@ -187,7 +248,21 @@ pub fn Dive.step(edit self, controls: Controls) {
   @end_tick(orca)
 }
 
+// Only surfacing or a lack of air cuts a run short.
+spec fn must_end_set(dive: Dive) -> Bool {
+  waves = dive.sea.waves
+  is_out_of_lanes = waves.size == Int(dive.floe.deepest) + 1
+  is_too_late = waves.size > 0
+    and every wave in waves { wave.arrival_at(floe_place) < dive.now + 4_000 }
+  has_no_more_to_do = is_out_of_lanes or is_too_late or dive.crate_fell_at is not none
+  dive.orca.depth == 0
+    or dive.now >= dive.floe.air
+    or (dive.activity == :swimming and has_no_more_to_do)
+}
+
 fn Dive.has_finished_set(self) -> Bool {
+  claim result == must_end_set(self)
+
   if not @orca.is_under() or @now >= @floe.air { return true }
   if @activity != :swimming { return false }
   is_too_late = @last_arrival() is some(arrival) and arrival - @now < too_late

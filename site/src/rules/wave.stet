@@ -36,6 +36,8 @@ pub fn Wave.size_at(self, time: Time) -> Millimeters {
 
 // How far this wave lifts the water at one place.
 pub fn Wave.height_at(self, place: Place, time: Time) -> Millimeters {
+  claim never panics
+
   profile(@size_at(time), reach(@lane), place - @crest_at(time))
 }
 
@@ -45,17 +47,20 @@ pub fn reach(lane: Lane) -> Millimeters { lane.length * 866 / 1000 }
 // The shape is (1 - u²)³(1 - 9u²), for u from -1 to 1. Its troughs lack just as much water as its
 // crest holds, so a wave that comes at the wrong time takes away from the others.
 fn profile(size: Millimeters, width: Millimeters, offset: Millimeters) -> Millimeters {
-  claim if size >= 0 { result <= size }
+  proved require 0 <= size <= 10_000 and width <= 100_000 and offset.abs() <= 10_000_000_000
+  claim never panics
+  claim -8 * size <= result <= size
+  claim if offset.abs() >= width { result == 0 }
 
   if size == 0 or offset.abs() >= width { return 0 }
   one = 100_000
   square = offset * offset * one / (width * width)
-  rest = one - square
-  cube = rest * rest / one * rest / one
   prove 0 <= square <= one
+  rest = one - square
   prove 0 <= rest * rest / one <= one
+  cube = rest * rest / one * rest / one
   prove 0 <= cube <= one
-  prove cube * (one - 9 * square) <= one * one
+  prove -8 * one * one <= cube * (one - 9 * square) <= one * one
   size * cube * (one - 9 * square) / (one * one)
 }
 
