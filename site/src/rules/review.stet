@@ -56,8 +56,18 @@ pub fn lag_of(wave: Wave, sea: Sea) -> Milliseconds {
   wave.arrival_at(floe_place) - sea.waves[0].arrival_at(floe_place)
 }
 
+pub spec fn arrive_within(sea: Sea, limit: Int) -> Bool {
+  every one in sea.waves {
+    every other in sea.waves {
+      one.arrival_at(floe_place) - other.arrival_at(floe_place) <= limit
+    }
+  }
+}
+
 // The time from the first crest at the floe to the last.
 pub fn arrival_spread(sea: Sea) -> Milliseconds {
+  claim every limit: Size { (result <= limit) == arrive_within(sea, limit) }
+
   lags = sea.waves.map(wave => lag_of(wave, sea))
   (lags.max() else 0) - (lags.min() else 0)
 }
