@@ -30,7 +30,7 @@ view Header() {
     <h1>"Make the Waves Meet"</h1>
     <p class="breaths">
       <Icon name={icons.wind}/>
-      if game.is_demo { "Demo" } else { {in_breaths(game.hunt.breaths)} }
+      if game.is_demo { "Demo" } else { {in_breaths(game.session.hunt.breaths)} }
     </p>
     <button class="ghost" aria-label="Floes" on.click={game.show(:floes)}>
       <Icon name={icons.map}/><span class="wide-only">"Floes"</span>

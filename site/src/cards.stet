@@ -11,14 +11,20 @@ import ./words { briefing_for, in_breaths }
 pub view Card() {
   match game.phase {
     :ready => <Briefing/>
-    :diving => <p class="hint" role="status">{hint_for(game.hunt.dive, game.shows_rings)}</p>
+    :diving => <p class="hint" role="status">
+      {hint_for(game.session.hunt.dive, game.shows_rings)}
+    </p>
     :reviewing if game.is_demo => <YourTurn/>
-    :reviewing => if game.score is some(score) { <Victory score={score}/> } else { <Defeat/> }
+    :reviewing => if game.session.score is some(score) {
+      <Victory score={score}/>
+    } else {
+      <Defeat/>
+    }
   }
 }
 
 view Briefing() {
-  live floe = game.hunt.dive.floe
+  live floe = game.session.hunt.dive.floe
 
   <section class="notice">
     <h2>{@floe.title}" "<small>"Floe {Int(@floe) + 1} of {Floe.all.size}"</small></h2>
@@ -47,7 +53,7 @@ view Victory(score: Score) {
       <Star label="No rings" is_earned={score.is_unaided}/>
     </ul>
     <div class="row">
-      if game.hunt.dive.floe.next() is some(next) {
+      if game.session.hunt.dive.floe.next() is some(next) {
         <button class="primary" autofocus on.click={game.choose(next)}>"Next floe"</button>
       } else {
         <button class="primary" autofocus on.click={game.show(:floes)}>"See your stars"</button>
@@ -70,7 +76,7 @@ view Defeat() {
   <section class="notice">
     <h2>"The crate held on"</h2>
     <Summary/>
-    <p class="advice">{advice_for(game.hunt.dive.sea, game.hunt.dive.floe)}</p>
+    <p class="advice">{advice_for(game.session.hunt.dive.sea, game.session.hunt.dive.floe)}</p>
     <div class="row">
       <button class="primary" autofocus on.click={game.start_dive()}>"Dive again"</button>
       <button on.click={game.start_demo()}>"Show me"</button>
@@ -92,18 +98,17 @@ view YourTurn() {
 
 view Summary() {
   <p class="summary">
-    {describe_meeting(replay.meeting, game.hunt.dive.sea, game.hunt.dive.floe)}
-    " {describe_tilt(game.hunt.dive)}"
+    {describe_meeting(replay.meeting, game.session.hunt.dive.sea, game.session.hunt.dive.floe)}
+    " {describe_tilt(game.session.hunt.dive)}"
   </p>
 }
 
-// This is only offered between dives, so a dive has rings throughout or not at all.
 view RingSwitch() {
   <label class="switch">
     <input
       type="checkbox"
       role="switch"
-      checked={game.has_rings}
+      checked={game.session.has_rings}
       on.change={game.set_rings(checked)}
     />
     "Timing rings"

@@ -22,9 +22,9 @@ pub view Dashboard() {
 view WaveCard(lane: Lane) {
   <li
     style.--wave={color_of(lane)}
-    class.raised={game.hunt.dive.sea.wave_in(lane) is not none}
-    class.here={game.phase == :diving and game.hunt.dive.open_lane() == lane}
-    class.absent={not game.hunt.dive.floe.has_lane(lane)}
+    class.raised={game.session.hunt.dive.sea.wave_in(lane) is not none}
+    class.here={game.phase == :diving and game.session.hunt.dive.open_lane() == lane}
+    class.absent={not game.session.hunt.dive.floe.has_lane(lane)}
   >
     <b>{lane.title}</b>
     <small>
@@ -33,20 +33,20 @@ view WaveCard(lane: Lane) {
     </small>
     <p>
       if game.phase == :reviewing {
-        {result_for(game.hunt.dive.sea, game.hunt.dive.floe, lane)}
+        {result_for(game.session.hunt.dive.sea, game.session.hunt.dive.floe, lane)}
       } else {
-        {countdown_for(game.hunt.dive, lane)}
+        {countdown_for(game.session.hunt.dive, lane)}
       }
     </p>
   </li>
 }
 
 view AirGauge() {
-  live air = game.hunt.dive.air_left()
+  live air = game.session.hunt.dive.air_left()
 
   <label class="air" class.low={@air < 4_000}>
     "Air"
-    <progress max={game.hunt.dive.floe.air} value={@air}></progress>
+    <progress max={game.session.hunt.dive.floe.air} value={@air}></progress>
     <span>{in_seconds(@air)}</span>
   </label>
 }

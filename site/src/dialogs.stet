@@ -30,7 +30,7 @@ view FloeButton(floe: Floe) {
 
   <button
     class="plain"
-    aria-current={floe == game.hunt.dive.floe}
+    aria-current={floe == game.session.hunt.dive.floe}
     style.--zenith={light_at(floe).zenith}
     style.--horizon={light_at(floe).horizon}
     on.click={game.choose(floe)}

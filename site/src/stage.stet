@@ -46,7 +46,7 @@ fn paint(canvas: HTMLCanvasElement, pen: CanvasRenderingContext2D, clock: F64) {
   (width, height) = fit(canvas, pen)
   is_calm = Window.matches_media("(prefers-reduced-motion: reduce)")
   seconds = if is_calm { 0.0 } else { clock }
-  dive = game.hunt.dive
+  dive = game.session.hunt.dive
   if game.phase == :reviewing {
     paint_replay(pen, Camera(width, height), dive, replay.meeting, replay.time, seconds)
   } else {

@@ -41,7 +41,7 @@ pub view ReplayControls() {
   </div>
   <p class="readout">
     <span>{in_seconds(replay.time)}</span>
-    <span>"Tilt {in_degrees(game.hunt.dive.tilt_at(replay.time))}"</span>
+    <span>"Tilt {in_degrees(game.session.hunt.dive.tilt_at(replay.time))}"</span>
   </p>
 }
 
@@ -52,8 +52,8 @@ fn slider_end() -> Int { replay.end.ceil_div(slider_step) * slider_step }
 
 // The chart's units are milliseconds across and slope down. The crate holds inside the band.
 view TiltChart() {
-  live grip = game.hunt.dive.floe.grip
-  live limit = max(@grip, steepest_tilt(game.hunt.dive)) * 9 / 8
+  live grip = game.session.hunt.dive.floe.grip
+  live limit = max(@grip, steepest_tilt(game.session.hunt.dive)) * 9 / 8
 
   <svg
     viewBox="0 {-@limit} {slider_end()} {2 * @limit}"
@@ -61,7 +61,7 @@ view TiltChart() {
     aria-hidden="true"
   >
     <rect x="0" y={-@grip} width={slider_end()} height={2 * @grip}/>
-    for wave in game.hunt.dive.sea.waves key wave.lane {
+    for wave in game.session.hunt.dive.sea.waves key wave.lane {
       <path d="M {wave.born} 0 h {wave.pushed}" class="run" stroke={color_of(wave.lane)}/>
       <path
         d="M {wave.arrival_at(floe_place)} {-@limit} v {2 * @limit}"
@@ -69,7 +69,7 @@ view TiltChart() {
         stroke={color_of(wave.lane)}
       />
     }
-    <polyline points={tilt_points(game.hunt.dive)}/>
+    <polyline points={tilt_points(game.session.hunt.dive)}/>
   </svg>
 }
 

@@ -1,10 +1,12 @@
 // A hunt is all the dives at one floe, until its crate is won. It counts her breaths.
 import ./dive { Controls, Dive }
 import ./floe { Floe }
+import ./units { tick }
 
 pub type Hunt { pub readonly dive: Dive, pub readonly dives: Int, pub readonly breaths: Int }
   // She has had one breath for each dive that she's come up from.
   claim @breaths == @dives - (if @dive.orca.is_under() { 1 } else { 0 })
+  claim @dives >= 1
 
 // Begins with her first dive.
 pub fn Hunt.new(floe: Floe) -> Hunt {
@@ -20,13 +22,15 @@ pub fn Hunt.step(edit self, controls: Controls) {
     @breaths == old @breaths
   }
 
+  claim @dive.now == old @dive.now + tick
+
   was_under = @dive.orca.is_under()
   @dive.step(controls)
   if was_under and not @dive.orca.is_under() { @breaths += 1 }
 }
 
 pub fn Hunt.come_up(edit self) {
-  claim @breaths == old @breaths
+  claim @breaths == old @breaths and @dive.activity == :watching
 
   @dive.come_up()
 }

@@ -1,5 +1,3 @@
-import ./units { tick }
-
 fn head_for(edit hunt: Hunt, depth: Int, time: Int) {
   for _ in 0..time by tick { hunt.step(Controls { x: 20_000, depth }) }
 }

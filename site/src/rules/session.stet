@@ -1,0 +1,144 @@
+// All that the page does with hunts: diving, demos, playing again and changing floe.
+import ./coach { plan_for }
+import ./dive { Controls, Dive }
+import ./floe { Floe }
+import ./hunt { Hunt }
+import ./logbook { Score, score_of }
+import ./units { tick }
+
+pub type Phase = ready | diving | reviewing
+
+pub type Session {
+  pub readonly phase: Phase,
+  // The hunt that's on the screen.
+  pub readonly hunt: Hunt,
+  // While the coach shows how it's done, the player's own hunt waits here.
+  set_aside: Hunt?,
+  pub readonly has_rings: Bool,
+  // What the dive under review earned.
+  pub readonly score: Score?,
+}
+  // She's up before a dive is reviewed, so its breath has been counted.
+  claim if @phase == :reviewing { @hunt.dive.orca.depth == 0 }
+  claim if @phase == :ready {
+    @set_aside is none and is_untouched(@hunt.dive) and @hunt.breaths == 0
+  }
+  // A demo is at the player's floe, and never interrupts a dive of theirs.
+  claim if @set_aside is some(own) {
+    own.dive.floe == @hunt.dive.floe and (is_untouched(own.dive) or own.dive.orca.depth == 0)
+  }
+  // Only the player's own win has a score, and that has every breath of the hunt.
+  claim (@score is not none)
+    == (@phase == :reviewing and @set_aside is none and @hunt.dive.crate_fell_at is not none)
+  claim if @score is some(score) { score.breaths == @hunt.breaths >= 1 }
+
+// The player's hunt, whether or not it's on the screen.
+spec fn Session.own(self) -> Hunt { @set_aside else @hunt }
+
+spec fn is_untouched(dive: Dive) -> Bool {
+  dive.now == 0 and dive.orca.depth > 0 and dive.sea.waves.is_empty() and dive.activity == :swimming
+}
+
+pub fn Session.new(floe: Floe, has_rings: Bool = true) -> Session {
+  claim result.phase == :ready and result.hunt.dive.floe == floe and result.has_rings == has_rings
+
+  Session { phase: :ready, hunt: Hunt(floe), set_aside: none, has_rings, score: none }
+}
+
+pub fn Session.is_demo(self) -> Bool { @set_aside is not none }
+
+// Whether the player has nothing more to do in this dive.
+pub fn Session.can_skip(self) -> Bool {
+  @phase == :diving and (@is_demo() or @hunt.dive.activity == :watching)
+}
+
+// Another floe is another hunt. Choosing this one again changes nothing, so it can't hide a breath.
+pub fn Session.choose(edit self, floe: Floe) {
+  claim @hunt.dive.floe == floe and @has_rings == old @has_rings
+  claim if floe == old @hunt.dive.floe { identical(self, old self) } else { @phase == :ready }
+
+  if floe != @hunt.dive.floe { self = Session(floe, has_rings: @has_rings) }
+}
+
+pub fn Session.start_dive(edit self) {
+  // Her breaths carry over from dive to dive, and past any demo, until the crate has been won.
+  spec before = (old self).own()
+  claim if old @phase == :diving {
+    identical(self, old self)
+  } else {
+    @phase == :diving
+      and @set_aside is none
+      and is_untouched(@hunt.dive)
+      and @hunt.breaths == (if before.dive.crate_fell_at is none { before.breaths } else { 0 })
+  }
+
+  claim @hunt.dive.floe == before.dive.floe and @has_rings == old @has_rings
+
+  if @phase == :diving { return }
+  if @set_aside.take() is some(own) { @hunt = own }
+  if @hunt.dive.is_won() { @hunt = Hunt(@hunt.dive.floe) } else { @hunt.dive_again() }
+  @score = none
+  @phase = :diving
+}
+
+pub fn Session.start_demo(edit self) {
+  claim identical(@own(), (old self).own()) and @has_rings == old @has_rings
+  claim if old @phase == :diving {
+    identical(self, old self)
+  } else {
+    @phase == :diving and @set_aside is not none and is_untouched(@hunt.dive)
+  }
+
+  if @phase == :diving { return }
+  if @set_aside is none { @set_aside = @hunt }
+  @hunt = Hunt(@hunt.dive.floe)
+  @score = none
+  @phase = :diving
+}
+
+// A dive has rings throughout or not at all, so a win without them never had their help.
+pub fn Session.set_rings(edit self, is_on: Bool) {
+  claim identical(self, Session { ..old self, has_rings: @has_rings })
+  claim @has_rings == if @phase == :diving { old @has_rings } else { is_on }
+
+  if @phase != :diving { @has_rings = is_on }
+}
+
+pub fn Session.come_up(edit self) {
+  claim identical(self, Session { ..old self, hunt: @hunt })
+  claim @hunt.breaths == old @hunt.breaths and @hunt.dive.floe == old @hunt.dive.floe
+  claim if @phase == :diving and @set_aside is none {
+    @hunt.dive.activity == :watching
+  } else {
+    identical(self, old self)
+  }
+
+  if @phase == :diving and not @is_demo() { @hunt.come_up() }
+}
+
+// Lets one tick of a dive go by. In a demo, the coach plays in place of these controls.
+pub fn Session.step(edit self, controls: Controls) {
+  // The player's count goes up by one as their orca surfaces. Nothing else here changes it.
+  claim if old @set_aside is none and old @hunt.dive.orca.depth > 0 and @hunt.dive.orca.depth == 0 {
+    @own().breaths == (old self).own().breaths + 1
+  } else {
+    @own().breaths == (old self).own().breaths
+  }
+
+  claim identical(@set_aside, old @set_aside) and @has_rings == old @has_rings
+  claim @hunt.dive.floe == old @hunt.dive.floe
+  claim if old @phase == :diving {
+    @hunt.dive.now == old @hunt.dive.now + tick
+      and @phase == if @hunt.dive.is_over() { Phase.reviewing } else { Phase.diving }
+      and (@score is none or @score == score_of(@hunt, @has_rings))
+  } else {
+    identical(self, old self)
+  }
+
+  if @phase != :diving { return }
+  is_demo = @is_demo()
+  @hunt.step(if is_demo { plan_for(@hunt.dive.floe).controls(@hunt.dive) } else { controls })
+  if not @hunt.dive.is_over() { return }
+  if not is_demo { @score = score_of(@hunt, @has_rings) }
+  @phase = :reviewing
+}
