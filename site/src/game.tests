@@ -1,0 +1,117 @@
+import test_tabs { BrowserTab, css }
+import ./helpers { open_game, text_of, win_first_floe }
+
+with test_tabs
+
+type Turn =
+  | lose
+  | win
+  | demo
+  | leave_a_demo_for(Floe)
+  | leave_a_dive_for(Floe)
+  | go_to(Floe)
+  | reload
+
+fn pick(tab: BrowserTab, floe: Floe) {
+  tab.click("Floes")
+  tab.click(css(".floes b", text: floe.title))
+}
+
+fn take_turn(tab: BrowserTab, turn: Turn) {
+  // After a win, the card's first button is for the next floe.
+  dive = if tab.is_visible("Play again") { "Play again" } else { css(".notice .primary") }
+  match turn {
+    :lose => for button in [dive, "Surface", "Skip ahead"] { tab.click(button) }
+    :win => {
+      tab.focus(dive)
+      win_first_floe(tab)
+    }
+    :demo => for button in ["Show me", "Skip ahead"] { tab.click(button) }
+    :leave_a_demo_for(floe) => {
+      tab.click("Show me")
+      pick(tab, floe)
+    }
+    :leave_a_dive_for(floe) => {
+      for button in [dive, "Surface"] { tab.click(button) }
+
+      pick(tab, floe)
+    }
+    :go_to(floe) => pick(tab, floe)
+    :reload => tab.reload()
+  }
+}
+
+// The count in the header, and then the best at each floe that has been won.
+fn counts(tab: BrowserTab) -> Text {
+  header = text_of(tab, ".breaths")
+  tab.click("Floes")
+  bests = tab.texts(css(".best")).filter(best => not best.is_empty())
+  tab.click("Close")
+  ([header] + bests).join(", best ")
+}
+
+fn take_turns(turns: [(Turn, Str)]) {
+  tab = open_game()
+  for (turn, wanted) in turns {
+    take_turn(tab, turn)
+    expect (turn, counts(tab)) == (turn, wanted)
+  }
+}
+
+test "breaths carry on through demos until a win, and the fewest are kept" {
+  set_time_limit(120s)
+  take_turns([
+    (:demo, "Demo"),
+    (:lose, "1 breath"),
+    (:demo, "Demo"),
+    (:go_to(:dawn), "Demo"),
+    (:lose, "2 breaths"),
+    (:go_to(:dawn), "2 breaths"),
+    (:win, "3 breaths, best 3 breaths"),
+    (:lose, "1 breath, best 3 breaths"),
+    (:demo, "Demo, best 3 breaths"),
+    (:win, "2 breaths, best 2 breaths"),
+    (:lose, "1 breath, best 2 breaths"),
+    (:lose, "2 breaths, best 2 breaths"),
+    (:win, "3 breaths, best 2 breaths"),
+    (:reload, "0 breaths, best 2 breaths"),
+  ])
+}
+
+test "another floe gets none of the last one's breaths, however it's left" {
+  set_time_limit(120s)
+  take_turns([
+    (:lose, "1 breath"),
+    (:leave_a_demo_for(:noon), "0 breaths"),
+    (:lose, "1 breath"),
+    (:leave_a_dive_for(:shelf), "0 breaths"),
+    (:lose, "1 breath"),
+    (:demo, "Demo"),
+    (:go_to(:dawn), "0 breaths"),
+    (:win, "1 breath, best 1 breath"),
+    (:go_to(:noon), "0 breaths, best 1 breath"),
+    (:demo, "Demo, best 1 breath"),
+  ])
+}
+
+test "two tabs that win side by side count their own breaths, and both add to the logbook" {
+  set_time_limit(120s)
+  aided = open_game()
+  unaided = open_game()
+  take_turn(unaided, :lose)
+  unaided.click("Timing rings")
+  unaided.focus("Dive again")
+  unaided.press("enter")
+
+  // One tab is paused in the middle of a dive while the other wins.
+  unaided.click("Floes")
+  win_first_floe(aided)
+  unaided.click("Close")
+  for button in ["Surface", "Skip ahead"] { unaided.click(button) }
+
+  take_turn(unaided, :win)
+  expect counts(aided) == "1 breath, best 1 breath"
+  expect counts(unaided) == "3 breaths, best 1 breath"
+  aided.click("Floes")
+  expect aided.count(css(".best .earned")) == 3
+}
