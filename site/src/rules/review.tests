@@ -1,4 +1,6 @@
 import ./helpers { sea_of }
+import ./lane { Lane }
+import ./units { Place }
 
 test "two waves meet where the fast one overtakes the slow one" {
   // 10 + 3.060 t = 6.246 (t - 5) when t is 12.94 s, which is at 49.6 m.
@@ -30,4 +32,66 @@ test "lags are measured from the first wave that was raised" {
   sea = sea_of([(:ripple, 10_000, 0), (:roller, 3_000, 4_000), (:swell, 0, 10_000)])
   expect sea.waves.map(wave => lag_of(wave, sea) / 10) == [0, -94, 126]
   expect arrival_spread(sea) / 10 == 220
+}
+
+// Tries every group of waves at every tick, and keeps the earliest of the best. There can be
+// several, if two groups are equally close at one moment.
+fn best_meetings(sea: Sea, until: Time) -> List<Meeting> {
+  var found = List<Meeting>()
+  for time in 0..=until by 5 {
+    var groups: List<List<Int>> = [[]]
+    for wave in sea.waves {
+      if wave.born < time { groups += groups.map(group => group + [wave.crest_at(time)]) }
+    }
+
+    for group in groups {
+      (some(rear), some(front)) = (group.min(), group.max()) else continue
+      if group.size < 2 or front - rear > 2_500 or front > 86_000 { continue }
+      found.push(Meeting {
+        time,
+        place: group.sum() / group.size,
+        crests: group.size,
+        spread: front - rear,
+      })
+    }
+  }
+
+  best = found.min_by(meeting => (-meeting.crests, meeting.spread, meeting.time)) else return []
+  found.filter(meeting => meeting == Meeting { ..best, place: meeting.place })
+}
+
+// Random waves would seldom meet, so each is aimed to be near one place three seconds in.
+type Aim = Int where 0 <= it <= 90_000
+type Miss = Int where -40 <= it <= 40
+type Tenths = Int where 0 <= it <= 45
+type Runs = List<(Lane, Miss, Tenths)> where it.size <= 5
+
+test "the meeting is the best of every group of crests, at every tick" (
+  aim: Aim,
+  runs: Runs,
+  tenths_left_out: Tenths,
+) {
+  sea = sea_of(runs.map(((lane, miss, born)) => {
+    origin = aim + miss * 100 - lane.speed() * (30 - born) / 10
+    (lane, Place(origin), Time(born * 100))
+  }))
+
+  until = 4_500 - tenths_left_out * 100
+  best = best_meetings(sea, until)
+  match find_meeting(sea, until) {
+    some(meeting) => expect best.has(meeting)
+    none => expect best == []
+  }
+}
+
+// Two ripples keep their distance, and have gone 15 mm after one tick.
+fn ripples_meet(rear: Place, front: Place) -> Meeting? {
+  find_meeting(sea_of([(:ripple, rear, 0), (:ripple, front, 0)]), 5)
+}
+
+test ripples_meet {
+  10_000, 12_500 => Meeting { time: 5, place: 11_265, crests: 2, spread: 2_500 }
+  10_000, 12_501 => none
+  85_985, 85_985 => Meeting { time: 5, place: 86_000, crests: 2, spread: 0 }
+  85_985, 85_986 => none
 }
