@@ -11,37 +11,111 @@ pub data Meeting { time: Time, place: Millimeters, crests: Int, spread: Millimet
 // Crests count as together when they're within this of each other.
 const nearness = 2_500
 
+// How many of these waves have risen by this time, and have their crests from `rear` to `front`.
+spec fn crests_in(waves: [Wave], time: Time, rear: Int, front: Int) -> Int {
+  waves.count(wave => wave.size_at(time) > 0 and rear <= wave.crest_at(time) <= front)
+}
+
+// That many crests were really that close together, around that place.
+spec fn took_place(meeting: Meeting, sea: Sea) -> Bool {
+  meeting.crests >= 2 and meeting.spread <= 2_500 and any rear: Int {
+    rear <= meeting.place <= rear + meeting.spread <= sea_width
+      and crests_in(sea.waves, meeting.time, rear, rear + meeting.spread) == meeting.crests
+  }
+}
+
+// No stretch of 2.5 m or less that starts at `rear` has more crests, or as many closer together.
+spec fn is_unbeaten_from(best: Meeting?, sea: Sea, time: Time, rear: Int) -> Bool {
+  every front: Int {
+    crests = crests_in(sea.waves, time, rear, front)
+    if crests >= 2 and front <= min(rear + 2_500, sea_width) {
+      best is some(known)
+        and (known.crests > crests or (known.crests == crests and known.spread <= front - rear))
+    }
+  }
+}
+
+spec fn is_unbeaten_at(best: Meeting?, sea: Sea, time: Time) -> Bool {
+  every wave in sea.waves {
+    if wave.size_at(time) > 0 { is_unbeaten_from(best, sea, time, wave.crest_at(time)) }
+  }
+}
+
 // The moment when the most crests were together, and then closest. It's none if no two ever were.
 pub fn find_meeting(sea: Sea, until: Time) -> Meeting? {
+  claim if result is some(meeting) { 0 <= meeting.time <= until and took_place(meeting, sea) }
+  claim every time: Time {
+    if 0 <= time <= until and time % tick == 0 { is_unbeaten_at(result, sea, time) }
+  }
+
   var best: Meeting? = none
-  for time in 0..=until by tick {
-    for meeting in meetings_at(sea, time) {
-      if best is some(known) and rank(known) >= rank(meeting) { continue }
-      best = meeting
+  for step in 0..until.floor_div(tick) + 1 {
+    invariant if best is some(meeting) { 0 <= meeting.time <= until and took_place(meeting, sea) }
+    invariant every time: Time {
+      if 0 <= time < step * tick and time % tick == 0 { is_unbeaten_at(best, sea, time) }
+    }
+
+    best = better_of(best, meeting_at(sea, step * tick))
+  }
+
+  best
+}
+
+// Of two that are as good as each other, this keeps the first.
+fn better_of(first: Meeting?, second: Meeting?) -> Meeting? {
+  challenger = second else return first
+  if first is some(known) and rank(known) >= rank(challenger) { first } else { second }
+}
+
+fn rank(meeting: Meeting) -> (Int, Int) { (meeting.crests, -meeting.spread) }
+
+fn meeting_at(sea: Sea, time: Time) -> Meeting? {
+  claim if result is some(meeting) { meeting.time == time and took_place(meeting, sea) }
+  claim is_unbeaten_at(result, sea, time)
+
+  var best: Meeting? = none
+  for at, wave in sea.waves {
+    invariant if best is some(meeting) { meeting.time == time and took_place(meeting, sea) }
+    invariant every done in sea.waves[..at] {
+      if done.size_at(time) > 0 { is_unbeaten_from(best, sea, time, done.crest_at(time)) }
+    }
+
+    if wave.size_at(time) > 0 {
+      best = better_of(best, meeting_from(sea, time, wave.crest_at(time)))
     }
   }
 
   best
 }
 
-fn rank(meeting: Meeting) -> (Int, Int) { (meeting.crests, -meeting.spread) }
+// The crests that are together with one at `rear`, and not behind it.
+fn meeting_from(sea: Sea, time: Time, rear: Millimeters) -> Meeting? {
+  claim if result is some(meeting) { meeting.time == time and took_place(meeting, sea) }
+  claim is_unbeaten_from(result, sea, time, rear)
 
-fn meetings_at(sea: Sea, time: Time) -> List<Meeting> {
-  crests = sea.waves.filter(wave => wave.size_at(time) > 0).map(wave => wave.crest_at(time))
-  var meetings = List<Meeting>()
-  for rear in crests {
-    group = crests.filter(crest => rear <= crest <= min(rear + nearness, sea_width))
-    if group.size < 2 { continue }
-    front = group.max() else rear
-    meetings.push(Meeting {
-      time,
-      place: group.sum() / group.size,
-      crests: group.size,
-      spread: front - rear,
-    })
+  limit = min(rear + nearness, sea_width)
+  var crests = 0, total = 0, front = rear
+  for at, wave in sea.waves {
+    invariant crests == crests_in(sea.waves[..at], time, rear, limit)
+    invariant if crests == 0 { front == rear } else { rear <= front <= limit }
+    invariant crests * rear <= total <= crests * front
+    invariant every end: Int {
+      if end <= limit and crests > 0 {
+        crests_in(sea.waves[..at], time, rear, end) <= crests
+          and (crests_in(sea.waves[..at], time, rear, end) == crests) == (end >= front)
+      }
+    }
+
+    crest = wave.crest_at(time)
+    if wave.size_at(time) == 0 or crest < rear or crest > limit { continue }
+    crests += 1
+    total += crest
+    front = max(front, crest)
   }
 
-  meetings
+  if crests < 2 { return none }
+  prove crests_in(sea.waves, time, rear, rear + (front - rear)) == crests
+  Meeting { time, place: total / crests, crests, spread: front - rear }
 }
 
 pub fn steepest_tilt(dive: Dive) -> Slope {
