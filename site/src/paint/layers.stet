@@ -25,6 +25,9 @@ pub fn paint_layers(pen: Pen, camera: Camera, sea: Sea, time: Time) {
   // Each of the sea's waves gets a layer, as it was at this time, and there are no others.
   claim every wave in sea.waves { paint_layer(wave: wave, time: time) called }
   claim paint_layer.calls.size == sea.waves.size
+  claim every wave in sea.waves {
+    if wave.size_at(time) > 0 { paint_on_surface(wave: wave, time: time) called }
+  }
 
   write(pen, "Surface", (12.0, camera.waterline + 12.0), "#ffffff", :left)
   for i, wave in sea.waves.sorted_by(wave => Int(wave.lane)) {

@@ -75,28 +75,32 @@ fn is_overlaid(sight: Sight, waves: [Wave], time: Time, spot: (F64, F64)) -> Boo
   })
 }
 
-// Reads across the sea every 32 pixels, and lists each line that isn't where it should be.
-fn misplaced_lines(tab: BrowserTab, waves: [Wave], time: Time) -> List<Text> {
-  sight = whole_sea(tab)
-  var misplaced = List<Text>()
-  for column in 4..40 {
-    x = F64(column * 32)
-    place = place_under(sight, x + 0.5)
-    rises = waves.map(wave => meters(wave.height_at(place, time)) * sight.up)
-    for i, wave in waves {
-      (depth, rgb) = look_of(wave.lane)
-      if not has_line(tab, x, sight.calm_y + depth * sight.down - rises[i], rgb) {
-        misplaced.push("{wave.lane.name} at {place}")
-      }
-    }
+// Lines are read every 32 pixels across the canvas, clear of the labels on its left.
+const columns_read = List.filled_by(36, i => F64(i + 4) * 32.0)
 
-    y = sight.calm_y - rises.sum()
-    if not has_line(tab, x, y, (242, 253, 255)) and not is_overlaid(sight, waves, time, (x, y)) {
-      misplaced.push("surface at {place}")
+// Lists each place where a wave's own line isn't where it should be.
+fn misplaced_layers(tab: BrowserTab, sight: Sight, waves: [Wave], time: Time) -> List<Text> {
+  var misplaced = List<Text>()
+  for wave in waves {
+    (depth, rgb) = look_of(wave.lane)
+    for x in columns_read {
+      rise = meters(wave.height_at(place_under(sight, x + 0.5), time)) * sight.up
+      if not has_line(tab, x, sight.calm_y + depth * sight.down - rise, rgb) {
+        misplaced.push("{wave.lane.name} at {x}")
+      }
     }
   }
 
   misplaced
+}
+
+// Lists each column where the surface isn't the sum of these waves.
+fn misplaced_surface(tab: BrowserTab, sight: Sight, waves: [Wave], time: Time) -> List<F64> {
+  columns_read.filter(x => {
+    sum = waves.sum(wave => wave.height_at(place_under(sight, x + 0.5), time))
+    y = sight.calm_y - meters(sum) * sight.up
+    not has_line(tab, x, y, (242, 253, 255)) and not is_overlaid(sight, waves, time, (x, y))
+  })
 }
 
 test "the replay draws all five waves, and a surface that's their sum" {
@@ -108,8 +112,19 @@ test "the replay draws all five waves, and a surface that's their sum" {
   // The swell is half grown at the first of these, and the crests are together at the last.
   for time in [11_950, 17_000, 21_150] {
     seek(tab, time)
-    expect misplaced_lines(tab, waves, time) == []
+    expect misplaced_layers(tab, whole_sea(tab), waves, time) == []
+    expect misplaced_surface(tab, whole_sea(tab), waves, time) == []
   }
+}
+
+test "the dive itself has a surface that's the sum of all five waves" {
+  set_time_limit(120s)
+  waves = played(:aurora, plan_for(:aurora)).sea.waves
+  tab = open_demo(:aurora)
+  wait(14s)
+  expect misplaced_surface(tab, whole_sea(tab), waves, 14_000) == []
+  wait(7s)
+  expect misplaced_surface(tab, close_up(tab), waves, 21_000) == []
 }
 
 test "the replay draws no line for a lane that she didn't use" {
@@ -165,7 +180,8 @@ fn misplaced_parts(tab: BrowserTab, sight: Sight, dive: Dive, time: Time) -> Lis
   misplaced
 }
 
-test "in the replay, each floe tilts with the water, and its crate slides down it" {
+test "in the replay, each floe tilts with the water, and its crate slides off it" {
+  set_time_limit(120s)
   floe = each(Floe.dawn, :dusk, :aurora)
   dive = played(floe, plan_for(floe))
   last = (dive.crate_fell_at else panic("the coach should win")) / 50 * 50 - 50
@@ -177,6 +193,24 @@ test "in the replay, each floe tilts with the water, and its crate slides down i
     seek(tab, time)
     expect misplaced_parts(tab, whole_sea(tab), dive, time) == []
   }
+
+  expect not has_sunken_crate(tab, floe)
+  seek(tab, last + 3_000)
+  expect has_sunken_crate(tab, floe)
+}
+
+// Looks for orange wood in the water, from 4 m down, and just past the floe's right end.
+fn has_sunken_crate(tab: BrowserTab, floe: Floe) -> Bool {
+  sight = whole_sea(tab)
+  for across in 0..8 {
+    for down in 0..8 {
+      x = sight.floe_x + meters(floe.width / 2) * sight.across + F64(across) * 0.6 * sight.up
+      y = sight.calm_y + (4.0 + F64(down) * 0.6) * sight.up
+      if is_colored(tab, (x, y), (217, 128, 58)) { return true }
+    }
+  }
+
+  false
 }
 
 // Plays a ripple and half a roller, which is a little early, both here and on the page.
@@ -217,4 +251,41 @@ test "a crate that slides one way and then the other is drawn so, in the dive an
     seek(tab, time)
     expect misplaced_parts(tab, whole_sea(tab), dive, time) == []
   }
+}
+
+test "the replay shows the orca where she was, on each run" {
+  dive = played(:dawn, plan_for(:dawn))
+  tab = open_demo(:dawn)
+  tab.click("Skip ahead")
+  sight = whole_sea(tab)
+
+  // Her white chin is 2.5 m ahead of her middle, which is under the crest that she's raising.
+  chins = dive.sea.waves.map(wave => {
+    (x, y) = pixel(tab, meters(wave.crest_at(wave.born + 1_000)), look_of(wave.lane).0)
+    (x + 2.5 * sight.up, y + 0.6 * sight.up)
+  })
+
+  for run, wave in dive.sea.waves {
+    seek(tab, (wave.born + 1_000) / 50 * 50)
+    expect chins.map(chin => is_colored(tab, chin, (244, 249, 251))) == [run == 0, run == 1]
+  }
+}
+
+test "a meeting that's short of the floe is marked where it was" {
+  tab = open_game()
+  raise_ripple(tab)
+  send_roller(tab, 2s)
+
+  // The roller starts near 20.1 m, and 20.1 + 4.504 (t - 4.3) = 24 + 3.06 (t - 1) when t is 14.0.
+  tab.click("Go to the meeting")
+  wait(100ms)
+  expect tab.texts(css(".readout span"))[0] == "14.0 s"
+
+  // That's at 63.7 m, and the beam is 2.4 m wide.
+  reds = [62.0, 62.9, 64.5, 65.4, 72.0].map(place => {
+    (x, y) = pixel(tab, place, 17.0)
+    tab.color_at(css("canvas"), x, y).r
+  })
+
+  expect reds.map(red => red > 25) == [false, true, true, false, false]
 }
