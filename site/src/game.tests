@@ -1,5 +1,5 @@
-import test_tabs { BrowserTab, css }
-import ./helpers { open_game, text_of, win_first_floe }
+import test_tabs { BrowserTab, css, wait }
+import ./helpers { hold_key, open_game, point_to, raise_ripple, text_of, win_first_floe }
 
 with test_tabs
 
@@ -94,6 +94,25 @@ test "another floe gets none of the last one's breaths, however it's left" {
   ])
 }
 
+test "a win goes in the logbook at its own floe" {
+  tab = open_game()
+  pick(tab, :noon)
+  take_turn(tab, :lose)
+  tab.focus("Dive again")
+  raise_ripple(tab)
+
+  // From 20 m, a roller is on time 5.2 s into the dive, and a swell 8.4 s in.
+  for (depth, pause) in [(11.4, 2_900ms), (18.6, 1_900ms)] {
+    point_to(tab, 20.0, depth)
+    wait(pause)
+    hold_key(tab, "space", 1_300ms)
+  }
+
+  for button in ["Surface", "Skip ahead", "Floes"] { tab.click(button) }
+
+  expect tab.texts(css(".best")) == ["", "2 breaths", "", "", "", ""]
+}
+
 test "two tabs that win side by side count their own breaths, and both add to the logbook" {
   set_time_limit(120s)
   aided = open_game()
@@ -114,4 +133,18 @@ test "two tabs that win side by side count their own breaths, and both add to th
   expect counts(unaided) == "3 breaths, best 1 breath"
   aided.click("Floes")
   expect aided.count(css(".best .earned")) == 3
+}
+
+// The other tests run at ten frames a second, where a frame is a whole number of ticks.
+test "the dive and its replay keep real time, at any screen's frame rate" {
+  set_time_limit(120s)
+  tab = open_game()
+  tab.set_frame_rate(each(60, 144))
+  tab.click("Dive")
+  wait(1s)
+  expect text_of(tab, ".air span") == "29.0 s"
+  for button in ["Surface", "Skip ahead"] { tab.click(button) }
+
+  wait(1s)
+  expect text_of(tab, ".readout span") == "1.0 s | Tilt 0°"
 }

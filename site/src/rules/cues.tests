@@ -1,4 +1,5 @@
 import ./coach { plan_for }
+import ./helpers { played }
 import ./units { tick }
 
 test "a dive sounds each of its cues once, as it's played" {
@@ -10,4 +11,23 @@ test "a dive sounds each of its cues once, as it's played" {
 
   expect heard.size == 6 and heard[..3] == [Cue.run(:ripple), :run(:surge), :breath]
   expect heard.has(:arrival(:ripple)) and heard.has(:arrival(:surge)) and heard.has(:overboard)
+}
+
+test "each cue sounds in the tick when it happens" {
+  dive = played(:dawn, plan_for(:dawn))
+  [ripple, surge] = dive.sea.waves else panic("there should be two waves")
+  for now in 0..dive.now by tick {
+    (earlier, present) = (dive.frame_at(max(0, now - tick)), dive.frame_at(now))
+    var due = List<Cue>()
+    for wave in [ripple, surge] {
+      if wave.size_at(now) == 0 and wave.size_at(now + tick) > 0 { due.push(:run(wave.lane)) }
+      if wave.crest_at(now - 1) < 72_000 <= wave.crest_at(now + tick - 1) {
+        due.push(:arrival(wave.lane))
+      }
+    }
+
+    if earlier.orca.depth > 0 and present.orca.depth == 0 { due.push(:breath) }
+    if earlier.crate.offset <= 3_000 < present.crate.offset { due.push(:overboard) }
+    expect cues_between(dive, now, now + tick) == due
+  }
 }
