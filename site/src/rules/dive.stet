@@ -3,7 +3,7 @@ import ./crate { Crate }
 import ./floe { Floe, floe_place, rise_under }
 import ./lane { Lane, lane_at }
 import ./orca { Orca }
-import ./sea { Sea, have_same_past, is_flat_without_waves }
+import ./sea { Sea, have_same_past }
 import ./units { Millimeters, Milliseconds, Slope, Time, tick }
 import ./wave { Wave, reach }
 
@@ -176,12 +176,8 @@ proof fn is_level_once_passed(floe: Floe, sea: Sea, time: Time) {
   } by {
     prove wave.lane.speed() * (time - wave.born)
       >= (floe_place - wave.origin) * 1_000 + wave.lane.speed() * passing_time
-    prove wave.crest_at(time) >= floe_place + wave.lane.speed() * 4
     prove wave.crest_at(time) >= right + reach(wave.lane)
   }
-
-  is_flat_without_waves(sea, left, time)
-  is_flat_without_waves(sea, right, time)
 }
 
 // The lane that a run would take from where she is now.
@@ -269,7 +265,8 @@ fn Dive.has_finished_set(self) -> Bool {
   is_too_late or @is_won() or @sea.waves.size == @floe.lanes().size
 }
 
-// This and the next two activities return the orca as she'll be at the end of the tick.
+// Each activity returns the orca as she'll be at the end of the tick.
+//
 // A run takes a fresh press, so that one which is still held doesn't spend the next lane too.
 fn Dive.swim(edit self, controls: Controls) -> Orca {
   claim have_same_past(@sea, old @sea, old @now)

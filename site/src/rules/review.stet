@@ -50,7 +50,6 @@ pub fn find_meeting(sea: Sea, until: Time) -> Meeting? {
 
   var best: Meeting? = none
   for step in 0..until.floor_div(tick) + 1 {
-    invariant if best is some(meeting) { 0 <= meeting.time <= until and took_place(meeting, sea) }
     invariant every time: Time {
       if 0 <= time < step * tick and time % tick == 0 { is_unbeaten_at(best, sea, time) }
     }
@@ -75,7 +74,6 @@ fn meeting_at(sea: Sea, time: Time) -> Meeting? {
 
   var best: Meeting? = none
   for at, wave in sea.waves {
-    invariant if best is some(meeting) { meeting.time == time and took_place(meeting, sea) }
     invariant every done in sea.waves[..at] {
       if done.size_at(time) > 0 { is_unbeaten_from(best, sea, time, done.crest_at(time)) }
     }
@@ -114,7 +112,6 @@ fn meeting_from(sea: Sea, time: Time, rear: Millimeters) -> Meeting? {
   }
 
   if crests < 2 { return none }
-  prove crests_in(sea.waves, time, rear, rear + (front - rear)) == crests
   Meeting { time, place: total / crests, crests, spread: front - rear }
 }
 

@@ -21,12 +21,6 @@ pub fn Sea.height_at(self, place: Place, time: Time) -> Millimeters {
   height
 }
 
-pub proof fn is_flat_without_waves(sea: Sea, place: Place, time: Time) {
-  require every wave in sea.waves { wave.height_at(place, time) == 0 }
-
-  claim sum_of_waves(sea, place, time) == 0
-}
-
 pub fn Sea.wave_in(self, lane: Lane) -> Wave? { @waves.first_where(wave => wave.lane == lane) }
 
 // Two seas that had the same surface everywhere, at every moment up to `now`.

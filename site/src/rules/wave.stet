@@ -47,6 +47,7 @@ pub fn reach(lane: Lane) -> Millimeters { lane.length * 866 / 1000 }
 // The shape is (1 - u²)³(1 - 9u²), for u from -1 to 1. Its troughs lack just as much water as its
 // crest holds, so a wave that comes at the wrong time takes away from the others.
 fn profile(size: Millimeters, width: Millimeters, offset: Millimeters) -> Millimeters {
+  // Every wave is far inside these limits, which keep the products below from overflowing.
   proved require 0 <= size <= 10_000 and width <= 100_000 and offset.abs() <= 10_000_000_000
   claim never panics
   claim -8 * size <= result <= size
@@ -57,11 +58,7 @@ fn profile(size: Millimeters, width: Millimeters, offset: Millimeters) -> Millim
   square = offset * offset * one / (width * width)
   prove 0 <= square <= one
   rest = one - square
-  prove 0 <= rest * rest / one <= one
-  cube = rest * rest / one * rest / one
-  prove 0 <= cube <= one
-  prove -8 * one * one <= cube * (one - 9 * square) <= one * one
-  size * cube * (one - 9 * square) / (one * one)
+  size * (rest * rest / one * rest / one) * (one - 9 * square) / (one * one)
 }
 
 pub proof fn travels_at_its_speed(wave: Wave, place: Place, time: Time) {
