@@ -43,38 +43,77 @@ Stars are kept in the browser.
 ## The rules, and how they're checked
 
 The rules are in site/src/rules, in whole millimeters and milliseconds. The proofs are about that
-code, for calls that return. Nothing about the drawing or the controls is proved.
+code, for calls that return, and take its tables of lanes and floes as given. No proof covers a
+pixel, the controls, the browser's storage, or the handlers in game.stet that pass presses and time
+on to the rules. Those are tested in Chromium, where the canvas is read back at chosen moments of
+chosen dives. No rule depends on a check at run time.
 
-**The surface is the sum of the waves in the replay.** It's proved that the sea's height is exactly
-the sum of its waves, that a wave stays in the sea once it's raised, and that nothing later in a dive
-changes the surface at an earlier moment. It's tested that the replay's colored lines add up to the
-surface's line, and that the canvas shows the same surface in the dive and in the replay.
+**The surface is the sum of the waves in the replay.**
 
-**Each wave travels at the speed that its length sets.** It's proved that the speed is √(gλ/2π) to
-a millimeter a second, that a deeper lane's wave is longer and faster, and that a crest moves by its
-speed in every second. So does the whole shape, once she lets it go. That the shape peaks at the
-crest, and has its troughs one length apart, is only tested.
+- Proved: the sea's height is exactly the sum of its waves. A wave stays in the sea once it's raised,
+  and nothing later in a dive changes the surface at an earlier moment. The replay calls for one
+  layer for each wave and no others, from the same sea and moment as its surface.
+- Only tested: what those calls paint. The layers' lines add up to the surface's on generated seas.
+  On the canvas, each of five waves is where it should be in the replay, and the surface is their
+  sum there and in the dive.
 
-**The crate slides only when the floe's motion overcomes its grip.** It's proved that in each tick
-the crate moves if and only if it's on the floe and the tilt is past its grip, that the tilt is the
-slope of the summed waves under the floe, that it never slides uphill, and that it stays put until a
-wave has been raised. That no single wave moves it is only tested.
+**Each wave travels at the speed that its length sets.**
 
-**Each surfacing is exactly one breath.** It's proved that a hunt's count goes up by one in the tick
-when she reaches the surface, and at no other time. It's also proved that she then stays up for the
-rest of the dive, and raises or grows no wave once she's up or out of air. That every dive does end
-is only tested.
+- Proved: the speed is √(gλ/2π) to a millimeter a second, and a deeper lane's wave is longer and
+  faster. A wave starts where she is, in the lane of her depth. At every moment its crest has gone as
+  far as its speed takes it, and is its highest point. Once she lets it go, the whole shape moves by
+  that speed in every second.
+- Only tested: its troughs are one length apart, a push does raise it, and the page keeps real time
+  at 10, 60 and 144 frames a second.
 
-It's also proved that a wave which starts from the place worked out for a ring arrives on time, and
-that recording a win never loses a star. Which wave the rings follow, where the waves met, the advice
-after a dive, and that every floe can be won are only tested. The tests check when sounds are due,
-but nobody has listened to them.
+**The crate slides only when the floe's motion overcomes its grip.**
+
+- Proved: in each tick the crate moves if and only if it's on the floe and the slope of the summed
+  waves under the floe is past its grip. It then moves toward the lower water. That also holds from
+  each frame of the replay to the next, on the sea that the replay has. The replay gets the frame for
+  the time that it asks for, and the crate is past the edge in just the frames from its fall on. A
+  dive isn't called lost while a wave could still tilt the floe.
+- Only tested: no single wave moves the crate, and how fast it slides. The floe is drawn at its tilt,
+  and the crate where it has slid to, or sinking once it has fallen.
+
+**Each surfacing is exactly one breath.**
+
+- Proved: the player's count goes up by one in the tick when she reaches the surface. Its only other
+  change is back to none, for another floe or for a dive after a win. A demo leaves the player's
+  hunt as it was. A dive isn't scored until she's up, and she then stays up until the next. She
+  raises or grows no wave once she's up or out of air. The replay has her at the surface in just the
+  frames from that breath on.
+- Only tested: the page shows that count, and every dive does end.
+
+**Stars are earned, and kept.**
+
+- Proved: only the player's own win has a score, and that has all of the hunt's breaths. It has the
+  second star just when the crests arrive within 0.3 s, and the third just when the rings were off,
+  which can't be changed during a dive. Recording it leaves that floe with the fewest breaths and
+  all the stars of its wins, and nothing better, and changes no other floe.
+- Only tested: the page records each win at its own floe, and keeps it through a reload or a win in
+  another tab. What's read from storage is trusted.
+
+**The replay marks where the waves met.**
+
+- Proved: that many crests were within 2.5 m of each other, at that place and time. At no tick were
+  more of them together in the sea, or as many closer. There's no meeting only if no two ever were.
+- Only tested: the place is the average of those crests, the earliest of equal meetings is chosen,
+  and the mark is drawn there.
+
+It's also proved that each lane gives one wave a dive, 30 m or more from the middle of the floe, and
+that a set ends at just the times listed above, though a run under way may finish if she has air. A
+wave that starts on a ring gets to the floe along with the first wave that still has 4 s to go.
+
+The advice after a dive, and that every floe can be won, are only tested. The tests check when sounds
+are due, but nobody has listened to them. Nothing checks how the spray, bubbles and fish look.
 
 ## The code
 
-site/src/rules has the game, with no vars or views, and site/src/paint turns any moment of a dive
-into a picture. Beside them, game.stet and replay.stet hold the state, and the other files have the
-views and their words.
+site/src/rules has the game, with no vars or views. There a Session holds the player's Hunt, which
+holds a Dive, and the claims on those types bind any code that's added later. site/src/paint turns
+any moment of a dive into a picture. Beside them, game.stet and replay.stet hold the state, and the
+other files have the views and their words.
 
 The page uses Stet's look, icons, dialogs and tooltips. It leaves out widgets/shortcuts, since its
 keys are held and aren't commands, and extra/zoomable, since the game moves the camera itself. The
