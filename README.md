@@ -46,13 +46,13 @@ The rules are in site/src/rules, in whole millimeters and milliseconds. The proo
 code, for calls that return, and take its tables of lanes and floes as given. No proof covers a
 pixel, the controls, the browser's storage, or the handlers in game.stet that pass presses and time
 on to the rules. Those are tested in Chromium, where the canvas is read back at chosen moments of
-chosen dives. No rule depends on a check at run time.
+chosen dives. Some sums and indexes are checked at run time, but none of the rules below is.
 
 **The surface is the sum of the waves in the replay.**
 
-- Proved: the sea's height is exactly the sum of its waves. A wave stays in the sea once it's raised,
-  and nothing later in a dive changes the surface at an earlier moment. The replay calls for one
-  layer for each wave and no others, from the same sea and moment as its surface.
+- Proved: the sea's height is exactly the sum of its waves. A wave stays in the sea once it's
+  raised, and nothing later in a dive changes the surface at an earlier moment. The replay calls for
+  one layer for each wave and no others, from the same sea and moment as its surface.
 - Only tested: what those calls paint. The layers' lines add up to the surface's on generated seas.
   On the canvas, each of five waves is where it should be in the replay, and the surface is their
   sum there and in the dive.
@@ -60,9 +60,9 @@ chosen dives. No rule depends on a check at run time.
 **Each wave travels at the speed that its length sets.**
 
 - Proved: the speed is √(gλ/2π) to a millimeter a second, and a deeper lane's wave is longer and
-  faster. A wave starts where she is, in the lane of her depth. At every moment its crest has gone as
-  far as its speed takes it, and is its highest point. Once she lets it go, the whole shape moves by
-  that speed in every second.
+  faster. A wave starts where she is, in the lane of her depth. At every moment its crest has gone
+  as far as its speed takes it, and is its highest point. Once she lets it go, the whole shape moves
+  by that speed in every second.
 - Only tested: its troughs are one length apart, a push does raise it, and the page keeps real time
   at 10, 60 and 144 frames a second.
 
@@ -70,11 +70,11 @@ chosen dives. No rule depends on a check at run time.
 
 - Proved: in each tick the crate moves if and only if it's on the floe and the slope of the summed
   waves under the floe is past its grip. It then moves toward the lower water. That also holds from
-  each frame of the replay to the next, on the sea that the replay has. The replay gets the frame for
-  the time that it asks for, and the crate is past the edge in just the frames from its fall on. A
-  dive isn't called lost while a wave could still tilt the floe.
-- Only tested: no single wave moves the crate, and how fast it slides. The floe is drawn at its tilt,
-  and the crate where it has slid to, or sinking once it has fallen.
+  each frame of the replay to the next, on the sea that the replay has. The replay gets the frame
+  for the time that it asks for, and the crate is past the edge in just the frames from its fall on.
+  A dive isn't called lost while a wave could still tilt the floe.
+- Only tested: no single wave moves the crate, and how fast it slides. The floe is drawn at its
+  tilt, and the crate where it has slid to, or sinking once it has fallen.
 
 **Each surfacing is exactly one breath.**
 
@@ -96,8 +96,9 @@ chosen dives. No rule depends on a check at run time.
 
 **The replay marks where the waves met.**
 
-- Proved: that many crests were within 2.5 m of each other, at that place and time. At no tick were
-  more of them together in the sea, or as many closer. There's no meeting only if no two ever were.
+- Proved: that many crests were within 2.5 m of each other, at that place and time. At no tick of
+  the dive were more of them together in the sea, or as many closer. There's no meeting only if no
+  two ever were.
 - Only tested: the place is the average of those crests, the earliest of equal meetings is chosen,
   and the mark is drawn there.
 
@@ -105,8 +106,9 @@ It's also proved that each lane gives one wave a dive, 30 m or more from the mid
 that a set ends at just the times listed above, though a run under way may finish if she has air. A
 wave that starts on a ring gets to the floe along with the first wave that still has 4 s to go.
 
-The advice after a dive, and that every floe can be won, are only tested. The tests check when sounds
-are due, but nobody has listened to them. Nothing checks how the spray, bubbles and fish look.
+The advice after a dive, and that every floe can be won, are only tested. The tests check when
+sounds are due, but nobody has listened to them. Nothing checks how the spray, bubbles and fish
+look.
 
 ## The code
 
