@@ -92,3 +92,18 @@ test "a winning set still counts if the player leaves for another floe before it
   tab.click("Floes")
   expect tab.texts(css(".best")) == ["1 breath", "", "", "", "", ""]
 }
+
+test "a winning set counts too if the player leaves before she has started up" {
+  tab = open_game()
+  raise_ripple(tab)
+  point_to(tab, 20.0, 11.4)
+  wait(2_900ms)
+  hold_key(tab, "space", 1_300ms)
+  wait(5_600ms)
+  expect text_of(tab, ".hint") == "The set is on its way." and tab.is_visible("Surface")
+  tab.click("Floes")
+  tab.click(css(".floes b", text: "The big pan"))
+  expect text_of(tab, "h2") == "The big pan Floe 5 of 6"
+  tab.click("Floes")
+  expect tab.texts(css(".best")) == ["1 breath", "", "", "", "", ""]
+}
