@@ -54,8 +54,12 @@ pub fn Session.can_skip(self) -> Bool {
 
 // Another floe is another hunt. Choosing this one again changes nothing, so it can't hide a breath.
 pub fn Session.choose(edit self, floe: Floe) {
-  claim @hunt.dive.floe == floe and @has_rings == old @has_rings
-  claim if floe == old @hunt.dive.floe { identical(self, old self) } else { @phase == :ready }
+  // No dive is dropped before it's over, so neither is a win that it would have brought.
+  claim if old @phase == :diving or floe == old @hunt.dive.floe {
+    identical(self, old self)
+  } else {
+    @phase == :ready and @hunt.dive.floe == floe and @has_rings == old @has_rings
+  }
 
   if floe != @hunt.dive.floe { self = Session(floe, has_rings: @has_rings) }
 }
