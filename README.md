@@ -38,6 +38,7 @@ Stars are kept in the browser.
   she's out of air or lanes, when the crate falls, or 4 s before her last wave arrives.
 - Each dive starts on a calm sea, with the crate in the middle. Breaths are counted until the crate
   is won or you choose another floe. A demo doesn't count.
+- Choosing another floe during a dive brings her up and plays the dive out, so it can still win.
 - From afar, heights are drawn larger than distances, so the floe looks steeper than its tilt.
 
 ## The rules, and how they're checked

@@ -30,7 +30,8 @@ pub fn choose(floe: Floe) {
   @open_dialog = none
   if floe == @session.hunt.dive.floe { return }
 
-  // A set that's already on its way may still earn its stars.
+  // The dive is played out first, since the waves that she has raised may still earn their stars.
+  come_up()
   skip_ahead()
   @session.choose(floe)
 }

@@ -61,7 +61,8 @@ pub fn Session.choose(edit self, floe: Floe) {
     @phase == :ready and @hunt.dive.floe == floe and @has_rings == old @has_rings
   }
 
-  if floe != @hunt.dive.floe { self = Session(floe, has_rings: @has_rings) }
+  if @phase == :diving or floe == @hunt.dive.floe { return }
+  self = Session(floe, has_rings: @has_rings)
 }
 
 pub fn Session.start_dive(edit self) {
