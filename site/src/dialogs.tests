@@ -1,4 +1,4 @@
-import test_tabs { css, wait }
+import test_tabs { becomes_true, css, wait }
 import ./helpers { hold_key, open_game, point_to, raise_ripple, text_of, win_first_floe }
 
 with test_tabs
@@ -106,4 +106,18 @@ test "a winning set counts too if the player leaves before she has started up" {
   expect text_of(tab, "h2") == "The big pan Floe 5 of 6"
   tab.click("Floes")
   expect tab.texts(css(".best")) == ["1 breath", "", "", "", "", ""]
+}
+
+test "a win is kept if the page is reloaded as soon as the crate falls" {
+  set_time_limit(120s)
+  tab = open_game()
+  raise_ripple(tab)
+  point_to(tab, 20.0, 11.4)
+  wait(2_900ms)
+  hold_key(tab, "space", 1_300ms)
+  expect becomes_true(15s, () => text_of(tab, ".hint") == "Overboard!")
+  tab.reload()
+  tab.click("Floes")
+  expect tab.texts(css(".best")) == ["1 breath", "", "", "", "", ""]
+  expect tab.count(css(".best .earned")) == 2
 }
