@@ -27,10 +27,13 @@ pub type Session {
   claim if @set_aside is some(own) {
     own.dive.floe == @hunt.dive.floe and (is_untouched(own.dive) or own.dive.orca.depth == 0)
   }
-  // Only the player's own win has a score, and that has every breath of the hunt.
-  claim (@score is not none)
-    == (@phase == :reviewing and @set_aside is none and @hunt.dive.crate_fell_at is not none)
-  claim if @score is some(score) { score.breaths == @hunt.breaths >= 1 }
+  // The player's own win has a score from the moment that the crate falls, and nothing else has
+  // one.
+  claim (@score is not none) == (@set_aside is none and @hunt.dive.crate_fell_at is not none)
+  // That has every breath of the hunt, with the one that she's coming up for if she's still under.
+  claim if @score is some(score) {
+    score.breaths == @hunt.breaths + (if @hunt.dive.orca.depth > 0 { 1 } else { 0 }) >= 1
+  }
 
 // The player's hunt, whether or not it's on the screen.
 spec fn Session.own(self) -> Hunt { @set_aside else @hunt }
