@@ -81,14 +81,15 @@ chosen dives. Some sums and indexes are checked at run time, but none of the rul
 
 - Proved: the player's count goes up by one in the tick when she reaches the surface. Its only other
   change is back to none, for another floe or for a dive after a win. A demo leaves the player's
-  hunt as it was. A dive isn't scored until she's up, and she then stays up until the next. She
-  raises or grows no wave once she's up or out of air. The replay has her at the surface in just the
-  frames from that breath on.
+  hunt as it was. The replay doesn't open until she's up, and she then stays up until the next dive.
+  She raises or grows no wave once she's up or out of air. The replay has her at the surface in just
+  the frames from that breath on.
 - Only tested: the page shows that count, and every dive does end.
 
 **Stars are earned, and kept.**
 
-- Proved: only the player's own win has a score, and that has all of the hunt's breaths. It has the
+- Proved: the player's own win has a score from the moment that the crate falls, and nothing else
+  has one. It counts all of the hunt's breaths, with the one that ends this dive. It has the
   second star just when the crests arrive within 0.3 s, and the third just when the rings were off,
   which can't be changed during a dive. Recording it leaves that floe with the fewest breaths and
   all the stars of its wins, and nothing better, and changes no other floe.

@@ -4,7 +4,7 @@ import ./replay
 import ./rules/cues { cues_between }
 import ./rules/floe { Floe }
 import ./rules/helm { Helm, Hold }
-import ./rules/logbook { Logbook }
+import ./rules/logbook { Logbook, Score }
 import ./rules/session { Session }
 import ./rules/units { Millimeters, Time, tick }
 import ./sound
@@ -90,13 +90,18 @@ fn play_for(elapsed_ms: F64) {
 }
 
 fn step() {
+  was_scored = @session.score is not none
   @session.step(@helm.controls(@session.hunt.dive))
+  if not was_scored and @session.score is some(score) { save(score) }
   if @session.phase == :reviewing { finish_dive() }
 }
 
-fn finish_dive() {
+fn save(score: Score) {
   floe = @session.hunt.dive.floe
-  if @session.score is some(score) { @logbook.change(it => it.record(floe, score)) }
+  @logbook.change(it => it.record(floe, score))
+}
+
+fn finish_dive() {
   replay.open(@session.hunt.dive)
   @spare_ms = 0.0
 }

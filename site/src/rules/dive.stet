@@ -216,6 +216,9 @@ pub fn Dive.step(edit self, controls: Controls) {
       and wave.lane.top() <= old @orca.depth < wave.lane.bottom()
   }
 
+  // A win is scored as the crate falls, so no wave may join the set after that.
+  claim if old @crate_fell_at is not none { @sea.waves.size == old @sea.waves.size }
+
   // The crate moves exactly when it's on the floe, and the floe tilts past its grip.
   spec was_on_floe = (old @crate.offset).abs() <= (old @floe).width / 2
   claim (@crate != old @crate)

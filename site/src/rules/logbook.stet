@@ -15,17 +15,18 @@ Logbook is Json
 // In a tight set, every crest gets to the floe within this many milliseconds.
 const tight_spread = 300
 
+// Each dive ends in one breath, so this counts the last one even if she's still on her way up.
 pub fn score_of(hunt: Hunt, had_rings: Bool) -> Score? {
   claim (result is none) == (hunt.dive.crate_fell_at is none)
   claim if result is some(score) {
-    score.breaths == hunt.breaths
+    score.breaths == hunt.dives
       and score.is_tight == arrive_within(hunt.dive.sea, 300)
       and score.is_unaided == not had_rings
   }
 
   if not hunt.dive.is_won() { return none }
   Score {
-    breaths: hunt.breaths,
+    breaths: hunt.dives,
     is_tight: arrival_spread(hunt.dive.sea) <= tight_spread,
     is_unaided: not had_rings,
   }

@@ -15,7 +15,7 @@ pub type Session {
   // While the coach shows how it's done, the player's own hunt waits here.
   set_aside: Hunt?,
   pub readonly has_rings: Bool,
-  // What the dive under review earned.
+  // What the dive on the screen has earned.
   pub readonly score: Score?,
 }
   // She's up before a dive is reviewed, so its breath has been counted.
@@ -138,15 +138,17 @@ pub fn Session.step(edit self, controls: Controls) {
   claim if old @phase == :diving {
     @hunt.dive.now == old @hunt.dive.now + tick
       and @phase == if @hunt.dive.is_over() { Phase.reviewing } else { Phase.diving }
-      and (@score is none or @score == score_of(@hunt, @has_rings))
+      and (old @score is not none or @score is none or @score == score_of(@hunt, @has_rings))
   } else {
     identical(self, old self)
   }
 
+  // A score is saved as soon as it's made, so it can't change afterward.
+  claim if old @score is not none { @score == old @score }
+
   if @phase != :diving { return }
   is_demo = @is_demo()
   @hunt.step(if is_demo { plan_for(@hunt.dive.floe).controls(@hunt.dive) } else { controls })
-  if not @hunt.dive.is_over() { return }
-  if not is_demo { @score = score_of(@hunt, @has_rings) }
-  @phase = :reviewing
+  if not is_demo and @score is none { @score = score_of(@hunt, @has_rings) }
+  if @hunt.dive.is_over() { @phase = :reviewing }
 }

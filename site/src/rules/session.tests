@@ -57,10 +57,30 @@ test "whatever is pressed, the count is her surfacings since the floe was chosen
     if is_new_dive { tally.has_seen_rings = false }
 
     expect (session.set_aside else session.hunt).breaths == tally.breaths
-    is_scored = tally.has_won and session.phase == :reviewing and not session.is_demo()
+    is_scored = tally.has_won and not session.is_demo()
+    breaths_in_all = tally.breaths + if session.hunt.dive.orca.depth > 0 { 1 } else { 0 }
     expect session.score.map(score => (score.breaths, score.is_unaided))
-      == if is_scored { some((tally.breaths, not tally.has_seen_rings)) } else { none }
+      == if is_scored { some((breaths_in_all, not tally.has_seen_rings)) } else { none }
   }
+}
+
+test "a crate that falls while she's still under is scored with the breath that she then takes" {
+  var session = Session(:dawn)
+  session.start_dive()
+  while session.hunt.dive.sea.waves.size < 2 or session.hunt.dive.activity != :swimming {
+    session.step(plan_for(:dawn).controls(session.hunt.dive))
+  }
+
+  // A late chop keeps the set open until the first two waves have done their work.
+  while not session.hunt.dive.is_won() {
+    session.step(Controls { x: 9_000, depth: 7_800, is_pushing: session.hunt.dive.now > 12_000 })
+  }
+
+  score = Score { breaths: 1, is_tight: false, is_unaided: false }
+  expect session.hunt.breaths == 0 and session.score == score
+  while session.phase == :diving { session.step(Controls { x: 9_000, depth: 7_800 }) }
+
+  expect session.hunt.breaths == 1 and session.score == score
 }
 
 test "a demo is the coach's dive, whatever the player does" {
