@@ -112,3 +112,10 @@ test "the tilt dial's needle leans the way that the floe does" {
   pivot = calm - 6.2 * 1.3 * pixel(tab, 1.0, 0.0).0 - 14.0
   expect is_colored(tab, (x + 23.0 * 0.232, pivot - 23.0 * 0.973), (255, 255, 255))
 }
+
+test "on a short phone, the card doesn't hide where the waves met" {
+  tab = open_phone(375, 553)
+  win_first_floe(tab)
+  card = tab.bounding_box(css(".notice"))
+  expect card.y + card.height < tab.bounding_box(css("canvas")).y + pixel(tab, 72.0, 0.0).1
+}
