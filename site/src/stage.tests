@@ -1,7 +1,7 @@
 import test_tabs { BrowserTab, css, open_blank_tab, wait }
 import ./helpers {
   is_colored, is_orca_at, is_surface_at, open_game, pixel, point_to, raise_ripple, text_of,
-  win_first_floe,
+  send_roller, win_first_floe,
 }
 
 with test_tabs
@@ -118,4 +118,37 @@ test "on a short phone, the card doesn't hide where the waves met" {
   win_first_floe(tab)
   card = tab.bounding_box(css(".notice"))
   expect card.y + card.height < tab.bounding_box(css("canvas")).y + pixel(tab, 72.0, 0.0).1
+}
+
+// The widths and heights lie on each side of the style sheet's breakpoints, and at real phones'.
+test "in a window of any size, the card leaves all of the replay's water in view" {
+  set_time_limit(120s)
+  tab = open_phone(1_280, 800)
+  match each("win", "loss", "demo") {
+    "win" => win_first_floe(tab)
+    "loss" => {
+      raise_ripple(tab)
+      send_roller(tab, 1s)
+    }
+    else => for button in ["Show me", "Skip ahead"] { tab.click(button) }
+  }
+
+  for width in [320, 375, 568, 760, 761, 999, 1_000, 1_920] {
+    for height in [320, 380, 520, 521, 568, 699, 700, 820, 821] {
+      if width + height < 880 { continue }
+      tab.resize(width, height)
+      expect (width, height, layout_fault(tab)) == (width, height, none)
+    }
+  }
+}
+
+fn layout_fault(tab: BrowserTab) -> Text? {
+  card = tab.bounding_box(css(".notice"))
+  sea = tab.bounding_box(css("canvas"))
+  crate_top = sea.y + sea.height * 0.4 - 22.0
+  if card.x + card.width > sea.x and card.y + card.height > crate_top { return "it hides water" }
+  if card.y + card.height > sea.y + sea.height { return "it hides the controls" }
+  if sea.width < 240.0 or sea.height < 150.0 { return "the sea is too small" }
+  if tab.overflows_horizontally(css("html")) { return "the page is too wide" }
+  none
 }
