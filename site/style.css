@@ -174,3 +174,16 @@ dialog { width: min(36rem, 100% - 24px); max-width: none; background: #0b2336 }
   .waves small { display: none }
   .waves p { width: auto }
 }
+
+/* Where the sky is too small to hold the card, the replay makes room for it, above or alongside. */
+@media (max-width: 760px), (max-width: 999px) and (max-height: 820px), (max-height: 699px) {
+  .replay { display: grid; grid-template: "card" auto "sea" minmax(0, 1fr) / minmax(0, 1fr) }
+  .replay canvas { grid-area: sea }
+  .replay .notice { position: static; grid-area: card; grid-template-columns: 1fr; width: auto; overflow: auto; box-shadow: none }
+  .replay .notice .row { grid-area: auto }
+
+  @media (orientation: landscape) {
+    .replay { grid-template: "card sea" minmax(0, 1fr) / min(24rem, 50%) minmax(0, 1fr) }
+    .replay .notice { align-content: start }
+  }
+}

@@ -47,8 +47,8 @@ test "the page fits a phone either way up, and the card leaves the crate in view
 
   card = tab.bounding_box(css(".notice"))
   (x, y) = pixel(tab, 72.0, 0.0)
-  crate_top = tab.bounding_box(css("canvas")).y + y - 22.0
-  expect card.x + card.width < x - 40.0 or card.y + card.height < crate_top
+  sea = tab.bounding_box(css("canvas"))
+  expect card.x + card.width < sea.x + x - 40.0 or card.y + card.height < sea.y + y - 22.0
 }
 
 test "a push ends when the mouse is let go outside the sea" {

@@ -1,5 +1,6 @@
 // The replay's picture of the sea taken apart: each wave by itself, in its own color and lane.
 import browser
+import ../rules/lane { Lane }
 import ../rules/review { Meeting }
 import ../rules/sea { Sea }
 import ../rules/units { Time }
@@ -42,7 +43,13 @@ fn paint_layer(pen: Pen, camera: Camera, wave: Wave, time: Time, sign: Str) {
   line = layer_line(camera, wave, time, level)
   fill_polygon(pen, line + [(camera.width + 6.0, level), (-3.0, level)], "{color}55")
   stroke_line(pen, line, color, 2.0)
-  write(pen, "{sign} {wave.lane.title}", (12.0, level - 12.0), color, :left)
+  write(pen, "{sign} {wave.lane.title}", (12.0, label_y(camera, wave.lane)), color, :left)
+}
+
+// On a short canvas, the surface's name takes the room above the first line, so these go below.
+fn label_y(camera: Camera, lane: Lane) -> F64 {
+  has_room = camera.y_of_depth(Lane.ripple.middle()) - camera.waterline >= 38.0
+  camera.y_of_depth(lane.middle()) + if has_room { -12.0 } else { 9.0 }
 }
 
 // The wave is also laid over the surface, with a line up from its crest below.

@@ -19,3 +19,9 @@ test "the lines in the replay add up to the line of the surface" (
     expect (y - camera.waterline).is_near(layers.sum(layer => layer[i].1), 0.000_001)
   }
 }
+
+test "the names of the surface and its layers are a line apart, however short the canvas" {
+  camera = Camera(400.0, F64(each(15..=70) * 10))
+  rows = [camera.waterline + 12.0] + Lane.all.map(lane => label_y(camera, lane))
+  for i in 1..rows.size { expect rows[i] - rows[i - 1] >= 13.0 }
+}
