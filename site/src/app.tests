@@ -122,3 +122,15 @@ test "playing a floe again after a win counts her breaths from none" {
   tab.click("Play again")
   expect text_of(tab, ".breaths") == "0 breaths"
 }
+
+test "Space that's still held when a dive ends doesn't start the next, and lose the replay" {
+  tab = open_game()
+  tab.click("Dive")
+  tab.press("up")
+  tab.key_down("space")
+  wait(2s)
+  expect text_of(tab, "h2") == "The crate held on"
+  tab.key_repeat("space")
+  tab.key_up("space")
+  expect text_of(tab, "h2") == "The crate held on"
+}
