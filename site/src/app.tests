@@ -134,3 +134,23 @@ test "Space that's still held when a dive ends doesn't start the next, and lose 
   tab.key_up("space")
   expect text_of(tab, "h2") == "The crate held on"
 }
+
+test "no key that's held over from a dive presses a card's button, though a fresh press does" {
+  set_time_limit(120s)
+  key = each("space", "enter")
+  tab = open_game()
+  tab.click(each("Dive", "Show me"))
+  tab.focus(css(".controls button:not(.push)"))
+  tab.key_down(key)
+  if tab.is_visible("Surface") { tab.click("Surface") }
+  if tab.is_visible("Skip ahead") { tab.click("Skip ahead") }
+  tab.key_repeat(key)
+  tab.key_up(key)
+  expect tab.is_visible("Replay time")
+
+  // A slow press repeats too.
+  tab.key_down(key)
+  tab.key_repeat(key)
+  tab.key_up(key)
+  expect tab.is_visible("Surface")
+}
