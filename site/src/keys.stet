@@ -10,6 +10,8 @@ table hold_for(code: Str) -> Hold? {
 }
 
 pub fn press(event: KeyEvent) {
+  // A new card takes the focus, and a key that was already down mustn't press its button.
+  if event.repeat and event.key is " " | "Enter" { event.prevent_default() }
   if game.phase != :diving or event.ctrl or event.meta or event.alt { return }
   match event.code {
     "ArrowUp" | "KeyW" => game.go_up(not event.repeat)
