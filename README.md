@@ -12,6 +12,18 @@ then takes the sea apart, with each wave in its own color, and marks where they 
 
 It's written in Stet, whose pages are experimental. It has only been tried in Chromium.
 
+## Questions for the owner
+
+- **Which meeting should the replay mark?** It marks the one with the most crests, and then the
+  closest. So if two waves win at the floe, and one of them passed a stray third on the way, a few
+  millimeters decide which crossing is marked. A win can then say "Two waves met 54 m short of the
+  floe". The alternative is to mark the one nearest the floe.
+- **Should breaths outlast a reload, or a visit to another floe?** Both start the count again, so
+  any win can be recorded as one breath. The alternative is to save each floe's count until it's
+  won.
+- **Should the ice be solid?** She can swim through the floe, and take her breath inside it, with no
+  effect on the crate. The alternative is to make her come up beside it.
+
 ## How to play
 
 | | Swim | Push |
@@ -37,17 +49,19 @@ Stars are kept in the browser.
 - Surfacing ends the set. She comes up when you steer her up or press Surface. She also does when
   she's out of air or lanes, when the crate falls, or 4 s before her last wave arrives.
 - Each dive starts on a calm sea, with the crate in the middle. Breaths are counted until the crate
-  is won or you choose another floe. A demo doesn't count.
-- Choosing another floe during a dive brings her up and plays the dive out, so it can still win.
+  is won, you choose another floe, or the page is reloaded. A demo doesn't count.
+- A win is saved as the crate falls. Choosing another floe before then brings her up and plays the
+  dive out, so it can still win. Closing the page before then drops the dive.
 - From afar, heights are drawn larger than distances, so the floe looks steeper than its tilt.
 
 ## The rules, and how they're checked
 
 The rules are in site/src/rules, in whole millimeters and milliseconds. The proofs are about that
 code, for calls that return, and take its tables of lanes and floes as given. No proof covers a
-pixel, the controls, the browser's storage, or the handlers in game.stet that pass presses and time
-on to the rules. Those are tested in Chromium, where the canvas is read back at chosen moments of
-chosen dives. Some sums and indexes are checked at run time, but none of the rules below is.
+pixel, the controls, the browser's storage, or the code in game.stet and replay.stet that passes
+presses and time on to the rules. Those are tested in Chromium, where the canvas is read back at
+chosen moments of chosen dives. Some sums and indexes are checked at run time, but none of the rules
+below is.
 
 **The surface is the sum of the waves in the replay.**
 
@@ -89,20 +103,22 @@ chosen dives. Some sums and indexes are checked at run time, but none of the rul
 **Stars are earned, and kept.**
 
 - Proved: the player's own win has a score from the moment that the crate falls, and nothing else
-  has one. It counts all of the hunt's breaths, with the one that ends this dive. It has the
-  second star just when the crests arrive within 0.3 s, and the third just when the rings were off,
-  which can't be changed during a dive. Recording it leaves that floe with the fewest breaths and
-  all the stars of its wins, and nothing better, and changes no other floe.
-- Only tested: the page records each win at its own floe, and keeps it through a reload or a win in
-  another tab. What's read from storage is trusted.
+  has one. It counts all of the hunt's breaths, with the one that ends this dive. It has the second
+  star just when the crests arrive within 0.3 s, and the third just when the rings were off, which
+  can't be changed during a dive. Recording it leaves that floe with the fewest breaths and all the
+  stars of its wins, and nothing better, and changes no other floe. No dive is dropped for another
+  floe, dive or demo before it's over.
+- Only tested: the page saves each win at once, at its own floe, and keeps it through a reload or a
+  win in another tab. It plays a dive out before it changes floe. What's read from storage is
+  trusted.
 
 **The replay marks where the waves met.**
 
 - Proved: that many crests were within 2.5 m of each other, at that place and time. At no tick of
   the dive were more of them together in the sea, or as many closer. There's no meeting only if no
-  two ever were.
+  two ever were. The one that's marked needn't be the one that moved the crate.
 - Only tested: the place is the average of those crests, the earliest of equal meetings is chosen,
-  and the mark is drawn there.
+  and the mark is drawn there. The card leaves the water in view, in windows of many sizes.
 
 It's also proved that each lane gives one wave a dive, 30 m or more from the middle of the floe, and
 that a set ends at just the times listed above, though a run under way may finish if she has air. A
