@@ -208,16 +208,15 @@ pub fn Dive.step(edit self, controls: Controls) {
     @sea.waves[i] == Wave { ..wave, pushed: @sea.waves[i].pushed }
   }
 
-  // A new wave takes a push. It starts right where she is, and her depth sets its lane.
+  // A new wave takes a push. It starts right where she is, and her depth sets its lane. A win is
+  // scored as the crate falls, so none may start after that.
   claim @sea.waves.size <= old @sea.waves.size + 1
   claim if @sea.waves.get(old @sea.waves.size) is some(wave) {
     controls.is_pushing
+      and old @crate_fell_at is none
       and wave == Wave { lane: wave.lane, origin: old @orca.x, born: old @now, pushed: tick }
       and wave.lane.top() <= old @orca.depth < wave.lane.bottom()
   }
-
-  // A win is scored as the crate falls, so no wave may join the set after that.
-  claim if old @crate_fell_at is not none { @sea.waves.size == old @sea.waves.size }
 
   // The crate moves exactly when it's on the floe, and the floe tilts past its grip.
   spec was_on_floe = (old @crate.offset).abs() <= (old @floe).width / 2
