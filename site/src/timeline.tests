@@ -1,6 +1,7 @@
 import test_tabs { BrowserTab, css, wait }
 import ./helpers {
-  is_colored, open_game, pixel, raise_ripple, send_roller, text_of, win_first_floe,
+  hold_key, is_colored, open_game, pixel, point_to, raise_ripple, send_roller, text_of,
+  win_first_floe,
 }
 
 import ./rules/floe { Floe }
@@ -109,4 +110,31 @@ test "the chart shows the grip, each run and arrival, and the tilt that the read
   expect points.contains(" 16200,-238 ")
   tab.type("Replay time", "16200")
   expect text_of(tab, ".readout span") == "16.2 s | Tilt 13°"
+}
+
+test "a pair that wins at the floe is marked there, though one passed a stray wave on the way" {
+  set_time_limit(120s)
+  tab = open_game()
+  tab.set_frame_rate(20)
+  raise_ripple(tab)
+
+  // The roller starts 5.15 s into the dive, and the chop 8.5 s in.
+  for (place, depth, pause) in [(20.0, 11.4, 2_850ms), (37.0, 7.8, 2_050ms)] {
+    point_to(tab, place, depth)
+    wait(pause)
+    hold_key(tab, "space", 1_300ms)
+  }
+
+  for button in ["Surface", "Skip ahead"] { tab.click(button) }
+
+  expect text_of(tab, "h2") == "The fish are hers in 1 breath"
+  expect text_of(tab, ".summary").starts_with("Two waves met at the floe")
+  wait(4s)
+  expect tab.is_visible("Play") and tab.texts(css(".readout span"))[0] == "16.7 s"
+  reds = [46.0, 70.0, 72.6, 74.0].map(place => {
+    (x, y) = pixel(tab, place, 17.0)
+    tab.color_at(css("canvas"), x, y).r
+  })
+
+  expect reds.map(red => red > 25) == [false, false, true, false]
 }
