@@ -28,3 +28,17 @@ pub fn sea_of(runs: [(Lane, Place, Time)]) -> Sea {
 
   sea
 }
+
+// A whole dive, in which she swims to each place in its lane, and makes a whole run at its time.
+pub fn dive_of(floe: Floe, runs: [(Lane, Place, Time)]) -> Dive {
+  var dive = Dive(floe)
+  for (lane, x, start) in runs {
+    hold(edit dive, Controls { x, depth: lane.middle() }, start - dive.now)
+    hold(edit dive, Controls { x, depth: lane.middle(), is_pushing: true }, full_push + tick)
+  }
+
+  dive.come_up()
+  while not dive.is_over() { dive.step(Controls { x: 0, depth: 0 }) }
+
+  dive
+}

@@ -41,8 +41,69 @@ spec fn is_unbeaten_at(best: Meeting?, sea: Sea, time: Time) -> Bool {
   }
 }
 
+// Whether `group` is some of these waves, in the same order.
+spec fn is_drawn_from(group: [Wave], waves: [Wave]) -> Bool {
+  last = waves.last() else return group.is_empty()
+  rest = waves[..waves.size - 1]
+  is_drawn_from(group, rest)
+    or (group.last() == last and is_drawn_from(group[..group.size - 1], rest))
+}
+
+// At this tick of the dive, every wave of the group has risen, and none has left the sea.
+spec fn is_in_sea(group: [Wave], time: Time, until: Time) -> Bool {
+  0 <= time <= until
+    and time % tick == 0
+    and every wave in group { wave.size_at(time) > 0 and wave.crest_at(time) <= sea_width }
+}
+
+// No two of the group's crests are farther apart than this.
+spec fn is_within(group: [Wave], time: Time, distance: Int) -> Bool {
+  every one in group {
+    every other in group { one.crest_at(time) - other.crest_at(time) <= distance }
+  }
+}
+
+// A group meets at the earliest tick when its crests are closest, and at their average.
+spec fn is_meeting_of(group: [Wave], meeting: Meeting, until: Time) -> Bool {
+  meeting.crests == group.size >= 2
+    and is_in_sea(group, meeting.time, until)
+    and meeting.spread <= 2_500
+    and is_within(group, meeting.time, meeting.spread)
+    and meeting.place == group.sum(wave => wave.crest_at(meeting.time)) / group.size
+    and every time: Time {
+      if is_in_sea(group, time, until) {
+        not is_within(group, time, meeting.spread - if time < meeting.time { 0 } else { 1 })
+      }
+    }
+}
+
+// The order in which meetings are chosen.
+spec fn beats(one: Meeting, other: Meeting) -> Bool {
+  (near, far) = ((one.place - floe_place).abs(), (other.place - floe_place).abs())
+  if (near <= 15_000) != (far <= 15_000) { return near <= 15_000 }
+  if one.crests != other.crests { return one.crests > other.crests }
+  if near != far { return near < far }
+  one.time < other.time
+}
+
 // The moment when the most crests were together, and then closest. It's none if no two ever were.
 pub fn find_meeting(sea: Sea, until: Time) -> Meeting? {
+  // It really happened.
+  claim if result is some(marked) {
+    any group: List<Wave> {
+      is_drawn_from(group, sea.waves) and is_meeting_of(group, marked, until)
+    }
+  }
+
+  // If any group met, then a meeting is marked, and that group's doesn't beat it.
+  claim every group: List<Wave> {
+    every other: Meeting {
+      if is_drawn_from(group, sea.waves) and is_meeting_of(group, other, until) {
+        result is some(marked) and not beats(other, marked)
+      }
+    }
+  }
+
   claim if result is some(meeting) { 0 <= meeting.time <= until and took_place(meeting, sea) }
   claim every time: Time {
     if 0 <= time <= until and time % tick == 0 { is_unbeaten_at(result, sea, time) }

@@ -34,30 +34,42 @@ test "lags are measured from the first wave that was raised" {
   expect arrival_spread(sea) / 10 == 220
 }
 
-// Tries every group of waves at every tick, and keeps the earliest of the best. There can be
-// several, if two groups are equally close at one moment.
-fn best_meetings(sea: Sea, until: Time) -> List<Meeting> {
+// Lists each time that a group was together. Each bit of `picks` takes one of the sea's waves.
+fn times_together(sea: Sea, picks: Int, until: Time) -> List<Meeting> {
   var found = List<Meeting>()
   for time in 0..=until by 5 {
-    var groups: List<List<Int>> = [[]]
-    for wave in sea.waves {
-      if wave.born < time { groups += groups.map(group => group + [wave.crest_at(time)]) }
+    var crests = List<Int>(), are_all_raised = true
+    for i, wave in sea.waves {
+      if (picks >> i) % 2 == 0 { continue }
+      crests.push(wave.crest_at(time))
+      if wave.born >= time { are_all_raised = false }
     }
 
-    for group in groups {
-      (some(rear), some(front)) = (group.min(), group.max()) else continue
-      if group.size < 2 or front - rear > 2_500 or front > 86_000 { continue }
-      found.push(Meeting {
-        time,
-        place: group.sum() / group.size,
-        crests: group.size,
-        spread: front - rear,
-      })
-    }
+    (some(rear), some(front)) = (crests.min(), crests.max()) else continue
+    if not are_all_raised or crests.size < 2 or front - rear > 2_500 or front > 86_000 { continue }
+    place = crests.sum() / crests.size
+    found.push(Meeting { time, place, crests: crests.size, spread: front - rear })
   }
 
-  best = found.min_by(meeting => (-meeting.crests, meeting.spread, meeting.time)) else return []
-  found.filter(meeting => meeting == Meeting { ..best, place: meeting.place })
+  found
+}
+
+// Takes each group's one meeting, and narrows them down by each rule in turn. Several can be left.
+fn best_meetings(sea: Sea, until: Time) -> List<Meeting> {
+  var left = List
+    .filled_by(1 << sea.waves.size, picks => times_together(sea, picks, until))
+    .filter_map(times => times.min_by(meeting => (meeting.spread, meeting.time)))
+
+  keep_least(edit left, meeting => if 57_000 <= meeting.place <= 87_000 { 0 } else { 1 })
+  keep_least(edit left, meeting => -meeting.crests)
+  keep_least(edit left, meeting => (meeting.place - 72_000).abs())
+  keep_least(edit left, meeting => meeting.time)
+  left
+}
+
+fn keep_least(edit meetings: List<Meeting>, measure: fn(Meeting) -> Int) {
+  least = meetings.map(meeting => measure(meeting)).min()
+  meetings.retain(meeting => measure(meeting) == least)
 }
 
 // Random waves would seldom meet, so each is aimed to be near one place three seconds in.
@@ -66,7 +78,7 @@ type Miss = Int where -40 <= it <= 40
 type Tenths = Int where 0 <= it <= 45
 type Runs = List<(Lane, Miss, Tenths)> where it.size <= 5
 
-test "the meeting is the best of every group of crests, at every tick" (
+test "the meeting that's marked is the best of every group's" (
   aim: Aim,
   runs: Runs,
   tenths_left_out: Tenths,
