@@ -14,10 +14,10 @@ It's written in Stet, whose pages are experimental. It has only been tried in Ch
 
 ## Questions for the owner
 
-- **Which meeting should the replay mark?** It marks the one with the most crests, and then the
-  closest. So if two waves win at the floe, and one of them passed a stray third on the way, a few
-  millimeters decide which crossing is marked. A win can then say "Two waves met 54 m short of the
-  floe". The alternative is to mark the one nearest the floe.
+- **Do waves meet if they leave the sea just before they cross?** A group's closest moment is taken
+  from those when all its crests are in the sea. So two that are within 2.5 m at its right edge, and
+  still closing, are marked there, 13 or 14 m past the floe. The alternative is "The waves never
+  met."
 - **Should breaths outlast a reload, or a visit to another floe?** Both start the count again, so
   any win can be recorded as one breath. The alternative is to save each floe's count until it's
   won.
@@ -114,11 +114,16 @@ below is.
 
 **The replay marks where the waves met.**
 
-- Proved: that many crests were within 2.5 m of each other, at that place and time. At no tick of
-  the dive were more of them together in the sea, or as many closer. There's no meeting only if no
-  two ever were. The one that's marked needn't be the one that moved the crate.
-- Only tested: the place is the average of those crests, the earliest of equal meetings is chosen,
-  and the mark is drawn there. The card leaves the water in view, in windows of many sizes.
+Any group of two or more waves meets once at most: at the earliest tick of the dive when its crests
+are closest, provided that they're all in the sea and within 2.5 m of each other. The place is their
+average. A meeting within 15 m of the floe's middle beats any that's farther away. After that, the
+most crests win, then the nearest to the floe's middle, and then the earliest. The one that's marked
+needn't be what moved the crate.
+
+- Proved: the meeting that's chosen really happened in that way, and no group's meeting beats it.
+  There's none only if no group met.
+- Only tested: the mark, the card and the replay's stop use that meeting. The card leaves the water
+  in view, in windows of many sizes.
 
 It's also proved that each lane gives one wave a dive, 30 m or more from the middle of the floe, and
 that a set ends at just the times listed above, though a run under way may finish if she has air. A

@@ -1,6 +1,6 @@
-import ./rules/helpers { sea_of }
+import ./rules/helpers { dive_of, sea_of }
 import ./rules/review { find_meeting }
-import ./rules/units { Place }
+import ./rules/units { Place, Time }
 
 // The ripple gets to the floe after 15.69 s. A swell from 9.54 m would take 10 s.
 fn ripple_then_swell(swell_origin: Place) -> Sea {
@@ -54,4 +54,37 @@ test "a wave that was let go too soon is named" {
   sea.raise(:swell, 9_540, 5_690)
   _ = sea.push(5_690)
   expect advice_for(sea, :noon) == "Hold the swell until its dial is full."
+}
+
+// Whether a dive at the first floe wins, what's said of its meeting, and that place to half a
+// meter.
+fn met_in(runs: [(Lane, Place, Time)]) -> (Bool, Text, Int?) {
+  dive = dive_of(:dawn, runs)
+  meeting = find_meeting(dive.sea, dive.now)
+  (words, _) = describe_meeting(meeting, dive.sea, :dawn).cut(',')
+  (dive.is_won(), words, meeting.map(found => (found.place + 250) / 500 * 500))
+}
+
+const early_trio: List<(Lane, Place, Time)> = [
+  (:ripple, 24_000, 1_000),
+  (:chop, 27_000, 3_500),
+  (:surge, 31_000, 6_000),
+]
+
+test "three waves that meet far out are marked, until two meet at the floe" {
+  expect met_in(early_trio) == (false, "Three waves met 22 m short of the floe", 50_500)
+  (is_won, words, _) = met_in(early_trio + [(Lane.swell, 28_000, 9_500)])
+  expect is_won and words == "Two waves met at the floe"
+}
+
+test "five waves that meet near the floe are marked, though some pairs meet nearer" {
+  (_, words, _) = met_in([
+    (:ripple, 5_000, 4_000),
+    (:chop, 4_000, 7_000),
+    (:roller, 4_000, 9_700),
+    (:surge, 6_000, 12_100),
+    (:swell, 9_000, 14_400),
+  ])
+
+  expect words == "Five waves met 8 m short of the floe"
 }

@@ -11,35 +11,8 @@ pub data Meeting { time: Time, place: Millimeters, crests: Int, spread: Millimet
 // Crests count as together when they're within this of each other.
 const nearness = 2_500
 
-// How many of these waves have risen by this time, and have their crests from `rear` to `front`.
-spec fn crests_in(waves: [Wave], time: Time, rear: Int, front: Int) -> Int {
-  waves.count(wave => wave.size_at(time) > 0 and rear <= wave.crest_at(time) <= front)
-}
-
-// That many crests were really that close together, around that place.
-spec fn took_place(meeting: Meeting, sea: Sea) -> Bool {
-  meeting.crests >= 2 and meeting.spread <= 2_500 and any rear: Int {
-    rear <= meeting.place <= rear + meeting.spread <= sea_width
-      and crests_in(sea.waves, meeting.time, rear, rear + meeting.spread) == meeting.crests
-  }
-}
-
-// No stretch of 2.5 m or less that starts at `rear` has more crests, or as many closer together.
-spec fn is_unbeaten_from(best: Meeting?, sea: Sea, time: Time, rear: Int) -> Bool {
-  every front: Int {
-    crests = crests_in(sea.waves, time, rear, front)
-    if crests >= 2 and front <= min(rear + 2_500, sea_width) {
-      best is some(known)
-        and (known.crests > crests or (known.crests == crests and known.spread <= front - rear))
-    }
-  }
-}
-
-spec fn is_unbeaten_at(best: Meeting?, sea: Sea, time: Time) -> Bool {
-  every wave in sea.waves {
-    if wave.size_at(time) > 0 { is_unbeaten_from(best, sea, time, wave.crest_at(time)) }
-  }
-}
+// A meeting within this of the floe's middle beats any that's farther away.
+const floe_reach = 15_000
 
 // Whether `group` is some of these waves, in the same order.
 spec fn is_drawn_from(group: [Wave], waves: [Wave]) -> Bool {
@@ -49,11 +22,9 @@ spec fn is_drawn_from(group: [Wave], waves: [Wave]) -> Bool {
     or (group.last() == last and is_drawn_from(group[..group.size - 1], rest))
 }
 
-// At this tick of the dive, every wave of the group has risen, and none has left the sea.
-spec fn is_in_sea(group: [Wave], time: Time, until: Time) -> Bool {
-  0 <= time <= until
-    and time % tick == 0
-    and every wave in group { wave.size_at(time) > 0 and wave.crest_at(time) <= sea_width }
+// Every wave of the group has risen, and none has left the sea.
+spec fn is_in_sea(group: [Wave], time: Time) -> Bool {
+  every wave in group { wave.size_at(time) > 0 and wave.crest_at(time) <= sea_width }
 }
 
 // No two of the group's crests are farther apart than this.
@@ -63,18 +34,28 @@ spec fn is_within(group: [Wave], time: Time, distance: Int) -> Bool {
   }
 }
 
-// A group meets at the earliest tick when its crests are closest, and at their average.
-spec fn is_meeting_of(group: [Wave], meeting: Meeting, until: Time) -> Bool {
+spec fn are_together(group: [Wave], time: Time) -> Bool {
+  is_in_sea(group, time) and is_within(group, time, 2_500)
+}
+
+// The group was together then, with just that spread, and the place is the average of its crests.
+spec fn describes(meeting: Meeting, group: [Wave]) -> Bool {
   meeting.crests == group.size >= 2
-    and is_in_sea(group, meeting.time, until)
-    and meeting.spread <= 2_500
+    and are_together(group, meeting.time)
     and is_within(group, meeting.time, meeting.spread)
+    and not is_within(group, meeting.time, meeting.spread - 1)
     and meeting.place == group.sum(wave => wave.crest_at(meeting.time)) / group.size
-    and every time: Time {
-      if is_in_sea(group, time, until) {
-        not is_within(group, time, meeting.spread - if time < meeting.time { 0 } else { 1 })
-      }
+}
+
+spec fn is_tick_of_dive(time: Time, until: Int) -> Bool { 0 <= time <= until and time % tick == 0 }
+
+// A group meets at the earliest tick when its crests are closest.
+spec fn is_meeting_of(group: [Wave], meeting: Meeting, until: Int) -> Bool {
+  is_tick_of_dive(meeting.time, until) and describes(meeting, group) and every time: Time {
+    if is_tick_of_dive(time, until) and is_in_sea(group, time) {
+      not is_within(group, time, meeting.spread - if time < meeting.time { 0 } else { 1 })
     }
+  }
 }
 
 // The order in which meetings are chosen.
@@ -86,7 +67,7 @@ spec fn beats(one: Meeting, other: Meeting) -> Bool {
   one.time < other.time
 }
 
-// The moment when the most crests were together, and then closest. It's none if no two ever were.
+// The meeting for the replay to mark. It's none if no group of waves met.
 pub fn find_meeting(sea: Sea, until: Time) -> Meeting? {
   // It really happened.
   claim if result is some(marked) {
@@ -104,76 +85,80 @@ pub fn find_meeting(sea: Sea, until: Time) -> Meeting? {
     }
   }
 
-  claim if result is some(meeting) { 0 <= meeting.time <= until and took_place(meeting, sea) }
-  claim every time: Time {
-    if 0 <= time <= until and time % tick == 0 { is_unbeaten_at(result, sea, time) }
+  meetings = groups_of(sea.waves).filter_map(group => meeting_of(group, until))
+  meetings.min_by(meeting => rank(meeting))
+}
+
+// The least is the best.
+fn rank(meeting: Meeting) -> (Bool, Int, Millimeters, Time) {
+  distance = (meeting.place - floe_place).abs()
+  (distance > floe_reach, -meeting.crests, distance, meeting.time)
+}
+
+// A dive has five waves at most, and so 32 groups.
+fn groups_of(waves: [Wave]) -> List<List<Wave>> {
+  claim every group: List<Wave> { result.has(group) == is_drawn_from(group, waves) }
+
+  var groups: List<List<Wave>> = [[]]
+  for at, wave in waves {
+    invariant every group: List<Wave> { groups.has(group) == is_drawn_from(group, waves[..at]) }
+
+    groups += groups.map(group => group + [wave])
   }
 
-  var best: Meeting? = none
+  groups
+}
+
+fn meeting_of(group: [Wave], until: Time) -> Meeting? {
+  claim if result is some(meeting) { is_meeting_of(group, meeting, until) }
+  claim every meeting: Meeting {
+    if is_meeting_of(group, meeting, until) { result == meeting }
+  }
+
+  if group.size < 2 { return none }
+  var closest: Meeting? = none
   for step in 0..until.floor_div(tick) + 1 {
-    invariant every time: Time {
-      if 0 <= time < step * tick and time % tick == 0 { is_unbeaten_at(best, sea, time) }
-    }
-
-    best = better_of(best, meeting_at(sea, step * tick))
-  }
-
-  best
-}
-
-// Of two that are as good as each other, this keeps the first.
-fn better_of(first: Meeting?, second: Meeting?) -> Meeting? {
-  challenger = second else return first
-  if first is some(known) and rank(known) >= rank(challenger) { first } else { second }
-}
-
-fn rank(meeting: Meeting) -> (Int, Int) { (meeting.crests, -meeting.spread) }
-
-fn meeting_at(sea: Sea, time: Time) -> Meeting? {
-  claim if result is some(meeting) { meeting.time == time and took_place(meeting, sea) }
-  claim is_unbeaten_at(result, sea, time)
-
-  var best: Meeting? = none
-  for at, wave in sea.waves {
-    invariant every done in sea.waves[..at] {
-      if done.size_at(time) > 0 { is_unbeaten_from(best, sea, time, done.crest_at(time)) }
-    }
-
-    if wave.size_at(time) > 0 {
-      best = better_of(best, meeting_from(sea, time, wave.crest_at(time)))
-    }
-  }
-
-  best
-}
-
-// The crests that are together with one at `rear`, and not behind it.
-fn meeting_from(sea: Sea, time: Time, rear: Millimeters) -> Meeting? {
-  claim if result is some(meeting) { meeting.time == time and took_place(meeting, sea) }
-  claim is_unbeaten_from(result, sea, time, rear)
-
-  limit = min(rear + nearness, sea_width)
-  var crests = 0, total = 0, front = rear
-  for at, wave in sea.waves {
-    invariant crests == crests_in(sea.waves[..at], time, rear, limit)
-    invariant if crests == 0 { front == rear } else { rear <= front <= limit }
-    invariant crests * rear <= total <= crests * front
-    invariant every end: Int {
-      if end <= limit and crests > 0 {
-        crests_in(sea.waves[..at], time, rear, end) <= crests
-          and (crests_in(sea.waves[..at], time, rear, end) == crests) == (end >= front)
+    invariant match closest {
+      some(known) => is_meeting_of(group, known, step * tick - 1)
+      none => every time: Time {
+        if is_tick_of_dive(time, step * tick - 1) { not are_together(group, time) }
       }
     }
 
-    crest = wave.crest_at(time)
-    if wave.size_at(time) == 0 or crest < rear or crest > limit { continue }
-    crests += 1
-    total += crest
-    front = max(front, crest)
+    found = together_at(group, step * tick) else continue
+    if closest is some(known) and known.spread <= found.spread { continue }
+    closest = found
   }
 
-  if crests < 2 { return none }
-  Meeting { time, place: total / crests, crests, spread: front - rear }
+  closest
+}
+
+// Where the group's crests are at this time, if they're all in the sea and together.
+fn together_at(group: [Wave], time: Time) -> Meeting? {
+  proved require group.size >= 2
+  claim (result is not none) == are_together(group, time)
+  claim if result is some(meeting) { meeting.time == time and describes(meeting, group) }
+
+  // This is quick, and rules out much of the dive.
+  if group.any(wave => wave.born >= time) { return none }
+
+  var rear = group[0].crest_at(time), front = rear, total = rear
+  for at in 1..group.size {
+    invariant front - rear <= nearness
+    invariant every done in group[..at] { rear <= done.crest_at(time) <= front }
+    invariant any first in group { first.crest_at(time) == front }
+    invariant any last in group { last.crest_at(time) == rear }
+    invariant total == group[..at].sum(done => done.crest_at(time))
+
+    crest = group[at].crest_at(time)
+    rear = min(rear, crest)
+    front = max(front, crest)
+    total += crest
+    if front - rear > nearness { return none }
+  }
+
+  if front > sea_width or group.any(wave => wave.size_at(time) == 0) { return none }
+  Meeting { time, place: total / group.size, crests: group.size, spread: front - rear }
 }
 
 pub fn steepest_tilt(dive: Dive) -> Slope {

@@ -12,10 +12,10 @@ test "two waves meet where the fast one overtakes the slow one" {
 }
 
 test "three waves together count for more than two that cross exactly" {
-  // After 15 s these are at 55.9, 57.0 and 56.2 m.
-  sea = sea_of([(:ripple, 10_000, 0), (:roller, 3_000, 3_000), (:swell, 0, 6_000)])
+  // After 15 s these are at 65.9, 67.0 and 66.2 m. The last two cross at 69.2 m.
+  sea = sea_of([(:ripple, 20_000, 0), (:roller, 13_000, 3_000), (:swell, 10_000, 6_000)])
   meeting = find_meeting(sea, 30_000) else panic("they should meet")
-  expect meeting.crests == 3 and 54_000 < meeting.place < 59_000
+  expect meeting.crests == 3 and 64_000 < meeting.place < 69_000
 }
 
 test "there's no meeting for one wave, for a slow one behind a fast one, or beyond the sea" {
@@ -25,6 +25,36 @@ test "there's no meeting for one wave, for a slow one behind a fast one, or beyo
 
   // Before it's raised, this ripple's crest would be just where the swell starts.
   expect find_meeting(sea_of([(:swell, 10_000, 0), (:ripple, 19_180, 3_000)]), 30_000) is none
+}
+
+// Two ripples side by side are as close as they'll ever be after one tick, and 15 mm.
+fn marked_among(pairs: [(Place, Time)], trios: [(Place, Time)]) -> (Int, Millimeters, Time)? {
+  runs = (pairs + pairs + trios + trios + trios).map(
+    ((place, time)) => (Lane.ripple, Place(place - 15), Time(time - tick))
+  )
+
+  find_meeting(sea_of(runs), 100).map(meeting => (meeting.crests, meeting.place, meeting.time))
+}
+
+test marked_among {
+  // Near the floe beats more crests, and 15 m is near.
+  [(57_000, 5)], [(50_000, 5)]    => (2, 57_000, 5)
+  [(56_999, 5)], [(50_000, 5)]    => (3, 50_000, 5)
+
+  // More crests beat nearer.
+  [(72_000, 5)], [(57_000, 5)]    => (3, 57_000, 5)
+  [(72_000, 5)], [(56_999, 5)]    => (2, 72_000, 5)
+
+  // Nearer beats earlier, on either side, and then the earliest wins.
+  [(67_000, 5), (76_999, 50)], [] => (2, 76_999, 50)
+  [(67_000, 50), (77_000, 5)], [] => (2, 77_000, 5)
+  [(67_000, 5), (77_000, 50)], [] => (2, 67_000, 5)
+}
+
+test "a group meets only where it's closest, though it's still together nearer the floe" {
+  // These cross at 55.0 m, and are only 0.5 m apart when they get to 57 m.
+  sea = sea_of([(:ripple, 24_400, 0), (:chop, 17_520, 0)])
+  expect find_meeting(sea, 30_000).map(meeting => (meeting.place + 50) / 100) == 550
 }
 
 test "lags are measured from the first wave that was raised" {
