@@ -148,3 +148,19 @@ test "the dive and its replay keep real time, at any screen's frame rate" {
   wait(1s)
   expect text_of(tab, ".readout span") == "1.0 s | Tilt 0°"
 }
+
+test "each floe keeps its breaths through a reload and a visit elsewhere, until it's won" {
+  set_time_limit(120s)
+  take_turns([
+    (:lose, "1 breath"),
+    (:lose, "2 breaths"),
+    (:reload, "2 breaths"),
+    (:leave_a_dive_for(:noon), "0 breaths"),
+    (:lose, "1 breath"),
+    (:go_to(:dawn), "3 breaths"),
+    (:demo, "Demo"),
+    (:win, "4 breaths, best 4 breaths"),
+    (:go_to(:noon), "1 breath, best 4 breaths"),
+    (:go_to(:dawn), "0 breaths, best 4 breaths"),
+  ])
+}
