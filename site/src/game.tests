@@ -1,5 +1,7 @@
+import random
 import test_tabs { BrowserTab, css, wait }
 import ./helpers { hold_key, open_game, point_to, raise_ripple, text_of, win_first_floe }
+import ./words { in_breaths }
 
 with test_tabs
 
@@ -163,4 +165,65 @@ test "each floe keeps its breaths through a reload and a visit elsewhere, until 
     (:go_to(:noon), "1 breath, best 4 breaths"),
     (:go_to(:dawn), "0 breaths, best 4 breaths"),
   ])
+}
+
+type Errand = lose | demo | go_to(Floe) | dive_and_go_to(Floe) | reload | dive_and_reload
+
+// Where a tab is, and the count that it should have.
+data Visit { floe: Floe = :dawn, breaths: Int = 0 }
+
+fn run_errand(tab: BrowserTab, errand: Errand, edit visit: Visit, edit saved: Map<Floe, Int>) {
+  if errand is :dive_and_go_to(_) | :dive_and_reload { tab.click(css(".notice .primary")) }
+  match errand {
+    :lose => take_turn(tab, :lose)
+    :demo => if tab.is_visible("Show me") { take_turn(tab, :demo) }
+    :go_to(floe) | :dive_and_go_to(floe) => pick(tab, floe)
+    :reload | :dive_and_reload => tab.reload()
+  }
+
+  // Choosing the floe that she's at leaves her under.
+  if tab.is_visible("Surface") {
+    for button in ["Surface", "Skip ahead"] { tab.click(button) }
+  }
+
+  if errand is :lose | :dive_and_go_to(_) {
+    visit.breaths += 1
+    saved[visit.floe] = visit.breaths
+  }
+
+  arrival: Floe = match errand {
+    :go_to(floe) | :dive_and_go_to(floe) if floe != visit.floe => floe
+    :reload | :dive_and_reload => :dawn
+    else => return
+  }
+
+  visit = Visit { floe: arrival, breaths: saved.get(arrival) else 0 }
+}
+
+// A page is slow to open, so this takes a few long walks, each of which goes to every floe.
+test "whatever two tabs do, each floe has the count that was last saved there" {
+  set_time_limit(120s)
+  var errands: List<Errand> =
+    Floe.all.flat_map(floe => [Errand.go_to(floe), :dive_and_go_to(floe), :lose])
+
+  errands += [Errand.demo, :demo, :reload, :reload, :dive_and_reload, :dive_and_reload]
+  var rng = random.new(each(1, 2, 3))
+  rng.shuffle(edit errands)
+
+  tabs = [open_game(), open_game()]
+  var visits = [Visit {}, Visit {}], saved = Map<Floe, Int>()
+  for errand in errands {
+    acting = rng.below(2)
+    run_errand(tabs[acting], errand, edit visits[acting], edit saved)
+    for i, tab in tabs {
+      wanted = if tab.is_visible("Your turn") { "Demo" } else { in_breaths(visits[i].breaths) }
+      expect text_of(tab, ".breaths") == wanted
+    }
+  }
+
+  later = open_game()
+  for floe in Floe.all {
+    pick(later, floe)
+    expect (floe, text_of(later, ".breaths")) == (floe, in_breaths(saved.get(floe) else 0))
+  }
 }
