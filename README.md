@@ -18,9 +18,6 @@ It's written in Stet, whose pages are experimental. It has only been tried in Ch
   from those when all its crests are in the sea. So two that are within 2.5 m at its right edge, and
   still closing, are marked there, 13 or 14 m past the floe. The alternative is "The waves never
   met."
-- **Should breaths outlast a reload, or a visit to another floe?** Both start the count again, so
-  any win can be recorded as one breath. The alternative is to save each floe's count until it's
-  won.
 - **Should the ice be solid?** She can swim through the floe, and take her breath inside it, with no
   effect on the crate. The alternative is to make her come up beside it.
 
@@ -35,7 +32,7 @@ It's written in Stet, whose pages are experimental. It has only been tried in Ch
 Push in a shallow lane to raise a short wave. Then go deeper, and push again as that lane's ring
 passes over her. **Show me** plays a winning dive. There are six floes, with three stars each: for
 the crate, for crests that arrive within 0.3 s of each other, and for a win with the rings off.
-Stars are kept in the browser.
+Stars and breaths are kept in the browser.
 
 ## What the brief left open
 
@@ -48,20 +45,26 @@ Stars are kept in the browser.
 - The motion that counts against the crate's grip is the floe's tilt. The crate doesn't coast.
 - Surfacing ends the set. She comes up when you steer her up or press Surface. She also does when
   she's out of air or lanes, when the crate falls, or 4 s before her last wave arrives.
-- Each dive starts on a calm sea, with the crate in the middle. Breaths are counted until the crate
-  is won, you choose another floe, or the page is reloaded. A demo doesn't count.
+- Each dive starts on a calm sea, with the crate in the middle.
+- Each floe keeps its own count of breaths until its crate is won, through reloads and visits
+  elsewhere. A breath is saved as she surfaces, and a demo changes no count. A win records the whole
+  count, with the breath that ends that dive, and the floe's next hunt starts from none.
 - A win is saved as the crate falls. Choosing another floe before then brings her up and plays the
-  dive out, so it can still win. Closing the page before then drops the dive.
+  dive out, so it can still win, and that breath belongs to the floe that she's leaving. Closing the
+  page before then drops the dive, and adds no breath if she's still under.
+- A tab reads a floe's count when it arrives there, and counts on from that. Tabs at different floes
+  never disturb each other. At the same floe, the last to save stands. If saving fails, the page
+  says so.
 - From afar, heights are drawn larger than distances, so the floe looks steeper than its tilt.
 
 ## The rules, and how they're checked
 
 The rules are in site/src/rules, in whole millimeters and milliseconds. The proofs are about that
 code, for calls that return, and take its tables of lanes and floes as given. No proof covers a
-pixel, the controls, the browser's storage, or the code in game.stet and replay.stet that passes
-presses and time on to the rules. Those are tested in Chromium, where the canvas is read back at
-chosen moments of chosen dives. Some sums and indexes are checked at run time, but none of the rules
-below is.
+pixel, the controls, the browser's storage, or the code in game.stet, breaths.stet and replay.stet
+that passes presses, time and saved counts on to the rules. Those are tested in Chromium, where the
+canvas is read back at chosen moments of chosen dives. Some sums and indexes are checked at run
+time, but none of the rules below is.
 
 **The surface is the sum of the waves in the replay.**
 
@@ -93,12 +96,15 @@ below is.
 
 **Each surfacing is exactly one breath.**
 
-- Proved: the player's count goes up by one in the tick when she reaches the surface. Its only other
-  change is back to none, for another floe or for a dive after a win. A demo leaves the player's
-  hunt as it was. The replay doesn't open until she's up, and she then stays up until the next dive.
-  She raises or grows no wave once she's up or out of air. The replay has her at the surface in just
-  the frames from that breath on.
-- Only tested: the page shows that count, and every dive does end.
+- Proved: the player's count goes up by one in the tick when she reaches the surface. Otherwise it
+  only goes back to none for a dive after a win, or to the count that's given for another floe. The
+  rules hand over a count to save at just two moments: her new one as she surfaces with the crate
+  still on, and zero as the crate falls. A demo leaves the player's hunt as it was, and saves
+  nothing. The replay doesn't open until she's up, and she then stays up until the next dive. She
+  raises or grows no wave once she's up or out of air. The replay has her at the surface in just the
+  frames from that breath on.
+- Only tested: the page shows that count, saves it at its own floe, and reads it back after a reload
+  or a visit elsewhere, with one tab or two. Every dive does end.
 
 **Stars are earned, and kept.**
 
@@ -137,8 +143,8 @@ look.
 
 site/src/rules has the game, with no vars or views. There a Session holds the player's Hunt, which
 holds a Dive, and the claims on those types bind any code that's added later. site/src/paint turns
-any moment of a dive into a picture. Beside them, game.stet and replay.stet hold the state, and the
-other files have the views and their words.
+any moment of a dive into a picture. Beside them, game.stet, breaths.stet and replay.stet hold the
+state, and the other files have the views and their words.
 
 The page uses Stet's look, icons, dialogs and tooltips. It leaves out widgets/shortcuts, since its
 keys are held and aren't commands, and extra/zoomable, since the game moves the camera itself. The

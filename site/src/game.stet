@@ -1,5 +1,6 @@
 // The state of the game, and everything that changes it.
 import storage
+import ./breaths
 import ./replay
 import ./rules/cues { cues_between }
 import ./rules/floe { Floe }
@@ -13,7 +14,7 @@ pub type Dialog = floes | help
 
 pub live logbook = storage.slot("logbook", Logbook {})
 
-pub var session = Session(@logbook.value.first_unwon())
+pub var session = session_at(@logbook.value.first_unwon())
 pub live phase = @session.phase
 pub live is_demo = @session.is_demo()
 pub live can_skip = @session.can_skip()
@@ -26,6 +27,8 @@ pub var open_dialog: Dialog? = none
 // The time that has passed, but doesn't yet make a whole tick.
 var spare_ms = 0.0
 
+fn session_at(floe: Floe) -> Session { Session(floe, breaths.saved_at(floe)) }
+
 pub fn choose(floe: Floe) {
   @open_dialog = none
   if floe == @session.hunt.dive.floe { return }
@@ -33,7 +36,7 @@ pub fn choose(floe: Floe) {
   // The dive is played out first, since the waves that she has raised may still earn their stars.
   come_up()
   skip_ahead()
-  @session.choose(floe)
+  @session.choose(floe, breaths.saved_at(floe))
 }
 
 pub fn show(dialog: Dialog) {
@@ -91,8 +94,9 @@ fn play_for(elapsed_ms: F64) {
 
 fn step() {
   was_scored = @session.score is not none
-  @session.step(@helm.controls(@session.hunt.dive))
+  new_count = @session.step(@helm.controls(@session.hunt.dive))
   if not was_scored and @session.score is some(score) { save(score) }
+  if new_count is some(count) { breaths.save(@session.hunt.dive.floe, count) }
   if @session.phase == :reviewing { finish_dive() }
 }
 

@@ -1,5 +1,5 @@
 import random
-import test_tabs { BrowserTab, css, wait }
+import test_tabs { BrowserTab, becomes_true, css, wait }
 import ./helpers { hold_key, open_game, point_to, raise_ripple, text_of, win_first_floe }
 import ./words { in_breaths }
 
@@ -89,10 +89,10 @@ test "another floe gets none of the last one's breaths, however it's left" {
     (:leave_a_dive_for(:shelf), "0 breaths"),
     (:lose, "1 breath"),
     (:demo, "Demo"),
-    (:go_to(:dawn), "0 breaths"),
-    (:win, "1 breath, best 1 breath"),
-    (:go_to(:noon), "0 breaths, best 1 breath"),
-    (:demo, "Demo, best 1 breath"),
+    (:go_to(:dawn), "1 breath"),
+    (:win, "2 breaths, best 2 breaths"),
+    (:go_to(:noon), "2 breaths, best 2 breaths"),
+    (:demo, "Demo, best 2 breaths"),
   ])
 }
 
@@ -165,6 +165,73 @@ test "each floe keeps its breaths through a reload and a visit elsewhere, until 
     (:go_to(:noon), "1 breath, best 4 breaths"),
     (:go_to(:dawn), "0 breaths, best 4 breaths"),
   ])
+}
+
+test "a reload adds no breath while she's under, and ends the hunt once the crate has fallen" {
+  set_time_limit(120s)
+  tab = open_game()
+  take_turn(tab, :lose)
+  tab.click("Dive again")
+  wait(1s)
+  tab.reload()
+  expect counts(tab) == "1 breath"
+
+  tab.set_frame_rate(10)
+  wait(200ms)
+  tab.focus("Dive")
+  raise_ripple(tab)
+  point_to(tab, 20.0, 11.4)
+  wait(2_900ms)
+  hold_key(tab, "space", 1_300ms)
+  expect becomes_true(15s, () => text_of(tab, ".hint") == "Overboard!")
+  tab.reload()
+  pick(tab, :dawn)
+  expect counts(tab) == "0 breaths, best 2 breaths"
+}
+
+test "a breath is saved as she surfaces, before her waves have landed" {
+  tab = open_game()
+  raise_ripple(tab)
+  tab.click("Surface")
+  wait(2s)
+  expect text_of(tab, ".hint") == "The set is on its way."
+  tab.reload()
+  expect counts(tab) == "1 breath"
+}
+
+test "a logbook from before counts were saved keeps its stars, and has no breaths at any floe" {
+  tab = open_game()
+  dawn = `"dawn":{"breaths":2,"is_tight":true,"is_unaided":false}`
+  dusk = `"dusk":{"breaths":7,"is_tight":true,"is_unaided":true}`
+  tab.store(:local, "logbook", `{"scores":{` + "{dawn},{dusk}" + `}}`)
+  tab.reload()
+  for floe in Floe.all {
+    pick(tab, floe)
+    expect counts(tab) == "0 breaths, best 2 breaths, best 7 breaths"
+  }
+
+  tab.click("Floes")
+  expect tab.count(css(".best .earned")) == 5
+}
+
+test "if a count can't be saved, the player is told, and it lasts while the page is open" {
+  tab = open_game()
+  tab.set_storage_full(true)
+  warning = "Your changes couldn't be saved on this device."
+  expect not tab.has_text(css("body"), warning)
+  take_turn(tab, :lose)
+  expect tab.has_text(css("body"), warning)
+  for floe in [Floe.noon, :dawn] { pick(tab, floe) }
+
+  expect counts(tab) == "1 breath"
+}
+
+test "a count that can't be read starts again from none" {
+  tab = open_game()
+  tab.store(:local, "breaths/dawn", each("-3", "many"))
+  tab.reload()
+  take_turn(tab, :lose)
+  expect counts(tab) == "1 breath"
 }
 
 type Errand = lose | demo | go_to(Floe) | dive_and_go_to(Floe) | reload | dive_and_reload

@@ -3,16 +3,18 @@ import ./dive { Controls, Dive }
 import ./floe { Floe }
 import ./units { tick }
 
-pub type Hunt { pub readonly dive: Dive, pub readonly dives: Int, pub readonly breaths: Int }
+pub type Breaths = Int where it >= 0
+
+pub type Hunt { pub readonly dive: Dive, pub readonly dives: Int, pub readonly breaths: Breaths }
   // She has had one breath for each dive that she's come up from.
   claim @breaths == @dives - (if @dive.orca.is_under() { 1 } else { 0 })
   claim @dives >= 1
 
-// Begins with her first dive.
-pub fn Hunt.new(floe: Floe) -> Hunt {
-  claim result.breaths == 0
+// Begins with a dive. A hunt that's taken up again has the `breaths` of its earlier ones.
+pub fn Hunt.new(floe: Floe, breaths: Breaths = 0) -> Hunt {
+  claim result.breaths == breaths
 
-  Hunt { dive: Dive(floe), dives: 1, breaths: 0 }
+  Hunt { dive: Dive(floe), dives: breaths + 1, breaths }
 }
 
 pub fn Hunt.step(edit self, controls: Controls) {

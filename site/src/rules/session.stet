@@ -2,7 +2,7 @@
 import ./coach { plan_for }
 import ./dive { Controls, Dive }
 import ./floe { Floe }
-import ./hunt { Hunt }
+import ./hunt { Breaths, Hunt }
 import ./logbook { Score, score_of }
 import ./units { tick }
 
@@ -20,9 +20,7 @@ pub type Session {
 }
   // She's up before a dive is reviewed, so its breath has been counted.
   claim if @phase == :reviewing { @hunt.dive.orca.depth == 0 }
-  claim if @phase == :ready {
-    @set_aside is none and is_untouched(@hunt.dive) and @hunt.breaths == 0
-  }
+  claim if @phase == :ready { @set_aside is none and is_untouched(@hunt.dive) }
   // A demo is at the player's floe, and never interrupts a dive of theirs.
   claim if @set_aside is some(own) {
     own.dive.floe == @hunt.dive.floe and (is_untouched(own.dive) or own.dive.orca.depth == 0)
@@ -42,10 +40,18 @@ spec fn is_untouched(dive: Dive) -> Bool {
   dive.now == 0 and dive.orca.depth > 0 and dive.sea.waves.is_empty() and dive.activity == :swimming
 }
 
-pub fn Session.new(floe: Floe, has_rings: Bool = true) -> Session {
+// `breaths` is the count that was saved at this floe.
+pub fn Session.new(floe: Floe, breaths: Breaths, has_rings: Bool = true) -> Session {
   claim result.phase == :ready and result.hunt.dive.floe == floe and result.has_rings == has_rings
+  claim result.hunt.breaths == breaths
 
-  Session { phase: :ready, hunt: Hunt(floe), set_aside: none, has_rings, score: none }
+  Session {
+    phase: :ready,
+    hunt: Hunt(floe, breaths: breaths),
+    set_aside: none,
+    has_rings,
+    score: none,
+  }
 }
 
 pub fn Session.is_demo(self) -> Bool { @set_aside is not none }
@@ -55,17 +61,21 @@ pub fn Session.can_skip(self) -> Bool {
   @phase == :diving and (@is_demo() or @hunt.dive.activity == :watching)
 }
 
-// Another floe is another hunt. Choosing this one again changes nothing, so it can't hide a breath.
-pub fn Session.choose(edit self, floe: Floe) {
+// Takes up another floe's hunt, from the `breaths` that were saved there. Choosing this floe again
+// changes nothing, so it can't hide a breath.
+pub fn Session.choose(edit self, floe: Floe, breaths: Breaths) {
   // No dive is dropped before it's over, so neither is a win that it would have brought.
   claim if old @phase == :diving or floe == old @hunt.dive.floe {
     identical(self, old self)
   } else {
-    @phase == :ready and @hunt.dive.floe == floe and @has_rings == old @has_rings
+    @phase == :ready
+      and @hunt.dive.floe == floe
+      and @hunt.breaths == breaths
+      and @has_rings == old @has_rings
   }
 
   if @phase == :diving or floe == @hunt.dive.floe { return }
-  self = Session(floe, has_rings: @has_rings)
+  self = Session(floe, breaths, has_rings: @has_rings)
 }
 
 pub fn Session.start_dive(edit self) {
@@ -125,12 +135,21 @@ pub fn Session.come_up(edit self) {
 }
 
 // Lets one tick of a dive go by. In a demo, the coach plays in place of these controls.
-pub fn Session.step(edit self, controls: Controls) {
+// Returns the count to save at this floe, if there's a new one.
+pub fn Session.step(edit self, controls: Controls) -> Breaths? {
   // The player's count goes up by one as their orca surfaces. Nothing else here changes it.
   claim if old @set_aside is none and old @hunt.dive.orca.depth > 0 and @hunt.dive.orca.depth == 0 {
     @own().breaths == (old self).own().breaths + 1
   } else {
     @own().breaths == (old self).own().breaths
+  }
+
+  // Each of those breaths is saved while the crate is on. As it falls, the next hunt's count is
+  // saved, which is 0. Nothing else is, so a demo or an idle tab can't overwrite a count.
+  claim if @score is none {
+    result == if @own().breaths > (old self).own().breaths { some(@own().breaths) } else { none }
+  } else {
+    result == if old @score is none { some(0) } else { none }
   }
 
   claim identical(@set_aside, old @set_aside) and @has_rings == old @has_rings
@@ -146,9 +165,13 @@ pub fn Session.step(edit self, controls: Controls) {
   // A score is saved as soon as it's made, so it can't change afterward.
   claim if old @score is not none { @score == old @score }
 
-  if @phase != :diving { return }
+  if @phase != :diving { return none }
   is_demo = @is_demo()
+  breaths_before = @hunt.breaths
   @hunt.step(if is_demo { plan_for(@hunt.dive.floe).controls(@hunt.dive) } else { controls })
-  if not is_demo and @score is none { @score = score_of(@hunt, @has_rings) }
   if @hunt.dive.is_over() { @phase = :reviewing }
+  if is_demo or @score is not none { return none }
+  @score = score_of(@hunt, @has_rings)
+  if @score is not none { return 0 }
+  if @hunt.breaths == breaths_before { none } else { @hunt.breaths }
 }

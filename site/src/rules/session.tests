@@ -2,24 +2,28 @@ import ./helpers { played }
 
 // With two floes, a choice is often of the one that she's already at.
 type Press = dive | show_me | surface | choose_dawn | choose_squall | rings(Bool)
-type Act = press(Press) | play_a_second | win | idle_until_it_ends
+type Act = press(Press) | reload | play_a_second | win | idle_until_it_ends
 type Acts = List<Act> where it.size <= 14
 
-fn press(edit session: Session, pressed: Press) {
+type Counts = Map<Floe, Breaths>
+
+fn count_at(counts: Counts, floe: Floe) -> Breaths { counts.get(floe) else 0 }
+
+fn press(edit session: Session, pressed: Press, saved: Counts) {
   match pressed {
     :dive => session.start_dive()
     :show_me => session.start_demo()
     :surface => session.come_up()
-    :choose_dawn => session.choose(:dawn)
-    :choose_squall => session.choose(:squall)
+    :choose_dawn => session.choose(:dawn, count_at(saved, :dawn))
+    :choose_squall => session.choose(:squall, count_at(saved, :squall))
     :rings(is_on) => session.set_rings(is_on)
   }
 }
 
 // What someone who only watches the screen would count.
-data Tally { breaths: Int = 0, has_won: Bool = false, has_seen_rings: Bool = false }
+data Tally { breaths: Counts = Map(), has_won: Bool = false, has_seen_rings: Bool = false }
 
-fn watch_tick(edit session: Session, edit tally: Tally, is_trying: Bool) {
+fn watch_tick(edit session: Session, edit saved: Counts, edit tally: Tally, is_trying: Bool) {
   dive = session.hunt.dive
   was_under = dive.orca.depth > 0
   controls = if is_trying {
@@ -28,67 +32,88 @@ fn watch_tick(edit session: Session, edit tally: Tally, is_trying: Bool) {
     Controls { x: 9_000, depth: 900 }
   }
 
-  session.step(controls)
+  if session.step(controls) is some(count) { saved[dive.floe] = count }
   if session.is_demo() { return }
-  if was_under and session.hunt.dive.orca.depth == 0 { tally.breaths += 1 }
+  if was_under and session.hunt.dive.orca.depth == 0 {
+    tally.breaths.get_or_insert(dive.floe, 0) += 1
+  }
+
   if session.hunt.dive.is_won() { tally.has_won = true }
   if session.has_rings { tally.has_seen_rings = true }
 }
 
-test "whatever is pressed, the count is her surfacings since the floe was chosen or won" (
+test "whatever is pressed, each floe's count is her surfacings there since it was won" (
   acts: Acts,
 ) {
-  var session = Session(:dawn), tally = Tally {}
+  var session = Session(:dawn, 0), saved: Counts = Map(), tally = Tally {}
   for act in acts {
     floe = session.hunt.dive.floe
     was_diving = session.phase == :diving
     match act {
-      :press(pressed) => press(edit session, pressed)
+      :press(pressed) => press(edit session, pressed, saved)
+      :reload => session = Session(:dawn, count_at(saved, :dawn))
       :play_a_second => for _ in 0..200 {
-        if session.phase == :diving { watch_tick(edit session, edit tally, true) }
+        if session.phase == :diving { watch_tick(edit session, edit saved, edit tally, true) }
       }
       :win | :idle_until_it_ends => while session.phase == :diving {
-        watch_tick(edit session, edit tally, act == :win)
+        watch_tick(edit session, edit saved, edit tally, act == :win)
       }
     }
 
     is_new_dive = act == :press(:dive) and not was_diving
-    if session.hunt.dive.floe != floe or (is_new_dive and tally.has_won) { tally = Tally {} }
+    if tally.has_won and (is_new_dive or act == :reload or session.hunt.dive.floe != floe) {
+      tally.breaths[floe] = 0
+      tally.has_won = false
+    }
+
     if is_new_dive { tally.has_seen_rings = false }
 
-    expect (session.set_aside else session.hunt).breaths == tally.breaths
+    here = session.hunt.dive.floe
+    for other in Floe.all {
+      is_won = other == here and tally.has_won
+      expect count_at(saved, other) == if is_won { 0 } else { count_at(tally.breaths, other) }
+    }
+
+    breaths = count_at(tally.breaths, here)
+    expect (session.set_aside else session.hunt).breaths == breaths
     is_scored = tally.has_won and not session.is_demo()
-    breaths_in_all = tally.breaths + if session.hunt.dive.orca.depth > 0 { 1 } else { 0 }
+    breaths_in_all = breaths + if session.hunt.dive.orca.depth > 0 { 1 } else { 0 }
     expect session.score.map(score => (score.breaths, score.is_unaided))
       == if is_scored { some((breaths_in_all, not tally.has_seen_rings)) } else { none }
   }
 }
 
 test "a crate that falls while she's still under is scored with the breath that she then takes" {
-  var session = Session(:dawn)
+  var session = Session(:dawn, 2), saved = List<Breaths?>()
   session.start_dive()
   while session.hunt.dive.sea.waves.size < 2 or session.hunt.dive.activity != :swimming {
-    session.step(plan_for(:dawn).controls(session.hunt.dive))
+    saved.push(session.step(plan_for(:dawn).controls(session.hunt.dive)))
   }
 
   // A late chop keeps the set open until the first two waves have done their work.
   while not session.hunt.dive.is_won() {
-    session.step(Controls { x: 9_000, depth: 7_800, is_pushing: session.hunt.dive.now > 12_000 })
+    is_pushing = session.hunt.dive.now > 12_000
+    saved.push(session.step(Controls { x: 9_000, depth: 7_800, is_pushing }))
   }
 
-  score = Score { breaths: 1, is_tight: false, is_unaided: false }
-  expect session.hunt.breaths == 0 and session.score == score
-  while session.phase == :diving { session.step(Controls { x: 9_000, depth: 7_800 }) }
+  score = Score { breaths: 3, is_tight: false, is_unaided: false }
+  expect session.hunt.breaths == 2 and session.score == score
+  while session.phase == :diving {
+    saved.push(session.step(Controls { x: 9_000, depth: 7_800 }))
+  }
 
-  expect session.hunt.breaths == 1 and session.score == score
+  expect session.hunt.breaths == 3 and session.score == score
+
+  // That breath isn't carried into the next hunt.
+  expect saved.filter_map(count => count) == [0]
 }
 
 test "a demo is the coach's dive, whatever the player does" {
-  var session = Session(:squall)
+  var session = Session(:squall, 0)
   session.start_demo()
   while session.phase == :diving {
     session.come_up()
-    session.step(Controls { x: 0, depth: -1_000, is_pushing: true })
+    expect session.step(Controls { x: 0, depth: -1_000, is_pushing: true }) is none
   }
 
   expect session.hunt.dive == played(:squall, plan_for(:squall)) and session.score is none
