@@ -91,3 +91,21 @@ test "however she's steered, she stays in the sea, and the dive ends" (floe: Flo
   expect dive.frames.all(frame => frame.orca.depth < floe.deepest.bottom())
   expect Set.of(dive.sea.waves.map(wave => wave.lane)).size == dive.sea.waves.size
 }
+
+test "from under the big pan, she comes up beside it, however she's sent up" {
+  var dive = Dive(:dusk)
+  below = Controls { x: 72_000, depth: 6_000 }
+  hold(edit dive, below, 8_000)
+  expect (dive.orca.x - 72_000).abs() < 100 and (dive.orca.depth - 6_000).abs() < 100
+
+  way = each("steered", "called", "out of air")
+  if way == "called" { dive.come_up() }
+  controls = if way == "steered" { Controls { x: 72_000, depth: -2_000 } } else { below }
+  while not dive.is_over() and dive.now < 60_000 { dive.step(controls) }
+
+  expect dive.frames.count(frame => 62_000 < frame.orca.x < 82_000 and frame.orca.depth < 4_000)
+    == 0
+  expect dive.frames.all(frame => frame.crate.offset == 0)
+  surfaced = dive.surfaced_at else panic("she should be up")
+  expect dive.is_over() and surfaced < if way == "out of air" { 27_000 } else { 11_000 }
+}
