@@ -38,6 +38,8 @@ pub type Dive {
   // She's at the surface in just the frames from `surfaced_at` on.
   claim @surfaced_at is none or is_a_tick_so_far(@surfaced_at, @now)
   claim every i, frame in @frames { (frame.orca.depth == 0) == has_come(@surfaced_at, i * tick) }
+  // She's never inside the ice.
+  claim every frame in @frames { not is_in_ice(@floe, frame.orca) }
   // The crate is past the edge in just the frames from `crate_fell_at` on, and lies where it fell.
   claim @crate_fell_at is none or is_a_tick_so_far(@crate_fell_at, @now)
   claim every i, frame in @frames {
@@ -66,6 +68,12 @@ spec fn obeys_grip(floe: Floe, rise: Int, before: Crate, after: Crate) -> Bool {
   is_past_grip = rise.abs() * 1_000 >= (floe.grip + 1) * (floe.width / 2)
   if not (is_on_floe and is_past_grip) { return after.offset == before.offset }
   if rise > 0 { after.offset < before.offset } else { after.offset > before.offset }
+}
+
+// Between the floe's edges, or less than 4 m outside either one, and less than 4 m deep.
+spec fn is_in_ice(floe: Floe, orca: Orca) -> Bool {
+  (left, right) = (floe_place - floe.width / 2, floe_place + floe.width / 2)
+  left - 4_000 < orca.x < right + 4_000 and orca.depth < 4_000
 }
 
 spec fn is_a_tick_so_far(event: Time?, now: Time) -> Bool {
@@ -230,6 +238,9 @@ pub fn Dive.step(edit self, controls: Controls) {
   // A set is built on one breath. Once she's up she stays up, and without air she raises nothing.
   claim if not old @orca.is_under() { not @orca.is_under() }
   claim if not old @orca.is_under() or old @now >= @floe.air { identical(@sea, old @sea) }
+
+  // Once she's up, she keeps to her side of the ice.
+  claim if not old @orca.is_under() { (@orca.x < floe_place) == (old @orca.x < floe_place) }
 
   // The set ends just when it has to, or has been told to, and no wave grows after that.
   claim (@activity == :watching) == (old @activity == :watching or must_end_set(old self))

@@ -109,3 +109,35 @@ test "from under the big pan, she comes up beside it, however she's sent up" {
   surfaced = dive.surfaced_at else panic("she should be up")
   expect dive.is_over() and surfaced < if way == "out of air" { 27_000 } else { 11_000 }
 }
+
+// These keep close to the floe, and to the depth where the ice ends.
+type NearFloe = Int where 55 <= it <= 88
+type HalfMeters = Int where -4 <= it <= 14
+type Strokes = List<(NearFloe, HalfMeters, Tenths)> where it.size <= 8
+
+test "however she's steered round the ice, she never enters it, jumps or fails to come up" (
+  floe: Floe,
+  strokes: Strokes,
+  is_called_up: Bool,
+) {
+  var dive = Dive(floe)
+  hold(edit dive, Controls { x: 72_000, depth: 5_000 }, 4_500)
+  for (across, down, tenths) in strokes {
+    hold(edit dive, Controls { x: across * 1_000, depth: down * 500 }, tenths * 100)
+  }
+
+  // Four seconds is enough, even with the pointer right over the floe.
+  if is_called_up { dive.come_up() }
+  hold(edit dive, Controls { x: 72_000, depth: -2_000 }, 4_000)
+  surfaced = dive.frame_at(dive.surfaced_at else panic("she should be up")).orca
+  hold(edit dive, Controls { x: 144_000 - surfaced.x, depth: -2_000 }, 4_000)
+  expect dive.is_over()
+
+  for i in 1..dive.frames.size {
+    (before, orca) = (dive.frames[i - 1].orca, dive.frames[i].orca)
+    expect orca.depth >= 4_000 or (orca.x - 72_000).abs() >= floe.width / 2 + 4_000
+    expect (orca.x - before.x).abs() <= 55 and (orca.depth - before.depth).abs() <= 35
+    expect orca.depth > 0 or (orca.x < 72_000) == (surfaced.x < 72_000)
+    expect 0 < orca.x < sea_width and dive.frames[i].crate.offset == 0
+  }
+}
