@@ -18,8 +18,6 @@ It's written in Stet, whose pages are experimental. It has only been tried in Ch
   from those when all its crests are in the sea. So two that are within 2.5 m at its right edge, and
   still closing, are marked there, 13 or 14 m past the floe. The alternative is "The waves never
   met."
-- **Should the ice be solid?** She can swim through the floe, and take her breath inside it, with no
-  effect on the crate. The alternative is to make her come up beside it.
 
 ## How to play
 
@@ -45,6 +43,9 @@ Stars and breaths are kept in the browser.
 - The motion that counts against the crate's grip is the floe's tilt. The crate doesn't coast.
 - Surfacing ends the set. She comes up when you steer her up or press Surface. She also does when
   she's out of air or lanes, when the crate falls, or 4 s before her last wave arrives.
+- The ice is solid. Between its edges, and less than 4 m outside either one, her middle stays at
+  least 4 m deep. Steered at it, she ducks under. Sent up from there, she swims clear on the side
+  that she's nearer to, and watches from that side.
 - Each dive starts on a calm sea, with the crate in the middle.
 - Each floe keeps its own count of breaths until its crate is won, through reloads and visits
   elsewhere. A breath is saved as she surfaces, and a demo changes no count. A win records the whole
@@ -105,6 +106,13 @@ time, but none of the rules below is.
   frames from that breath on.
 - Only tested: the page shows that count, saves it at its own floe, and reads it back after a reload
   or a visit elsewhere, with one tab or two. Every dive does end.
+
+**She's never inside the ice.**
+
+- Proved: in no frame of a dive or its replay is she less than 4 m deep within 4 m of the floe. Once
+  she's up, she keeps to her side. Only the waves move the crate.
+- Only tested: she can pass underneath both ways, she never jumps, and she surfaces within 4 s of
+  being sent up from just under the ice.
 
 **Stars are earned, and kept.**
 

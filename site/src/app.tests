@@ -154,3 +154,22 @@ test "no key that's held over from a dive presses a card's button, though a fres
   tab.key_up(key)
   expect tab.is_visible("Surface")
 }
+
+test "from under the big pan, she surfaces beside it with one breath, and the replay opens" {
+  set_time_limit(120s)
+  tab = open_game()
+  tab.click("Floes")
+  tab.click(css(".floes b", text: "The big pan"))
+  tab.click("Dive")
+  (place, lookout) = each((72.0, 58.5), (75.0, 82.5))
+  point_to(tab, place, 6.0)
+  wait(6s)
+  expect is_orca_at(tab, place, 6.0)
+
+  if place == 72.0 { point_to(tab, place, -3.0) } else { tab.click("Surface") }
+  wait(4s)
+  expect text_of(tab, ".breaths") == "1 breath" and text_of(tab, "h2") == "The crate held on"
+  tab.press_in("Replay time", "end")
+  wait(200ms)
+  expect is_orca_at(tab, lookout, -0.4) and not is_orca_at(tab, place, -0.4)
+}

@@ -76,9 +76,10 @@ fn paint_loose_fish(pen: Pen, camera: Camera, dive: Dive, fell: Time, fish: Int,
     start.0 + (scatter(fish, 36) * 12.0 - 7.0) * meter,
     start.1 + (3.0 + scatter(fish, 37) * 8.0) * meter,
   )
-  (x, y) = orca_point(camera, dive, dive.frame_at(time).orca, time)
+  orca = dive.frame_at(time).orca
+  (x, y) = orca_point(camera, dive, orca, time)
   from = between(start, bend, part)
-  to = between(bend, (x + 3.2 * meter, y + 0.3 * meter), part)
+  to = between(bend, (x + F64(orca.facing) * 0.0032 * meter, y + 0.3 * meter), part)
   heading = (to.1 - from.1).atan2(to.0 - from.0) + 0.2 * (F64(time) / 50.0 + F64(fish)).sin()
   paint_fish(pen, between(from, to, part), heading, meter * min(1.0, 12.0 * (1.0 - part)))
 }

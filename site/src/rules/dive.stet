@@ -291,7 +291,7 @@ fn Dive.swim(edit self, controls: Controls) -> Orca {
   }
 
   var orca = @orca
-  orca.swim_toward(controls.x, controls.depth, @floe.deepest.bottom())
+  orca.swim_toward(controls.x, controls.depth, @floe)
   orca
 }
 
@@ -305,17 +305,19 @@ fn Dive.run(edit self, lane: Lane, controls: Controls) -> Orca {
   if not (controls.is_pushing and @sea.push(@now)) { @activity = :swimming }
   wave = @sea.wave_in(lane) else panic("a run has no wave")
   var orca = @orca
-  orca.run_under(wave.crest_at(@now + tick), lane)
+  orca.run_under(wave.crest_at(@now + tick), lane, @floe)
   orca
 }
 
+// She watches from the side of the floe that she's on.
 fn Dive.go_and_watch(self) -> Orca {
-  lookout = floe_place - @floe.width / 2 - 7_500
+  distance = @floe.width / 2 + 7_500
+  lookout = if @orca.x < floe_place { floe_place - distance } else { floe_place + distance }
   var orca = @orca
   if orca.is_under() {
-    orca.swim_toward(lookout, -2_000, @floe.deepest.bottom())
+    orca.swim_toward(lookout, -2_000, @floe)
   } else {
-    orca.cruise_on_surface(lookout)
+    orca.cruise_on_surface(lookout, @floe)
   }
 
   orca
@@ -324,6 +326,7 @@ fn Dive.go_and_watch(self) -> Orca {
 // The orca, the crate and their record all move on together, so that they never disagree.
 fn Dive.end_tick(edit self, take orca: Orca) {
   proved require @orca.is_under() or not orca.is_under()
+  proved require not is_in_ice(@floe, orca)
 
   tilt = @tilt_at(@now + tick)
   @now += tick

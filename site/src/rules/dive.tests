@@ -68,6 +68,11 @@ test "a dive with no waves is over a second after she surfaces" {
   expect dive.is_over()
 }
 
+// Her top speeds are 11 m/s across, and 7 m/s up or down.
+fn is_one_stroke(from: Orca, to: Orca) -> Bool {
+  (to.x - from.x).abs() <= 55 and (to.depth - from.depth).abs() <= 35
+}
+
 type Meters = Int where -20 <= it <= 110
 type Tenths = Int where 1 <= it <= 20
 data Move { across: Meters, down: Meters, is_pushing: Bool, tenths: Tenths }
@@ -89,6 +94,10 @@ test "however she's steered, she stays in the sea, and the dive ends" (floe: Flo
   expect dive.is_over()
   expect dive.frames.all(frame => 0 < frame.orca.x < sea_width)
   expect dive.frames.all(frame => frame.orca.depth < floe.deepest.bottom())
+  for i in 1..dive.frames.size {
+    expect is_one_stroke(dive.frames[i - 1].orca, dive.frames[i].orca)
+  }
+
   expect Set.of(dive.sea.waves.map(wave => wave.lane)).size == dive.sea.waves.size
 }
 
@@ -131,13 +140,24 @@ test "however she's steered round the ice, she never enters it, jumps or fails t
   hold(edit dive, Controls { x: 72_000, depth: -2_000 }, 4_000)
   surfaced = dive.frame_at(dive.surfaced_at else panic("she should be up")).orca
   hold(edit dive, Controls { x: 144_000 - surfaced.x, depth: -2_000 }, 4_000)
-  expect dive.is_over()
+  expect dive.is_over() and dive.orca.facing == if surfaced.x < 72_000 { 1_000 } else { -1_000 }
 
   for i in 1..dive.frames.size {
     (before, orca) = (dive.frames[i - 1].orca, dive.frames[i].orca)
     expect orca.depth >= 4_000 or (orca.x - 72_000).abs() >= floe.width / 2 + 4_000
-    expect (orca.x - before.x).abs() <= 55 and (orca.depth - before.depth).abs() <= 35
+    expect is_one_stroke(before, orca)
     expect orca.depth > 0 or (orca.x < 72_000) == (surfaced.x < 72_000)
     expect 0 < orca.x < sea_width and dive.frames[i].crate.offset == 0
+  }
+}
+
+test "she passes under the ice both ways, even when she's steered straight at it" {
+  // There's one of each width, and each has the air for it.
+  floe = each(Floe.shelf, :dawn, :noon, :dusk)
+  depth = each(1_400, 4_200)
+  var dive = Dive(floe)
+  for x in [82_500, 50_000] {
+    hold(edit dive, Controls { x, depth }, 8_000)
+    expect (dive.orca.x - x).abs() < 200 and (dive.orca.depth - depth).abs() < 500
   }
 }

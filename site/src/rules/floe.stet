@@ -21,6 +21,14 @@ pub fn Floe.has_lane(self, lane: Lane) -> Bool { Int(lane) <= Int(@deepest) }
 pub fn Floe.lanes(self) -> List<Lane> { Lane.all.filter(lane => @has_lane(lane)) }
 pub fn Floe.next(self) -> Floe? { Floe.all.get(Int(self) + 1) }
 
+// The orca's middle stays this deep under the ice, and this far from its edges when she's higher.
+pub const ice_clearance = 4_000
+
+// Whether she has to be under the ice to be at this place.
+pub fn Floe.covers(self, place: Millimeters) -> Bool {
+  (place - floe_place).abs() < @width / 2 + ice_clearance
+}
+
 pub data Pose { heave: Millimeters, tilt: Slope }
 
 // How much higher the summed waves are under the middle of the floe's right half than its left.
