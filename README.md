@@ -105,14 +105,17 @@ time, but none of the rules below is.
   raises or grows no wave once she's up or out of air. The replay has her at the surface in just the
   frames from that breath on.
 - Only tested: the page shows that count, saves it at its own floe, and reads it back after a reload
-  or a visit elsewhere, with one tab or two. Every dive does end.
+  or a visit elsewhere, with one tab or two.
 
-**She's never inside the ice.**
+**She's never inside the ice, and every dive ends.**
 
 - Proved: in no frame of a dive or its replay is she less than 4 m deep within 4 m of the floe. Once
-  she's up, she keeps to her side. Only the waves move the crate.
-- Only tested: she can pass underneath both ways, she never jumps, and she surfaces within 4 s of
-  being sent up from just under the ice.
+  she's up, she keeps to her side. Outside a run, she never moves faster than 11 m/s across or 7 m/s
+  up or down. The set ends when her air does, if not before. Each tick then takes her nearer to
+  surfacing, by a measure that can't go down forever. The dive is over within 4 s of the last of her
+  breath, her waves' arrivals and the crate's fall.
+- Only tested: she can pass underneath both ways, and doesn't jump on a run either. Steered up from
+  near the ice, she surfaces within 4 s.
 
 **Stars are earned, and kept.**
 

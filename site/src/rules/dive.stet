@@ -150,6 +150,11 @@ pub fn Dive.last_arrival(self) -> Time? {
 pub fn Dive.is_over(self) -> Bool {
   claim if result { @orca.depth == 0 }
 
+  // Once she's up, it only waits for her waves to pass, and for a fallen crate to sink.
+  claim if @surfaced_at is some(time) and @now >= max(time, @crate_fell_at else 0) + 4_000 {
+    result or any wave in @sea.waves { @now < wave.arrival_at(floe_place) + 4_000 }
+  }
+
   // A dive is never called lost while a wave could still rock the floe.
   claim if result and @crate.offset.abs() <= @floe.width / 2 {
     every later: Time {
@@ -242,6 +247,16 @@ pub fn Dive.step(edit self, controls: Controls) {
   // Once she's up, she keeps to her side of the ice.
   claim if not old @orca.is_under() { (@orca.x < floe_place) == (old @orca.x < floe_place) }
 
+  // Outside a run, she goes no farther in a tick than her top speeds take her.
+  claim if old @activity is not :running(_) and @sea.waves.size == old @sea.waves.size {
+    (@orca.x - old @orca.x).abs() <= 55 and (@orca.depth - old @orca.depth).abs() <= 35
+  }
+
+  // Once the set has ended, nothing keeps her from the surface.
+  claim if @activity == :watching and old @orca.is_under() {
+    way_up(@floe, @orca) < way_up(@floe, old @orca)
+  }
+
   // The set ends just when it has to, or has been told to, and no wave grows after that.
   claim (@activity == :watching) == (old @activity == :watching or must_end_set(old self))
   claim if @activity == :watching { identical(@sea, old @sea) }
@@ -255,6 +270,14 @@ pub fn Dive.step(edit self, controls: Controls) {
 
   @was_pushing = controls.is_pushing
   @end_tick(orca)
+}
+
+// What she has still to do to surface: stop sinking, rise, and where the ice holds her down, turn
+// toward its nearer end and get there. No part is ever negative, so this can't keep getting less.
+spec fn way_up(floe: Floe, orca: Orca) -> (Int, Int, Int, Int) {
+  outward_speed = if orca.x < floe_place { -orca.speed_right } else { orca.speed_right }
+  to_the_end = floe.width / 2 + 4_000 - (orca.x - floe_place).abs()
+  (max(0, orca.speed_down - 17), orca.depth, max(0, 1_000 - outward_speed), max(0, to_the_end))
 }
 
 // Only surfacing or a lack of air cuts a run short.

@@ -59,7 +59,12 @@ pub fn Orca.cruise_on_surface(edit self, x: Millimeters, floe: Floe) {
 }
 
 // The point to head for just now, so that the ice doesn't stop her.
-fn Orca.way_round(self, floe: Floe, x: Millimeters, depth: Millimeters) -> (Millimeters, Millimeters) {
+fn Orca.way_round(
+  self,
+  floe: Floe,
+  x: Millimeters,
+  depth: Millimeters,
+) -> (Millimeters, Millimeters) {
   // She surfaces on the side that she's nearer to.
   if depth < 0 {
     clear = floe.width / 2 + ice_clearance + room_beside
