@@ -152,3 +152,9 @@ fn layout_fault(tab: BrowserTab) -> Text? {
   if tab.overflows_horizontally(css("html")) { return "the page is too wide" }
   none
 }
+
+test "on a short phone, the opening card doesn't hide the crate" {
+  tab = open_phone(375, 553)
+  card = tab.bounding_box(css(".notice"))
+  expect card.y + card.height < tab.bounding_box(css("canvas")).y + pixel(tab, 72.0, 0.0).1 - 26.0
+}
