@@ -1,8 +1,10 @@
-import test_tabs { BrowserTab, css, open_blank_tab, wait }
+import test_tabs { BoundingBox, BrowserTab, css, open_blank_tab, wait }
 import ./helpers {
   is_colored, is_orca_at, is_surface_at, open_game, pixel, point_to, raise_ripple, text_of,
   send_roller, win_first_floe,
 }
+
+import ./rules/floe { Floe }
 
 with test_tabs
 
@@ -120,7 +122,15 @@ test "on a short phone, the card doesn't hide where the waves met" {
   expect card.y + card.height < tab.bounding_box(css("canvas")).y + pixel(tab, 72.0, 0.0).1
 }
 
-// The widths and heights lie on each side of the style sheet's breakpoints, and at real phones'.
+// These lie on each side of the style sheet's breakpoints, and at real phones'.
+fn window_sizes() -> List<(Int, Int)> {
+  heights = [320, 380, 520, 521, 568, 699, 700, 820, 821]
+  [320, 375, 568, 760, 761, 999, 1_000, 1_920]
+      .flat_map(width => heights.map(height => (width, height)))
+      .filter(((width, height)) => width + height >= 880)
+    + [(375, 553), (800, 380)]
+}
+
 test "in a window of any size, the card leaves all of the replay's water in view" {
   set_time_limit(120s)
   tab = open_phone(1_280, 800)
@@ -133,12 +143,9 @@ test "in a window of any size, the card leaves all of the replay's water in view
     else => for button in ["Show me", "Skip ahead"] { tab.click(button) }
   }
 
-  for width in [320, 375, 568, 760, 761, 999, 1_000, 1_920] {
-    for height in [320, 380, 520, 521, 568, 699, 700, 820, 821] {
-      if width + height < 880 { continue }
-      tab.resize(width, height)
-      expect (width, height, layout_fault(tab)) == (width, height, none)
-    }
+  for (width, height) in window_sizes() {
+    tab.resize(width, height)
+    expect (width, height, layout_fault(tab)) == (width, height, none)
   }
 }
 
@@ -157,4 +164,50 @@ test "on a short phone, the opening card doesn't hide the crate" {
   tab = open_phone(375, 553)
   card = tab.bounding_box(css(".notice"))
   expect card.y + card.height < tab.bounding_box(css("canvas")).y + pixel(tab, 72.0, 0.0).1 - 26.0
+}
+
+test "in a window of any size, the opening card can be used, and hides nothing that it speaks of" {
+  set_time_limit(120s)
+  floe = each(Floe.all)
+  tab = open_phone(1_280, 800)
+  tab.click("Floes")
+  tab.click(css(".floes b", text: floe.title))
+  for (width, height) in window_sizes() {
+    tab.resize(width, height)
+    fault = layout_fault(tab) else opening_fault(tab, floe) else "none"
+    expect (width, height, fault) == (width, height, "none")
+  }
+}
+
+fn opening_fault(tab: BrowserTab, floe: Floe) -> Text? {
+  card = tab.bounding_box(css(".notice"))
+  sea = tab.bounding_box(css("canvas"))
+
+  // Each figure's place, how far it reaches to its left, and how high it stands, all in meters.
+  // Figures are drawn up to 1.3 times too large, and never at less than 8 pixels a meter.
+  across = sea.width / 86.0
+  meter = max(max(across, 8.0), min(1.3 * across, 1.2 * 0.6 * sea.height / 22.6))
+  for (name, place, reach, top) in [
+    ("orca", 24.0, 4.1, 2.0),
+    ("floe", 72.0, 1.04 * F64(floe.width) / 2_000.0, 0.7),
+    ("crate", 72.0, 1.0, 2.9),
+  ] {
+    is_beside = card.x + card.width <= sea.x + max(0.0, place * across - reach * meter)
+    is_above = card.y + card.height <= sea.y + sea.height * 0.4 - top * meter
+    if not is_beside and not is_above { return "it hides the {name}" }
+  }
+
+  for part in tab.bounding_boxes(css(".notice :is(button, label)")) {
+    if not is_inside(part, card) { return "a control is cut off" }
+  }
+
+  if not is_inside(tab.bounding_box(css(".notice h2")), card) { return "its title is cut off" }
+  none
+}
+
+fn is_inside(part: BoundingBox, whole: BoundingBox) -> Bool {
+  whole.x <= part.x
+    and whole.y <= part.y
+    and part.x + part.width <= whole.x + whole.width
+    and part.y + part.height <= whole.y + whole.height
 }
