@@ -146,9 +146,10 @@ It's also proved that each lane gives one wave a dive, 30 m or more from the mid
 that a set ends at just the times listed above, though a run under way may finish if she has air. A
 wave that starts on a ring gets to the floe along with the first wave that still has 4 s to go.
 
-The advice after a dive, and that every floe can be won, are only tested. The tests check when
-sounds are due, but nobody has listened to them. Nothing checks how the spray, bubbles and fish
-look.
+The advice after a dive, and that every floe can be won, are only tested. So is the opening card,
+which leaves the orca, the floe and the crate in view in the same windows as the replay's. The tests
+check when sounds are due, but nobody has listened to them. Nothing checks how the spray, bubbles
+and fish look.
 
 ## The code
 

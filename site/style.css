@@ -145,6 +145,12 @@ dialog { width: min(36rem, 100% - 24px); max-width: none; background: #0b2336 }
   .notice .switch { justify-content: center; width: 100%; margin: 4px 0 0 }
 }
 
+/* The opening card has the most words. It's set tighter to clear her fin, or to keep its buttons. */
+@media (min-width: 761px) and (min-height: 700px) and (max-height: 999px) {
+  .briefing { top: 8px; row-gap: 4px; padding-block: 8px 10px; font-size: 0.9rem }
+}
+@media (max-width: 760px) and (max-height: 379px) { .briefing p { font-size: 0.8rem; line-height: 1.15 } }
+
 /* A phone held upright. */
 @media (max-width: 760px) {
   main > header { gap: 0; padding: 4px 4px 4px 10px }
@@ -175,15 +181,15 @@ dialog { width: min(36rem, 100% - 24px); max-width: none; background: #0b2336 }
   .waves p { width: auto }
 }
 
-/* Where the sky is too small to hold the card, the replay makes room for it, above or alongside. */
+/* Where the sky is too small to hold the card, the sea makes room for it, above or alongside. */
 @media (max-width: 760px), (max-width: 999px) and (max-height: 820px), (max-height: 699px) {
-  .replay { display: grid; grid-template: "card" auto "sea" minmax(0, 1fr) / minmax(0, 1fr) }
-  .replay canvas { grid-area: sea }
-  .replay .notice { position: static; grid-area: card; grid-template-columns: 1fr; width: auto; overflow: auto; box-shadow: none }
-  .replay .notice .row { grid-area: auto }
+  .has-card { display: grid; grid-template: "card" auto "sea" minmax(0, 1fr) / minmax(0, 1fr) }
+  .has-card canvas { grid-area: sea }
+  .has-card .notice { position: static; grid-area: card; grid-template-columns: 1fr; width: auto; overflow: auto; box-shadow: none }
+  .has-card .notice .row { grid-area: auto }
 
   @media (orientation: landscape) {
-    .replay { grid-template: "card sea" minmax(0, 1fr) / min(24rem, 50%) minmax(0, 1fr) }
-    .replay .notice { align-content: start }
+    .has-card { grid-template: "card sea" minmax(0, 1fr) / min(24rem, 50%) minmax(0, 1fr) }
+    .has-card .notice { align-content: start }
   }
 }

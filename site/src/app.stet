@@ -13,7 +13,7 @@ import ./words { in_breaths }
 view Page() {
   <main class="dark" on.keydown={keys.press(event)} on.keyup={keys.release(event)}>
     <Header/>
-    <div class="stage" class.replay={game.phase == :reviewing}>
+    <div class="stage" class.has-card={game.phase != :diving}>
       <Stage/>
       <Card/>
     </div>

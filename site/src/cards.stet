@@ -26,7 +26,7 @@ pub view Card() {
 view Briefing() {
   live floe = game.session.hunt.dive.floe
 
-  <section class="notice">
+  <section class="notice briefing">
     <h2>{@floe.title}" "<small>"Floe {Int(@floe) + 1} of {Floe.all.size}"</small></h2>
     <p>{briefing_for(@floe)}</p>
     <p class="how">

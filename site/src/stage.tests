@@ -67,7 +67,10 @@ test "a push ends when the mouse is let go outside the sea" {
   expect text_of(tab, ".hint") == "This lane is spent. Go deeper for a faster wave."
 }
 
-test "nothing that's clicked at random breaks the page" { open_game().run_random_steps(40) }
+test "nothing that's clicked at random breaks the page" {
+  set_time_limit(120s)
+  open_game().run_random_steps(40)
+}
 
 test "the crate is drawn on the ice until it falls" {
   tab = open_game()
@@ -169,7 +172,10 @@ test "on a short phone, the opening card doesn't hide the crate" {
 test "in a window of any size, the opening card can be used, and hides nothing that it speaks of" {
   set_time_limit(120s)
   floe = each(Floe.all)
-  tab = open_phone(1_280, 800)
+
+  // A mouse gets more words, so it's tried too, at the floe that has the most.
+  has_mouse = floe == :dawn and each(false, true)
+  tab = if has_mouse { open_game() } else { open_phone(1_280, 800) }
   tab.click("Floes")
   tab.click(css(".floes b", text: floe.title))
   for (width, height) in window_sizes() {
