@@ -91,9 +91,11 @@ time, but none of the rules below is.
   waves under the floe is past its grip. It then moves toward the lower water. That also holds from
   each frame of the replay to the next, on the sea that the replay has. The replay gets the frame
   for the time that it asks for, and the crate is past the edge in just the frames from its fall on.
-  A dive isn't called lost while a wave could still tilt the floe.
+  A dive isn't called lost while a wave could still tilt the floe. The slide that's worked out after
+  a loss is the farthest that any frame has the crate from the middle, either way.
 - Only tested: no single wave moves the crate, and how fast it slides. The floe is drawn at its
-  tilt, and the crate where it has slid to, or sinking once it has fallen.
+  tilt, and the crate where it has slid to, or sinking once it has fallen. After a loss, the card
+  gives that slide, rounded down to a tenth of a meter, or says that the crate didn't move.
 
 **Each surfacing is exactly one breath.**
 

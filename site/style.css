@@ -145,11 +145,11 @@ dialog { width: min(36rem, 100% - 24px); max-width: none; background: #0b2336 }
   .notice .switch { justify-content: center; width: 100%; margin: 4px 0 0 }
 }
 
-/* The opening card has the most words. It's set tighter to clear her fin, or to keep its buttons. */
+/* With little room, the card is set tighter, to clear her fin or to keep its buttons in view. */
 @media (min-width: 761px) and (min-height: 700px) and (max-height: 999px) {
-  .briefing { top: 8px; row-gap: 4px; padding-block: 8px 10px; font-size: 0.9rem }
+  .notice { top: 8px; row-gap: 4px; padding-block: 8px 10px; font-size: 0.9rem }
 }
-@media (max-width: 760px) and (max-height: 379px) { .briefing p { font-size: 0.8rem; line-height: 1.15 } }
+@media (max-width: 760px) and (max-height: 379px) { .notice p { font-size: 0.8rem; line-height: 1.15 } }
 
 /* A phone held upright. */
 @media (max-width: 760px) {

@@ -5,7 +5,7 @@ import ./hints { hint_for }
 import ./replay
 import ./rules/floe { Floe }
 import ./rules/logbook { Score }
-import ./verdict { advice_for, describe_meeting, describe_tilt }
+import ./verdict { advice_for, describe_meeting, describe_slide, describe_tilt }
 import ./words { briefing_for, in_breaths }
 
 pub view Card() {
@@ -26,7 +26,7 @@ pub view Card() {
 view Briefing() {
   live floe = game.session.hunt.dive.floe
 
-  <section class="notice briefing">
+  <section class="notice">
     <h2>{@floe.title}" "<small>"Floe {Int(@floe) + 1} of {Floe.all.size}"</small></h2>
     <p>{briefing_for(@floe)}</p>
     <p class="how">
@@ -100,6 +100,9 @@ view Summary() {
   <p class="summary">
     {describe_meeting(replay.meeting, game.session.hunt.dive.sea, game.session.hunt.dive.floe)}
     " {describe_tilt(game.session.hunt.dive)}"
+    if not game.session.hunt.dive.is_won() {
+      " {describe_slide(game.session.hunt.dive.farthest_slide(), game.session.hunt.dive.floe)}"
+    }
   </p>
 }
 

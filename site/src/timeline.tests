@@ -29,10 +29,19 @@ test "a late roller loses, and the page says how late it was" {
   send_roller(tab, 5_900ms)
   expect text_of(tab, "h2") == "The crate held on"
   expect text_of(tab, ".summary")
-    == "The waves never met. The ice tilted 16°, and the crate slips past 17°."
+    == "The waves never met. The ice tilted 16°, and the crate slips past 17°. The crate didn't move."
   expect text_of(tab, ".advice") == "Start the roller sooner, or farther right."
   expect tab.texts(css(".raised p")) == ["First wave", "3.0 s late"]
   expect not tab.is_visible("Go to the meeting")
+}
+
+test "a crate that slides out and back is said to have gone as far as it got" {
+  tab = open_game()
+  raise_ripple(tab)
+  send_roller(tab, 5_200ms)
+  expect text_of(tab, "h2") == "The crate held on"
+  expect text_of(tab, ".summary").starts_with("The waves never met.")
+  expect text_of(tab, ".summary").ends_with("17°. The crate slid 2.0 m of the 3.0 m to the edge.")
 }
 
 test "the replay draws each wave in its color, where its speed had taken it" {

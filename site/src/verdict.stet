@@ -4,6 +4,7 @@ import ./rules/floe { Floe, floe_place }
 import ./rules/lane { Lane }
 import ./rules/review { Meeting, lag_of, steepest_tilt }
 import ./rules/sea { Sea }
+import ./rules/units { Millimeters }
 import ./rules/wave { full_push }
 import ./words { in_degrees, in_meters, in_seconds }
 
@@ -31,6 +32,14 @@ pub fn describe_meeting(meeting: Meeting?, sea: Sea, floe: Floe) -> Text {
 
 pub fn describe_tilt(dive: Dive) -> Text {
   "The ice tilted {in_degrees(steepest_tilt(dive))}, and the crate slips past {in_degrees(dive.floe.grip)}."
+}
+
+// Why a crate stayed on. It's rounded down, so that one which fell short isn't said to have got
+// there.
+pub fn describe_slide(farthest: Millimeters, floe: Floe) -> Text {
+  if farthest == 0 { return "The crate didn't move." }
+  slid = if farthest < 100 { "less than 0.1 m" } else { in_meters(farthest / 100 * 100) }
+  "The crate slid {slid} of the {in_meters(floe.width / 2)} to the edge."
 }
 
 // The change that would most help the next dive, after one that was lost.

@@ -88,3 +88,17 @@ test "five waves that meet near the floe are marked, though some pairs meet near
 
   expect words == "Five waves met 8 m short of the floe"
 }
+
+test describe_slide {
+  0, :dawn     => "The crate didn't move."
+  1, :dawn     => "The crate slid less than 0.1 m of the 3.0 m to the edge."
+  99, :noon    => "The crate slid less than 0.1 m of the 3.5 m to the edge."
+  100, :shelf  => "The crate slid 0.1 m of the 2.5 m to the edge."
+  2_999, :dawn => "The crate slid 2.9 m of the 3.0 m to the edge."
+  6_000, :dusk => "The crate slid 6.0 m of the 6.0 m to the edge."
+}
+
+test "three waves that meet far out don't move the crate" {
+  expect describe_slide(dive_of(:dawn, early_trio).farthest_slide(), :dawn)
+    == "The crate didn't move."
+}

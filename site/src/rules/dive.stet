@@ -129,6 +129,14 @@ pub fn Dive.frame_at(self, time: Time) -> Frame {
   @frames[time / tick]
 }
 
+// The farthest that the crate has been from the middle, either way.
+pub fn Dive.farthest_slide(self) -> Millimeters {
+  claim every frame in @frames { frame.crate.offset.abs() <= result }
+  claim any frame in @frames { frame.crate.offset.abs() == result }
+
+  @frames.map(frame => frame.crate.offset.abs()).max() else panic("a dive has no frames")
+}
+
 pub fn Dive.air_left(self) -> Milliseconds { max(0, @floe.air - (@surfaced_at else @now)) }
 
 pub fn Dive.is_won(self) -> Bool {
