@@ -197,6 +197,8 @@ proof fn is_level_once_passed(floe: Floe, sea: Sea, time: Time) {
   } by {
     prove wave.lane.speed() * (time - wave.born)
       >= (floe_place - wave.origin) * 1_000 + wave.lane.speed() * passing_time
+
+    // So the whole wave is beyond the floe.
     prove wave.crest_at(time) >= right + reach(wave.lane)
   }
 }
