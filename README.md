@@ -12,13 +12,6 @@ then takes the sea apart, with each wave in its own color, and marks where they 
 
 It's written in Stet, whose pages are experimental. It has only been tried in Chromium.
 
-## Questions for the owner
-
-- **Do waves meet if they leave the sea just before they cross?** A group's closest moment is taken
-  from those when all its crests are in the sea. So two that are within 2.5 m at its right edge, and
-  still closing, are marked there, 13 or 14 m past the floe. The alternative is "The waves never
-  met."
-
 ## How to play
 
 | | Swim | Push |
@@ -28,9 +21,18 @@ It's written in Stet, whose pages are experimental. It has only been tried in Ch
 | Touch | Touch the sea | Hold the blue button |
 
 Push in a shallow lane to raise a short wave. Then go deeper, and push again as that lane's ring
-passes over her. **Show me** plays a winning dive. There are six floes, with three stars each: for
-the crate, for crests that arrive within 0.3 s of each other, and for a win with the rings off.
-Stars and breaths are kept in the browser.
+passes over her. **Show me** plays a winning dive, and its hints say what she's doing. There are
+nine floes, with three stars each: for the crate, for crests that arrive within 0.3 s of each other,
+and for a win with the rings off. Stars and breaths are kept in the browser.
+
+At the last three, a seal pup sleeps on a second floe that the waves pass first. It slides and falls
+by the crate's rules, and if it falls, before the crate or after, the dive is lost. So choose waves
+that are still apart at the pup, and together at the crate. Stars, rings and the marked meeting go
+by the crate's floe, which is "the floe" below.
+
+After a loss with two or more waves, the advice first judges her lanes, as fully grown waves whose
+crests reach the floe together. It says if those would tip the pup, or else leave the crate on. Only
+if they would win does it speak of her timing or her pushes.
 
 ## What the brief left open
 
@@ -42,17 +44,23 @@ Stars and breaths are kept in the browser.
   half that speed.
 - The motion that counts against the crate's grip is the floe's tilt. The crate doesn't coast.
 - Surfacing ends the set. She comes up when you steer her up or press Surface. She also does when
-  she's out of air or lanes, when the crate falls, or 4 s before her last wave arrives.
-- The ice is solid. Between its edges, and less than 4 m outside either one, her middle stays at
-  least 4 m deep. Steered at it, she ducks under. Sent up from there, she swims clear on the side
-  that she's nearer to, and watches from that side.
-- Each dive starts on a calm sea, with the crate in the middle.
+  she's out of air or lanes, when the crate or the pup falls, or 4 s before her last wave arrives.
+- Both floes are solid. Between a floe's edges, and less than 4 m outside either one, her middle
+  stays at least 4 m deep. Steered at it, she ducks under. Sent up from there, she swims clear on
+  the side that she's nearer to, and watches from that side, which may be between the two floes.
+- Each dive starts on a calm sea, with the crate and the pup in the middle of their floes.
 - Each floe keeps its own count of breaths until its crate is won, through reloads and visits
   elsewhere. A breath is saved as she surfaces, and a demo changes no count. A win records the whole
   count, with the breath that ends that dive, and the floe's next hunt starts from none.
-- A win is saved as the crate falls. Choosing another floe before then brings her up and plays the
+- A win is saved as the crate falls. Where there's a pup, it waits until the tail of every wave is
+  past the far edge of the pup's floe, and until then nothing announces it: there's no "Overboard!",
+  and the fish don't come to her. Choosing another floe before a win brings her up and plays the
   dive out, so it can still win, and that breath belongs to the floe that she's leaving. Closing the
   page before then drops the dive, and adds no breath if she's still under.
+- If the pup fell, the replay opens 3 s before that and stops there. Otherwise it does so for the
+  meeting.
+- No card covers the pup or "They met here". Where the card is in that label's way, the label goes
+  to the foot of its beam.
 - A tab reads a floe's count when it arrives there, and counts on from that. Tabs at different floes
   never disturb each other. At the same floe, the last to save stands. If saving fails, the page
   says so.
@@ -137,7 +145,8 @@ Any group of two or more waves meets once at most: at the earliest tick of the d
 are closest, provided that they're all in the sea and within 2.5 m of each other. The place is their
 average. A meeting within 15 m of the floe's middle beats any that's farther away. After that, the
 most crests win, then the nearest to the floe's middle, and then the earliest. The one that's marked
-needn't be what moved the crate.
+needn't be what moved the crate. Waves that are still closing as they leave the sea are marked at
+its edge, if they're within 2.5 m there.
 
 - Proved: the meeting that's chosen really happened in that way, and no group's meeting beats it.
   There's none only if no group met.
