@@ -33,7 +33,7 @@ pub fn crate_point(camera: Camera, dive: Dive, offset: Millimeters, time: Time) 
   above = (freeboard + crate_size / 2.0) * camera.meter()
   (
     camera.x_of(floe_place) + along * angle.cos() + above * angle.sin(),
-    camera.y_of_height(dive.floe.pose_on(dive.sea, time).heave)
+    camera.y_of_height(dive.floe.crate_ice().pose_on(dive.sea, time).heave)
       + along * angle.sin()
       - above * angle.cos(),
   )
@@ -41,7 +41,7 @@ pub fn crate_point(camera: Camera, dive: Dive, offset: Millimeters, time: Time) 
 
 pub fn paint_floe(pen: Pen, camera: Camera, dive: Dive, time: Time) {
   half = F64(dive.floe.width / 2) * camera.across / camera.meter()
-  heave = dive.floe.pose_on(dive.sea, time).heave
+  heave = dive.floe.crate_ice().pose_on(dive.sea, time).heave
   pen.save()
   pen.translate(camera.x_of(floe_place), camera.y_of_height(heave))
   pen.rotate(angle_at(camera, dive, time))

@@ -1,8 +1,9 @@
 // One breath: from the moment the orca goes under until her waves have passed the floe.
-import ./crate { Crate }
-import ./floe { Floe, floe_place, rise_under }
+import ./floe { Floe, floe_place }
+import ./ice { Ice, rise_under }
 import ./lane { Lane, lane_at }
 import ./orca { Orca }
+import ./rider { Rider }
 import ./sea { Sea, have_same_past }
 import ./units { Millimeters, Milliseconds, Slope, Time, tick }
 import ./wave { Wave, reach }
@@ -16,14 +17,14 @@ pub type Activity = swimming | running(Lane) | watching
 pub type Obstacle = too_shallow | too_near | churned(Lane)
 
 // What can't be worked out again from the waves, and so is kept for the replay.
-pub data Frame { orca: Orca, crate: Crate }
+pub data Frame { orca: Orca, crate: Rider }
 
 pub type Dive {
   pub readonly floe: Floe,
   pub readonly now: Time,
   pub readonly sea: Sea,
   pub readonly orca: Orca,
-  pub readonly crate: Crate,
+  pub readonly crate: Rider,
   pub readonly activity: Activity,
   pub readonly surfaced_at: Time?,
   pub readonly crate_fell_at: Time?,
@@ -51,7 +52,7 @@ pub type Dive {
   }
   // From each frame to the next, the crate obeys its grip on the sea that the replay shows.
   claim every i in 1..@frames.size {
-    obeys_grip(@floe, rise_under(@floe, @sea, i * tick), @frames[i - 1].crate, @frames[i].crate)
+    obeys_grip(@floe.crate_ice(), @sea, i * tick, @frames[i - 1].crate, @frames[i].crate)
   }
   // Calm water never moves the crate.
   claim if @sea.waves.is_empty() { @crate.offset == 0 }
@@ -61,11 +62,12 @@ pub type Dive {
   }
   claim every wave in @sea.waves { floe_place - wave.origin >= 30_000 }
 
-// The crate moves exactly when it's on the floe and the slope under it is past its grip, by at
-// least a millimeter a meter. It then moves toward the lower water.
-spec fn obeys_grip(floe: Floe, rise: Int, before: Crate, after: Crate) -> Bool {
-  is_on_floe = before.offset.abs() <= floe.width / 2
-  is_past_grip = rise.abs() * 1_000 >= (floe.grip + 1) * (floe.width / 2)
+// A rider moves exactly when it's on its ice and the slope under it is past its grip, by at least a
+// millimeter a meter. It then moves toward the lower water.
+spec fn obeys_grip(ice: Ice, sea: Sea, time: Time, before: Rider, after: Rider) -> Bool {
+  rise = rise_under(ice, sea, time)
+  is_on_floe = before.offset.abs() <= ice.width / 2
+  is_past_grip = rise.abs() * 1_000 >= (ice.grip + 1) * (ice.width / 2)
   if not (is_on_floe and is_past_grip) { return after.offset == before.offset }
   if rise > 0 { after.offset < before.offset } else { after.offset > before.offset }
 }
@@ -103,16 +105,16 @@ pub fn Dive.new(floe: Floe) -> Dive {
     now: 0,
     sea: Sea.calm(),
     orca,
-    crate: Crate(),
+    crate: Rider(),
     activity: :swimming,
     surfaced_at: none,
     crate_fell_at: none,
-    frames: [Frame { orca, crate: Crate() }],
+    frames: [Frame { orca, crate: Rider() }],
     was_pushing: false,
   }
 }
 
-pub fn Dive.tilt_at(self, time: Time) -> Slope { @floe.pose_on(@sea, time).tilt }
+pub fn Dive.tilt_at(self, time: Time) -> Slope { @floe.crate_ice().pose_on(@sea, time).tilt }
 
 // The frame of the last tick at or before `time`.
 pub fn Dive.frame_at(self, time: Time) -> Frame {
@@ -142,7 +144,7 @@ pub fn Dive.air_left(self) -> Milliseconds { max(0, @floe.air - (@surfaced_at el
 pub fn Dive.is_won(self) -> Bool {
   claim result == (@crate_fell_at is not none)
 
-  @crate.is_overboard(@floe)
+  @crate.is_overboard(@floe.crate_ice())
 }
 
 pub fn Dive.last_arrival(self) -> Time? {
@@ -166,7 +168,7 @@ pub fn Dive.is_over(self) -> Bool {
   // A dive is never called lost while a wave could still rock the floe.
   claim if result and @crate.offset.abs() <= @floe.width / 2 {
     every later: Time {
-      if later >= @now { rise_under(@floe, @sea, later) == 0 }
+      if later >= @now { rise_under(@floe.crate_ice(), @sea, later) == 0 }
     }
   }
 
@@ -177,7 +179,9 @@ pub fn Dive.is_over(self) -> Bool {
   }
 
   prove every later: Time {
-    if @crate_fell_at is none and later >= settled { rise_under(@floe, @sea, later) == 0 }
+    if @crate_fell_at is none and later >= settled {
+      rise_under(@floe.crate_ice(), @sea, later) == 0
+    }
   } by {
     is_level_once_passed(@floe, @sea, later)
   }
@@ -188,7 +192,7 @@ pub fn Dive.is_over(self) -> Bool {
 proof fn is_level_once_passed(floe: Floe, sea: Sea, time: Time) {
   require every wave in sea.waves { wave.arrival_at(floe_place) + passing_time <= time }
 
-  claim rise_under(floe, sea, time) == 0
+  claim rise_under(floe.crate_ice(), sea, time) == 0
 
   spec left = floe_place - floe.width / 4
   spec right = floe_place + floe.width / 4
@@ -244,11 +248,11 @@ pub fn Dive.step(edit self, controls: Controls) {
   // The crate moves exactly when it's on the floe, and the floe tilts past its grip.
   spec was_on_floe = (old @crate.offset).abs() <= (old @floe).width / 2
   claim (@crate != old @crate)
-    == (was_on_floe and @floe.pose_on(@sea, @now).tilt.abs() > @floe.grip)
+    == (was_on_floe and @floe.crate_ice().pose_on(@sea, @now).tilt.abs() > @floe.grip)
 
   // It only moves downhill, toward the side where the summed waves are lower.
-  claim if @crate.offset > old @crate.offset { rise_under(@floe, @sea, @now) < 0 }
-  claim if @crate.offset < old @crate.offset { rise_under(@floe, @sea, @now) > 0 }
+  claim if @crate.offset > old @crate.offset { rise_under(@floe.crate_ice(), @sea, @now) < 0 }
+  claim if @crate.offset < old @crate.offset { rise_under(@floe.crate_ice(), @sea, @now) > 0 }
 
   // A set is built on one breath. Once she's up she stays up, and without air she raises nothing.
   claim if not old @orca.is_under() { not @orca.is_under() }
@@ -364,8 +368,8 @@ fn Dive.end_tick(edit self, take orca: Orca) {
   tilt = @tilt_at(@now + tick)
   @now += tick
   @orca = orca
-  @crate.ride(@floe, tilt)
+  @crate.ride(@floe.crate_ice(), tilt)
   @frames.push(Frame { orca: @orca, crate: @crate })
   if not @orca.is_under() and @surfaced_at is none { @surfaced_at = @now }
-  if @crate.is_overboard(@floe) and @crate_fell_at is none { @crate_fell_at = @now }
+  if @crate.is_overboard(@floe.crate_ice()) and @crate_fell_at is none { @crate_fell_at = @now }
 }

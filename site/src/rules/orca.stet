@@ -1,6 +1,7 @@
 // How the orca moves. Her depth is measured from the water above her, so a passing trough never
 // uncovers her.
-import ./floe { Floe, floe_place, ice_clearance }
+import ./floe { Floe, floe_place }
+import ./ice { ice_clearance }
 import ./lane { Lane }
 import ./units { Millimeters, MillimetersPerSecond, sea_width, second, tick }
 
@@ -69,10 +70,11 @@ fn Orca.way_round(
   if depth < 0 {
     clear = floe.width / 2 + ice_clearance + room_beside
     beside = if @x < floe_place { min(x, floe_place - clear) } else { max(x, floe_place + clear) }
-    return (beside, if floe.covers(@x) { ice_clearance } else { depth })
+    return (beside, if floe.crate_ice().covers(@x) { ice_clearance } else { depth })
   }
 
-  is_in_the_way = floe.covers(@x) or floe.covers(x.clamp(@x - look_ahead, @x + look_ahead))
+  is_in_the_way = floe.crate_ice().covers(@x)
+    or floe.crate_ice().covers(x.clamp(@x - look_ahead, @x + look_ahead))
   (x, if is_in_the_way { max(depth, ice_clearance + room_below) } else { depth })
 }
 
@@ -89,10 +91,10 @@ fn Orca.next_depth(edit self, goal: Millimeters) -> Depth {
 
 // Where the ice is in the way, she slides along its underside or its end.
 fn Orca.move_to(edit self, x: Millimeters, depth: Depth, floe: Floe) {
-  if depth >= ice_clearance or not floe.covers(x) {
+  if depth >= ice_clearance or not floe.crate_ice().covers(x) {
     @x = x
     @depth = depth
-  } else if floe.covers(@x) {
+  } else if floe.crate_ice().covers(@x) {
     @x = x
     @speed_down = 0
   } else {

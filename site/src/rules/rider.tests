@@ -1,27 +1,28 @@
-import ./floe { Pose, floe_place }
+import ./floe { Floe, floe_place }
+import ./ice { Pose }
 import ./lane { Lane }
 import ./sea { Sea }
 import ./units { tick }
 
 test "the crate holds at the limit of its grip, and slides downhill just past it" (floe: Floe) {
-  var crate = Crate()
-  crate.ride(floe, floe.grip)
-  crate.ride(floe, -floe.grip)
+  var crate = Rider()
+  crate.ride(floe.crate_ice(), floe.grip)
+  crate.ride(floe.crate_ice(), -floe.grip)
   expect crate.offset == 0
-  crate.ride(floe, floe.grip + 1)
+  crate.ride(floe.crate_ice(), floe.grip + 1)
   expect crate.offset == -1
-  crate.ride(floe, -floe.grip - 30)
+  crate.ride(floe.crate_ice(), -floe.grip - 30)
   expect crate.offset == 14
 }
 
 test "the crate falls once its middle is past the edge, and stays fallen" {
-  var crate = Crate { offset: Floe.dawn.width / 2 }
-  expect not crate.is_overboard(:dawn)
-  crate.ride(:dawn, -1_000)
-  expect crate.is_overboard(:dawn)
-  for _ in 0..100 { crate.ride(:dawn, 1_000) }
+  var crate = Rider { offset: Floe.dawn.width / 2 }
+  expect not crate.is_overboard(Floe.dawn.crate_ice())
+  crate.ride(Floe.dawn.crate_ice(), -1_000)
+  expect crate.is_overboard(Floe.dawn.crate_ice())
+  for _ in 0..100 { crate.ride(Floe.dawn.crate_ice(), 1_000) }
 
-  expect crate.is_overboard(:dawn)
+  expect crate.is_overboard(Floe.dawn.crate_ice())
 }
 
 fn one_full_wave(lane: Lane) -> Sea {
@@ -35,18 +36,20 @@ fn one_full_wave(lane: Lane) -> Sea {
 test "a wave lifts the near side of the floe first, and the far side last" {
   sea = one_full_wave(:swell)
   arrival = sea.waves[0].arrival_at(floe_place)
-  expect Floe.dawn.pose_on(sea, 1_000) == Pose { heave: 0, tilt: 0 }
-  expect Floe.dawn.pose_on(sea, arrival - 800).tilt < -200
-  expect Floe.dawn.pose_on(sea, arrival + 800).tilt > 200
+  expect Floe.dawn.crate_ice().pose_on(sea, 1_000) == Pose { heave: 0, tilt: 0 }
+  expect Floe.dawn.crate_ice().pose_on(sea, arrival - 800).tilt < -200
+  expect Floe.dawn.crate_ice().pose_on(sea, arrival + 800).tilt > 200
 
   // The floe's halves are 1.5 m from the crest, where the swell stands at 94.3% of 1.35 m.
-  expect 1_271 <= Floe.dawn.pose_on(sea, arrival).heave <= 1_274
+  expect 1_271 <= Floe.dawn.crate_ice().pose_on(sea, arrival).heave <= 1_274
 }
 
 test "no wave can move a crate by itself" {
   floe = each(Floe.all)
   sea = one_full_wave(each(floe.lanes()))
-  for time in 0..20_000 by tick { expect floe.pose_on(sea, time).tilt.abs() <= floe.grip }
+  for time in 0..20_000 by tick {
+    expect floe.crate_ice().pose_on(sea, time).tilt.abs() <= floe.grip
+  }
 }
 
 type OpenWater = Int where 0 <= it <= 42_000
@@ -64,5 +67,7 @@ test "nor can one that starts anywhere else, or is let go early" (
   for now in 0..ticks * tick by tick { _ = sea.push(now) }
 
   if not floe.has_lane(lane) { return }
-  for time in 0..28_000 by tick { expect floe.pose_on(sea, time).tilt.abs() <= floe.grip }
+  for time in 0..28_000 by tick {
+    expect floe.crate_ice().pose_on(sea, time).tilt.abs() <= floe.grip
+  }
 }

@@ -1,0 +1,34 @@
+// One piece of floating ice, and how it rides the water.
+import ./sea { Sea, sum_of_waves }
+import ./units { Millimeters, Slope, Time }
+
+// `grip` is the steepest slope on which whatever rides it holds still.
+pub data Ice { middle: Millimeters, width: Millimeters, grip: Slope } where width >= 2
+
+// The orca's middle stays this deep under the ice, and this far from its edges when she's higher.
+pub const ice_clearance = 4_000
+
+// Whether she has to be under this ice to be at this place.
+pub fn Ice.covers(self, place: Millimeters) -> Bool {
+  (place - @middle).abs() < @width / 2 + ice_clearance
+}
+
+pub data Pose { heave: Millimeters, tilt: Slope }
+
+// How much higher the summed waves are under the middle of the ice's right half than its left.
+pub spec fn rise_under(ice: Ice, sea: Sea, time: Time) -> Int {
+  sum_of_waves(sea, ice.middle + ice.width / 4, time)
+    - sum_of_waves(sea, ice.middle - ice.width / 4, time)
+}
+
+// Each half of the ice floats on the water under its own middle. So a wide floe bridges a short
+// wave, and hardly feels it.
+pub fn Ice.pose_on(self, sea: Sea, time: Time) -> Pose {
+  // The tilt is the slope of the summed waves between those two places, to a millimeter a meter.
+  spec rise = rise_under(self, sea, time)
+  claim (result.tilt * (@width / 2) - rise * 1_000).abs() < @width / 2
+
+  left = sea.height_at(@middle - @width / 4, time)
+  right = sea.height_at(@middle + @width / 4, time)
+  Pose { heave: (left + right) / 2, tilt: (right - left) * 1_000 / (@width / 2) }
+}
