@@ -11,6 +11,9 @@ live shelf = storage.slot<Breaths>("breaths/shelf", 0)
 live squall = storage.slot<Breaths>("breaths/squall", 0)
 live dusk = storage.slot<Breaths>("breaths/dusk", 0)
 live aurora = storage.slot<Breaths>("breaths/aurora", 0)
+live nursery = storage.slot<Breaths>("breaths/nursery", 0)
+live sleeper = storage.slot<Breaths>("breaths/sleeper", 0)
+live hush = storage.slot<Breaths>("breaths/hush", 0)
 
 pub fn saved_at(floe: Floe) -> Breaths {
   match floe {
@@ -20,6 +23,9 @@ pub fn saved_at(floe: Floe) -> Breaths {
     :squall => @squall.value
     :dusk => @dusk.value
     :aurora => @aurora.value
+    :nursery => @nursery.value
+    :sleeper => @sleeper.value
+    :hush => @hush.value
   }
 }
 
@@ -31,5 +37,8 @@ pub fn save(floe: Floe, count: Breaths) {
     :squall => @squall.set(count)
     :dusk => @dusk.set(count)
     :aurora => @aurora.set(count)
+    :nursery => @nursery.set(count)
+    :sleeper => @sleeper.set(count)
+    :hush => @hush.set(count)
   }
 }

@@ -17,9 +17,9 @@ test "a win is scored, and is still there after a reload" {
   expect tab.count(css("li.earned")) == 2
 
   tab.reload()
-  expect text_of(tab, "h2") == "Rough ice Floe 2 of 6"
+  expect text_of(tab, "h2") == "Rough ice Floe 2 of 9"
   tab.click("Floes")
-  expect tab.texts(css(".best")) == ["2 breaths", "", "", "", "", ""]
+  expect tab.texts(css(".best")) == ["2 breaths", "", "", "", "", "", "", "", ""]
   expect tab.count(css(".best .earned")) == 2
 }
 
@@ -30,7 +30,7 @@ test "a win without rings earns the third star, and the next floe is a new hunt"
   win_first_floe(tab)
   expect tab.count(css("li.earned")) == 3
   tab.click("Next floe")
-  expect text_of(tab, "h2") == "Rough ice Floe 2 of 6" and text_of(tab, ".breaths") == "0 breaths"
+  expect text_of(tab, "h2") == "Rough ice Floe 2 of 9" and text_of(tab, ".breaths") == "0 breaths"
   expect text_of(tab, ".air span") == "26.0 s"
 }
 
@@ -39,7 +39,8 @@ test "the list gives each floe's grip and air, and the shallows have no deep lan
   tab.click("Floes")
   expect tab.texts(css(".floes small")) == [
     "Grip 17° · Air 30 s", "Grip 24° · Air 26 s", "Grip 27° · Air 24 s", "Grip 26° · Air 9 s",
-    "Grip 21° · Air 24 s", "Grip 39° · Air 24 s",
+    "Grip 21° · Air 24 s", "Grip 39° · Air 24 s", "Grip 18° · Air 24 s", "Grip 26° · Air 24 s",
+    "Grip 35° · Air 24 s",
   ]
 
   tab.click(css(".floes b", text: "The shallows"))
@@ -76,7 +77,7 @@ test "a logbook that can't be read starts again from the first floe" {
   tab = open_game()
   tab.store(:local, "logbook", "not json")
   tab.reload()
-  expect text_of(tab, "h2") == "First light Floe 1 of 6"
+  expect text_of(tab, "h2") == "First light Floe 1 of 9"
 }
 
 test "a winning set still counts if the player leaves for another floe before it lands" {
@@ -88,9 +89,9 @@ test "a winning set still counts if the player leaves for another floe before it
   tab.click("Surface")
   tab.click("Floes")
   tab.click(css(".floes b", text: "The big pan"))
-  expect text_of(tab, "h2") == "The big pan Floe 5 of 6"
+  expect text_of(tab, "h2") == "The big pan Floe 5 of 9"
   tab.click("Floes")
-  expect tab.texts(css(".best")) == ["1 breath", "", "", "", "", ""]
+  expect tab.texts(css(".best")) == ["1 breath", "", "", "", "", "", "", "", ""]
 }
 
 test "a winning set counts too if the player leaves before she has started up" {
@@ -103,9 +104,9 @@ test "a winning set counts too if the player leaves before she has started up" {
   expect text_of(tab, ".hint") == "The set is on its way." and tab.is_visible("Surface")
   tab.click("Floes")
   tab.click(css(".floes b", text: "The big pan"))
-  expect text_of(tab, "h2") == "The big pan Floe 5 of 6"
+  expect text_of(tab, "h2") == "The big pan Floe 5 of 9"
   tab.click("Floes")
-  expect tab.texts(css(".best")) == ["1 breath", "", "", "", "", ""]
+  expect tab.texts(css(".best")) == ["1 breath", "", "", "", "", "", "", "", ""]
 }
 
 test "a win is kept if the page is reloaded as soon as the crate falls" {
@@ -118,6 +119,21 @@ test "a win is kept if the page is reloaded as soon as the crate falls" {
   expect becomes_true(15s, () => text_of(tab, ".hint") == "Overboard!")
   tab.reload()
   tab.click("Floes")
-  expect tab.texts(css(".best")) == ["1 breath", "", "", "", "", ""]
+  expect tab.texts(css(".best")) == ["1 breath", "", "", "", "", "", "", "", ""]
   expect tab.count(css(".best .earned")) == 2
+}
+
+test "a logbook with the first six floes won opens at the nursery, with its stars kept" {
+  tab = open_game()
+  scores = ["dawn", "noon", "shelf", "squall", "dusk", "aurora"].map(
+    name => `"` + name + `":{"breaths":2,"is_tight":true,"is_unaided":false}`
+  )
+  tab.store(:local, "logbook", `{"scores":{` + scores.join(",") + `}}`)
+  tab.store(:local, "breaths/aurora", "4")
+  tab.reload()
+  expect text_of(tab, "h2") == "The nursery Floe 7 of 9" and text_of(tab, ".breaths") == "0 breaths"
+  tab.click("Floes")
+  expect tab.count(css(".best .earned")) == 12
+  tab.click(css(".floes b", text: "All together"))
+  expect text_of(tab, ".breaths") == "4 breaths"
 }

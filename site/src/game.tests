@@ -112,7 +112,7 @@ test "a win goes in the logbook at its own floe" {
 
   for button in ["Surface", "Skip ahead", "Floes"] { tab.click(button) }
 
-  expect tab.texts(css(".best")) == ["", "2 breaths", "", "", "", ""]
+  expect tab.texts(css(".best")) == ["", "2 breaths", "", "", "", "", "", "", ""]
 }
 
 test "two tabs that win side by side count their own breaths, and both add to the logbook" {

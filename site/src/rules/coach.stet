@@ -10,12 +10,15 @@ import ./units { Millimeters }
 pub data Plan { start: Millimeters, lanes: List<Lane> }
 
 pub table plan_for(floe: Floe) -> Plan {
-  :dawn   => Plan { start: 24_000, lanes: [:ripple, :surge] }
-  :noon   => Plan { start: 20_000, lanes: [:ripple, :roller, :swell] }
-  :shelf  => Plan { start: 18_000, lanes: [:ripple, :chop, :roller] }
-  :squall => Plan { start: 18_000, lanes: [:roller, :surge, :swell] }
-  :dusk   => Plan { start: 12_000, lanes: [:roller, :surge, :swell] }
-  :aurora => Plan { start: 12_000, lanes: [:ripple, :chop, :roller, :surge, :swell] }
+  :dawn    => Plan { start: 24_000, lanes: [:ripple, :surge] }
+  :noon    => Plan { start: 20_000, lanes: [:ripple, :roller, :swell] }
+  :shelf   => Plan { start: 18_000, lanes: [:ripple, :chop, :roller] }
+  :squall  => Plan { start: 18_000, lanes: [:roller, :surge, :swell] }
+  :dusk    => Plan { start: 12_000, lanes: [:roller, :surge, :swell] }
+  :aurora  => Plan { start: 12_000, lanes: [:ripple, :chop, :roller, :surge, :swell] }
+  :nursery => Plan { start: 24_000, lanes: [:chop, :swell] }
+  :sleeper => Plan { start: 20_000, lanes: [:ripple, :chop, :surge] }
+  :hush    => Plan { start: 12_000, lanes: [:ripple, :chop, :roller, :swell] }
 }
 
 // With a `lag`, each run after the first starts that much further behind its ring than the last.

@@ -17,7 +17,7 @@ pub type Activity = swimming | running(Lane) | watching
 pub type Obstacle = too_shallow | too_near | churned(Lane)
 
 // What can't be worked out again from the waves, and so is kept for the replay.
-pub data Frame { orca: Orca, crate: Rider }
+pub data Frame { orca: Orca, crate: Rider, pup: Rider }
 
 pub type Dive {
   pub readonly floe: Floe,
@@ -25,17 +25,19 @@ pub type Dive {
   pub readonly sea: Sea,
   pub readonly orca: Orca,
   pub readonly crate: Rider,
+  pub readonly pup: Rider,
   pub readonly activity: Activity,
   pub readonly surfaced_at: Time?,
   pub readonly crate_fell_at: Time?,
+  pub readonly pup_fell_at: Time?,
   frames: List<Frame>,
   was_pushing: Bool,
 }
   // The replay has a frame for the start, and one for each tick since.
   claim @frames.size * tick == @now + tick
-  // Its first frame has the crate in the middle, and its last is the present.
-  claim @frames[0].crate.offset == 0
-  claim @frames[@frames.size - 1] == Frame { orca: @orca, crate: @crate }
+  // Its first frame has the crate and the pup in the middle, and its last is the present.
+  claim @frames[0].crate.offset == 0 and @frames[0].pup.offset == 0
+  claim @frames[@frames.size - 1] == Frame { orca: @orca, crate: @crate, pup: @pup }
   // She's at the surface in just the frames from `surfaced_at` on.
   claim @surfaced_at is none or is_a_tick_so_far(@surfaced_at, @now)
   claim every i, frame in @frames { (frame.orca.depth == 0) == has_come(@surfaced_at, i * tick) }
@@ -54,8 +56,23 @@ pub type Dive {
   claim every i in 1..@frames.size {
     obeys_grip(@floe.crate_ice(), @sea, i * tick, @frames[i - 1].crate, @frames[i].crate)
   }
-  // Calm water never moves the crate.
-  claim if @sea.waves.is_empty() { @crate.offset == 0 }
+  // The pup keeps the same rules on its own ice. Where there's no pup, none moves or falls.
+  claim @pup_fell_at is none or is_a_tick_so_far(@pup_fell_at, @now)
+  claim if @floe.pup_ice() is none { @pup_fell_at is none and @pup.offset == 0 }
+  claim every i, frame in @frames {
+    if has_come(@pup_fell_at, i * tick) {
+      frame.pup.offset.abs() > 2_000 and frame.pup == @pup
+    } else {
+      frame.pup.offset.abs() <= 2_000
+    }
+  }
+  claim every i in 1..@frames.size {
+    if @floe.pup_ice() is some(ice) {
+      obeys_grip(ice, @sea, i * tick, @frames[i - 1].pup, @frames[i].pup)
+    }
+  }
+  // Calm water never moves either.
+  claim if @sea.waves.is_empty() { @crate.offset == 0 and @pup.offset == 0 }
   // Each lane gives one wave, which starts 30 m or more from the middle of the floe.
   claim every i, wave in @sea.waves {
     every earlier in 0..i { @sea.waves[earlier].lane != wave.lane }
@@ -97,7 +114,7 @@ const passing_time = 4_000
 
 pub fn Dive.new(floe: Floe) -> Dive {
   claim result.orca.is_under() and result.floe == floe
-  claim result.sea.waves.is_empty() and result.crate.offset == 0
+  claim result.sea.waves.is_empty() and result.crate.offset == 0 and result.pup.offset == 0
 
   orca = Orca { x: start_place, depth: 100 }
   Dive {
@@ -106,10 +123,12 @@ pub fn Dive.new(floe: Floe) -> Dive {
     sea: Sea.calm(),
     orca,
     crate: Rider(),
+    pup: Rider(),
     activity: :swimming,
     surfaced_at: none,
     crate_fell_at: none,
-    frames: [Frame { orca, crate: Rider() }],
+    pup_fell_at: none,
+    frames: [Frame { orca, crate: Rider(), pup: Rider() }],
     was_pushing: false,
   }
 }
@@ -122,11 +141,12 @@ pub fn Dive.frame_at(self, time: Time) -> Frame {
     if i * tick <= time < (i + 1) * tick { result == frame }
   }
 
-  claim if time == @now { result == Frame { orca: @orca, crate: @crate } }
+  claim if time == @now { result == Frame { orca: @orca, crate: @crate, pup: @pup } }
 
-  // The spray and the splash are drawn from these two times, so they agree with every frame.
+  // The spray and the splashes are drawn from these times, so they agree with every frame.
   claim (result.orca.depth == 0) == has_come(@surfaced_at, time)
   claim (result.crate.offset.abs() > @floe.width / 2) == has_come(@crate_fell_at, time)
+  claim (result.pup.offset.abs() > 2_000) == has_come(@pup_fell_at, time)
 
   @frames[time / tick]
 }
@@ -142,9 +162,9 @@ pub fn Dive.farthest_slide(self) -> Millimeters {
 pub fn Dive.air_left(self) -> Milliseconds { max(0, @floe.air - (@surfaced_at else @now)) }
 
 pub fn Dive.is_won(self) -> Bool {
-  claim result == (@crate_fell_at is not none)
+  claim result == (@crate_fell_at is not none and @pup_fell_at is none)
 
-  @crate.is_overboard(@floe.crate_ice())
+  @crate.is_overboard(@floe.crate_ice()) and @pup_fell_at is none
 }
 
 pub fn Dive.last_arrival(self) -> Time? {
@@ -226,7 +246,7 @@ pub fn Dive.come_up(edit self) {
 pub fn Dive.step(edit self, controls: Controls) {
   // Nothing changes the water that has already been seen, so the replay shows what happened.
   claim have_same_past(@sea, old @sea, old @now)
-  claim @frames == old @frames + [Frame { orca: @orca, crate: @crate }]
+  claim @frames == old @frames + [Frame { orca: @orca, crate: @crate, pup: @pup }]
   claim @now == old @now + tick and @floe == old @floe
 
   // A wave that has been raised stays in the sea, and keeps its length and its course.
@@ -235,12 +255,13 @@ pub fn Dive.step(edit self, controls: Controls) {
     @sea.waves[i] == Wave { ..wave, pushed: @sea.waves[i].pushed }
   }
 
-  // A new wave takes a push. It starts right where she is, and her depth sets its lane. A win is
-  // scored as the crate falls, so none may start after that.
+  // A new wave takes a push. It starts right where she is, and her depth sets its lane. None may
+  // start once the crate or the pup has fallen.
   claim @sea.waves.size <= old @sea.waves.size + 1
   claim if @sea.waves.get(old @sea.waves.size) is some(wave) {
     controls.is_pushing
       and old @crate_fell_at is none
+      and old @pup_fell_at is none
       and wave == Wave { lane: wave.lane, origin: old @orca.x, born: old @now, pushed: tick }
       and wave.lane.top() <= old @orca.depth < wave.lane.bottom()
   }
@@ -300,7 +321,8 @@ spec fn must_end_set(dive: Dive) -> Bool {
   is_out_of_lanes = waves.size == Int(dive.floe.deepest) + 1
   is_too_late = waves.size > 0
     and every wave in waves { wave.arrival_at(floe_place) < dive.now + 4_000 }
-  has_no_more_to_do = is_out_of_lanes or is_too_late or dive.crate_fell_at is not none
+  has_any_fallen = dive.crate_fell_at is not none or dive.pup_fell_at is not none
+  has_no_more_to_do = is_out_of_lanes or is_too_late or has_any_fallen
   dive.orca.depth == 0
     or dive.now >= dive.floe.air
     or (dive.activity == :swimming and has_no_more_to_do)
@@ -312,7 +334,8 @@ fn Dive.has_finished_set(self) -> Bool {
   if not @orca.is_under() or @now >= @floe.air { return true }
   if @activity != :swimming { return false }
   is_too_late = @last_arrival() is some(arrival) and arrival - @now < too_late
-  is_too_late or @is_won() or @sea.waves.size == @floe.lanes().size
+  has_any_fallen = @crate_fell_at is not none or @pup_fell_at is not none
+  is_too_late or has_any_fallen or @sea.waves.size == @floe.lanes().size
 }
 
 // Each activity returns the orca as she'll be at the end of the tick.
@@ -360,16 +383,22 @@ fn Dive.go_and_watch(self) -> Orca {
   orca
 }
 
-// The orca, the crate and their record all move on together, so that they never disagree.
+// The orca, the riders and their record all move on together, so that they never disagree.
 fn Dive.end_tick(edit self, take orca: Orca) {
   proved require @orca.is_under() or not orca.is_under()
   proved require not is_in_ice(@floe, orca)
 
-  tilt = @tilt_at(@now + tick)
   @now += tick
   @orca = orca
-  @crate.ride(@floe.crate_ice(), tilt)
-  @frames.push(Frame { orca: @orca, crate: @crate })
   if not @orca.is_under() and @surfaced_at is none { @surfaced_at = @now }
-  if @crate.is_overboard(@floe.crate_ice()) and @crate_fell_at is none { @crate_fell_at = @now }
+
+  crate_ice = @floe.crate_ice()
+  @crate.ride(crate_ice, crate_ice.pose_on(@sea, @now).tilt)
+  if @crate.is_overboard(crate_ice) and @crate_fell_at is none { @crate_fell_at = @now }
+  if @floe.pup_ice() is some(pup_ice) {
+    @pup.ride(pup_ice, pup_ice.pose_on(@sea, @now).tilt)
+    if @pup.is_overboard(pup_ice) and @pup_fell_at is none { @pup_fell_at = @now }
+  }
+
+  @frames.push(Frame { orca: @orca, crate: @crate, pup: @pup })
 }

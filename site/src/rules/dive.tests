@@ -1,4 +1,6 @@
-import ./helpers { hold }
+import ./helpers {
+  Run, dive_of, hold, slides_the_pup, spares_the_pup, tips_the_pup_first, tips_the_pup_last,
+}
 import ./units { sea_width }
 import ./wave { full_push }
 
@@ -160,4 +162,62 @@ test "she passes under the ice both ways, even when she's steered straight at it
     hold(edit dive, Controls { x, depth }, 8_000)
     expect (dive.orca.x - x).abs() < 200 and (dive.orca.depth - depth).abs() < 500
   }
+}
+
+// Whether a dive wins, when its crate and its pup fell, and where the pup ends up.
+fn outcome(floe: Floe, runs: [Run]) -> (Bool, Time?, Time?, Millimeters) {
+  dive = dive_of(floe, runs)
+  expect dive.sea.waves.map(wave => wave.pushed) == runs.map(_ => full_push)
+  (dive.is_won(), dive.crate_fell_at, dive.pup_fell_at, dive.pup.offset)
+}
+
+const hush_trio: List<Run> = [
+  (:ripple, 12_000, 3_000), (:chop, 12_000, 6_600), (:roller, 12_000, 9_300),
+]
+
+const hush_surge: Run = (:surge, 13_000, 11_450)
+const hush_swell: Run = (:swell, 17_000, 13_800)
+
+const sleeper_spares: List<Run> = [
+  (:ripple, 20_000, 2_000), (:chop, 20_000, 5_100), (:surge, 20_000, 9_200),
+]
+
+const sleeper_tips: List<Run> = [
+  (:ripple, 20_000, 2_000), (:roller, 20_000, 7_450), (:swell, 20_000, 10_650),
+]
+
+test outcome {
+  :nursery, spares_the_pup                    => (true, 14_095, none, 0)
+  :nursery, slides_the_pup                    => (true, 16_180, none, -77)
+  :nursery, tips_the_pup_first                => (false, 12_770, 9_850, 2_044)
+  :nursery, tips_the_pup_last                 => (false, 14_300, 17_100, 2_039)
+  :nursery, tips_the_pup_last[..2]            => (true, 14_300, none, 0)
+  :sleeper, sleeper_spares                    => (true, 18_445, none, 0)
+  :sleeper, sleeper_tips                      => (false, 18_365, 13_445, -2_039)
+  :hush, hush_trio                            => (false, none, none, 1_046)
+  :hush, hush_trio + [hush_swell]             => (true, 22_055, none, 0)
+  :hush, hush_trio + [hush_surge, hush_swell] => (false, 21_865, 16_525, -2_026)
+}
+
+test "the pup's ice changes no wave, and where there's no pup nothing falls but the crate" {
+  (with_pup, without) = (dive_of(:nursery, tips_the_pup_first), dive_of(:dawn, tips_the_pup_first))
+  expect with_pup.sea == without.sea
+  expect without.is_won() and without.frames.all(frame => frame.pup.offset == 0)
+}
+
+test "the pup's fall ends the set, though there's still time for another wave" {
+  var dive = Dive(:nursery)
+  for (lane, x, start) in [
+    (Lane.ripple, 12_000, 2_000),
+    (:surge, 20_000, 6_000),
+    (:swell, 28_000, 8_750),
+  ] {
+    hold(edit dive, Controls { x, depth: lane.middle() }, start - dive.now)
+    push(edit dive, full_push + tick)
+  }
+
+  while dive.activity != :watching { dive.step(Controls { x: 20_000, depth: 7_800 }) }
+
+  expect dive.pup_fell_at == dive.now - tick and dive.crate_fell_at is none
+  expect dive.last_arrival() is some(arrival) and arrival - dive.now > too_late
 }

@@ -3,18 +3,22 @@ import ./ice { Ice }
 import ./lane { Lane }
 import ./units { Millimeters, Milliseconds, Slope }
 
-// Every floe floats with its middle here.
+// The crate's ice always floats with its middle here.
 pub const floe_place = 72_000
 
-// `grip` is the steepest slope on which the crate holds still, `air` is how long a breath lasts,
-// and `deepest` is the last lane above the seabed.
-pub table Floe | title: Str        | width: Millimeters | grip: Slope | air: Milliseconds | deepest: Lane {
-  dawn         | "First light"     | 6_000              | 300         | 30_000            | :swell
-  noon         | "Rough ice"       | 7_000              | 450         | 26_000            | :swell
-  shelf        | "The shallows"    | 5_000              | 520         | 24_000            | :roller
-  squall       | "Short of breath" | 7_000              | 480         | 9_000             | :swell
-  dusk         | "The big pan"     | 12_000             | 390         | 24_000            | :swell
-  aurora       | "All together"    | 7_000              | 820         | 24_000            | :swell
+// `width` and `grip` are those of the crate's ice, `air` is how long a breath lasts, and `deepest`
+// is the last lane above the seabed. `pup_place` is the middle of the pup's ice, if there's a pup.
+pub table Floe | title: Str | width: Millimeters | grip: Slope | air: Milliseconds | deepest: Lane
+    | pup_place: Millimeters? {
+  dawn    | "First light"     | 6_000  | 300 | 30_000 | :swell  | none
+  noon    | "Rough ice"       | 7_000  | 450 | 26_000 | :swell  | none
+  shelf   | "The shallows"    | 5_000  | 520 | 24_000 | :roller | none
+  squall  | "Short of breath" | 7_000  | 480 | 9_000  | :swell  | none
+  dusk    | "The big pan"     | 12_000 | 390 | 24_000 | :swell  | none
+  aurora  | "All together"    | 7_000  | 820 | 24_000 | :swell  | none
+  nursery | "The nursery"     | 6_000  | 330 | 24_000 | :swell  | 56_000
+  sleeper | "Light sleeper"   | 7_000  | 480 | 24_000 | :swell  | 54_000
+  hush    | "Hush"            | 7_000  | 700 | 24_000 | :swell  | 52_000
 }
 
 pub fn Floe.has_lane(self, lane: Lane) -> Bool { Int(lane) <= Int(@deepest) }
@@ -22,3 +26,5 @@ pub fn Floe.lanes(self) -> List<Lane> { Lane.all.filter(lane => @has_lane(lane))
 pub fn Floe.next(self) -> Floe? { Floe.all.get(Int(self) + 1) }
 
 pub fn Floe.crate_ice(self) -> Ice { Ice { middle: floe_place, width: @width, grip: @grip } }
+
+pub fn Floe.pup_ice(self) -> Ice? { Ice { middle: try @pup_place, width: 4_000, grip: 340 } }

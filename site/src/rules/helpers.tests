@@ -6,6 +6,8 @@ import ./sea { Sea }
 import ./units { Millimeters, Milliseconds, Place, Time, tick }
 import ./wave { full_push }
 
+pub type Run = (Lane, Place, Time)
+
 pub fn hold(edit dive: Dive, controls: Controls, time: Milliseconds) {
   for _ in 0..time by tick { dive.step(controls) }
 }
@@ -19,7 +21,7 @@ pub fn played(floe: Floe, plan: Plan, lag: Millimeters = 0) -> Dive {
 }
 
 // A sea of whole waves, each given by its lane, where it starts and when.
-pub fn sea_of(runs: [(Lane, Place, Time)]) -> Sea {
+pub fn sea_of(runs: [Run]) -> Sea {
   var sea = Sea.calm()
   for (lane, origin, born) in runs {
     sea.raise(lane, origin, born)
@@ -30,7 +32,7 @@ pub fn sea_of(runs: [(Lane, Place, Time)]) -> Sea {
 }
 
 // A whole dive, in which she swims to each place in its lane, and makes a whole run at its time.
-pub fn dive_of(floe: Floe, runs: [(Lane, Place, Time)]) -> Dive {
+pub fn dive_of(floe: Floe, runs: [Run]) -> Dive {
   var dive = Dive(floe)
   for (lane, x, start) in runs {
     hold(edit dive, Controls { x, depth: lane.middle() }, start - dive.now)
@@ -42,3 +44,15 @@ pub fn dive_of(floe: Floe, runs: [(Lane, Place, Time)]) -> Dive {
 
   dive
 }
+
+// Dives at the nursery. She stops 43 mm short of each place that she swims to.
+pub const spares_the_pup: List<Run> = [(:chop, 24_000, 2_000), (:swell, 20_000, 6_500)]
+pub const slides_the_pup: List<Run> = [(:ripple, 24_000, 1_000), (:swell, 20_000, 8_350)]
+pub const tips_the_pup_first: List<Run> = [(:surge, 20_000, 4_000), (:swell, 28_000, 6_750)]
+
+pub const tips_the_pup_last: List<Run> = [
+  (:ripple, 36_000, 3_000),
+  (:chop, 38_000, 5_700),
+  (:surge, 16_000, 10_500),
+  (:swell, 22_000, 13_050),
+]

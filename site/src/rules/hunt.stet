@@ -37,14 +37,14 @@ pub fn Hunt.come_up(edit self) {
   @dive.come_up()
 }
 
-// Starts another dive, on a calm sea and with the crate back in the middle. It does nothing while
-// she's under, so no dive can be dropped without its breath.
+// Starts another dive, on a calm sea and with the crate and the pup back in the middle. It does
+// nothing while she's under, so no dive can be dropped without its breath.
 pub fn Hunt.dive_again(edit self) {
   claim @breaths == old @breaths and @dive.orca.is_under()
   claim if old @dive.orca.is_under() {
     identical(self, old self)
   } else {
-    @dive.sea.waves.is_empty() and @dive.crate.offset == 0
+    @dive.sea.waves.is_empty() and @dive.crate.offset == 0 and @dive.pup.offset == 0
   }
 
   if @dive.orca.is_under() { return }

@@ -53,7 +53,10 @@ test "the game carries on from the first floe that isn't won, or starts over onc
     (:noon, :squall),
     (:dusk, :squall),
     (:squall, :aurora),
-    (:aurora, :dawn),
+    (:aurora, :nursery),
+    (:nursery, :sleeper),
+    (:sleeper, :hush),
+    (:hush, :dawn),
   ] {
     logbook.record(won, score)
     expect logbook.first_unwon() == next

@@ -1,4 +1,4 @@
-// Whatever rides on the ice. It holds still until the ice tilts further than its grip can bear.
+// The crate or the pup. It holds still until its ice tilts further than its grip can bear.
 import ./ice { Ice }
 import ./units { Millimeters, Slope }
 

@@ -71,3 +71,13 @@ test "nor can one that starts anywhere else, or is let go early" (
     expect floe.crate_ice().pose_on(sea, time).tilt.abs() <= floe.grip
   }
 }
+
+test "nor can one move a pup" (lane: Lane, origin: OpenWater, ticks: Ticks) {
+  var sea = Sea.calm()
+  sea.raise(lane, origin, 0)
+  for now in 0..ticks * tick by tick { _ = sea.push(now) }
+
+  for ice in Floe.all.filter_map(floe => floe.pup_ice()) {
+    for time in 0..22_000 by tick { expect ice.pose_on(sea, time).tilt.abs() <= 340 }
+  }
+}
