@@ -1,6 +1,10 @@
 import random
 import test_tabs { BrowserTab, becomes_true, css, wait }
-import ./helpers { hold_key, open_game, point_to, raise_ripple, text_of, win_first_floe }
+import ./helpers {
+  hold_key, make_runs, open_game, pick, point_to, raise_ripple, text_of, win_first_floe,
+}
+import ./rules/floe { Floe }
+import ./rules/helpers as rules { spares_the_pup, tips_the_pup_first, tips_the_pup_last }
 import ./words { in_breaths }
 
 with test_tabs
@@ -13,11 +17,6 @@ type Turn =
   | leave_a_dive_for(Floe)
   | go_to(Floe)
   | reload
-
-fn pick(tab: BrowserTab, floe: Floe) {
-  tab.click("Floes")
-  tab.click(css(".floes b", text: floe.title))
-}
 
 fn take_turn(tab: BrowserTab, turn: Turn) {
   // After a win, the card's first button is for the next floe.
@@ -293,4 +292,59 @@ test "whatever two tabs do, each floe has the count that was last saved there" {
     pick(later, floe)
     expect (floe, text_of(later, ".breaths")) == (floe, in_breaths(saved.get(floe) else 0))
   }
+}
+
+fn open_nursery() -> BrowserTab {
+  tab = open_game()
+  pick(tab, :nursery)
+  tab
+}
+
+test "a win at the nursery is neither announced nor saved until the waves have passed the pup" {
+  set_time_limit(120s)
+
+  // The crate falls at 14.1 s, and the swell has passed at 16.0 s.
+  (time, hint, stars, saved) = each(
+    (15_000, "Will the pup stay on?", 0, "1 breath"),
+    (17_000, "Overboard!", 2, "0 breaths, best 1 breath"),
+  )
+
+  tab = open_nursery()
+  wait(Duration.from_ms(time - make_runs(tab, spares_the_pup)))
+  expect text_of(tab, ".hint") == hint
+  tab.reload()
+  pick(tab, :nursery)
+  expect counts(tab) == saved
+  tab.click("Floes")
+  expect tab.count(css(".best .earned")) == stars
+}
+
+test "a dive that tips the pup earns nothing, and its breath counts toward the next" {
+  set_time_limit(120s)
+  tab = open_nursery()
+  _ = make_runs(tab, tips_the_pup_first)
+  tab.click("Skip ahead")
+  expect counts(tab) == "1 breath"
+  _ = make_runs(tab, spares_the_pup)
+  tab.click("Skip ahead")
+  expect text_of(tab, "h2") == "The fish are hers in 2 breaths"
+}
+
+test "a pup that falls after the crate loses the dive, even if the player has left by then" {
+  set_time_limit(120s)
+  tab = open_nursery()
+
+  // The crate falls at 14.3 s, and the pup at 17.1 s.
+  wait(Duration.from_ms(15_000 - make_runs(tab, tips_the_pup_last)))
+  expect text_of(tab, ".hint") == "Will the pup stay on?"
+  if each("stays", "leaves") == "stays" {
+    wait(2_500ms)
+    expect text_of(tab, ".hint") == "The pup is in the water."
+    tab.click("Skip ahead")
+    expect counts(tab) == "1 breath"
+  }
+
+  for floe in [Floe.dawn, :nursery] { pick(tab, floe) }
+
+  expect counts(tab) == "1 breath"
 }

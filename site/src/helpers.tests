@@ -1,4 +1,6 @@
 import test_tabs { BrowserTab, css, open_tab, wait }
+import ./rules/floe { Floe }
+import ./rules/helpers as rules { Run }
 
 // Ten frames a second is the slowest rate at which the game keeps real time.
 pub fn open_game() -> BrowserTab {
@@ -71,4 +73,27 @@ pub fn is_surface_at(tab: BrowserTab, place: F64, height: F64) -> Bool {
   above = tab.color_at(css("canvas"), x, calm - (height + 0.15) * meter)
   below = tab.color_at(css("canvas"), x, calm - (height - 0.15) * meter)
   above.r > 120 and below.r < 120
+}
+
+pub fn pick(tab: BrowserTab, floe: Floe) {
+  tab.click("Floes")
+  tab.click(css(".floes b", text: floe.title))
+}
+
+// Dives, makes each run whole at its place and time, and presses Surface. Returns the time by then.
+pub fn make_runs(tab: BrowserTab, runs: [Run]) -> Int {
+  tab.set_frame_rate(20)
+  wait(200ms)
+  tab.click(if tab.is_visible("Play again") { "Play again" } else { css(".notice .primary") })
+  var now = 0
+  for (lane, place, start) in runs {
+    point_to(tab, F64(place) / 1_000.0, F64(lane.middle()) / 1_000.0)
+    wait(Duration.from_ms(start - now))
+    hold_key(tab, "space", 1_250ms)
+    now = start + 1_250
+  }
+
+  if tab.is_visible("Surface") { tab.click("Surface") }
+  tab.set_frame_rate(10)
+  now
 }

@@ -12,6 +12,8 @@ pub fn hint_for(dive: Dive, has_rings: Bool) -> Str {
     :swimming => swimming_hint(dive, has_rings)
     :running(_) => "Keep holding until the dial is full."
     :watching if dive.is_won() => "Overboard!"
+    :watching if dive.pup_fell_at is not none => "The pup is in the water."
+    :watching if dive.crate_fell_at is not none => "Will the pup stay on?"
     :watching if dive.air_left() == 0 and dive.orca.is_under() => "Out of air!"
     :watching if dive.sea.waves.is_empty() => "Up for a breath."
     :watching => "The set is on its way."

@@ -66,9 +66,14 @@ fn paint_spray(pen: Pen, camera: Camera, from: Point, age: Int, fan: F64) {
 
 const fish_count = 12
 
+// The fish get only this far along their curves until the dive is won.
+const waiting_part = 0.4
+
 // Each fish drifts out of the crate on a curve of its own, which ends in her mouth.
 fn paint_loose_fish(pen: Pen, camera: Camera, dive: Dive, fell: Time, fish: Int, time: Time) {
-  part = F64(time - fell - spill_delay) / F64(1_900 + fish * 130)
+  journey = F64(1_900 + fish * 130)
+  since_win = dive.won_at().map(won => max(0, time - won)) else 0
+  part = min(F64(time - fell - spill_delay) / journey, waiting_part + F64(since_win) / journey)
   if not (0.0 < part < 1.0) { return }
   meter = camera.meter()
   start = fallen_crate_point(camera, dive, fell, fell + spill_delay)

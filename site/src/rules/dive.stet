@@ -161,10 +161,36 @@ pub fn Dive.farthest_slide(self) -> Millimeters {
 
 pub fn Dive.air_left(self) -> Milliseconds { max(0, @floe.air - (@surfaced_at else @now)) }
 
-pub fn Dive.is_won(self) -> Bool {
-  claim result == (@crate_fell_at is not none and @pup_fell_at is none)
+// The crate has fallen, and any pup is still on, with every wave wholly past its ice.
+pub spec fn has_won(dive: Dive) -> Bool {
+  dive.crate_fell_at is not none and dive.pup_fell_at is none and is_past_the_pup(dive, dive.now)
+}
 
-  @crate.is_overboard(@floe.crate_ice()) and @pup_fell_at is none
+spec fn is_past_the_pup(dive: Dive, time: Time) -> Bool {
+  middle = dive.floe.pup_place else return true
+  every wave in dive.sea.waves { wave.crest_at(time) - reach(wave.lane) >= middle + 2_000 }
+}
+
+pub fn Dive.is_won(self) -> Bool {
+  claim result == has_won(self)
+
+  @won_at() is not none
+}
+
+pub fn Dive.won_at(self) -> Time? {
+  time = max(try @crate_fell_at, @past_the_pup_at())
+  if @pup_fell_at is none and time <= @now { time } else { none }
+}
+
+// When the tail of the last wave leaves the pup's ice. With no pup or no wave, that's at once.
+fn Dive.past_the_pup_at(self) -> Milliseconds {
+  claim every time: Time {
+    if time >= 0 { (time >= result) == is_past_the_pup(self, time) }
+  }
+
+  ice = @floe.pup_ice() else return 0
+  far_edge = ice.middle + ice.width / 2
+  @sea.waves.map(wave => wave.arrival_at(far_edge + reach(wave.lane))).max() else 0
 }
 
 pub fn Dive.last_arrival(self) -> Time? {
@@ -180,8 +206,9 @@ pub fn Dive.last_arrival(self) -> Time? {
 pub fn Dive.is_over(self) -> Bool {
   claim if result { @orca.depth == 0 }
 
-  // Once she's up, it only waits for her waves to pass, and for a fallen crate to sink.
-  claim if @surfaced_at is some(time) and @now >= max(time, @crate_fell_at else 0) + 4_000 {
+  // Once she's up, it only waits for her waves to pass, and for whatever fell to settle.
+  spec last_fall = max(@crate_fell_at else 0, @pup_fell_at else 0)
+  claim if @surfaced_at is some(time) and @now >= max(time, last_fall) + 4_000 {
     result or any wave in @sea.waves { @now < wave.arrival_at(floe_place) + 4_000 }
   }
 
@@ -190,6 +217,18 @@ pub fn Dive.is_over(self) -> Bool {
     every later: Time {
       if later >= @now { rise_under(@floe.crate_ice(), @sea, later) == 0 }
     }
+  }
+
+  // Nor is any dive over while a wave could still rock the pup. So by then it's won, or never will
+  // be.
+  claim if result and @floe.pup_ice() is some(ice) {
+    every later: Time {
+      if later >= @now { rise_under(ice, @sea, later) == 0 }
+    }
+  }
+
+  claim if result {
+    has_won(self) == (@crate_fell_at is not none and @pup_fell_at is none)
   }
 
   surfaced = @surfaced_at else return false
@@ -206,7 +245,8 @@ pub fn Dive.is_over(self) -> Bool {
     is_level_once_passed(@floe, @sea, later)
   }
 
-  @now >= max(surfaced + 1_000, settled)
+  is_pup_settled = @now >= (@pup_fell_at.map(fell => fell + passing_time) else 0)
+  @now >= max(surfaced + 1_000, settled) and @now >= @past_the_pup_at() and is_pup_settled
 }
 
 proof fn is_level_once_passed(floe: Floe, sea: Sea, time: Time) {
@@ -274,6 +314,10 @@ pub fn Dive.step(edit self, controls: Controls) {
   // It only moves downhill, toward the side where the summed waves are lower.
   claim if @crate.offset > old @crate.offset { rise_under(@floe.crate_ice(), @sea, @now) < 0 }
   claim if @crate.offset < old @crate.offset { rise_under(@floe.crate_ice(), @sea, @now) > 0 }
+
+  // A win is final, and so is the pup's fall.
+  claim if has_won(old self) { has_won(self) and @pup == old @pup }
+  claim if old @pup_fell_at is not none { @pup_fell_at == old @pup_fell_at }
 
   // A set is built on one breath. Once she's up she stays up, and without air she raises nothing.
   claim if not old @orca.is_under() { not @orca.is_under() }

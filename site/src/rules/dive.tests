@@ -221,3 +221,17 @@ test "the pup's fall ends the set, though there's still time for another wave" {
   expect dive.pup_fell_at == dive.now - tick and dive.crate_fell_at is none
   expect dive.last_arrival() is some(arrival) and arrival - dive.now > too_late
 }
+
+test "a win waits until the last wave has wholly passed the pup" {
+  // The swell's tail is 21.65 m behind its crest, which gets from 20.043 m to 79.65 m in 9.544 s.
+  expect dive_of(:nursery, spares_the_pup).won_at() == 16_044
+
+  // These have both passed the pup before the crate falls.
+  expect dive_of(:nursery, tips_the_pup_last[..2]).won_at() == 14_300
+}
+
+test "a dive goes on after the crate has fallen, while a wave is still coming for the pup" {
+  // The ripple's tail leaves the pup's ice once it has gone 51.149 m, at 3.06 m/s.
+  dive = dive_of(:nursery, spares_the_pup + [(Lane.ripple, 12_000, 10_000)])
+  expect dive.crate_fell_at == 14_095 and dive.won_at() == 26_716 and dive.now == 26_720
+}

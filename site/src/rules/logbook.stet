@@ -1,5 +1,6 @@
 // The best that the player has done at each floe.
 import json { Json }
+import ./dive { has_won }
 import ./floe { Floe }
 import ./hunt { Hunt }
 import ./review { arrival_spread, arrive_within }
@@ -17,7 +18,7 @@ const tight_spread = 300
 
 // Each dive ends in one breath, so this counts the last one even if she's still on her way up.
 pub fn score_of(hunt: Hunt, had_rings: Bool) -> Score? {
-  claim (result is none) == (hunt.dive.crate_fell_at is none)
+  claim (result is not none) == has_won(hunt.dive)
   claim if result is some(score) {
     score.breaths == hunt.dives
       and score.is_tight == arrive_within(hunt.dive.sea, 300)

@@ -1,6 +1,6 @@
 // All that the page does with hunts: diving, demos, playing again and changing floe.
 import ./coach { plan_for }
-import ./dive { Controls, Dive }
+import ./dive { Controls, Dive, has_won }
 import ./floe { Floe }
 import ./hunt { Breaths, Hunt }
 import ./logbook { Score, score_of }
@@ -25,10 +25,12 @@ pub type Session {
   claim if @set_aside is some(own) {
     own.dive.floe == @hunt.dive.floe and (is_untouched(own.dive) or own.dive.orca.depth == 0)
   }
-  // The player's own win has a score from the moment that the crate falls, and nothing else has
-  // one.
-  claim (@score is not none) == (@set_aside is none and @hunt.dive.crate_fell_at is not none)
-  // That has every breath of the hunt, with the one that she's coming up for if she's still under.
+  // The player's own win has a score from the moment that it's won, and nothing else has one.
+  claim (@score is not none) == (@set_aside is none and has_won(@hunt.dive))
+  // No dive in which the pup has fallen has one.
+  claim @score is none or @hunt.dive.pup.offset.abs() <= 2_000
+  // A score has every breath of the hunt, with the one that she's coming up for if she's still
+  // under.
   claim if @score is some(score) {
     score.breaths == @hunt.breaths + (if @hunt.dive.orca.depth > 0 { 1 } else { 0 }) >= 1
   }
@@ -87,8 +89,11 @@ pub fn Session.start_dive(edit self) {
     @phase == :diving
       and @set_aside is none
       and is_untouched(@hunt.dive)
-      and @hunt.breaths == (if before.dive.crate_fell_at is none { before.breaths } else { 0 })
+      and @hunt.breaths == (if has_won(before.dive) { 0 } else { before.breaths })
   }
+
+  // Tipping the pup never clears them.
+  claim if before.dive.pup_fell_at is not none { @own().breaths == before.breaths }
 
   claim @hunt.dive.floe == before.dive.floe and @has_rings == old @has_rings
 
@@ -144,13 +149,16 @@ pub fn Session.step(edit self, controls: Controls) -> Breaths? {
     @own().breaths == (old self).own().breaths
   }
 
-  // Each of those breaths is saved while the crate is on. As it falls, the next hunt's count is
-  // saved, which is 0. Nothing else is, so a demo or an idle tab can't overwrite a count.
+  // Each of those breaths is saved until the dive is won. Then the next hunt's count is saved,
+  // which is 0. Nothing else is, so a demo or an idle tab can't overwrite a count.
   claim if @score is none {
     result == if @own().breaths > (old self).own().breaths { some(@own().breaths) } else { none }
   } else {
     result == if old @score is none { some(0) } else { none }
   }
+
+  // A fresh count is only ever saved with a score, and no score is taken back, so the pup stays on.
+  claim if result == some(0) { @score is not none }
 
   claim identical(@set_aside, old @set_aside) and @has_rings == old @has_rings
   claim @hunt.dive.floe == old @hunt.dive.floe
