@@ -1,5 +1,5 @@
 import test_tabs { css, open_tab, wait }
-import ./helpers { hold_key, is_orca_at, open_game, point_to, text_of, win_first_floe }
+import ./helpers { hold_key, is_orca_at, open_game, pick, point_to, text_of, win_first_floe }
 
 with test_tabs
 
@@ -172,4 +172,22 @@ test "from under the big pan, she surfaces beside it with one breath, and the re
   tab.press_in("Replay time", "end")
   wait(200ms)
   expect is_orca_at(tab, lookout, -0.4) and not is_orca_at(tab, place, -0.4)
+}
+
+test "from under the pup, she surfaces beside its floe with one breath" {
+  set_time_limit(120s)
+  tab = open_game()
+  pick(tab, :nursery)
+  tab.click("Dive")
+  point_to(tab, 56.0, 6.0)
+  wait(5s)
+  expect is_orca_at(tab, 56.0, 6.0)
+
+  // She stopped just short of its middle, so the left is the nearer side.
+  point_to(tab, 56.0, -3.0)
+  wait(4s)
+  expect text_of(tab, ".breaths") == "1 breath" and text_of(tab, "h2") == "The crate held on"
+  tab.press_in("Replay time", "end")
+  wait(200ms)
+  expect is_orca_at(tab, 46.5, -0.4) and not is_orca_at(tab, 56.0, -0.4)
 }

@@ -89,10 +89,12 @@ spec fn obeys_grip(ice: Ice, sea: Sea, time: Time, before: Rider, after: Rider) 
   if rise > 0 { after.offset < before.offset } else { after.offset > before.offset }
 }
 
-// Between the floe's edges, or less than 4 m outside either one, and less than 4 m deep.
+// Between either floe's edges, or less than 4 m outside one, and less than 4 m deep.
 spec fn is_in_ice(floe: Floe, orca: Orca) -> Bool {
   (left, right) = (floe_place - floe.width / 2, floe_place + floe.width / 2)
-  left - 4_000 < orca.x < right + 4_000 and orca.depth < 4_000
+  is_by_crate = left - 4_000 < orca.x < right + 4_000
+  is_by_pup = floe.pup_place is some(middle) and middle - 6_000 < orca.x < middle + 6_000
+  (is_by_crate or is_by_pup) and orca.depth < 4_000
 }
 
 spec fn is_a_tick_so_far(event: Time?, now: Time) -> Bool {
@@ -323,8 +325,11 @@ pub fn Dive.step(edit self, controls: Controls) {
   claim if not old @orca.is_under() { not @orca.is_under() }
   claim if not old @orca.is_under() or old @now >= @floe.air { identical(@sea, old @sea) }
 
-  // Once she's up, she keeps to her side of the ice.
+  // Once she's up, she keeps to her side of each floe.
   claim if not old @orca.is_under() { (@orca.x < floe_place) == (old @orca.x < floe_place) }
+  claim if not old @orca.is_under() and @floe.pup_place is some(middle) {
+    (@orca.x < middle) == (old @orca.x < middle)
+  }
 
   // Outside a run, she goes no farther in a tick than her top speeds take her.
   claim if old @activity is not :running(_) and @sea.waves.size == old @sea.waves.size {
@@ -354,9 +359,15 @@ pub fn Dive.step(edit self, controls: Controls) {
 // What she has still to do to surface: stop sinking, rise, and where the ice holds her down, turn
 // toward its nearer end and get there. No part is ever negative, so this can't keep getting less.
 spec fn way_up(floe: Floe, orca: Orca) -> (Int, Int, Int, Int) {
-  outward_speed = if orca.x < floe_place { -orca.speed_right } else { orca.speed_right }
-  to_the_end = floe.width / 2 + 4_000 - (orca.x - floe_place).abs()
+  ice = nearer_ice(floe, orca.x)
+  outward_speed = if orca.x < ice.middle { -orca.speed_right } else { orca.speed_right }
+  to_the_end = ice.width / 2 + 4_000 - (orca.x - ice.middle).abs()
   (max(0, orca.speed_down - 17), orca.depth, max(0, 1_000 - outward_speed), max(0, to_the_end))
+}
+
+// This changes from one to the other in the open water between them.
+spec fn nearer_ice(floe: Floe, place: Millimeters) -> Ice {
+  if floe.pup_ice() is some(ice) and place < ice.middle + 7_000 { ice } else { floe.crate_ice() }
 }
 
 // Only surfacing or a lack of air cuts a run short.
@@ -413,10 +424,18 @@ fn Dive.run(edit self, lane: Lane, controls: Controls) -> Orca {
   orca
 }
 
-// She watches from the side of the floe that she's on.
+// She watches from this far inside her stretch of open water.
+const lookout_room = 3_500
+
+// She takes the end that's nearer to the crate, or the middle if it's a gap between two floes.
 fn Dive.go_and_watch(self) -> Orca {
-  distance = @floe.width / 2 + 7_500
-  lookout = if @orca.x < floe_place { floe_place - distance } else { floe_place + distance }
+  (left, right) = @floe.clearing_by(@orca.x)
+  lookout = if @orca.x < floe_place {
+    max(right - lookout_room, (left + right) / 2)
+  } else {
+    left + lookout_room
+  }
+
   var orca = @orca
   if orca.is_under() {
     orca.swim_toward(lookout, -2_000, @floe)

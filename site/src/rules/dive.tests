@@ -121,8 +121,8 @@ test "from under the big pan, she comes up beside it, however she's sent up" {
   expect dive.is_over() and surfaced < if way == "out of air" { 27_000 } else { 11_000 }
 }
 
-// These keep close to the floe, and to the depth where the ice ends.
-type NearFloe = Int where 55 <= it <= 88
+// These keep close to the floes, and to the depth where the ice ends.
+type NearFloe = Int where 42 <= it <= 88
 type HalfMeters = Int where -4 <= it <= 14
 type Strokes = List<(NearFloe, HalfMeters, Tenths)> where it.size <= 8
 
@@ -130,18 +130,20 @@ test "however she's steered round the ice, she never enters it, jumps or fails t
   floe: Floe,
   strokes: Strokes,
   is_called_up: Bool,
+  starts_by_pup: Bool,
 ) {
   var dive = Dive(floe)
-  hold(edit dive, Controls { x: 72_000, depth: 5_000 }, 4_500)
+  start = if starts_by_pup { floe.pup_place else 72_000 } else { 72_000 }
+  hold(edit dive, Controls { x: start, depth: 5_000 }, 4_500)
   for (across, down, tenths) in strokes {
     hold(edit dive, Controls { x: across * 1_000, depth: down * 500 }, tenths * 100)
   }
 
   // Four seconds is enough, even with the pointer right over the floe.
   if is_called_up { dive.come_up() }
-  hold(edit dive, Controls { x: 72_000, depth: -2_000 }, 4_000)
+  hold(edit dive, Controls { x: start, depth: -2_000 }, 4_000)
   surfaced = dive.frame_at(dive.surfaced_at else panic("she should be up")).orca
-  hold(edit dive, Controls { x: 144_000 - surfaced.x, depth: -2_000 }, 4_000)
+  hold(edit dive, Controls { x: 2 * start - surfaced.x, depth: -2_000 }, 4_000)
   expect dive.is_over() and dive.orca.facing == if surfaced.x < 72_000 { 1_000 } else { -1_000 }
 
   for i in 1..dive.frames.size {
@@ -150,6 +152,10 @@ test "however she's steered round the ice, she never enters it, jumps or fails t
     expect is_one_stroke(before, orca)
     expect orca.depth > 0 or (orca.x < 72_000) == (surfaced.x < 72_000)
     expect 0 < orca.x < sea_width and dive.frames[i].crate.offset == 0
+    pup = floe.pup_place else continue
+    expect orca.depth >= 4_000 or (orca.x - pup).abs() >= 6_000
+    expect orca.depth > 0 or (orca.x < pup) == (surfaced.x < pup)
+    expect dive.frames[i].pup.offset == 0
   }
 }
 
@@ -161,6 +167,39 @@ test "she passes under the ice both ways, even when she's steered straight at it
   for x in [82_500, 50_000] {
     hold(edit dive, Controls { x, depth }, 8_000)
     expect (dive.orca.x - x).abs() < 200 and (dive.orca.depth - depth).abs() < 500
+  }
+}
+
+test "she passes under both floes either way, and can come up close to the surface between them" {
+  var dive = Dive(each(Floe.nursery, :sleeper, :hush))
+  for (x, time) in [(82_500, 8_000), (63_000, 5_000), (44_000, 5_000)] {
+    hold(edit dive, Controls { x, depth: 1_400 }, time)
+    expect (dive.orca.x - x).abs() < 200 and (dive.orca.depth - 1_400).abs() < 500
+  }
+}
+
+// With her look ahead of 12 m, she sees from one end of the pup's ice just to the other.
+test "she ducks under the pup's ice from the very edge of its clearance" {
+  (from, to) = each((50_000, 63_000), (62_000, 45_000))
+  var orca = Orca { x: from, depth: 1_400 }
+  for _ in 0..1_000 { orca.swim_toward(to, 1_400, :nursery) }
+
+  expect (orca.x - to).abs() < 200
+}
+
+test "from under the pup, she surfaces on the nearer side, and watches from there" {
+  (x, least, most) =
+    each((55_900, 46_000, 50_000), (56_100, 62_000, 65_000), (71_000, 62_000, 65_000))
+  var dive = Dive(:nursery)
+  hold(edit dive, Controls { x, depth: 6_000 }, 8_000)
+  if each("steered", "called") == "called" { dive.come_up() }
+  hold(edit dive, Controls { x, depth: -2_000 }, 8_000)
+  expect dive.is_over()
+  for frame in dive.frames {
+    expect frame.orca.depth > 0 or least <= frame.orca.x <= most
+    is_by_ice = 50_000 < frame.orca.x < 62_000 or 65_000 < frame.orca.x < 79_000
+    expect frame.orca.depth >= 4_000 or not is_by_ice
+    expect frame.crate.offset == 0 and frame.pup.offset == 0
   }
 }
 

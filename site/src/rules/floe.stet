@@ -1,7 +1,7 @@
 // The floes to hunt at.
 import ./ice { Ice }
 import ./lane { Lane }
-import ./units { Millimeters, Milliseconds, Slope }
+import ./units { Millimeters, Milliseconds, Slope, sea_width }
 
 // The crate's ice always floats with its middle here.
 pub const floe_place = 72_000
@@ -28,3 +28,19 @@ pub fn Floe.next(self) -> Floe? { Floe.all.get(Int(self) + 1) }
 pub fn Floe.crate_ice(self) -> Ice { Ice { middle: floe_place, width: @width, grip: @grip } }
 
 pub fn Floe.pup_ice(self) -> Ice? { Ice { middle: try @pup_place, width: 4_000, grip: 340 } }
+
+pub fn Floe.has_ice_between(self, from: Millimeters, to: Millimeters) -> Bool {
+  @crate_ice().is_in_the_way(from, to) or (@pup_ice() is some(ice) and ice.is_in_the_way(from, to))
+}
+
+// Whether the orca has to be under the ice to be at this place.
+pub fn Floe.covers(self, place: Millimeters) -> Bool { @has_ice_between(place, place) }
+
+// The two ends of the nearest stretch where she can surface.
+pub fn Floe.clearing_by(self, place: Millimeters) -> (Millimeters, Millimeters) {
+  crate = @crate_ice()
+  if place >= crate.middle { return (crate.clear_on_right(), sea_width) }
+  pup = @pup_ice() else return (0, crate.clear_on_left())
+  if place >= pup.middle { return (pup.clear_on_right(), crate.clear_on_left()) }
+  (0, pup.clear_on_left())
+}

@@ -8,9 +8,13 @@ pub data Ice { middle: Millimeters, width: Millimeters, grip: Slope } where widt
 // The orca's middle stays this deep under the ice, and this far from its edges when she's higher.
 pub const ice_clearance = 4_000
 
-// Whether she has to be under this ice to be at this place.
-pub fn Ice.covers(self, place: Millimeters) -> Bool {
-  (place - @middle).abs() < @width / 2 + ice_clearance
+// She has to be under this ice anywhere between these two places.
+pub fn Ice.clear_on_left(self) -> Millimeters { @middle - @width / 2 - ice_clearance }
+pub fn Ice.clear_on_right(self) -> Millimeters { @middle + @width / 2 + ice_clearance }
+
+// Whether she has to be under it anywhere on the way from one place to another.
+pub fn Ice.is_in_the_way(self, from: Millimeters, to: Millimeters) -> Bool {
+  max(from, to) > @clear_on_left() and min(from, to) < @clear_on_right()
 }
 
 pub data Pose { heave: Millimeters, tilt: Slope }

@@ -29,7 +29,7 @@ const margin = 3_500
 const room_beside = 500
 const room_below = 200
 
-// She starts down when the ice is this far ahead. No floe covers less, so none is overlooked.
+// She starts down when the ice is this far ahead.
 const look_ahead = 12_000
 
 pub fn Orca.is_under(self) -> Bool { @depth > 0 }
@@ -68,13 +68,12 @@ fn Orca.way_round(
 ) -> (Millimeters, Millimeters) {
   // She surfaces on the side that she's nearer to.
   if depth < 0 {
-    clear = floe.width / 2 + ice_clearance + room_beside
-    beside = if @x < floe_place { min(x, floe_place - clear) } else { max(x, floe_place + clear) }
-    return (beside, if floe.crate_ice().covers(@x) { ice_clearance } else { depth })
+    (left, right) = floe.clearing_by(@x)
+    beside = x.clamp(left + room_beside, right - room_beside)
+    return (beside, if floe.covers(@x) { ice_clearance } else { depth })
   }
 
-  is_in_the_way = floe.crate_ice().covers(@x)
-    or floe.crate_ice().covers(x.clamp(@x - look_ahead, @x + look_ahead))
+  is_in_the_way = floe.has_ice_between(@x, x.clamp(@x - look_ahead, @x + look_ahead))
   (x, if is_in_the_way { max(depth, ice_clearance + room_below) } else { depth })
 }
 
@@ -91,10 +90,10 @@ fn Orca.next_depth(edit self, goal: Millimeters) -> Depth {
 
 // Where the ice is in the way, she slides along its underside or its end.
 fn Orca.move_to(edit self, x: Millimeters, depth: Depth, floe: Floe) {
-  if depth >= ice_clearance or not floe.crate_ice().covers(x) {
+  if depth >= ice_clearance or not floe.covers(x) {
     @x = x
     @depth = depth
-  } else if floe.crate_ice().covers(@x) {
+  } else if floe.covers(@x) {
     @x = x
     @speed_down = 0
   } else {
