@@ -47,10 +47,11 @@ fn paint(canvas: HTMLCanvasElement, pen: CanvasRenderingContext2D, clock: F64) {
   is_calm = Window.matches_media("(prefers-reduced-motion: reduce)")
   seconds = if is_calm { 0.0 } else { clock }
   dive = game.session.hunt.dive
+  zoom = if is_calm or game.phase == :reviewing { 0.0 } else { zoom_for(dive) }
+  camera = Camera(width, height, zoom: zoom, pup_place: dive.floe.pup_place)
   if game.phase == :reviewing {
-    paint_replay(pen, Camera(width, height), dive, replay.meeting, replay.time, seconds)
+    paint_replay(pen, camera, dive, replay.meeting, replay.time, seconds)
   } else {
-    camera = Camera(width, height, zoom: if is_calm { 0.0 } else { zoom_for(dive) })
     paint_dive(pen, camera, dive, game.shows_rings, seconds)
   }
 }

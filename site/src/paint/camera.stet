@@ -18,21 +18,47 @@ pub data Camera {
   up: F64,
 }
 
-// A `zoom` of 0 shows the whole sea, and 1 is a close-up of the floe.
-pub fn Camera.new(width: F64, height: F64, zoom: F64 = 0.0) -> Camera {
+// The close-up shows at least this much sea on each side of the floe's middle. Where there's a pup,
+// it reaches this far to the left of that, which is where she may be watching from.
+const shown_left = 19_200
+const shown_right = 12_800
+const shown_left_of_pup = 14_000
+
+// A pup on top of all five waves is this high, and has to stay under the hint's lowest pixel.
+const highest_pup = 6_000.0
+const hint_bottom = 64.0
+
+// A `zoom` of 0 shows the whole sea, and 1 is a close-up of the floe, and of the pup if there's
+// one.
+pub fn Camera.new(
+  width: F64,
+  height: F64,
+  zoom: F64 = 0.0,
+  pup_place: Millimeters? = none,
+) -> Camera {
+  to_left = F64(pup_place.map(place => floe_place - place + shown_left_of_pup) else shown_left)
+  span = to_left + F64(shown_right)
   wide = width / F64(sea_width)
-  close = max(wide, min(width / 32_000.0, height / 17_000.0))
+  close = max(wide, min(width / span, height / 17_000.0))
   across = mix(wide, close, zoom)
   down = max(height * 0.6 / deepest_shown, close * zoom)
-  floe_x = mix(F64(floe_place) * wide, width * 0.6, zoom)
+  floe_x = mix(F64(floe_place) * wide, width * to_left / span, zoom)
+  waterline = height * mix(0.4, 0.56, zoom)
+  wanted_up = max(across, min(wide * 1.3, down * 1.2))
+  up = if pup_place is none {
+    wanted_up
+  } else {
+    min(wanted_up, (waterline - hint_bottom) / highest_pup)
+  }
+
   Camera {
     width,
     height,
-    waterline: height * mix(0.4, 0.56, zoom),
+    waterline,
     left: F64(floe_place) - floe_x / across,
     across,
     down,
-    up: max(max(across, 0.008), min(wide * 1.3, down * 1.2)),
+    up: max(up, 0.008),
   }
 }
 

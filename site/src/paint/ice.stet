@@ -1,7 +1,8 @@
-// The floe and its crate. Their points are in meters, with y down.
+// The floes and the crate. Their points are in meters, with y down.
 import browser
 import ../rules/dive { Dive }
-import ../rules/floe { floe_place }
+import ../rules/ice { Ice }
+import ../rules/sea { Sea }
 import ../rules/units { Millimeters, Time }
 import ./camera { Camera }
 import ./shapes { Pen, Point, fill_blob, fill_circle, fill_polygon, stroke_line }
@@ -21,30 +22,39 @@ const sunny_facet: List<Point> = [
 
 const shaded_facet: List<Point> = [(-1.04, 0.4), (-0.55, 0.65), (-0.35, 1.5), (-0.8, 1.35)]
 
-// The floe's angle on the canvas, clockwise. A camera that enlarges heights steepens it too.
-fn angle_at(camera: Camera, dive: Dive, time: Time) -> F64 {
-  (-F64(dive.tilt_at(time)) / 1_000.0 * camera.up / camera.across).atan()
+// The ice's angle on the canvas, clockwise. A camera that enlarges heights steepens it too.
+pub fn angle_at(camera: Camera, ice: Ice, sea: Sea, time: Time) -> F64 {
+  (-F64(ice.pose_on(sea, time).tilt) / 1_000.0 * camera.up / camera.across).atan()
 }
 
-// Where the middle of the crate is, when it's `offset` along the ice.
-pub fn crate_point(camera: Camera, dive: Dive, offset: Millimeters, time: Time) -> Point {
-  angle = angle_at(camera, dive, time)
+// The point that's `offset` along the ice, and `height` meters above its snow.
+pub fn point_on(
+  camera: Camera,
+  ice: Ice,
+  sea: Sea,
+  offset: Millimeters,
+  height: F64,
+  time: Time,
+) -> Point {
+  angle = angle_at(camera, ice, sea, time)
   along = F64(offset) * camera.across
-  above = (freeboard + crate_size / 2.0) * camera.meter()
+  above = (freeboard + height) * camera.meter()
   (
-    camera.x_of(floe_place) + along * angle.cos() + above * angle.sin(),
-    camera.y_of_height(dive.floe.crate_ice().pose_on(dive.sea, time).heave)
-      + along * angle.sin()
-      - above * angle.cos(),
+    camera.x_of(ice.middle) + along * angle.cos() + above * angle.sin(),
+    camera.y_of_height(ice.pose_on(sea, time).heave) + along * angle.sin() - above * angle.cos(),
   )
 }
 
-pub fn paint_floe(pen: Pen, camera: Camera, dive: Dive, time: Time) {
-  half = F64(dive.floe.width / 2) * camera.across / camera.meter()
-  heave = dive.floe.crate_ice().pose_on(dive.sea, time).heave
+// Where the middle of the crate is, when it's `offset` along the ice.
+fn crate_point(camera: Camera, dive: Dive, offset: Millimeters, time: Time) -> Point {
+  point_on(camera, dive.floe.crate_ice(), dive.sea, offset, crate_size / 2.0, time)
+}
+
+pub fn paint_ice(pen: Pen, camera: Camera, ice: Ice, sea: Sea, time: Time) {
+  half = F64(ice.width / 2) * camera.across / camera.meter()
   pen.save()
-  pen.translate(camera.x_of(floe_place), camera.y_of_height(heave))
-  pen.rotate(angle_at(camera, dive, time))
+  pen.translate(camera.x_of(ice.middle), camera.y_of_height(ice.pose_on(sea, time).heave))
+  pen.rotate(angle_at(camera, ice, sea, time))
   pen.scale(camera.meter(), camera.meter())
   fill_polygon(pen, widened(block, half), "#b5e2f2")
   fill_polygon(pen, widened(sunny_facet, half), "#d9f3fb")
@@ -62,7 +72,7 @@ pub fn paint_crate(pen: Pen, camera: Camera, dive: Dive, time: Time) {
     paint_fallen_crate(pen, camera, dive, fell, time)
   } else {
     point = crate_point(camera, dive, offset, time)
-    paint_box(pen, camera, point, angle_at(camera, dive, time), true)
+    paint_box(pen, camera, point, angle_at(camera, dive.floe.crate_ice(), dive.sea, time), true)
   }
 }
 
@@ -78,7 +88,8 @@ pub fn fallen_crate_point(camera: Camera, dive: Dive, fell: Time, time: Time) ->
 fn paint_fallen_crate(pen: Pen, camera: Camera, dive: Dive, fell: Time, time: Time) {
   spin = F64(dive.crate.offset).sign() * 2.2 * (1.0 - (-F64(time - fell) / 700.0).exp())
   point = fallen_crate_point(camera, dive, fell, time)
-  paint_box(pen, camera, point, angle_at(camera, dive, fell) + spin, time - fell < spill_delay)
+  angle = angle_at(camera, dive.floe.crate_ice(), dive.sea, fell) + spin
+  paint_box(pen, camera, point, angle, time - fell < spill_delay)
 }
 
 // The fish get out this long after the crate falls.

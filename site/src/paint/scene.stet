@@ -7,8 +7,9 @@ import ./camera { Camera }
 import ./colors { light_at }
 import ./effects { paint_effects }
 import ./guides { paint_lanes, paint_push_dial, paint_rings, paint_tags, paint_tilt_dial }
-import ./ice { paint_crate, paint_floe }
+import ./ice { paint_crate, paint_ice }
 import ./layers { dim_the_depths, paint_layers, paint_meeting }
+import ./pup { paint_pup }
 import ./shapes { Pen, Point }
 import ./sky { paint_sky }
 import ./water { paint_water, paint_waterline, surface_line }
@@ -57,8 +58,14 @@ fn paint_backdrop(pen: Pen, camera: Camera, dive: Dive, surface: [Point], second
 }
 
 fn paint_figures(pen: Pen, camera: Camera, dive: Dive, time: Time, seconds: F64) {
-  paint_floe(pen, camera, dive, time)
+  paint_ice(pen, camera, dive.floe.crate_ice(), dive.sea, time)
   paint_crate(pen, camera, dive, time)
   paint_orca(pen, camera, dive, time, seconds)
   paint_effects(pen, camera, dive, time)
+
+  // These come last, since on a small screen she's drawn large enough to hide them.
+  if dive.floe.pup_ice() is some(ice) {
+    paint_ice(pen, camera, ice, dive.sea, time)
+    paint_pup(pen, camera, dive, ice, time, seconds)
+  }
 }

@@ -1,11 +1,13 @@
 // These read the canvas, and compare it with a dive that's played here. Where each thing should be
 // is worked out without any of the code that paints it.
 import test_tabs { BrowserTab, css, wait }
-import ../helpers { hold_key, is_colored, open_game, pixel, point_to, raise_ripple, send_roller }
+import ../helpers {
+  hold_key, is_colored, make_runs, open_game, pick, pixel, point_to, raise_ripple, send_roller,
+}
 import ../rules/coach { plan_for }
 import ../rules/dive { Controls }
 import ../rules/floe { Floe }
-import ../rules/helpers as rules { hold, played }
+import ../rules/helpers as rules { dive_of, hold, played, slides_the_pup, tips_the_pup_first }
 import ../rules/lane { Lane }
 import ../rules/wave { Wave }
 
@@ -42,8 +44,7 @@ fn place_under(sight: Sight, x: F64) -> Int {
 
 fn open_demo(floe: Floe) -> BrowserTab {
   tab = open_game()
-  tab.click("Floes")
-  tab.click(css(".floes b", text: floe.title))
+  pick(tab, floe)
   tab.click("Show me")
   tab
 }
@@ -143,14 +144,21 @@ test "the replay draws no line for a lane that she didn't use" {
 
 // The pixel that's `run` pixels along the ice from its middle, and `above` meters over its
 // waterline. The ice lies along the line through the water under its two halves.
-fn on_floe(sight: Sight, dive: Dive, time: Time, run: F64, above: F64) -> (F64, F64) {
-  quarter = dive.floe.width / 4
-  left = meters(dive.sea.height_at(72_000 - quarter, time)) * sight.up
-  right = meters(dive.sea.height_at(72_000 + quarter, time)) * sight.up
+fn on_floe(
+  sight: Sight,
+  dive: Dive,
+  time: Time,
+  run: F64,
+  above: F64,
+  is_pups: Bool = false,
+) -> (F64, F64) {
+  (middle, quarter) = if is_pups { (56_000, 1_000) } else { (72_000, dive.floe.width / 4) }
+  left = meters(dive.sea.height_at(middle - quarter, time)) * sight.up
+  right = meters(dive.sea.height_at(middle + quarter, time)) * sight.up
   lean = (right - left).atan2(meters(2 * quarter) * sight.across)
   rise = above * sight.up
   (
-    sight.floe_x + run * lean.cos() - rise * lean.sin(),
+    sight.floe_x + meters(middle - 72_000) * sight.across + run * lean.cos() - rise * lean.sin(),
     sight.calm_y - (left + right) / 2.0 - run * lean.sin() - rise * lean.cos(),
   )
 }
@@ -288,4 +296,73 @@ test "a meeting that's short of the floe is marked where it was" {
   })
 
   expect reds.map(red => red > 25) == [false, true, true, false, false]
+}
+
+const pup_coat = (214, 203, 184)
+
+// How the nursery's pup looks on its ice, going by its back, and by the red mark of its fright.
+fn pup_on_ice(tab: BrowserTab, sight: Sight, dive: Dive, time: Time) -> Str {
+  run = meters(dive.frame_at(time).pup.offset) * sight.across
+  back = on_floe(sight, dive, time, run, 1.0, is_pups: true)
+  mark = on_floe(sight, dive, time, run + 0.05 * sight.up, 2.1, is_pups: true)
+  if not has_line(tab, back.0, back.1, pup_coat) { return "gone" }
+  if is_colored(tab, mark, (255, 59, 48)) { "startled" } else { "asleep" }
+}
+
+test "the replay has the pup where it was, startled as it slides and asleep otherwise" {
+  set_time_limit(120s)
+  dive = dive_of(:nursery, slides_the_pup)
+  times = List.filled_by(dive.now / 50, i => i * 50)
+  farthest = times.max_by(time => dive.frame_at(time).pup.offset.abs()) else panic("no times")
+  expect dive.frame_at(farthest).pup.offset.abs() > 800
+
+  tab = open_game()
+  pick(tab, :nursery)
+  _ = make_runs(tab, slides_the_pup)
+  tab.click("Skip ahead")
+  for (time, look) in [(0, "asleep"), (farthest, "startled"), (20_000, "asleep")] {
+    seek(tab, time)
+    expect (time, pup_on_ice(tab, whole_sea(tab), dive, time)) == (time, look)
+  }
+}
+
+// Whether the pup's head is above the water, just past the right end of its ice.
+fn is_pup_afloat(tab: BrowserTab, sight: Sight, dive: Dive, time: Time) -> Bool {
+  x = sight.floe_x - 13.956 * sight.across + 1.1 * sight.up
+  water = sight.calm_y - meters(dive.sea.height_at(place_under(sight, x), time)) * sight.up
+  [0.5, 0.6, 0.7, 0.8].any(
+    height => is_colored(tab, (x - 0.3 * sight.up, water - height * sight.up), pup_coat)
+  )
+}
+
+test "a pup that has fallen bobs beside its floe, and is back on it for the next dive" {
+  set_time_limit(120s)
+  dive = dive_of(:nursery, tips_the_pup_first)
+  tab = open_game()
+  pick(tab, :nursery)
+  wait(Duration.from_ms(15_000 - make_runs(tab, tips_the_pup_first)))
+
+  // Here the close-up runs from 14 m left of the pup to 12.8 m right of the crate.
+  box = tab.bounding_box(css("canvas"))
+  meter = box.width / 42.8
+  near = Sight {
+    floe_x: 30.0 * meter,
+    calm_y: box.height * 0.56,
+    across: meter,
+    up: meter,
+    down: meter,
+  }
+
+  expect is_pup_afloat(tab, near, dive, 15_000)
+    and pup_on_ice(tab, near, Dive(:nursery), 0) == "gone"
+
+  tab.click("Skip ahead")
+  for (time, is_afloat) in [(5_000, false), (16_500, true)] {
+    seek(tab, time)
+    expect is_pup_afloat(tab, whole_sea(tab), dive, time) == is_afloat
+  }
+
+  tab.click("Dive again")
+  wait(200ms)
+  expect pup_on_ice(tab, whole_sea(tab), Dive(:nursery), 0) == "asleep"
 }

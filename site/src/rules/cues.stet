@@ -16,5 +16,6 @@ pub fn cues_between(dive: Dive, from: Time, to: Time) -> List<Cue> {
 
   if dive.surfaced_at is some(time) and from <= time < to { cues.push(:breath) }
   if dive.crate_fell_at is some(time) and from <= time < to { cues.push(:overboard) }
+  if dive.pup_fell_at is some(time) and from <= time < to { cues.push(:overboard) }
   cues
 }

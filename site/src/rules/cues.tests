@@ -1,5 +1,5 @@
 import ./coach { plan_for }
-import ./helpers { played }
+import ./helpers { dive_of, played, tips_the_pup_first }
 import ./units { tick }
 
 test "a dive sounds each of its cues once, as it's played" {
@@ -30,4 +30,10 @@ test "each cue sounds in the tick when it happens" {
     if earlier.crate.offset <= 3_000 < present.crate.offset { due.push(:overboard) }
     expect cues_between(dive, now, now + tick) == due
   }
+}
+
+test "the pup makes a splash of its own" {
+  dive = dive_of(:nursery, tips_the_pup_first)
+  expect cues_between(dive, 9_850, 9_855) == [Cue.overboard]
+  expect cues_between(dive, 0, dive.now).count(cue => cue == :overboard) == 2
 }
