@@ -5,7 +5,7 @@ import ./hints { hint_for }
 import ./replay
 import ./rules/floe { Floe }
 import ./rules/logbook { Score }
-import ./verdict { advice_for, describe_meeting, describe_slide, describe_tilt }
+import ./verdict { advice_for, describe_meeting, describe_riders, describe_tilt }
 import ./words { briefing_for, in_breaths }
 
 pub view Card() {
@@ -73,8 +73,10 @@ view Star(label: Str, is_earned: Bool) {
 }
 
 view Defeat() {
+  live has_pup_fallen = game.session.hunt.dive.pup_fell_at is not none
+
   <section class="notice">
-    <h2>"The crate held on"</h2>
+    <h2>if @has_pup_fallen { "The pup fell in" } else { "The crate held on" }</h2>
     <Summary/>
     <p class="advice">{advice_for(game.session.hunt.dive.sea, game.session.hunt.dive.floe)}</p>
     <div class="row">
@@ -100,9 +102,7 @@ view Summary() {
   <p class="summary">
     {describe_meeting(replay.meeting, game.session.hunt.dive.sea, game.session.hunt.dive.floe)}
     " {describe_tilt(game.session.hunt.dive)}"
-    if not game.session.hunt.dive.is_won() {
-      " {describe_slide(game.session.hunt.dive.farthest_slide(), game.session.hunt.dive.floe)}"
-    }
+    for sentence in describe_riders(game.session.hunt.dive) { " {sentence}" }
   </p>
 }
 

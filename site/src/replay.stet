@@ -3,7 +3,7 @@ import ./rules/dive { Dive }
 import ./rules/review { Meeting, find_meeting }
 import ./rules/units { Time }
 
-// The replay opens this long before the waves meet.
+// The replay opens this long before the moment that it stops at.
 const lead_in = 3_000
 
 pub var meeting: Meeting? = none
@@ -16,12 +16,14 @@ var playing_to: Time? = none
 pub live time: Time = @position.to_int_clamped(0, @end)
 pub live is_playing = @playing_to is not none
 
-// Plays up to the meeting, and stops there. If there was none, it plays the whole dive.
+// Plays up to the pup's fall, or else the meeting, and stops there. If there was neither, it plays
+// the whole dive.
 pub fn open(dive: Dive) {
   @meeting = find_meeting(dive.sea, dive.now)
   @end = dive.now
-  @position = F64(@meeting.map(found => max(0, found.time - lead_in)) else 0)
-  @playing_to = @meeting?.time else @end
+  stop = if dive.pup_fell_at is none { @meeting?.time } else { dive.pup_fell_at }
+  @position = F64(stop.map(moment => max(0, moment - lead_in)) else 0)
+  @playing_to = stop else @end
 }
 
 pub fn advance(elapsed_ms: F64) {

@@ -1,10 +1,11 @@
 import test_tabs { BrowserTab, css, wait }
 import ./helpers {
-  hold_key, is_colored, open_game, pixel, point_to, raise_ripple, send_roller, text_of,
-  win_first_floe,
+  hold_key, is_colored, make_runs, open_game, pick, pixel, point_to, raise_ripple, send_roller,
+  text_of, win_first_floe,
 }
 
 import ./rules/floe { Floe }
+import ./rules/helpers as rules { Run, slides_the_pup, spares_the_pup, tips_the_pup_first }
 
 with test_tabs
 
@@ -146,4 +147,41 @@ test "a pair that wins at the floe is marked there, though one passed a stray wa
   })
 
   expect reds.map(red => red > 25) == [false, false, true, false]
+}
+
+fn replay_at_nursery(runs: [Run]) -> BrowserTab {
+  tab = open_game()
+  pick(tab, :nursery)
+  _ = make_runs(tab, runs)
+  tab.click("Skip ahead")
+  tab
+}
+
+test "a win at the nursery says how the pup did, and its replay stops where the waves met" {
+  set_time_limit(120s)
+  (runs, pup, stop) = each(
+    (spares_the_pup, "The pup didn't move.", "14.8 s"),
+    (slides_the_pup, "The pup slid 0.8 m of the 2.0 m to the edge.", "16.6 s"),
+  )
+
+  tab = replay_at_nursery(runs)
+  expect text_of(tab, "h2") == "The fish are hers in 1 breath" and tab.count(css("li.earned")) == 2
+  expect text_of(tab, ".summary").starts_with("Two waves met at the floe")
+  expect text_of(tab, ".summary").ends_with("the crate slips past 18°. {pup}")
+  wait(4s)
+  expect tab.is_visible("Play") and tab.texts(css(".readout span"))[0] == stop
+}
+
+test "if the pup fell, the card says so, and the replay opens 3 s before that and stops there" {
+  set_time_limit(120s)
+  tab = replay_at_nursery(tips_the_pup_first)
+  expect text_of(tab, "h2") == "The pup fell in" and tab.count(css(".stars")) == 0
+  expect text_of(tab, ".summary").ends_with("the crate slips past 18°. The crate fell too.")
+  expect tab.value("Replay time") == "6850"
+  wait(4s)
+  expect tab.is_visible("Play") and tab.value("Replay time") == "9850"
+
+  // The meeting is still the one at the crate's floe.
+  tab.click("Go to the meeting")
+  expect tab.texts(css(".readout span"))[0] == "13.8 s"
 }

@@ -1,6 +1,7 @@
 // What the page says about a dive that's over.
 import ./rules/dive { Dive }
 import ./rules/floe { Floe, floe_place }
+import ./rules/ice { Ice }
 import ./rules/lane { Lane }
 import ./rules/review { Meeting, lag_of, steepest_tilt }
 import ./rules/sea { Sea }
@@ -34,12 +35,27 @@ pub fn describe_tilt(dive: Dive) -> Text {
   "The ice tilted {in_degrees(steepest_tilt(dive))}, and the crate slips past {in_degrees(dive.floe.grip)}."
 }
 
-// Why a crate stayed on. It's rounded down, so that one which fell short isn't said to have got
-// there.
-pub fn describe_slide(farthest: Millimeters, floe: Floe) -> Text {
-  if farthest == 0 { return "The crate didn't move." }
+// What became of the crate and the pup, apart from what the card's title says.
+pub fn describe_riders(dive: Dive) -> List<Text> {
+  var sentences = List<Text>()
+  if dive.crate_fell_at is none {
+    sentences.push(describe_slide("crate", dive.farthest_slide(), dive.floe.crate_ice()))
+  } else if dive.pup_fell_at is not none {
+    sentences.push("The crate fell too.")
+  }
+
+  if dive.floe.pup_ice() is some(ice) and dive.pup_fell_at is none {
+    sentences.push(describe_slide("pup", dive.farthest_pup_slide(), ice))
+  }
+
+  sentences
+}
+
+// It's rounded down, so that a rider which fell short of the edge isn't said to have got there.
+fn describe_slide(rider: Str, farthest: Millimeters, ice: Ice) -> Text {
+  if farthest == 0 { return "The {rider} didn't move." }
   slid = if farthest < 100 { "less than 0.1 m" } else { in_meters(farthest / 100 * 100) }
-  "The crate slid {slid} of the {in_meters(floe.width / 2)} to the edge."
+  "The {rider} slid {slid} of the {in_meters(ice.width / 2)} to the edge."
 }
 
 // The change that would most help the next dive, after one that was lost.

@@ -1,4 +1,4 @@
-import ./rules/helpers { dive_of, sea_of }
+import ./rules/helpers { Run, dive_of, sea_of, slides_the_pup, spares_the_pup, tips_the_pup_first }
 import ./rules/review { find_meeting }
 import ./rules/units { Place, Time }
 
@@ -89,7 +89,11 @@ test "five waves that meet near the floe are marked, though some pairs meet near
   expect words == "Five waves met 8 m short of the floe"
 }
 
-test describe_slide {
+fn crate_slide(farthest: Millimeters, floe: Floe) -> Text {
+  describe_slide("crate", farthest, floe.crate_ice())
+}
+
+test crate_slide {
   0, :dawn     => "The crate didn't move."
   1, :dawn     => "The crate slid less than 0.1 m of the 3.0 m to the edge."
   99, :noon    => "The crate slid less than 0.1 m of the 3.5 m to the edge."
@@ -99,6 +103,18 @@ test describe_slide {
 }
 
 test "three waves that meet far out don't move the crate" {
-  expect describe_slide(dive_of(:dawn, early_trio).farthest_slide(), :dawn)
-    == "The crate didn't move."
+  expect describe_riders(dive_of(:dawn, early_trio)) == ["The crate didn't move."]
+}
+
+fn riders_after(floe: Floe, runs: [Run]) -> Text { describe_riders(dive_of(floe, runs)).join(" ") }
+
+test riders_after {
+  :dawn, spares_the_pup        => ""
+  :nursery, []                 => "The crate didn't move. The pup didn't move."
+  :nursery, spares_the_pup     => "The pup didn't move."
+
+  // It slides out 0.875 m, and most of the way back.
+  :nursery, slides_the_pup     => "The pup slid 0.8 m of the 2.0 m to the edge."
+  :nursery, tips_the_pup_first => "The crate fell too."
+  :hush, tips_the_pup_first    => "The crate didn't move."
 }

@@ -161,6 +161,13 @@ pub fn Dive.farthest_slide(self) -> Millimeters {
   @frames.map(frame => frame.crate.offset.abs()).max() else panic("a dive has no frames")
 }
 
+pub fn Dive.farthest_pup_slide(self) -> Millimeters {
+  claim every frame in @frames { frame.pup.offset.abs() <= result }
+  claim any frame in @frames { frame.pup.offset.abs() == result }
+
+  @frames.map(frame => frame.pup.offset.abs()).max() else panic("a dive has no frames")
+}
+
 pub fn Dive.air_left(self) -> Milliseconds { max(0, @floe.air - (@surfaced_at else @now)) }
 
 // The crate has fallen, and any pup is still on, with every wave wholly past its ice.
