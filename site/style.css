@@ -102,8 +102,13 @@ main > footer { display: grid; gap: 8px; padding: 4px 16px 12px }
 /* The replay. */
 .notice .advice { color: #ffe9a8 }
 .readout { display: grid; width: 4em; margin: 0; line-height: 1.25; text-align: right; white-space: nowrap; font-variant-numeric: tabular-nums }
-.timeline { position: relative; flex: 1; height: 100% }
-.timeline > * { position: absolute; inset: 0; width: 100%; height: 100%; margin: 0; padding: 0 }
+.has-pup .readout { width: 4.6em; font-size: 0.8rem; line-height: 1.15 }
+.timeline { position: relative; display: grid; flex: 1; gap: 2px; height: 100% }
+.timeline :is(svg, input) { position: absolute; inset: 0; width: 100%; height: 100%; margin: 0; padding: 0 }
+.timeline figure { position: relative; margin: 0 }
+.has-pup .timeline { margin-left: 2.6rem }
+.timeline figcaption { position: absolute; top: 0; right: calc(100% + 5px); margin: 0; font-size: 0.68rem; line-height: 1; color: #9db8c8; text-align: right; white-space: nowrap }
+.timeline figcaption b { display: block; color: #eaf6fc }
 .timeline svg * { vector-effect: non-scaling-stroke }
 .timeline rect { fill: #5cc8f022 }
 .timeline polyline { fill: none; stroke: #fff; stroke-width: 1.5 }

@@ -185,3 +185,19 @@ test "if the pup fell, the card says so, and the replay opens 3 s before that an
   tab.click("Go to the meeting")
   expect tab.texts(css(".readout span"))[0] == "13.8 s"
 }
+
+test "with a pup, each floe has a labeled chart of its own tilt, against its own grip" {
+  set_time_limit(120s)
+  tab = replay_at_nursery(tips_the_pup_first)
+  expect tab.texts(css("figcaption")) == ["Crate grip 18°", "Pup grip 19°"]
+  (crate, pup) = ("figure:first-of-type", "figure:last-of-type")
+  expect tab.attribute(css("{crate} rect"), "height") == "660"
+  expect tab.attribute(css("{pup} rect"), "height") == "680"
+
+  // At 9.6 s the crests are at 49.7 m and 45.8 m, so the water is still flat under the crate. It's
+  // 0.494 m down at 55 m and 1.232 m down at 57 m, which is a slope of 0.369, or 20°.
+  expect tab.attribute(css("{crate} polyline"), "points")?.contains(" 9600,0 ") == true
+  tab.type("Replay time", "9600")
+  expect text_of(tab, ".readout span") == "9.6 s | Crate 0° | Pup 20°"
+  expect tab.attribute(css("{pup} polyline"), "points")?.contains(" 9600,-369 ") == true
+}

@@ -32,7 +32,8 @@ pub fn describe_meeting(meeting: Meeting?, sea: Sea, floe: Floe) -> Text {
 }
 
 pub fn describe_tilt(dive: Dive) -> Text {
-  "The ice tilted {in_degrees(steepest_tilt(dive))}, and the crate slips past {in_degrees(dive.floe.grip)}."
+  steepest = steepest_tilt(dive, dive.floe.crate_ice())
+  "The ice tilted {in_degrees(steepest)}, and the crate slips past {in_degrees(dive.floe.grip)}."
 }
 
 // What became of the crate and the pup, apart from what the card's title says.

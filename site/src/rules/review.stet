@@ -1,6 +1,7 @@
 // Looks back over a dive, to find where its waves came together and what they did to the floe.
 import ./dive { Dive }
 import ./floe { floe_place }
+import ./ice { Ice }
 import ./sea { Sea }
 import ./units { Millimeters, Milliseconds, Slope, Time, sea_width, tick }
 import ./wave { Wave }
@@ -161,9 +162,11 @@ fn together_at(group: [Wave], time: Time) -> Meeting? {
   Meeting { time, place: total / group.size, crests: group.size, spread: front - rear }
 }
 
-pub fn steepest_tilt(dive: Dive) -> Slope {
+pub fn steepest_tilt(dive: Dive, ice: Ice) -> Slope {
   var steepest = 0
-  for time in 0..=dive.now by tick { steepest = max(steepest, dive.tilt_at(time).abs()) }
+  for time in 0..=dive.now by tick {
+    steepest = max(steepest, ice.pose_on(dive.sea, time).tilt.abs())
+  }
 
   steepest
 }
