@@ -177,6 +177,7 @@ test "if the pup fell, the card says so, and the replay opens 3 s before that an
   tab = replay_at_nursery(tips_the_pup_first)
   expect text_of(tab, "h2") == "The pup fell in" and tab.count(css(".stars")) == 0
   expect text_of(tab, ".summary").ends_with("the crate slips past 18°. The crate fell too.")
+  expect text_of(tab, ".advice") == "Even on time, these waves tip the pup. Try other lanes."
   expect tab.value("Replay time") == "6850"
   wait(4s)
   expect tab.is_visible("Play") and tab.value("Replay time") == "9850"

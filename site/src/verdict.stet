@@ -3,6 +3,7 @@ import ./rules/dive { Dive }
 import ./rules/floe { Floe, floe_place }
 import ./rules/ice { Ice }
 import ./rules/lane { Lane }
+import ./rules/prospect { prospect_of }
 import ./rules/review { Meeting, lag_of, steepest_tilt }
 import ./rules/sea { Sea }
 import ./rules/units { Millimeters }
@@ -68,6 +69,12 @@ pub fn advice_for(sea: Sea, floe: Floe) -> Text {
     return "Follow a slow wave with a faster one from a deeper lane."
   }
 
+  match prospect_of(sea.waves.map(wave => wave.lane), floe) {
+    :tips_the_pup => return "Even on time, these waves tip the pup. Try other lanes."
+    :too_weak => return "Even on time, these waves are too weak. Try more lanes, or deeper ones."
+    :wins => {}
+  }
+
   lag = lag_of(worst, sea)
   if lag > 600 {
     return "Start the {worst.lane.name} sooner, or farther right."
@@ -78,7 +85,6 @@ pub fn advice_for(sea: Sea, floe: Floe) -> Text {
     return "Hold the {weak.lane.name} until its dial is full."
   }
 
-  if sea.waves.size < floe.lanes().size { return "That was well timed. Now add another wave." }
   "That was close. Tighten the timing a little more."
 }
 

@@ -9,16 +9,16 @@ fn ripple_then_swell(swell_origin: Place) -> Sea {
 
 fn told(sea: Sea) -> List<Text> {
   [
-    describe_meeting(find_meeting(sea, 30_000), sea, :noon),
-    result_for(sea, :noon, :swell),
-    advice_for(sea, :noon),
+    describe_meeting(find_meeting(sea, 30_000), sea, :dawn),
+    result_for(sea, :dawn, :swell),
+    advice_for(sea, :dawn),
   ]
 }
 
 expect told(ripple_then_swell(9_540)) == [
   "Two waves met at the floe, 1.8 m high.",
   "On time",
-  "That was well timed. Now add another wave.",
+  "That was close. Tighten the timing a little more.",
 ]
 
 // Each meter of head start brings the meeting 3.060 / 3.186 m nearer.
@@ -53,7 +53,43 @@ test "a wave that was let go too soon is named" {
   var sea = sea_of([(:ripple, 24_000, 0)])
   sea.raise(:swell, 9_540, 5_690)
   _ = sea.push(5_690)
-  expect advice_for(sea, :noon) == "Hold the swell until its dial is full."
+  expect advice_for(sea, :dawn) == "Hold the swell until its dial is full."
+}
+
+fn advice_after(floe: Floe, runs: [Run]) -> Text { advice_for(sea_of(runs), floe) }
+
+const too_weak = "Even on time, these waves are too weak. Try more lanes, or deeper ones."
+const tips_the_pup = "Even on time, these waves tip the pup. Try other lanes."
+const late_roller: List<Run> = [(:ripple, 24_000, 1_000), (:roller, 20_043, 7_500)]
+
+const hush_trio: List<Run> = [
+  (:ripple, 12_043, 3_000), (:chop, 12_043, 6_600), (:roller, 12_043, 9_300),
+]
+
+test advice_after {
+  :dawn, late_roller           => "Start the roller sooner, or farther right."
+  :noon, late_roller           => too_weak
+  :hush, hush_trio             => too_weak
+  :nursery, tips_the_pup_first => tips_the_pup
+
+  // These would leave the crate on as well, but the pup comes first.
+  :hush, tips_the_pup_first    => tips_the_pup
+
+  // One wave is too weak anywhere, and has its own advice.
+  :hush, late_roller[..1]      => "Follow a slow wave with a faster one from a deeper lane."
+}
+
+test "lanes that could have won get advice on timing, even if the pup fell" {
+  dive = dive_of(:nursery, [(:chop, 24_000, 2_000), (:swell, 20_000, 4_800)])
+  expect dive.pup_fell_at is not none
+  expect advice_for(dive.sea, :nursery) == "Start the swell later, or farther left."
+}
+
+test "a wave that was let go too soon is judged as if it were fully grown" {
+  var sea = sea_of([(:surge, 20_043, 4_000)])
+  sea.raise(:swell, 27_957, 6_750)
+  _ = sea.push(6_750)
+  expect advice_for(sea, :nursery) == tips_the_pup
 }
 
 // Whether a dive at the first floe wins, what's said of its meeting, and that place to half a

@@ -8,6 +8,8 @@ pub type Sea { pub readonly waves: List<Wave> }
 
 pub fn Sea.calm() -> Sea { Sea { waves: [] } }
 
+pub fn Sea.of(take waves: List<Wave>) -> Sea { Sea { waves } }
+
 pub spec fn sum_of_waves(sea: Sea, place: Place, time: Time) -> Int {
   sea.waves.sum(wave => wave.height_at(place, time))
 }
