@@ -1,7 +1,7 @@
 // The card that hangs in the sky before and after a dive.
 import icons { Icon }
 import ./game
-import ./hints { hint_for }
+import ./hints { commentary_on, hint_for }
 import ./replay
 import ./rules/floe { Floe }
 import ./rules/logbook { Score }
@@ -12,7 +12,11 @@ pub view Card() {
   match game.phase {
     :ready => <Briefing/>
     :diving => <p class="hint" role="status">
-      {hint_for(game.session.hunt.dive, game.shows_rings)}
+      if game.is_demo {
+        {commentary_on(game.session.hunt.dive)}
+      } else {
+        {hint_for(game.session.hunt.dive, game.shows_rings)}
+      }
     </p>
     :reviewing if game.is_demo => <YourTurn/>
     :reviewing => if game.session.score is some(score) {

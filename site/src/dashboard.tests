@@ -78,3 +78,22 @@ test "she comes up by herself when her air runs out, and that's one breath" {
   expect text_of(tab, ".breaths") == "1 breath"
   expect text_of(tab, ".summary").starts_with("She came up without raising a wave.")
 }
+
+test "a demo's hints say what she's doing" {
+  tab = open_game()
+  tab.click("Show me")
+  var said = List<Text>()
+  for _ in 0..12 {
+    hint = text_of(tab, ".hint")
+    if said.last() != hint { said.push(hint) }
+    wait(500ms)
+  }
+
+  expect said == [
+    "She swims to the ripple lane.",
+    "She pushes the ripple until the dial is full.",
+    "She lines up with the surge's ring.",
+    "She pushes the surge until the dial is full.",
+    "She comes up to watch.",
+  ]
+}

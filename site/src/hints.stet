@@ -1,4 +1,5 @@
 // What the page says during a dive.
+import ./rules/coach { plan_for }
 import ./rules/dive { Dive, Obstacle, open_water_end }
 import ./rules/floe { floe_place }
 import ./rules/lane { Lane }
@@ -18,6 +19,16 @@ pub fn hint_for(dive: Dive, has_rings: Bool) -> Str {
     :watching if dive.sea.waves.is_empty() => "Up for a breath."
     :watching => "The set is on its way."
   }
+}
+
+// What she's doing in a demo, where there's nothing for the player to mend.
+pub fn commentary_on(dive: Dive) -> Text {
+  if dive.activity is :running(lane) { return "She pushes the {lane.name} until the dial is full." }
+  if dive.crate_fell_at is not none { return hint_for(dive, true) }
+  if not dive.orca.is_under() { return "She watches the set roll in." }
+  next = plan_for(dive.floe).lanes.get(dive.sea.waves.size) else return "She comes up to watch."
+  if dive.sea.waves.is_empty() { return "She swims to the {next.name} lane." }
+  "She lines up with the {next.name}'s ring."
 }
 
 fn swimming_hint(dive: Dive, has_rings: Bool) -> Str {
