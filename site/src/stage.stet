@@ -3,6 +3,7 @@ import browser
 import ./game
 import ./paint/camera { Camera, zoom_for }
 import ./paint/scene { paint_dive, paint_replay }
+import ./paint/shapes { Point }
 import ./replay
 
 // A hidden tab gets no frames, and a longer gap than this counts as a pause.
@@ -50,10 +51,18 @@ fn paint(canvas: HTMLCanvasElement, pen: CanvasRenderingContext2D, clock: F64) {
   zoom = if is_calm or game.phase == :reviewing { 0.0 } else { zoom_for(dive) }
   camera = Camera(width, height, zoom: zoom, pup_place: dive.floe.pup_place)
   if game.phase == :reviewing {
-    paint_replay(pen, camera, dive, replay.meeting, replay.time, seconds)
+    paint_replay(pen, camera, dive, replay.meeting, card_corner(canvas), replay.time, seconds)
   } else {
     paint_dive(pen, camera, dive, game.shows_rings, seconds)
   }
+}
+
+// Where the card's bottom right corner is on the canvas. It has none in a replay's first frame,
+// which is painted before the card appears.
+fn card_corner(canvas: HTMLCanvasElement) -> Point? {
+  card = (try document.query_selector("section.notice")).get_bounding_client_rect()
+  sea = canvas.get_bounding_client_rect()
+  (card.right - sea.left, card.bottom - sea.top)
 }
 
 // Gives the canvas as many pixels as the screen has under it, and returns its size in CSS pixels.

@@ -1,7 +1,7 @@
 import test_tabs { BoundingBox, BrowserTab, css, open_blank_tab, wait }
 import ./helpers {
-  is_colored, is_orca_at, is_surface_at, open_game, pixel, point_to, raise_ripple, text_of,
-  send_roller, win_first_floe,
+  is_colored, is_orca_at, is_surface_at, make_runs, open_game, pixel, point_to, raise_ripple,
+  text_of, send_roller, win_first_floe,
 }
 
 import ./rules/floe { Floe }
@@ -216,4 +216,48 @@ fn is_inside(part: BoundingBox, whole: BoundingBox) -> Bool {
     and whole.y <= part.y
     and part.x + part.width <= whole.x + whole.width
     and part.y + part.height <= whole.y + whole.height
+}
+
+fn is_white(tab: BrowserTab, x: F64, y: F64) -> Bool {
+  color = tab.color_at(css("canvas"), x, y)
+  color.r + color.g + color.b == 3 * 255
+}
+
+// Finds the white label over `place`, by the ends that its words leave bare. It may be 4 px out.
+fn label_box(tab: BrowserTab, place: F64) -> BoundingBox? {
+  sea = tab.bounding_box(css("canvas"))
+  x = sea.width * place / 86.0
+  rows = List
+    .filled_by((sea.height / 8.0).to_int_clamped(0, 500), i => F64(i) * 8.0)
+    .filter(y => [x - 57.0, x + 57.0].all(end => is_white(tab, end, y)))
+  middle = ((try rows.first()) + (try rows.last())) / 2.0
+  BoundingBox { x: sea.x + x - 64.0, y: sea.y + middle - 13.0, width: 128.0, height: 26.0 }
+}
+
+test "the card doesn't cover the label of a meeting that's far short of the floe" {
+  set_time_limit(120s)
+  tab = open_game()
+  _ = make_runs(tab, [(:ripple, 24_000, 1_000), (:chop, 28_000, 3_000)])
+  tab.click("Skip ahead")
+  expect text_of(tab, ".summary").starts_with("Two waves met 32 m short of the floe")
+  place = 39.8
+  for (width, height) in [
+    (1_280, 720), (1_000, 700), (1_920, 700), (1_000, 821), (761, 821), (375, 553),
+  ] {
+    tab.resize(width, height)
+    wait(200ms)
+    card = tab.bounding_box(css(".notice"))
+    label = label_box(tab, place) else panic("there's no label at {width} by {height}")
+    is_clear = label.x >= card.x + card.width or label.y >= card.y + card.height
+    expect (width, height, is_clear) == (width, height, true)
+    expect is_inside(label, tab.bounding_box(css("canvas")))
+  }
+}
+
+test "a label that the card leaves alone stays above the water" {
+  tab = open_game()
+  win_first_floe(tab)
+  wait(200ms)
+  label = label_box(tab, 72.3) else panic("there's no label")
+  expect label.y + label.height < tab.bounding_box(css("canvas")).y + pixel(tab, 72.0, 0.0).1
 }

@@ -66,17 +66,20 @@ fn paint_on_surface(pen: Pen, camera: Camera, sea: Sea, wave: Wave, time: Time) 
   fill_circle(pen, x, peak, 4.0, color)
 }
 
-// A beam marks the place throughout, and brightens as the moment comes.
-pub fn paint_meeting(pen: Pen, camera: Camera, sea: Sea, meeting: Meeting, time: Time) {
+// A beam marks the place throughout, and brightens as the moment comes. The card hides what's
+// above and to the left of `card_corner`.
+pub fn paint_meeting(pen: Pen, camera: Camera, sea: Sea, meeting: Meeting, time: Time, card_corner: Point) {
   x = camera.x_of(meeting.place)
   crest = camera.y_of_height(sea.height_at(meeting.place, meeting.time))
-  label = max(14.0, crest - 3.2 * camera.meter() - 16.0)
+  top = max(14.0, crest - 3.2 * camera.meter() - 16.0)
   glow = 0.07 + 0.13 * (-(F64(time - meeting.time) / 900.0).powi(2)).exp()
   half = max(8.0, 1_200.0 * camera.across)
-  shade(pen, label, white(glow * 2.0), camera.height, white(glow / 2.0))
-  pen.fill_rect(x - half, label, half * 2.0, camera.height)
+  shade(pen, top, white(glow * 2.0), camera.height, white(glow / 2.0))
+  pen.fill_rect(x - half, top, half * 2.0, camera.height)
 
   middle = min(max(x, 66.0), camera.width - 66.0)
+  is_top_hidden = middle - 64.0 < card_corner.0 and top - 13.0 < card_corner.1
+  label = if is_top_hidden { camera.height - 17.0 } else { top }
   pen.begin_path()
   pen.round_rect(middle - 64.0, label - 13.0, 128, 26, 13)
   pen.fill_style = "#ffffff"

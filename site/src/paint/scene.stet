@@ -33,6 +33,7 @@ pub fn paint_replay(
   camera: Camera,
   dive: Dive,
   meeting: Meeting?,
+  card_corner: Point?,
   time: Time,
   seconds: F64,
 ) {
@@ -44,7 +45,10 @@ pub fn paint_replay(
   surface = surface_line(camera, dive.sea, time)
   paint_backdrop(pen, camera, dive, surface, seconds)
   dim_the_depths(pen, camera)
-  if meeting is some(found) { paint_meeting(pen, camera, dive.sea, found, time) }
+  if meeting is some(found) and card_corner is some(corner) {
+    paint_meeting(pen, camera, dive.sea, found, time, corner)
+  }
+
   paint_figures(pen, camera, dive, time, seconds)
   paint_waterline(pen, camera, dive.floe, surface)
   paint_layers(pen, camera, dive.sea, time)
