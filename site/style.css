@@ -154,7 +154,7 @@ dialog { width: min(36rem, 100% - 24px); max-width: none; background: #0b2336 }
 @media (min-width: 761px) and (min-height: 700px) and (max-height: 999px) {
   .notice { top: 8px; row-gap: 4px; padding-block: 8px 10px; font-size: 0.9rem }
 }
-@media (max-width: 760px) and (max-height: 379px) { .notice p { font-size: 0.8rem; line-height: 1.15 } }
+@media (max-width: 760px) and (max-height: 379px), (max-width: 479px) and (max-height: 600px) { .notice p { font-size: 0.8rem; line-height: 1.15 } }
 
 /* A phone held upright. */
 @media (max-width: 760px) {
@@ -198,3 +198,21 @@ dialog { width: min(36rem, 100% - 24px); max-width: none; background: #0b2336 }
     .has-card .notice { align-content: start }
   }
 }
+
+/* A wave can lift the pup high, so a card in the sky keeps to its left. Where that's too narrow for
+   the words, the sea makes room as it does in a small window. */
+@media (min-width: 1280px) and (min-height: 700px) and (max-height: 820px) {
+  .has-pup .notice { width: min(48rem, 55% - 16px) }
+}
+@media (max-width: 999px), (max-width: 1279px) and (max-height: 820px) {
+  .has-pup .has-card { display: grid; grid-template: "card" auto "sea" minmax(0, 1fr) / minmax(0, 1fr) }
+  .has-pup .has-card canvas { grid-area: sea }
+  .has-pup .has-card .notice { position: static; grid-area: card; grid-template-columns: 1fr; width: auto; overflow: auto; box-shadow: none }
+  .has-pup .has-card .notice .row { grid-area: auto }
+
+  @media (orientation: landscape) {
+    .has-pup .has-card { grid-template: "card sea" minmax(0, 1fr) / min(24rem, 50%) minmax(0, 1fr) }
+    .has-pup .has-card .notice { align-content: start }
+  }
+}
+@media (max-height: 379px) { .has-pup .hint { top: 2px; padding-block: 2px } }

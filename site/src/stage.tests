@@ -1,10 +1,12 @@
 import test_tabs { BoundingBox, BrowserTab, css, open_blank_tab, wait }
 import ./helpers {
-  is_colored, is_orca_at, is_surface_at, make_runs, open_game, pixel, point_to, raise_ripple,
+  is_colored, is_orca_at, is_surface_at, make_runs, open_game, pick, pixel, point_to, raise_ripple,
   text_of, send_roller, win_first_floe,
 }
 
+import ./paint/camera { Camera }
 import ./rules/floe { Floe }
+import ./rules/helpers as rules { Run, slides_the_pup, tips_the_pup_last }
 
 with test_tabs
 
@@ -176,11 +178,10 @@ test "in a window of any size, the opening card can be used, and hides nothing t
   // A mouse gets more words, so it's tried too, at the floe that has the most.
   has_mouse = floe == :dawn and each(false, true)
   tab = if has_mouse { open_game() } else { open_phone(1_280, 800) }
-  tab.click("Floes")
-  tab.click(css(".floes b", text: floe.title))
+  pick(tab, floe)
   for (width, height) in window_sizes() {
     tab.resize(width, height)
-    fault = layout_fault(tab) else opening_fault(tab, floe) else "none"
+    fault = layout_fault(tab) else opening_fault(tab, floe) else pup_fault(tab, floe) else "none"
     expect (width, height, fault) == (width, height, "none")
   }
 }
@@ -203,12 +204,71 @@ fn opening_fault(tab: BrowserTab, floe: Floe) -> Text? {
     if not is_beside and not is_above { return "it hides the {name}" }
   }
 
+  cut_off_fault(tab)
+}
+
+fn cut_off_fault(tab: BrowserTab) -> Text? {
+  card = tab.bounding_box(css(".notice"))
   for part in tab.bounding_boxes(css(".notice :is(button, label)")) {
     if not is_inside(part, card) { return "a control is cut off" }
   }
 
   if not is_inside(tab.bounding_box(css(".notice h2")), card) { return "its title is cut off" }
   none
+}
+
+// A pup that has fallen off the left of its ice reaches 2 m farther, drawn at up to 1.3 times that.
+// The card has to be clear of that whole column of sky, since a wave can lift it high.
+fn pup_fault(tab: BrowserTab, floe: Floe) -> Text? {
+  edge = F64(try floe.pup_place) / 1_000.0 - 2.05
+  card = tab.bounding_box(css(".notice"))
+  sea = tab.bounding_box(css("canvas"))
+  is_beside = card.x + card.width <= sea.x + (edge - 2.0 * 1.3) * sea.width / 86.0
+  if is_beside or card.y + card.height <= sea.y { none } else { "it hides the pup" }
+}
+
+// These slide both the crate and the pup, and are too weak, so they get the most words.
+const wordiest_loss: List<Run> = [
+  (:ripple, 12_000, 3_000), (:chop, 12_000, 6_600), (:roller, 12_000, 9_400),
+]
+
+test "in a window of any size, the longest cards leave the water and the pup in view" {
+  set_time_limit(120s)
+  (floe, runs) = each(
+    (Floe.hush, wordiest_loss),
+    (Floe.aurora, wordiest_loss),
+    (Floe.nursery, slides_the_pup),
+    (Floe.nursery, tips_the_pup_last),
+  )
+
+  tab = open_game()
+  pick(tab, floe)
+  _ = make_runs(tab, runs)
+  tab.click("Skip ahead")
+  var faults = List<Text>()
+  for (width, height) in window_sizes() + [(1_279, 700), (1_280, 700), (1_279, 821)] {
+    tab.resize(width, height)
+    fault = layout_fault(tab) else pup_fault(tab, floe) else cut_off_fault(tab) else continue
+    faults.push("{width}x{height} {fault}")
+  }
+
+  expect faults.join("; ") == ""
+}
+
+test "in a window of any size, the longest hint is above a pup that's afloat on all five waves" {
+  set_time_limit(120s)
+  tab = open_game()
+  pick(tab, :hush)
+  tab.click("Dive")
+  point_to(tab, 20.0, 18.6)
+  wait(3s)
+  expect text_of(tab, ".hint") == "Nothing can catch a wave from this deep. Start higher up."
+  for (width, height) in window_sizes() {
+    tab.resize(width, height)
+    (hint, sea) = (tab.bounding_box(css(".hint")), tab.bounding_box(css("canvas")))
+    pup_top = sea.y + Camera(sea.width, sea.height, pup_place: 52_000).y_of_height(4_250 + 900)
+    expect (width, height, hint.y + hint.height <= pup_top) == (width, height, true)
+  }
 }
 
 fn is_inside(part: BoundingBox, whole: BoundingBox) -> Bool {
