@@ -11,7 +11,12 @@ import ./stage { Stage }
 import ./words { in_breaths }
 
 view Page() {
-  <main class="dark" class.has-pup={game.session.hunt.dive.floe.pup_place is not none} on.keydown={keys.press(event)} on.keyup={keys.release(event)}>
+  <main
+    class="dark"
+    class.has-pup={game.session.hunt.dive.floe.pup_place is not none}
+    on.keydown={keys.press(event)}
+    on.keyup={keys.release(event)}
+  >
     <Header/>
     <div class="stage" class.has-card={game.phase != :diving}>
       <Stage/>

@@ -80,7 +80,9 @@ view Defeat() {
   live has_pup_fallen = game.session.hunt.dive.pup_fell_at is not none
 
   <section class="notice">
-    <h2>if @has_pup_fallen { "The pup fell in" } else { "The crate held on" }</h2>
+    <h2>
+      if @has_pup_fallen { "The pup fell in" } else { "The crate held on" }
+    </h2>
     <Summary/>
     <p class="advice">{advice_for(game.session.hunt.dive.sea, game.session.hunt.dive.floe)}</p>
     <div class="row">

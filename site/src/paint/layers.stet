@@ -68,7 +68,14 @@ fn paint_on_surface(pen: Pen, camera: Camera, sea: Sea, wave: Wave, time: Time) 
 
 // A beam marks the place throughout, and brightens as the moment comes. The card hides what's
 // above and to the left of `card_corner`.
-pub fn paint_meeting(pen: Pen, camera: Camera, sea: Sea, meeting: Meeting, time: Time, card_corner: Point) {
+pub fn paint_meeting(
+  pen: Pen,
+  camera: Camera,
+  sea: Sea,
+  meeting: Meeting,
+  time: Time,
+  card_corner: Point,
+) {
   x = camera.x_of(meeting.place)
   crest = camera.y_of_height(sea.height_at(meeting.place, meeting.time))
   top = max(14.0, crest - 3.2 * camera.meter() - 16.0)

@@ -172,12 +172,14 @@ pub fn Dive.air_left(self) -> Milliseconds { max(0, @floe.air - (@surfaced_at el
 
 // The crate has fallen, and any pup is still on, with every wave wholly past its ice.
 pub spec fn has_won(dive: Dive) -> Bool {
-  dive.crate_fell_at is not none and dive.pup_fell_at is none and is_past_the_pup(dive, dive.now)
+  dive.crate_fell_at is not none
+    and dive.pup_fell_at is none
+    and is_past_the_pup(dive.floe, dive.sea, dive.now)
 }
 
-spec fn is_past_the_pup(dive: Dive, time: Time) -> Bool {
-  middle = dive.floe.pup_place else return true
-  every wave in dive.sea.waves { wave.crest_at(time) - reach(wave.lane) >= middle + 2_000 }
+spec fn is_past_the_pup(floe: Floe, sea: Sea, time: Time) -> Bool {
+  middle = floe.pup_place else return true
+  every wave in sea.waves { wave.crest_at(time) - reach(wave.lane) >= middle + 2_000 }
 }
 
 pub fn Dive.is_won(self) -> Bool {
@@ -194,11 +196,17 @@ pub fn Dive.won_at(self) -> Time? {
 // When the tail of the last wave leaves the pup's ice. With no pup or no wave, that's at once.
 fn Dive.past_the_pup_at(self) -> Milliseconds {
   claim every time: Time {
-    if time >= 0 { (time >= result) == is_past_the_pup(self, time) }
+    if time >= 0 { (time >= result) == is_past_the_pup(@floe, @sea, time) }
   }
+
+  claim result <= 0 or any wave in @sea.waves { result <= wave.arrival_at(floe_place) + 4_000 }
 
   ice = @floe.pup_ice() else return 0
   far_edge = ice.middle + ice.width / 2
+  prove every wave in @sea.waves {
+    wave.arrival_at(far_edge + reach(wave.lane)) <= wave.arrival_at(floe_place) + 4_000
+  }
+
   @sea.waves.map(wave => wave.arrival_at(far_edge + reach(wave.lane))).max() else 0
 }
 
@@ -274,6 +282,17 @@ proof fn is_level_once_passed(floe: Floe, sea: Sea, time: Time) {
     // So the whole wave is beyond the floe.
     prove wave.crest_at(time) >= right + reach(wave.lane)
   }
+}
+
+proof fn stays_level_under_the_pup(floe: Floe, sea: Sea, now: Time, later: Time) {
+  require later >= now
+
+  claim if is_past_the_pup(floe, sea, now) {
+    is_past_the_pup(floe, sea, later)
+      and if floe.pup_ice() is some(ice) { ice.pose_on(sea, later).tilt == 0 }
+  }
+
+  prove every wave in sea.waves { wave.crest_at(later) >= wave.crest_at(now) }
 }
 
 // The lane that a run would take from where she is now.
@@ -436,6 +455,14 @@ const lookout_room = 3_500
 
 // She takes the end that's nearer to the crate, or the middle if it's a gap between two floes.
 fn Dive.go_and_watch(self) -> Orca {
+  claim not is_in_ice(@floe, result)
+  claim (result.x - @orca.x).abs() <= 55 and (result.depth - @orca.depth).abs() <= 35
+  claim if @orca.is_under() {
+    way_up(@floe, result) < way_up(@floe, @orca)
+  } else {
+    result.depth == 0
+  }
+
   (left, right) = @floe.clearing_by(@orca.x)
   lookout = if @orca.x < floe_place {
     max(right - lookout_room, (left + right) / 2)
@@ -458,7 +485,14 @@ fn Dive.end_tick(edit self, take orca: Orca) {
   proved require @orca.is_under() or not orca.is_under()
   proved require not is_in_ice(@floe, orca)
 
+  // Once every wave has passed the pup, nothing moves it.
+  claim if is_past_the_pup(@floe, @sea, old @now) {
+    is_past_the_pup(@floe, @sea, @now) and @pup == old @pup and @pup_fell_at == old @pup_fell_at
+  }
+
+  spec before = @now
   @now += tick
+  proof stays_level_under_the_pup(@floe, @sea, before, @now)
   @orca = orca
   if not @orca.is_under() and @surfaced_at is none { @surfaced_at = @now }
 
