@@ -1,8 +1,9 @@
+import ./coach { Plan }
 import ./helpers { played }
 
-// With two floes, a choice is often of the one that she's already at.
-type Press = dive | show_me | surface | choose_dawn | choose_squall | rings(Bool)
-type Act = press(Press) | reload | play_a_second | win | idle_until_it_ends
+// With three floes, a choice is often of the one that she's already at.
+type Press = dive | show_me | surface | choose_dawn | choose_squall | choose_nursery | rings(Bool)
+type Act = press(Press) | reload | play_a_second | win | send_long_waves | idle_until_it_ends
 type Acts = List<Act> where it.size <= 14
 
 type Counts = Map<Floe, Breaths>
@@ -16,6 +17,7 @@ fn press(edit session: Session, pressed: Press, saved: Counts) {
     :surface => session.come_up()
     :choose_dawn => session.choose(:dawn, count_at(saved, :dawn))
     :choose_squall => session.choose(:squall, count_at(saved, :squall))
+    :choose_nursery => session.choose(:nursery, count_at(saved, :nursery))
     :rings(is_on) => session.set_rings(is_on)
   }
 }
@@ -23,13 +25,24 @@ fn press(edit session: Session, pressed: Press, saved: Counts) {
 // What someone who only watches the screen would count.
 data Tally { breaths: Counts = Map(), has_won: Bool = false, has_seen_rings: Bool = false }
 
-fn watch_tick(edit session: Session, edit saved: Counts, edit tally: Tally, is_trying: Bool) {
+// The crate is off, any pup is on, and each wave's tail is past the pup's ice.
+fn looks_won(dive: Dive) -> Bool {
+  if dive.crate.offset.abs() <= dive.floe.width / 2 { return false }
+  pup = dive.floe.pup_place else return true
+  tails = dive.sea.waves.map(wave => wave.crest_at(dive.now) - wave.lane.length * 866 / 1_000)
+  dive.pup.offset.abs() <= 2_000 and tails.all(tail => tail >= pup + 2_000)
+}
+
+// At the nursery, these tip the crate as well.
+const tips_a_pup = Plan { start: 20_000, lanes: [:surge, :swell] }
+
+fn watch_tick(edit session: Session, edit saved: Counts, edit tally: Tally, act: Act) {
   dive = session.hunt.dive
   was_under = dive.orca.depth > 0
-  controls = if is_trying {
-    plan_for(dive.floe).controls(dive)
-  } else {
-    Controls { x: 9_000, depth: 900 }
+  controls = match act {
+    :idle_until_it_ends => Controls { x: 9_000, depth: 900 }
+    :send_long_waves => tips_a_pup.controls(dive)
+    else => plan_for(dive.floe).controls(dive)
   }
 
   if session.step(controls) is some(count) { saved[dive.floe] = count }
@@ -38,7 +51,7 @@ fn watch_tick(edit session: Session, edit saved: Counts, edit tally: Tally, is_t
     tally.breaths.get_or_insert(dive.floe, 0) += 1
   }
 
-  if session.hunt.dive.is_won() { tally.has_won = true }
+  if looks_won(session.hunt.dive) { tally.has_won = true }
   if session.has_rings { tally.has_seen_rings = true }
 }
 
@@ -53,10 +66,10 @@ test "whatever is pressed, each floe's count is her surfacings there since it wa
       :press(pressed) => press(edit session, pressed, saved)
       :reload => session = Session(:dawn, count_at(saved, :dawn))
       :play_a_second => for _ in 0..200 {
-        if session.phase == :diving { watch_tick(edit session, edit saved, edit tally, true) }
+        if session.phase == :diving { watch_tick(edit session, edit saved, edit tally, act) }
       }
-      :win | :idle_until_it_ends => while session.phase == :diving {
-        watch_tick(edit session, edit saved, edit tally, act == :win)
+      :win | :send_long_waves | :idle_until_it_ends => while session.phase == :diving {
+        watch_tick(edit session, edit saved, edit tally, act)
       }
     }
 
