@@ -60,7 +60,8 @@ if they would win does it speak of her timing or her pushes.
 - If the pup fell, the replay opens 3 s before that and stops there. Otherwise it does so for the
   meeting.
 - No card covers the pup or "They met here". Where the card is in that label's way, the label goes
-  to the foot of its beam.
+  to the foot of its beam. With a pup, the card keeps to the pup's left, or goes above or beside the
+  sea if the window is too narrow for that.
 - A tab reads a floe's count when it arrives there, and counts on from that. Tabs at different floes
   never disturb each other. At the same floe, the last to save stands. If saving fails, the page
   says so.
@@ -99,37 +100,57 @@ time, but none of the rules below is.
   waves under the floe is past its grip. It then moves toward the lower water. That also holds from
   each frame of the replay to the next, on the sea that the replay has. The replay gets the frame
   for the time that it asks for, and the crate is past the edge in just the frames from its fall on.
-  A dive isn't called lost while a wave could still tilt the floe. The slide that's worked out after
-  a loss is the farthest that any frame has the crate from the middle, either way.
+  No dive ends with the crate on while a wave could still tilt its floe. The slide that's worked out
+  after a loss is the farthest that any frame has the crate from the middle, either way.
 - Only tested: no single wave moves the crate, and how fast it slides. The floe is drawn at its
   tilt, and the crate where it has slid to, or sinking once it has fallen. After a loss, the card
   gives that slide, rounded down to a tenth of a meter, or says that the crate didn't move.
+
+**The pup slides only when its own floe's motion overcomes its grip.**
+
+- Proved: it starts each dive in the middle. From each frame to the next, it moves if and only if
+  it's on its floe and the slope of the summed waves under that floe is past its grip, and then
+  toward the lower water. It's past the edge in just the frames from its fall on. No dive is over
+  while a wave could still tilt its floe. The slide that's worked out for the card is the farthest
+  that any frame has it from the middle.
+- Only tested: no single wave moves it, and its floe changes no wave. It's drawn where it was,
+  asleep, startled or afloat. The camera keeps it in view, and no card or hint covers it, in windows
+  of many sizes. The card's words, the two charts and the replay's stop at its fall are read back.
+
+**A dive in which the pup falls earns no win, star or fresh count of breaths.**
+
+- Proved: a dive is won just when the crate has fallen, the pup hasn't, and every wave's tail is
+  past the pup's floe. After that it stays won, and the pup never moves. A pup that has fallen stays
+  fallen. Only a won dive has a score, hands over a count of zero to save, or lets the next dive
+  start from none. A dive that ends with the crate off and the pup on is won.
+- Only tested: the page saves and announces nothing sooner, through a reload or a choice of another
+  floe.
 
 **Each surfacing is exactly one breath.**
 
 - Proved: the player's count goes up by one in the tick when she reaches the surface. Otherwise it
   only goes back to none for a dive after a win, or to the count that's given for another floe. The
-  rules hand over a count to save at just two moments: her new one as she surfaces with the crate
-  still on, and zero as the crate falls. A demo leaves the player's hunt as it was, and saves
-  nothing. The replay doesn't open until she's up, and she then stays up until the next dive. She
-  raises or grows no wave once she's up or out of air. The replay has her at the surface in just the
-  frames from that breath on.
+  rules hand over a count to save at just two moments: her new one as she surfaces in a dive that
+  isn't yet won, and zero as it's won. A demo leaves the player's hunt as it was, and saves nothing.
+  The replay doesn't open until she's up, and she then stays up until the next dive. She raises or
+  grows no wave once she's up or out of air. The replay has her at the surface in just the frames
+  from that breath on.
 - Only tested: the page shows that count, saves it at its own floe, and reads it back after a reload
   or a visit elsewhere, with one tab or two.
 
-**She's never inside the ice, and every dive ends.**
+**She's never inside either floe, and every dive ends.**
 
-- Proved: in no frame of a dive or its replay is she less than 4 m deep within 4 m of the floe. Once
-  she's up, she keeps to her side. Outside a run, she never moves faster than 11 m/s across or 7 m/s
-  up or down. The set ends when her air does, if not before. Each tick then takes her nearer to
-  surfacing, by a measure that can't go down forever. The dive is over within 4 s of the last of her
-  breath, her waves' arrivals and the crate's fall.
+- Proved: in no frame of a dive or its replay is she less than 4 m deep within 4 m of either floe.
+  Once she's up, she keeps to her side of each. Outside a run, she never moves faster than 11 m/s
+  across or 7 m/s up or down. The set ends when her air does, if not before. Each tick then takes
+  her nearer to surfacing, by a measure that can't go down forever. The dive is over within 4 s of
+  the last of her breath, her waves' arrivals and any fall of the crate or the pup.
 - Only tested: she can pass underneath both ways, and doesn't jump on a run either. Steered up from
   near the ice, she surfaces within 4 s.
 
 **Stars are earned, and kept.**
 
-- Proved: the player's own win has a score from the moment that the crate falls, and nothing else
+- Proved: the player's own win has a score from the moment that it's won, and nothing else
   has one. It counts all of the hunt's breaths, with the one that ends this dive. It has the second
   star just when the crests arrive within 0.3 s, and the third just when the rings were off, which
   can't be changed during a dive. Recording it leaves that floe with the fewest breaths and all the
@@ -151,23 +172,25 @@ its edge, if they're within 2.5 m there.
 - Proved: the meeting that's chosen really happened in that way, and no group's meeting beats it.
   There's none only if no group met.
 - Only tested: the mark, the card and the replay's stop use that meeting. The card leaves the water
-  in view, in windows of many sizes.
+  and the mark's label in view, in windows of many sizes.
 
 It's also proved that each lane gives one wave a dive, 30 m or more from the middle of the floe, and
 that a set ends at just the times listed above, though a run under way may finish if she has air. A
 wave that starts on a ring gets to the floe along with the first wave that still has 4 s to go.
 
-The advice after a dive, and that every floe can be won, are only tested. So is the opening card,
-which leaves the orca, the floe and the crate in view in the same windows as the replay's. The tests
+The advice after a dive, a demo's hints, and that every floe can be won, are only tested. Every
+choice of lanes at every floe is judged against a plain model. The opening card is only tested too,
+and leaves the orca, the floe and the crate in view in the same windows as the replay's. The tests
 check when sounds are due, but nobody has listened to them. Nothing checks how the spray, bubbles
 and fish look.
 
 ## The code
 
 site/src/rules has the game, with no vars or views. There a Session holds the player's Hunt, which
-holds a Dive, and the claims on those types bind any code that's added later. site/src/paint turns
-any moment of a dive into a picture. Beside them, game.stet, breaths.stet and replay.stet hold the
-state, and the other files have the views and their words.
+holds a Dive, and the claims on those types bind any code that's added later. The crate and the pup
+are each a Rider on a piece of Ice. site/src/paint turns any moment of a dive into a picture. Beside
+them, game.stet, breaths.stet and replay.stet hold the state, and the other files have the views and
+their words.
 
 The page uses Stet's look, icons, dialogs and tooltips. It leaves out widgets/shortcuts, since its
 keys are held and aren't commands, and extra/zoomable, since the game moves the camera itself. The
