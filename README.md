@@ -12,18 +12,32 @@ then takes the sea apart, with each wave in its own color, and marks where they 
 
 It's written in Stet, whose pages are experimental. It has only been tried in Chromium.
 
+## Questions for the owner
+
+- **Should a dive that's started over still count?** The ticket's cases all start over once she's
+  up, with no win to come. No dive may be dropped before it's over, so for now it's played out
+  unseen, just as Surface and Skip ahead would. It takes its one breath even if she was still under,
+  and if her waves would have won, the stars are saved, with no card. The alternative is to drop it,
+  which would lose those stars, and let any floe be won "in 1 breath" after many tries.
+
 ## How to play
 
-| | Swim | Push |
-|-|-|-|
-| Mouse | Point | Hold the button |
-| Keys | Arrows or WASD | Hold Space |
-| Touch | Touch the sea | Hold the blue button |
+| | Swim | Push | Start over |
+|-|-|-|-|
+| Mouse | Point | Hold the button | Click Start over |
+| Keys | Arrows or WASD | Hold Space | Press R |
+| Touch | Touch the sea | Hold the blue button | Tap the round arrow |
 
 Push in a shallow lane to raise a short wave. Then go deeper, and push again as that lane's ring
 passes over her. **Show me** plays a winning dive, and its hints say what she's doing. There are
 nine floes, with three stars each: for the crate, for crests that arrive within 0.3 s of each other,
 and for a win with the rings off. Stars and breaths are kept in the browser.
+
+**Start over**, in the strip below the sea, or **R** starts a new dive at the same floe at once,
+with no card or replay, and with the rings as they were. In a demo, either starts your own dive. On
+a card, R does what Dive, Dive again or Play again does. It does nothing in a dialog, or with Ctrl,
+Alt or Meta. One press starts one dive, however long it's held, and a push that's still held raises
+nothing until it's pressed afresh.
 
 At the last three, a seal pup sleeps on a second floe that the waves pass first. It slides and falls
 by the crate's rules, and if it falls, before the crate or after, the dive is lost. So choose waves
@@ -57,6 +71,8 @@ if they would win does it speak of her timing or her pushes.
   and the fish don't come to her. Choosing another floe before a win brings her up and plays the
   dive out, so it can still win, and that breath belongs to the floe that she's leaving. Closing the
   page before then drops the dive, and adds no breath if she's still under.
+- Starting over brings her up and plays the dive out too. So that dive takes one breath, and can
+  still win, in which case the new one counts from none.
 - If the pup fell, the replay opens 3 s before that and stops there. Otherwise it does so for the
   meeting.
 - No card covers the pup or "They met here". Where the card is in that label's way, the label goes
