@@ -33,10 +33,21 @@ pub fn choose(floe: Floe) {
   @open_dialog = none
   if floe == @session.hunt.dive.floe { return }
 
-  // The dive is played out first, since the waves that she has raised may still earn their stars.
+  play_out()
+  @session.choose(floe, breaths.saved_at(floe))
+}
+
+pub fn start_over() {
+  if @open_dialog is not none { return }
+  play_out()
+  start_dive()
+}
+
+// A dive that's left still takes its breath, and the waves that she has raised may still earn their
+// stars.
+fn play_out() {
   come_up()
   skip_ahead()
-  @session.choose(floe, breaths.saved_at(floe))
 }
 
 pub fn show(dialog: Dialog) {

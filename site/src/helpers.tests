@@ -49,13 +49,18 @@ pub fn raise_ripple(tab: BrowserTab) {
 }
 
 // Follows the ripple with a whole roller from 20 m, which is on time if it starts 2.9 s after this
-// is called. Then it skips to the replay.
-pub fn send_roller(tab: BrowserTab, after: Duration) {
+// is called.
+pub fn raise_roller(tab: BrowserTab, after: Duration) {
   point_to(tab, 20.0, 11.4)
   wait(after)
   tab.pointer_down()
   wait(1_300ms)
   tab.pointer_up()
+}
+
+// Raises that roller, and skips to the replay.
+pub fn send_roller(tab: BrowserTab, after: Duration) {
+  raise_roller(tab, after)
   tab.click("Surface")
   tab.click("Skip ahead")
 }

@@ -12,8 +12,13 @@ table hold_for(code: Str) -> Hold? {
 pub fn press(event: KeyEvent) {
   // A new card takes the focus, and a key that was already down mustn't press its button.
   if event.repeat and event.key is " " | "Enter" { event.prevent_default() }
-  if game.phase != :diving or event.ctrl or event.meta or event.alt { return }
+  if event.ctrl or event.meta or event.alt { return }
   match event.code {
+    "KeyR" => if not event.repeat { game.start_over() }
+    _ if game.phase != :diving => return
+
+    // A push that's held over from the last dive isn't a fresh press.
+    "Space" if event.repeat => return
     "ArrowUp" | "KeyW" => game.go_up(not event.repeat)
     "ArrowDown" | "KeyS" => game.go_down()
     else => game.hold(hold_for(event.code) else return)
