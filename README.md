@@ -208,6 +208,8 @@ are each a Rider on a piece of Ice. site/src/paint turns any moment of a dive in
 them, game.stet, breaths.stet and replay.stet hold the state, and the other files have the views and
 their words.
 
-The page uses Stet's look, icons, dialogs and tooltips. It leaves out widgets/shortcuts, since its
-keys are held and aren't commands, and extra/zoomable, since the game moves the camera itself. The
-five wave cards are a legend with nothing to sort or filter, so they aren't an extra/data_table.
+The page uses Stet's look, icons, dialogs and tooltips. It leaves out widgets/shortcuts, which goes
+by the letter that's typed. The game's keys go by where they are, so on some layouts a key for
+swimming would start over. Start over has the browser's own tooltip, since Stet's stayed over the
+ripple's card while she swam. It leaves out extra/zoomable, since the game moves the camera itself.
+The five wave cards are a legend with nothing to sort or filter, so they aren't an extra/data_table.

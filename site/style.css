@@ -172,6 +172,16 @@ dialog { width: min(36rem, 100% - 24px); max-width: none; background: #0b2336 }
   .waves small { display: grid; font-size: inherit }
 }
 
+/* With three buttons beside it, the air's bar goes under its words. */
+@media (max-width: 479px) {
+  .controls:has(.air) { gap: 6px }
+  .controls:has(.air) button { flex: none; padding-inline: 8px }
+  .start-over { width: 44px }
+  .air { flex-wrap: wrap; justify-content: space-between; gap: 2px 0; font-size: 0.85rem }
+  .air progress { order: 1; flex-basis: 100% }
+  .air span { width: auto }
+}
+
 /* A phone on its side has no height to spare, so everything is made smaller. */
 @media (max-height: 520px) {
   main { grid-template-rows: auto minmax(160px, 1fr) auto }

@@ -140,7 +140,7 @@ test "no key that's held over from a dive presses a card's button, though a fres
   key = each("space", "enter")
   tab = open_game()
   tab.click(each("Dive", "Show me"))
-  tab.focus(css(".controls button:not(.push)"))
+  tab.focus(css(".controls button:not(.push, .start-over)"))
   tab.key_down(key)
   if tab.is_visible("Surface") { tab.click("Surface") }
   if tab.is_visible("Skip ahead") { tab.click("Skip ahead") }

@@ -1,4 +1,5 @@
 // The strip below the sea.
+import icons { Icon }
 import ./game
 import ./hints { countdown_for }
 import ./paint/colors { color_of }
@@ -10,6 +11,7 @@ import ./words { in_meters, in_seconds }
 pub view Dashboard() {
   <footer>
     <div class="controls">
+      if game.phase == :diving { <StartOver/> }
       if game.phase == :reviewing { <ReplayControls/> } else { <AirGauge/> }
       if game.phase == :diving { <DiveControls/> }
     </div>
@@ -39,6 +41,19 @@ view WaveCard(lane: Lane) {
       }
     </p>
   </li>
+}
+
+// The air lies between this and the other buttons, so that it isn't hit in place of one of them.
+view StartOver() {
+  <button
+    class="start-over"
+    aria-label="Start over"
+    aria-keyshortcuts="R"
+    title="Start over (R)"
+    on.click={game.start_over()}
+  >
+    <Icon name={icons.rotate_ccw}/><span class="wide-only">"Start over"</span>
+  </button>
 }
 
 view AirGauge() {

@@ -60,7 +60,10 @@ view Help() {
       <dt>"Keys"</dt><dd>"Swim with the arrows or WASD, and hold Space to push."</dd>
       <dt>"Touch"</dt><dd>"Touch the sea to swim, and hold the blue button to push."</dd>
     </dl>
-    <p>"Each surfacing is one breath, and ends the set. The next dive starts afresh."</p>
+    <p>
+      "Each surfacing is one breath, and ends the set. The next dive starts afresh. To take that "
+      "breath and dive again at once, press R or Start over " <Icon name={icons.rotate_ccw}/> "."
+    </p>
     <footer><button class="primary" on.click={game.close_dialog()}>"Close"</button></footer>
   </dialog.Dialog>
 }

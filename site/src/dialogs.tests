@@ -137,3 +137,9 @@ test "a logbook with the first six floes won opens at the nursery, with its star
   tab.click(css(".floes b", text: "All together"))
   expect text_of(tab, ".breaths") == "4 breaths"
 }
+
+test "How to play tells of both ways to start over" {
+  tab = open_game()
+  tab.click("How to play")
+  expect tab.has_text(css("dialog"), "dive again at once, press R or Start over")
+}

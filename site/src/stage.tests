@@ -55,6 +55,47 @@ test "the page fits a phone either way up, and the card leaves the crate in view
   expect card.x + card.width < sea.x + x - 40.0 or card.y + card.height < sea.y + y - 22.0
 }
 
+test "on a phone, Start over leaves room for the air, and is well away from Hold to push" {
+  set_time_limit(120s)
+  tab = open_phone(375, 553)
+  tab.tap("Dive")
+  for (width, height) in window_sizes() + [(479, 700), (480, 700)] {
+    tab.resize(width, height)
+    expect (width, height, strip_fault(tab, width, height)) == (width, height, none)
+  }
+}
+
+fn strip_fault(tab: BrowserTab, width: Int, height: Int) -> Text? {
+  window = BoundingBox { x: 0.0, y: 0.0, width: F64(width), height: F64(height) }
+  targets = ["Start over", css(".air progress"), css(".air span"), "Surface", "Hold to push"]
+  parts = targets.map(target => tab.bounding_box(target))
+  for i, part in parts {
+    if not is_inside(part, window) { return "{targets[i]} is cut off" }
+    if parts[..i].any(other => other.overlaps(part)) { return "{targets[i]} overlaps another" }
+  }
+
+  (start_over, air_bar, push) = (parts[0], parts[1], parts[4])
+  if air_bar.width < 60.0 { return "the air's bar is too short" }
+  if push.x - (start_over.x + start_over.width) < 120.0 { return "it's too near Hold to push" }
+  none
+}
+
+test "a finger that's on Hold to push through a new start raises nothing until it presses again" {
+  tab = open_phone(375, 553)
+  tab.tap("Dive")
+  wait(1s)
+  tab.finger_down("Hold to push", 20.0, 20.0)
+  wait(300ms)
+  expect tab.count(css(".raised")) == 1
+  tab.click("Start over")
+  wait(2s)
+  expect tab.count(css(".raised")) == 0 and text_of(tab, ".air span") == "28.0 s"
+  tab.finger_up()
+  tab.finger_down("Hold to push", 20.0, 20.0)
+  wait(300ms)
+  expect tab.texts(css(".raised b")) == ["Ripple"]
+}
+
 test "a push ends when the mouse is let go outside the sea" {
   tab = open_game()
   tab.click("Dive")

@@ -3,6 +3,7 @@
 import test_tabs { BrowserTab, css, wait }
 import ../helpers {
   hold_key, is_colored, make_runs, open_game, pick, pixel, point_to, raise_ripple, send_roller,
+  text_of,
 }
 import ../rules/coach { plan_for }
 import ../rules/dive { Controls }
@@ -365,4 +366,23 @@ test "a pup that has fallen bobs beside its floe, and is back on it for the next
   tab.click("Dive again")
   wait(200ms)
   expect pup_on_ice(tab, whole_sea(tab), Dive(:nursery), 0) == "asleep"
+}
+
+test "Start over, with the pup in the water, shows the whole sea with both riders back in place" {
+  set_time_limit(120s)
+  tab = open_game()
+  pick(tab, :nursery)
+  wait(Duration.from_ms(11_500 - make_runs(tab, tips_the_pup_first)))
+  expect text_of(tab, ".hint") == "The pup is in the water."
+  expect text_of(tab, ".breaths") == "1 breath"
+  expect not misplaced_parts(tab, whole_sea(tab), Dive(:nursery), 0).is_empty()
+
+  tab.click("Start over")
+  expect text_of(tab, ".air span") == "24.0 s" and text_of(tab, ".breaths") == "1 breath"
+  wait(100ms)
+  expect pup_on_ice(tab, whole_sea(tab), Dive(:nursery), 0) == "asleep"
+  expect misplaced_parts(tab, whole_sea(tab), Dive(:nursery), 0).is_empty()
+  expect misplaced_surface(tab, whole_sea(tab), [], 0).is_empty()
+  tab.click("Floes")
+  expect tab.count(css(".best .earned")) == 0
 }
