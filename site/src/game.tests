@@ -233,7 +233,14 @@ test "a count that can't be read starts again from none" {
   expect counts(tab) == "1 breath"
 }
 
-type Errand = lose | demo | go_to(Floe) | dive_and_go_to(Floe) | reload | dive_and_reload
+type Errand =
+  | lose
+  | demo
+  | go_to(Floe)
+  | dive_and_go_to(Floe)
+  | reload
+  | dive_and_reload
+  | dive_and_start_over
 
 // Where a tab is, and the count that it should have.
 data Visit { floe: Floe = :dawn, breaths: Int = 0 }
@@ -245,15 +252,16 @@ fn run_errand(tab: BrowserTab, errand: Errand, edit visit: Visit, edit saved: Ma
     :demo => if tab.is_visible("Show me") { take_turn(tab, :demo) }
     :go_to(floe) | :dive_and_go_to(floe) => pick(tab, floe)
     :reload | :dive_and_reload => tab.reload()
+    :dive_and_start_over => for _ in 0..2 { tab.press("r") }
   }
 
-  // Choosing the floe that she's at leaves her under.
+  // Starting over leaves her under, and so does choosing the floe that she's at.
   if tab.is_visible("Surface") {
     for button in ["Surface", "Skip ahead"] { tab.click(button) }
   }
 
-  if errand is :lose | :dive_and_go_to(_) {
-    visit.breaths += 1
+  if errand is :lose | :dive_and_go_to(_) | :dive_and_start_over {
+    visit.breaths += if errand == :dive_and_start_over { 2 } else { 1 }
     saved[visit.floe] = visit.breaths
   }
 
@@ -273,6 +281,7 @@ test "whatever two tabs do, each floe has the count that was last saved there" {
     Floe.all.flat_map(floe => [Errand.go_to(floe), :dive_and_go_to(floe), :lose])
 
   errands += [Errand.demo, :demo, :reload, :reload, :dive_and_reload, :dive_and_reload]
+  errands += [Errand.dive_and_start_over, :dive_and_start_over]
   var rng = random.new(each(1, 2, 3))
   rng.shuffle(edit errands)
 
