@@ -117,6 +117,7 @@ const passing_time = 4_000
 pub fn Dive.new(floe: Floe) -> Dive {
   claim result.orca.is_under() and result.floe == floe
   claim result.sea.waves.is_empty() and result.crate.offset == 0 and result.pup.offset == 0
+  claim result.air_left() == floe.air and result.orca.x == 24_000
 
   orca = Orca { x: start_place, depth: 100 }
   Dive {

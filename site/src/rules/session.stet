@@ -38,8 +38,13 @@ pub type Session {
 // The player's hunt, whether or not it's on the screen.
 spec fn Session.own(self) -> Hunt { @set_aside else @hunt }
 
+// It's a whole new dive, with nothing in it from any other.
 spec fn is_untouched(dive: Dive) -> Bool {
-  dive.now == 0 and dive.orca.depth > 0 and dive.sea.waves.is_empty() and dive.activity == :swimming
+  dive == Dive(dive.floe)
+    and dive.now == 0
+    and dive.orca.depth > 0
+    and dive.sea.waves.is_empty()
+    and dive.activity == :swimming
 }
 
 // `breaths` is the count that was saved at this floe.
@@ -136,6 +141,9 @@ pub fn Session.come_up(edit self) {
     identical(self, old self)
   }
 
+  // Any dive or demo can then be played out.
+  claim @can_skip() or @phase != :diving
+
   if @phase == :diving and not @is_demo() { @hunt.come_up() }
 }
 
@@ -169,6 +177,9 @@ pub fn Session.step(edit self, controls: Controls) -> Breaths? {
   } else {
     identical(self, old self)
   }
+
+  // Skipping ahead stops only once the dive is over, so a new one can always start after it.
+  claim if old @can_skip() { @can_skip() or @phase == :reviewing }
 
   // A score is saved as soon as it's made, so it can't change afterward.
   claim if old @score is not none { @score == old @score }
