@@ -176,6 +176,17 @@ time, but none of the rules below is.
   win in another tab. It plays a dive out before it changes floe. What's read from storage is
   trusted.
 
+**Starting over gives a whole new dive at the same floe, and one press starts one dive.**
+
+- Proved: each of its three steps. Once she's sent up, any dive or demo can be skipped, and skipping
+  stops only when it's over. A dive that's started then, or from any card, is the player's own, at
+  the same floe and with the rings as they were. It has nothing from any earlier dive: the sea is
+  calm, the air is full, she's at her starting place, and the crate and the pup are in the middle.
+- Only tested: the button and R take those steps, once for each press, and the page saves the old
+  dive's breath and any win. R does nothing in a dialog or with Ctrl, Alt or Meta, and a push that's
+  held over raises nothing. The camera shows the whole sea again. The button leaves room for the
+  air, and is well away from Hold to push, in windows of many sizes.
+
 **The replay marks where the waves met.**
 
 Any group of two or more waves meets once at most: at the earliest tick of the dive when its crests
