@@ -85,19 +85,25 @@ if they would win does it speak of her timing or her pushes.
 
 ## The rules, and how they're checked
 
-The rules are in site/src/rules, in whole millimeters and milliseconds. The proofs are about that
-code, for calls that return, and take its tables of lanes and floes as given. No proof covers a
-pixel, the controls, the browser's storage, or the code in game.stet, breaths.stet and replay.stet
-that passes presses, time and saved counts on to the rules. Those are tested in Chromium, where the
-canvas is read back at chosen moments of chosen dives. Some sums and indexes are checked at run
-time, but none of the rules below is.
+The rules are in site/src/rules, in whole millimeters and milliseconds. A dive moves on in ticks of
+5 ms, and its replay has a frame for each. The proofs take the tables of lanes and floes as given,
+and don't rule out a crash or a hang. Some sums and indexes are checked at run time, but none of the
+rules below is.
+
+Two gaps apply to all of the rules:
+
+- No proof covers a pixel, the controls, the browser's storage, or the code in game.stet,
+  breaths.stet and replay.stet that passes presses, time and saved counts on to the rules. Those are
+  tested in Chromium, where the canvas is read back at chosen moments of chosen dives.
+- Pressing Surface, starting over and choosing another floe all send her up. It's only tested that
+  this leaves her waves as they were, so that they can still win.
 
 **The surface is the sum of the waves in the replay.**
 
-- Proved: the sea's height is exactly the sum of its waves. A wave stays in the sea once it's
-  raised, and nothing later in a dive changes the surface at an earlier moment. The replay calls for
-  one layer for each wave and no others, from the same sea and moment as its surface.
-- Only tested: what those calls paint. The layers' lines add up to the surface's on generated seas.
+- Proved: the sea's height is exactly the sum of its waves. No tick takes a wave away, or changes
+  the surface at an earlier moment. The replay asks for one colored layer for each wave and no
+  others, from the same sea and moment as its surface.
+- Only tested: how those layers are drawn. Their lines add up to the surface's on generated seas.
   On the canvas, each of five waves is where it should be in the replay, and the surface is their
   sum there and in the dive.
 
@@ -113,11 +119,10 @@ time, but none of the rules below is.
 **The crate slides only when the floe's motion overcomes its grip.**
 
 - Proved: in each tick the crate moves if and only if it's on the floe and the slope of the summed
-  waves under the floe is past its grip. It then moves toward the lower water. That also holds from
-  each frame of the replay to the next, on the sea that the replay has. The replay gets the frame
-  for the time that it asks for, and the crate is past the edge in just the frames from its fall on.
-  No dive ends with the crate on while a wave could still tilt its floe. The slide that's worked out
-  after a loss is the farthest that any frame has the crate from the middle, either way.
+  waves under the floe is past its grip. It then moves toward the lower water. The replay's frames
+  keep the same rule, each at its own time, and have the crate past the edge from its fall on and
+  never before. No dive ends with the crate on while a wave could still tilt its floe. The slide
+  that's worked out after a loss is the farthest that the crate got from the middle, either way.
 - Only tested: no single wave moves the crate, and how fast it slides. The floe is drawn at its
   tilt, and the crate where it has slid to, or sinking once it has fallen. After a loss, the card
   gives that slide, rounded down to a tenth of a meter, or says that the crate didn't move.
@@ -126,9 +131,9 @@ time, but none of the rules below is.
 
 - Proved: it starts each dive in the middle. From each frame to the next, it moves if and only if
   it's on its floe and the slope of the summed waves under that floe is past its grip, and then
-  toward the lower water. It's past the edge in just the frames from its fall on. No dive is over
+  toward the lower water. It's past the edge from its fall on, and never before. No dive is over
   while a wave could still tilt its floe. The slide that's worked out for the card is the farthest
-  that any frame has it from the middle.
+  that it got from the middle.
 - Only tested: no single wave moves it, and its floe changes no wave. It's drawn where it was,
   asleep, startled or afloat. The camera keeps it in view, and no card or hint covers it, in windows
   of many sizes. The card's words, the two charts and the replay's stop at its fall are read back.
@@ -137,55 +142,58 @@ time, but none of the rules below is.
 
 - Proved: a dive is won just when the crate has fallen, the pup hasn't, and every wave's tail is
   past the pup's floe. After that it stays won, and the pup never moves. A pup that has fallen stays
-  fallen. Only a won dive has a score, hands over a count of zero to save, or lets the next dive
-  start from none. A dive that ends with the crate off and the pup on is won.
+  fallen. Only a won dive earns stars, or sets her count of breaths back to zero. A dive that ends
+  with the crate off and the pup on is won.
 - Only tested: the page saves and announces nothing sooner, through a reload or a choice of another
   floe.
 
 **Each surfacing is exactly one breath.**
 
-- Proved: the player's count goes up by one in the tick when she reaches the surface. Otherwise it
-  only goes back to none for a dive after a win, or to the count that's given for another floe. The
-  rules hand over a count to save at just two moments: her new one as she surfaces in a dive that
-  isn't yet won, and zero as it's won. A demo leaves the player's hunt as it was, and saves nothing.
-  The replay doesn't open until she's up, and she then stays up until the next dive. She raises or
-  grows no wave once she's up or out of air. The replay has her at the surface in just the frames
-  from that breath on.
+- Proved: the player's count goes up by one in the tick when she reaches the surface. It changes at
+  only two other times: the dive after a win starts from zero, and another floe brings its own
+  count. The rules ask for the count to be saved as she surfaces, unless she has already won, and
+  for zero to be saved as she wins. They ask at no other time, and a demo changes no count. The
+  replay doesn't open until she's up, and she then stays up until the next dive. She raises or grows
+  no wave once she's up or out of air. The replay has her at the surface from that breath on, and
+  never before.
 - Only tested: the page shows that count, saves it at its own floe, and reads it back after a reload
   or a visit elsewhere, with one tab or two.
 
 **She's never inside either floe, and every dive ends.**
 
-- Proved: in no frame of a dive or its replay is she less than 4 m deep within 4 m of either floe.
-  Once she's up, she keeps to her side of each. Outside a run, she never moves faster than 11 m/s
-  across or 7 m/s up or down. The set ends when her air does, if not before. Each tick then takes
-  her nearer to surfacing, by a measure that can't go down forever. The dive is over within 4 s of
-  the last of her breath, her waves' arrivals and any fall of the crate or the pup.
+- Proved: within 4 m of either floe, her middle is always at least 4 m deep, in a dive and in its
+  replay. Once she's up, she keeps to her side of each. Outside a run, she never moves faster than
+  11 m/s across or 7 m/s up or down. She heads up when her air runs out, if not before, and always
+  gets to the surface, though no time limit is proved for that. The dive is over within 4 s of
+  whichever comes last: her breath, a wave's arrival, or the fall of the crate or the pup.
 - Only tested: she can pass underneath both ways, and doesn't jump on a run either. Steered up from
   near the ice, she surfaces within 4 s.
 
 **Stars are earned, and kept.**
 
-- Proved: the player's own win has a score from the moment that it's won, and nothing else
-  has one. It counts all of the hunt's breaths, with the one that ends this dive. It has the second
-  star just when the crests arrive within 0.3 s, and the third just when the rings were off, which
-  can't be changed during a dive. Recording it leaves that floe with the fewest breaths and all the
-  stars of its wins, and nothing better, and changes no other floe. No dive is dropped for another
-  floe, dive or demo before it's over.
+- Proved: the player's own win has a score from the moment that it's won, and nothing else has one.
+  The score has that floe's whole count of breaths, with the one that ends this dive. It has the
+  second star just when all of the dive's crests arrive within 0.3 s of each other, and the third
+  just when the rings were off, which can't be changed during a dive. Recording it leaves that floe
+  with the fewest breaths and all the stars of its wins, and nothing better, and changes no other
+  floe. The rules start no other floe, dive or demo until the dive is over.
 - Only tested: the page saves each win at once, at its own floe, and keeps it through a reload or a
   win in another tab. It plays a dive out before it changes floe. What's read from storage is
   trusted.
 
 **Starting over gives a whole new dive at the same floe, and one press starts one dive.**
 
-- Proved: each of its three steps. Once she's sent up, any dive or demo can be skipped, and skipping
-  stops only when it's over. A dive that's started then, or from any card, is the player's own, at
-  the same floe and with the rings as they were. It has nothing from any earlier dive: the sea is
-  calm, the air is full, she's at her starting place, and the crate and the pup are in the middle.
+Starting over takes three steps: it sends her up, skips to the end of the dive, and starts another.
+
+- Proved: once she's sent up, any dive or demo can be skipped, and skipping stops only when it's
+  over. A dive that's started then, or from any card, is the player's own, at the same floe and with
+  the rings as they were. The sea is calm, the air is full, she's at her starting place, and the
+  crate and the pup are in the middle. Earlier dives leave nothing but the count of breaths.
 - Only tested: the button and R take those steps, once for each press, and the page saves the old
   dive's breath and any win. R does nothing in a dialog or with Ctrl, Alt or Meta, and a push that's
   held over raises nothing. The camera shows the whole sea again. The button leaves room for the
-  air, and is well away from Hold to push, in windows of many sizes.
+  air, and is well away from Hold to push, in windows of many sizes. It misses a tap while another
+  finger is on the screen (REVIEWS.md).
 
 **The replay marks where the waves met.**
 
@@ -201,15 +209,17 @@ its edge, if they're within 2.5 m there.
 - Only tested: the mark, the card and the replay's stop use that meeting. The card leaves the water
   and the mark's label in view, in windows of many sizes.
 
-It's also proved that each lane gives one wave a dive, 30 m or more from the middle of the floe, and
-that a set ends at just the times listed above, though a run under way may finish if she has air. A
-wave that starts on a ring gets to the floe along with the first wave that still has 4 s to go.
+**The rest.**
 
-The advice after a dive, a demo's hints, and that every floe can be won, are only tested. Every
-choice of lanes at every floe is judged against a plain model. The opening card is only tested too,
-and leaves the orca, the floe and the crate in view in the same windows as the replay's. The tests
-check when sounds are due, but nobody has listened to them. Nothing checks how the spray, bubbles
-and fish look.
+- Proved: a lane gives at most one wave a dive, which starts 30 m or more from the middle of the
+  floe. She comes up by herself at just the times under "What the brief left open", though she
+  finishes a run first if she has air. A wave that starts on a ring gets to the floe along with the
+  first wave that still has 4 s to go.
+- Only tested: the rings appear, every floe can be won, and a demo's hints say what she's doing. The
+  advice on her lanes agrees with a plain model, for every choice of lanes at every floe. The
+  opening card leaves the orca, the floe and the crate in view, in windows of many sizes. Sounds are
+  due at the right times, but nobody has listened to them.
+- Nothing checks how the spray, bubbles and fish look.
 
 ## The code
 
