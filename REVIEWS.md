@@ -52,3 +52,59 @@ These look deliberate, or are small, but a player could mind them.
   3 s, 4.75 s and 6.45 s, slide it 3.3 m. They tip the pup, and no win with three was found.
 - **On a short screen, How to play opens scrolled to its end,** with all four steps out of sight at
   568x320.
+
+## 2027-01-09, a second look, at 3af4185
+
+Tried on the released site, in Chromium: a stylus, turning a phone in mid-dive, a finger that's still
+down as Hold to push goes away, the mouse's way to the header, R from the slider and the switch,
+blocked storage, the Back button, three other locales, large text, forced colors, reduced motion,
+the notes that are played, windows from 320x256 to 3440x1300, and 180 restarts in a row. A separate
+model of the waves tried 2,000 timings of every choice of two or more lanes at every floe, and each
+dive below was then played on the page. Nothing panicked, and no star or breath was lost. No real
+phone or stylus was tried. The code hasn't changed since the review above, so its two bugs stand.
+
+A run such as "ripple 12 m, 3 s" is a whole push at 3 s, with the pointer in that lane at 12 m.
+
+### Bugs
+
+**1. The advice says that lanes can't win "even on time", and the same lanes then win on time.**
+
+- Input: at All together, ripple 12 m, 3 s; chop 12 m, 6.6 s; roller 12 m, 9.3 s; surge 12 m, 11.2 s.
+  Press Surface and Skip ahead. Then play it again, with the surge at 11.38 s.
+- Right answer: after the first dive, advice on timing. Only the surge was off, by 0.2 s, and mending
+  that wins. README.md says that lanes which would win get advice on timing or pushes.
+- What it did: the first card said "Even on time, these waves are too weak. Try more lanes, or deeper
+  ones." The second dive won with two stars, and the chop, roller and surge each read "On time".
+- Ripple, roller, surge and swell get the same advice there. They won with every crest within 4 ms
+  of the first: ripple 12 m, 3 s; roller 8 m, 8.395 s; surge 12 m, 11.285 s; swell 18 m, 13.955 s.
+  In the model, they win 47% of the dives whose cards would all read "On time", and the first four
+  lanes win 25%.
+- At The nursery, ripple 20 m, 3 s and surge 20 m, 10.1 s get "Even on time, these waves tip the pup.
+  Try other lanes." With the surge at 10.22 s, it reads "On time", and the dive wins two stars.
+
+**2. The button on the notice that saving failed can hardly be read.** This is a small one.
+
+- Input: with the site's storage blocked, on a touch screen of 800x380, tap Dive and then Start over.
+- Right answer: a notice whose button can be read, since it has to be dismissed to see the air.
+- What it did: "Your changes couldn't be saved on this device." covered the air and most of Surface.
+  Its Dismiss was near-black on dark blue, at a contrast of 1.7 to 1. The button does work.
+
+### For the owner to decide
+
+- **Moving the mouse to the header ends the dive.** It crosses the sky, which steers her up. Raise a
+  ripple, click How to play and press Escape: she surfaces, with four lanes unused, and takes a breath.
+- **A stylus pushes whenever it touches the sea.** On a tablet, the card says "Touch the sea to swim.
+  Hold the blue button to push." One tap to steer deeper spent the ripple's lane on a push of 0.1 s.
+- **Hush says "all five would tip the pup", but five can win,** with every card "On time": ripple
+  12 m, 3 s; chop 10 m, 6.025 s; roller 10 m, 8.795 s; surge 13 m, 11.49 s; swell 19 m, 14.16 s.
+- **Whole pushes that all read "On time" can be told to tighten the timing.** At Hush, chop 12 m, 3 s;
+  roller 13 m, 5.945 s; surge 17 m, 8.625 s and swell 23 m, 11.115 s tip the pup. Tighter timing does
+  win, but no card shows which wave is off.
+- **"The crate didn't move" can be followed by "That was close".** At All together: chop 12 m, 3 s;
+  roller 12 m, 5.2 s; surge 12 m, 8.2 s; swell 22 m, 10.4 s.
+- **A push that the air cut short is blamed on letting go.** At Short of breath, chop 24 m, 2 s;
+  roller 32 m, 5.9 s and swell 34 m, 8.9 s get "Hold the swell until its dial is full.", though it
+  was held throughout. The card doesn't mention the air.
+- **With the browser's text at 24 px, on a screen of 375x553,** How to play is off the right edge, and
+  the opening card leaves no sea in view.
+- **In forced colors with a light theme,** the replay's line of the tilt is white on near-white.
