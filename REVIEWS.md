@@ -71,10 +71,11 @@ A run such as "ripple 12 m, 3 s" is a whole push at 3 s, with the pointer in tha
 
 - Input: at All together, ripple 12 m, 3 s; chop 12 m, 6.6 s; roller 12 m, 9.3 s; surge 12 m, 11.2 s.
   Press Surface and Skip ahead. Then play it again, with the surge at 11.38 s.
-- Right answer: after the first dive, advice on timing. Only the surge was off, by 0.2 s, and mending
-  that wins. README.md says that lanes which would win get advice on timing or pushes.
+- Right answer: after the first dive, nothing that rules these lanes out. Only the surge was off, by
+  0.2 s, and the player is sent away from a set that can win.
 - What it did: the first card said "Even on time, these waves are too weak. Try more lanes, or deeper
   ones." The second dive won with two stars, and the chop, roller and surge each read "On time".
+  It's a narrow win: with the surge at 11.35 s, also "On time", the crate stops at 3.4 m of 3.5 m.
 - Ripple, roller, surge and swell get the same advice there. They won with every crest within 4 ms
   of the first: ripple 12 m, 3 s; roller 8 m, 8.395 s; surge 12 m, 11.285 s; swell 18 m, 13.955 s.
   In the model, they win 47% of the dives whose cards would all read "On time", and the first four
