@@ -12,14 +12,6 @@ then takes the sea apart, with each wave in its own color, and marks where they 
 
 It's written in Stet, whose pages are experimental. It has only been tried in Chromium.
 
-## Questions for the owner
-
-- **Should a dive that's started over still count?** The ticket's cases all start over once she's
-  up, with no win to come. No dive may be dropped before it's over, so for now it's played out
-  unseen, just as Surface and Skip ahead would. It takes its one breath even if she was still under,
-  and if her waves would have won, the stars are saved, with no card. The alternative is to drop it,
-  which would lose those stars, and let any floe be won "in 1 breath" after many tries.
-
 ## How to play
 
 | | Swim | Push | Start over |
@@ -72,7 +64,7 @@ if they would win does it speak of her timing or her pushes.
   dive out, so it can still win, and that breath belongs to the floe that she's leaving. Closing the
   page before then drops the dive, and adds no breath if she's still under.
 - Starting over brings her up and plays the dive out too. So that dive takes one breath, and can
-  still win, in which case the new one counts from none.
+  still win, in which case its stars are saved, with no card, and the new dive counts from none.
 - If the pup fell, the replay opens 3 s before that and stops there. Otherwise it does so for the
   meeting.
 - No card covers the pup or "They met here". Where the card is in that label's way, the label goes
