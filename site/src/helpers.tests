@@ -1,10 +1,20 @@
-import test_tabs { BrowserTab, css, open_tab, wait }
+import test_tabs { BrowserTab, css, open_blank_tab, open_tab, wait }
 import ./rules/floe { Floe }
 import ./rules/helpers as rules { Run }
 
 // Ten frames a second is the slowest rate at which the game keeps real time.
 pub fn open_game() -> BrowserTab {
   tab = open_tab("/")
+  tab.set_frame_rate(10)
+  wait(200ms)
+  tab
+}
+
+pub fn open_phone(width: Int, height: Int) -> BrowserTab {
+  tab = open_blank_tab()
+  tab.add_touch_screen()
+  tab.resize(width, height)
+  tab.visit("/")
   tab.set_frame_rate(10)
   wait(200ms)
   tab

@@ -1,6 +1,6 @@
 import test_tabs { BoundingBox, BrowserTab, css, open_blank_tab, wait }
 import ./helpers {
-  is_colored, is_orca_at, is_surface_at, make_runs, open_game, pick, pixel, point_to, raise_ripple,
+  is_colored, is_orca_at, is_surface_at, make_runs, open_game, open_phone, pick, pixel, point_to, raise_ripple,
   text_of, send_roller, win_first_floe,
 }
 
@@ -9,16 +9,6 @@ import ./rules/floe { Floe }
 import ./rules/helpers as rules { Run, slides_the_pup, tips_the_pup_last }
 
 with test_tabs
-
-fn open_phone(width: Int, height: Int) -> BrowserTab {
-  tab = open_blank_tab()
-  tab.add_touch_screen()
-  tab.resize(width, height)
-  tab.visit("/")
-  tab.set_frame_rate(10)
-  wait(200ms)
-  tab
-}
 
 test "on a phone, a finger only steers, and the button pushes" {
   tab = open_phone(390, 780)
