@@ -60,3 +60,75 @@ test "a second finger opens the list of floes, which stays open as both lift" {
   wait(500ms)
   expect tab.count(css(".floes")) == 1
 }
+
+// This presses each kind of control, in a dive, a demo, a dialog and a replay. One that answered
+// twice would undo itself, take two breaths, or press the button that comes in its place.
+const tour: List<Text> = [
+  "Dive", "Turn sound off", "Turn sound on", "How to play", "Close", "Floes", "Close", "Start over",
+  "Surface", "Skip ahead", "Pause", "Timing rings", "Show me", "Skip ahead", "Dive", "Floes",
+  ".floes button:nth-child(2)", "Show me", "Start over",
+]
+
+// What the other fingers do during a tap.
+type Company = stays | comes_late | leaves_early | comes_and_goes | slides | is_two_more
+
+fn tap_in_company(tab: BrowserTab, target: Str, company: Company) {
+  rest = css(if tab.count(css("dialog")) > 0 { "dialog h2" } else { "canvas" })
+  if company is :stays | :leaves_early | :is_two_more { tab.finger_down(rest, 60.0, 10.0) }
+  if company == :is_two_more { tab.finger_down(rest, 160.0, 10.0, finger: 3) }
+
+  // Off the sea, the browser takes over a finger that slides.
+  if company == :slides {
+    strip = if tab.count(css("dialog")) > 0 { rest } else { css(".waves") }
+    tab.finger_down(strip, 60.0, 10.0)
+    tab.finger_move(strip, 160.0, 10.0)
+  }
+
+  tab.finger_down(target, 10.0, 10.0, finger: 2)
+  if company is :comes_late | :comes_and_goes { tab.finger_down(rest, 60.0, 10.0) }
+  if company is :leaves_early | :comes_and_goes { tab.finger_up() }
+  tab.finger_up(finger: 2)
+  if company is not :leaves_early | :comes_and_goes { tab.finger_up() }
+  if company == :is_two_more { tab.finger_up(finger: 3) }
+}
+
+test "whatever other fingers do, a tap does just what a click does" {
+  set_time_limit(120s)
+  company = each([none] + Company.all.map(it => some(it)))
+  tapped = open_phone(800, 380)
+  clicked = open_phone(800, 380, browser: "other")
+  for label in tour {
+    target = if label.starts_with(".") { css(label) } else { label }
+    if company is some(others) {
+      tap_in_company(tapped, target, others)
+    } else {
+      tapped.tap(target)
+    }
+
+    clicked.click(target)
+    expect (label, tapped.screen()) == (label, clicked.screen())
+  }
+}
+
+test "a finger that slides off any button of a dive, or is interrupted, isn't a tap" {
+  set_time_limit(120s)
+  tab = open_dive()
+  has_thumb = each(false, true)
+  before = tab.screen()
+  for button in ["Floes", "Turn sound off", "How to play", "Start over", "Surface"] {
+    for ending in ["just off", "far off", "off and back", "interrupted"] {
+      if has_thumb { rest_thumb(tab, "sea") }
+      tab.finger_down(button, 4.0, 15.0, finger: 2)
+      if ending == "interrupted" {
+        tab.cancel_touch()
+      } else {
+        tab.finger_move(button, if ending == "just off" { -4.0 } else { -20.0 }, 15.0, finger: 2)
+        if ending == "off and back" { tab.finger_move(button, 15.0, 15.0, finger: 2) }
+        tab.finger_up(finger: 2)
+        if has_thumb { tab.finger_up() }
+      }
+
+      expect (button, ending, tab.screen()) == (button, ending, before)
+    }
+  }
+}
