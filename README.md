@@ -31,6 +31,9 @@ a card, R does what Dive, Dive again or Play again does. It does nothing in a di
 Alt or Meta. One press starts one dive, however long it's held, and a push that's still held raises
 nothing until it's pressed afresh.
 
+Every button answers a tap once, whatever other fingers are down. A finger isn't a tap if it slides
+off the button, even if it comes back, or if it scrolls or zooms the page.
+
 At the last three, a seal pup sleeps on a second floe that the waves pass first. It slides and falls
 by the crate's rules, and if it falls, before the crate or after, the dive is lost. So choose waves
 that are still apart at the pup, and together at the crate. Stars, rings and the marked meeting go
@@ -184,8 +187,7 @@ Starting over takes three steps: it sends her up, skips to the end of the dive, 
 - Only tested: the button and R take those steps, once for each press, and the page saves the old
   dive's breath and any win. R does nothing in a dialog or with Ctrl, Alt or Meta, and a push that's
   held over raises nothing. The camera shows the whole sea again. The button leaves room for the
-  air, and is well away from Hold to push, in windows of many sizes. It misses a tap while another
-  finger is on the screen (REVIEWS.md).
+  air, and is well away from Hold to push, in windows of many sizes.
 
 **The replay marks where the waves met.**
 
@@ -211,6 +213,8 @@ its edge, if they're within 2.5 m there.
   advice on her lanes agrees with a plain model, for every choice of lanes at every floe. The
   opening card leaves the orca, the floe and the crate in view, in windows of many sizes. Sounds are
   due at the right times, but nobody has listened to them.
+- Only tested, with emulated fingers: a tap does just what a click does, whatever other fingers do,
+  and one that slides off does nothing.
 - Nothing checks how the spray, bubbles and fish look.
 
 ## The code

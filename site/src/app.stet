@@ -8,12 +8,14 @@ import ./game
 import ./keys
 import ./sound
 import ./stage { Stage }
+import ./taps
 import ./words { in_breaths }
 
 view Page() {
   <main
     class="dark"
     class.has-pup={game.session.hunt.dive.floe.pup_place is not none}
+    on.mount={taps.listen()}
     on.keydown={keys.press(event)}
     on.keyup={keys.release(event)}
   >

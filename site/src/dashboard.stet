@@ -77,6 +77,10 @@ view DiveControls() {
       on.pointermove={}
       on.pointerup={game.let_go(:push_button)}
       on.pointercancel={game.let_go(:push_button)}
+      // There are no pointer events while the browser scrolls with another finger.
+      on.touchstart={game.hold(:push_button)}
+      on.touchend={game.let_go(:push_button)}
+      on.touchcancel={game.let_go(:push_button)}
       on.contextmenu.prevent={}
     >
       "Hold to push"

@@ -73,19 +73,19 @@ const tour: List<Text> = [
 type Company = stays | comes_late | leaves_early | comes_and_goes | slides | is_two_more
 
 fn tap_in_company(tab: BrowserTab, target: Str, company: Company) {
-  rest = css(if tab.count(css("dialog")) > 0 { "dialog h2" } else { "canvas" })
-  if company is :stays | :leaves_early | :is_two_more { tab.finger_down(rest, 60.0, 10.0) }
-  if company == :is_two_more { tab.finger_down(rest, 160.0, 10.0, finger: 3) }
+  rest = css(if tab.count(css("dialog")) > 0 { "dialog" } else { "canvas" })
+  if company is :stays | :leaves_early | :is_two_more { tab.finger_down(rest, 8.0, 40.0) }
+  if company == :is_two_more { tab.finger_down(rest, 8.0, 140.0, finger: 3) }
 
   // Off the sea, the browser takes over a finger that slides.
   if company == :slides {
     strip = if tab.count(css("dialog")) > 0 { rest } else { css(".waves") }
-    tab.finger_down(strip, 60.0, 10.0)
-    tab.finger_move(strip, 160.0, 10.0)
+    tab.finger_down(strip, 8.0, 15.0)
+    tab.finger_move(strip, 108.0, 15.0)
   }
 
   tab.finger_down(target, 10.0, 10.0, finger: 2)
-  if company is :comes_late | :comes_and_goes { tab.finger_down(rest, 60.0, 10.0) }
+  if company is :comes_late | :comes_and_goes { tab.finger_down(rest, 8.0, 40.0) }
   if company is :leaves_early | :comes_and_goes { tab.finger_up() }
   tab.finger_up(finger: 2)
   if company is not :leaves_early | :comes_and_goes { tab.finger_up() }
@@ -122,7 +122,8 @@ test "a finger that slides off any button of a dive, or is interrupted, isn't a 
       if ending == "interrupted" {
         tab.cancel_touch()
       } else {
-        tab.finger_move(button, if ending == "just off" { -4.0 } else { -20.0 }, 15.0, finger: 2)
+        tab.finger_move(button, -4.0, 15.0, finger: 2)
+        if ending != "just off" { tab.finger_move(css("canvas"), 400.0, 120.0, finger: 2) }
         if ending == "off and back" { tab.finger_move(button, 15.0, 15.0, finger: 2) }
         tab.finger_up(finger: 2)
         if has_thumb { tab.finger_up() }
@@ -131,4 +132,61 @@ test "a finger that slides off any button of a dive, or is interrupted, isn't a 
       expect (button, ending, tab.screen()) == (button, ending, before)
     }
   }
+}
+
+test "a second finger dismisses the notice that saving failed" {
+  tab = open_dive()
+  tab.set_storage_full(true)
+  rest_thumb(tab, "sea")
+  second_tap(tab, "Start over")
+  expect tab.is_visible("Dismiss")
+  second_tap(tab, "Dismiss")
+  expect not tab.is_visible("Dismiss") and text_of(tab, ".breaths") == "1 breath"
+}
+
+test "fingers that scroll or pinch the list of floes choose none of them" {
+  tab = open_phone(568, 320)
+  tab.tap("Floes")
+  (left, right) = (css(".floes button:nth-child(2)"), css(".floes button:nth-child(3)"))
+  tab.finger_down(left, 80.0, 80.0)
+  tab.finger_down(right, 80.0, 80.0, finger: 2)
+  if each("scroll", "pinch") == "scroll" {
+    top = tab.bounding_box(left).y
+    for _ in 0..2 {
+      tab.finger_move(left, 80.0, 40.0)
+      tab.finger_move(right, 80.0, 40.0, finger: 2)
+    }
+
+    expect tab.bounding_box(left).y < top
+  } else {
+    tab.finger_move(left, 30.0, 80.0)
+    tab.finger_move(right, 130.0, 80.0, finger: 2)
+  }
+
+  tab.finger_up(finger: 2)
+  tab.finger_up()
+  expect tab.count(css(".floes")) == 1
+}
+
+test "taps go on working under a thumb whose own button has gone" {
+  tab = open_dive()
+  rest_thumb(tab, "Hold to push")
+  for button in ["Surface", "Skip ahead", "Dive again", "Start over"] { second_tap(tab, button) }
+
+  tab.finger_up()
+  tab.tap("Start over")
+  expect text_of(tab, ".breaths") == "3 breaths"
+}
+
+test "a second finger pushes until it lifts, wherever the first rests or has slid" {
+  tab = open_dive()
+  (rest, y) = each((css("canvas"), 115.0), (css("h1"), 10.0), (css(".waves"), 10.0))
+  tab.finger_down(rest, 100.0, y)
+  if each("rests", "slides") == "slides" { tab.finger_move(rest, 200.0, y) }
+  tab.finger_down("Hold to push", 15.0, 15.0, finger: 2)
+  wait(300ms)
+  expect text_of(tab, ".hint") == "Keep holding until the dial is full."
+  tab.finger_up(finger: 2)
+  wait(200ms)
+  expect text_of(tab, ".hint") == "This lane is spent. Go deeper for a faster wave."
 }
