@@ -191,3 +191,31 @@ test "from under the pup, she surfaces beside its floe with one breath" {
   wait(200ms)
   expect is_orca_at(tab, 46.5, -0.4) and not is_orca_at(tab, 56.0, -0.4)
 }
+
+test "reaching for How to play leaves her under, and resting the mouse in the sky brings her up" {
+  set_time_limit(120s)
+  tab = open_game()
+  tab.click("Dive")
+  point_to(tab, 24.0, 4.2)
+  wait(1s)
+  tab.pointer_down()
+  wait(1_300ms)
+  tab.pointer_up()
+  for step in 1..=5 {
+    point_to(tab, 24.0 + 12.0 * F64(step), -2.8 * F64(step))
+    wait(100ms)
+  }
+
+  tab.click("How to play")
+  tab.press("escape")
+  wait(5s)
+  expect text_of(tab, ".breaths") == "0 breaths"
+
+  point_to(tab, 30.0, 11.4)
+  wait(1_500ms)
+  hold_key(tab, "space", 1_300ms)
+  expect tab.texts(css(".raised b")) == ["Ripple", "Roller"]
+  point_to(tab, 30.0, -3.0)
+  wait(3s)
+  expect text_of(tab, ".breaths") == "1 breath"
+}
