@@ -1,7 +1,8 @@
+import random
 import test_tabs { BoundingBox, BrowserTab, css, open_blank_tab, wait }
 import ./helpers {
-  is_colored, is_orca_at, is_surface_at, make_runs, open_game, open_phone, pick, pixel, point_to, raise_ripple,
-  text_of, send_roller, win_first_floe,
+  is_colored, is_orca_at, is_surface_at, make_runs, open_game, open_phone, pick, pixel, point_to,
+  raise_ripple, text_of, send_roller, win_first_floe,
 }
 
 import ./paint/camera { Camera }
@@ -351,4 +352,72 @@ test "a label that the card leaves alone stays above the water" {
   wait(200ms)
   label = label_box(tab, 72.3) else panic("there's no label")
   expect label.y + label.height < tab.bounding_box(css("canvas")).y + pixel(tab, 72.0, 0.0).1
+}
+
+// The ways for a mouse to leave the sky.
+type Exit = to_the_water | to_the_header | dragging_to_the_header | behind_a_dialog
+
+// The mouse wanders about the sky for this many tenths of a second of play, and then leaves.
+fn visit_sky(tab: BrowserTab, tenths: Int, exit: Exit, is_paused_midway: Bool) {
+  if exit == :dragging_to_the_header { tab.pointer_down() }
+  for tenth in 0..tenths {
+    if tenth % 4 == 0 { point_to(tab, 20.0 + F64(tenth), -3.0) }
+    wait(100ms)
+    if is_paused_midway and tenth == tenths / 2 {
+      tab.press_in("How to play", "enter")
+      wait(1_500ms)
+      tab.press("escape")
+    }
+  }
+
+  match exit {
+    :to_the_water => point_to(tab, 20.0, 1.0)
+    :to_the_header => tab.hover(css("h1"))
+    :dragging_to_the_header => {
+      tab.point_at(css("canvas"), 300.0, -20.0)
+      wait(1_500ms)
+      tab.pointer_up()
+    }
+    :behind_a_dialog => {
+      tab.press_in("How to play", "enter")
+      tab.point_at(css("dialog"), 8.0, 400.0)
+      tab.press("escape")
+    }
+  }
+}
+
+test "a mouse sends her up just when it has stayed in the sky for a whole second of play" {
+  set_time_limit(120s)
+  last_exit = each(Exit.all)
+  var rng = random.new(Int(last_exit))
+  tab = open_game()
+  tab.click("Dive")
+  for depth in [4.2, 1.0] { point_to(tab, 20.0, depth) }
+
+  // She skims just under the surface, so any lapse would bring her up at once.
+  var exits = Exit.all.list()
+  rng.shuffle(edit exits)
+  for exit in exits + [last_exit] {
+    tenths = if exit == last_exit { 9 } else { 5 + rng.below(5) }
+    visit_sky(tab, tenths, exit, exit != :dragging_to_the_header and rng.below(2) == 0)
+    wait(1_500ms)
+    expect (tenths, exit, text_of(tab, ".breaths")) == (tenths, exit, "0 breaths")
+  }
+
+  visit_sky(tab, 10, :to_the_header, rng.below(2) == 0)
+  wait(1s)
+  expect text_of(tab, ".breaths") == "1 breath"
+}
+
+test "a finger's touch on the sky sends her up at once, however short it is" {
+  tab = open_phone(800, 380)
+  tab.tap("Dive")
+  for depth in [4.2, -3.0] {
+    (x, y) = pixel(tab, 24.0, depth)
+    tab.finger_down(css("canvas"), x, y)
+    tab.finger_up()
+    wait(1s)
+  }
+
+  expect text_of(tab, ".breaths") == "1 breath"
 }
