@@ -31,6 +31,10 @@ a card, R does what Dive, Dive again or Play again does. It does nothing in a di
 Alt or Meta. One press starts one dive, however long it's held, and a push that's still held raises
 nothing until it's pressed afresh.
 
+A finger on the sky sends her up at once. A mouse does so once it has stayed there for one second of
+play without a break, and until then she keeps her course. If it leaves sooner, or the keys take
+over, she stays under. A stylus counts as a mouse while it hovers, and as a finger while it touches.
+
 Every button answers a tap once, whatever other fingers are down. A finger isn't a tap if it slides
 off the button, even if it comes back, or if it scrolls or zooms the page.
 

@@ -104,6 +104,7 @@ fn play_for(elapsed_ms: F64) {
 }
 
 fn step() {
+  @helm.step()
   was_scored = @session.score is not none
   new_count = @session.step(@helm.controls(@session.hunt.dive))
   if not was_scored and @session.score is some(score) { save(score) }
@@ -122,6 +123,8 @@ fn finish_dive() {
 }
 
 pub fn point_at(place: Millimeters, depth: Millimeters) { @helm.point_at(place, depth) }
+pub fn hover_at(place: Millimeters, depth: Millimeters) { @helm.hover_at(place, depth) }
+pub fn leave_sky() { @helm.leave_sky() }
 pub fn hold(held: Hold) { @helm.hold(held) }
 pub fn let_go(held: Hold) { @helm.let_go(held) }
 pub fn go_down() { @helm.go_down_a_lane(@session.hunt.dive.floe) }

@@ -23,12 +23,19 @@ pub view Stage() {
     }
     on.pointerup={game.let_go(:push_pointer)}
     on.pointercancel={game.let_go(:push_pointer)}
+    // A dialog that opens over a mouse hasn't moved it.
+    on.pointerleave={if game.open_dialog is none { game.leave_sky() }}
   ></canvas>
 }
 
 fn steer(event: PointerEvent) {
   camera = Camera(event.width, event.height)
-  game.point_at(camera.place_at(event.x), camera.depth_at(event.y))
+  (place, depth) = (camera.place_at(event.x), camera.depth_at(event.y))
+  if event.touch or (event.pen and event.pressure > 0.0) { return game.point_at(place, depth) }
+  game.hover_at(place, depth)
+
+  // While its button is held, a mouse is heard even after it has left the canvas.
+  if event.y < 0.0 or not (0.0 <= event.x < event.width) { game.leave_sky() }
 }
 
 fn animate(canvas: HTMLCanvasElement) {

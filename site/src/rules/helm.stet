@@ -2,17 +2,23 @@
 import ./dive { Controls, Dive }
 import ./floe { Floe }
 import ./lane { Lane, lanes_top }
-import ./units { Millimeters }
+import ./units { Millimeters, Milliseconds, second, tick }
 
 // The things that can be held down. Each is let go by itself, so two that push don't cancel out.
 pub type Hold = left | right | push_key | push_pointer | push_button
+
+// Where a mouse is in the sky, and how much play has gone by since it got there.
+data Stay { place: Millimeters, time: Milliseconds }
 
 pub type Helm {
   // This is none while the keys are steering.
   pointer_place: Millimeters?,
   depth: Millimeters,
   held: Set<Hold>,
+  sky_stay: Stay?,
 }
+  // A mouse that was left in the sky can't send her up while the keys are steering.
+  claim if @pointer_place is none { @sky_stay is none }
 
 const above_water = -2_000
 
@@ -21,19 +27,50 @@ const skimming = 1_400
 
 // A dive begins by heading for the first lane.
 pub fn Helm.new() -> Helm {
-  Helm { pointer_place: none, depth: Lane.ripple.middle(), held: Set() }
+  Helm { pointer_place: none, depth: Lane.ripple.middle(), held: Set(), sky_stay: none }
 }
 
 // The pointer takes over once it's in the water. Until then it's probably still on its way from the
 // Dive button, and following it would waste the breath.
 pub fn Helm.point_at(edit self, place: Millimeters, depth: Millimeters) {
+  claim @sky_stay is none
+
   if @pointer_place is none and depth < lanes_top { return }
+  @sky_stay = none
   @pointer_place = place
   @depth = if depth < 0 { above_water } else { max(depth, skimming) }
 }
 
+// A mouse has to cross the sky to get to the header, so there it only steers once it has stayed.
+pub fn Helm.hover_at(edit self, place: Millimeters, depth: Millimeters) {
+  // No move of its own sends her up, or adds to its time in the sky.
+  claim if @depth < 0 { old @depth < 0 }
+  claim if @sky_stay is some(stay) { depth < 0 and stay.time == ((old @sky_stay)?.time else 0) }
+
+  if depth >= 0 { return @point_at(place, depth) }
+  if @pointer_place is not none { @sky_stay = Stay { place, time: @sky_stay?.time else 0 } }
+}
+
+pub fn Helm.leave_sky(edit self) { @sky_stay = none }
+
+// Lets one tick of play go by.
+pub fn Helm.step(edit self) {
+  claim @sky_stay?.time == (old @sky_stay).map(stay => stay.time + tick)
+  claim (@depth < 0) == (old @depth < 0 or (@sky_stay is some(stay) and stay.time >= 1_000))
+
+  stay = @sky_stay else return
+  time = stay.time + tick
+  if time >= second { @point_at(stay.place, above_water) }
+  @sky_stay = Stay { ..stay, time }
+}
+
+fn Helm.give_way_to_keys(edit self) {
+  @sky_stay = none
+  @pointer_place = none
+}
+
 pub fn Helm.hold(edit self, hold: Hold) {
-  if hold is :left | :right { @pointer_place = none }
+  if hold is :left | :right { @give_way_to_keys() }
   @held.add(hold)
 }
 
@@ -42,13 +79,13 @@ pub fn Helm.let_go(edit self, hold: Hold) { _ = @held.swap_remove(hold) }
 pub fn Helm.let_go_of_all(edit self) { @held = Set() }
 
 pub fn Helm.go_down_a_lane(edit self, floe: Floe) {
-  @pointer_place = none
+  @give_way_to_keys()
   @depth = (floe.lanes().first_where(lane => lane.top() > @depth) else floe.deepest).middle()
 }
 
 // Above the first lane is the surface. A key that's only repeating stops short of that.
 pub fn Helm.go_up_a_lane(edit self, floe: Floe, may_surface: Bool) {
-  @pointer_place = none
+  @give_way_to_keys()
   from = min(@depth, floe.deepest.middle())
   match floe.lanes().last_where(lane => lane.bottom() <= from) {
     some(lane) => @depth = lane.middle()
