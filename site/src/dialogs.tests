@@ -1,5 +1,5 @@
 import test_tabs { becomes_true, css, wait }
-import ./helpers { hold_key, open_game, point_to, raise_ripple, text_of, win_first_floe }
+import ./helpers { hold_key, open_game, pick, point_to, raise_ripple, text_of, win_first_floe }
 
 with test_tabs
 
@@ -142,4 +142,10 @@ test "How to play tells of both ways to start over" {
   tab = open_game()
   tab.click("How to play")
   expect tab.has_text(css("dialog"), "dive again at once, press R or Start over")
+}
+
+test "Hush doesn't say that five waves can't win" {
+  tab = open_game()
+  pick(tab, :hush)
+  expect tab.has_text(css(".notice"), "all five are likely to tip the pup")
 }

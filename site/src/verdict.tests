@@ -60,6 +60,7 @@ fn advice_after(floe: Floe, runs: [Run]) -> Text { advice_for(sea_of(runs), floe
 
 const too_weak = "Even on time, these waves are too weak. Try more lanes, or deeper ones."
 const tips_the_pup = "Even on time, these waves tip the pup. Try other lanes."
+const only_just = "These lanes can win, but only just. Others leave more room."
 const late_roller: List<Run> = [(:ripple, 24_000, 1_000), (:roller, 20_043, 7_500)]
 
 const hush_trio: List<Run> = [
@@ -83,6 +84,30 @@ test "lanes that could have won get advice on timing, even if the pup fell" {
   dive = dive_of(:nursery, [(:chop, 24_000, 2_000), (:swell, 20_000, 4_800)])
   expect dive.pup_fell_at is not none
   expect advice_for(dive.sea, :nursery) == "Start the swell later, or farther left."
+}
+
+// Whether the crate and the pup fell, and the advice if the dive was lost.
+fn outcome_of(floe: Floe, runs: [Run]) -> (Bool, Bool, Text?) {
+  dive = dive_of(floe, runs)
+  advice = if dive.is_won() { none } else { advice_for(dive.sea, floe) }
+  (dive.crate_fell_at is not none, dive.pup_fell_at is not none, advice)
+}
+
+test "lanes that win only when they're a little off aren't ruled out" {
+  trio: List<Run> = [(:ripple, 12_000, 3_000), (:chop, 12_000, 6_600), (:roller, 12_000, 9_300)]
+  expect outcome_of(:aurora, trio + [(Lane.surge, 12_000, 11_200)]) == (false, false, only_just)
+  expect outcome_of(:aurora, trio + [(Lane.surge, 12_000, 11_380)]) == (true, false, none)
+
+  no_chop: List<Run> = [
+    (:ripple, 12_000, 3_000), (:roller, 12_000, 9_300), (:surge, 12_000, 11_200),
+    (:swell, 12_000, 13_500),
+  ]
+
+  expect outcome_of(:aurora, no_chop) == (false, false, only_just)
+
+  ripple: Run = (:ripple, 20_000, 3_000)
+  expect outcome_of(:nursery, [ripple, (:surge, 20_000, 10_100)]) == (true, true, only_just)
+  expect outcome_of(:nursery, [ripple, (:surge, 20_000, 10_220)]) == (true, false, none)
 }
 
 test "a wave that was let go too soon is judged as if it were fully grown" {
