@@ -44,8 +44,11 @@ that are still apart at the pup, and together at the crate. Stars, rings and the
 by the crate's floe, which is "the floe" below.
 
 After a loss with two or more waves, the advice first judges her lanes, as fully grown waves whose
-crests reach the floe together. It says if those would tip the pup, or else leave the crate on. Only
-if they would win does it speak of her timing or her pushes.
+crests reach the floe together. If those would lose, it also tries every mix of each faster crest
+being 0.05 s early, exact or 0.05 s late against the slowest. If any mix wins, it says that these
+lanes can win, but only just. Otherwise it says that they tip the pup, or else that they're too
+weak. That's all that it tries, so other timings or shorter pushes may still win. Only if her lanes
+would win exactly on time does it speak of her timing or her pushes.
 
 ## What the brief left open
 

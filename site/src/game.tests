@@ -4,7 +4,7 @@ import ./helpers {
   hold_key, make_runs, open_game, pick, point_to, raise_ripple, text_of, win_first_floe,
 }
 import ./rules/floe { Floe }
-import ./rules/helpers as rules { spares_the_pup, tips_the_pup_first, tips_the_pup_last }
+import ./rules/helpers as rules { Run, spares_the_pup, tips_the_pup_first, tips_the_pup_last }
 import ./words { in_breaths }
 
 with test_tabs
@@ -356,4 +356,24 @@ test "a pup that falls after the crate loses the dive, even if the player has le
   for floe in [Floe.dawn, :nursery] { pick(tab, floe) }
 
   expect counts(tab) == "1 breath"
+}
+
+// All five lanes at Light sleeper are the most work to judge, since each of their 81 mixes loses.
+test "the card of a loss gives its advice" {
+  set_time_limit(120s)
+  five: List<Run> = [
+    (:ripple, 12_000, 3_000), (:chop, 12_000, 6_600), (:roller, 12_000, 9_300),
+    (:surge, 12_000, 11_200), (:swell, 12_000, 13_000),
+  ]
+
+  (floe, runs, advice) = each(
+    (Floe.sleeper, five, "Even on time, these waves tip the pup. Try other lanes."),
+    (Floe.aurora, five[..4].list(), "These lanes can win, but only just. Others leave more room."),
+  )
+
+  tab = open_game()
+  pick(tab, floe)
+  _ = make_runs(tab, runs)
+  tab.click("Skip ahead")
+  expect tab.count(css(".raised")) == runs.size and text_of(tab, ".advice") == advice
 }

@@ -3,7 +3,7 @@ import ./rules/dive { Dive }
 import ./rules/floe { Floe, floe_place }
 import ./rules/ice { Ice }
 import ./rules/lane { Lane }
-import ./rules/prospect { prospect_of }
+import ./rules/prospect { leeway, prospect_of }
 import ./rules/review { Meeting, lag_of, steepest_tilt }
 import ./rules/sea { Sea }
 import ./rules/units { Millimeters }
@@ -11,6 +11,7 @@ import ./rules/wave { full_push }
 import ./words { in_degrees, in_meters, in_seconds }
 
 const counts: List<Text> = ["No", "One", "Two", "Three", "Four", "Five"]
+const only_just = "These lanes can win, but only just. Others leave more room."
 
 pub fn describe_meeting(meeting: Meeting?, sea: Sea, floe: Floe) -> Text {
   found = meeting else return match sea.waves.size {
@@ -72,6 +73,7 @@ pub fn advice_for(sea: Sea, floe: Floe) -> Text {
   match prospect_of(sea.waves.map(wave => wave.lane), floe) {
     :tips_the_pup => return "Even on time, these waves tip the pup. Try other lanes."
     :too_weak => return "Even on time, these waves are too weak. Try more lanes, or deeper ones."
+    :only_just_wins => return only_just
     :wins => {}
   }
 
@@ -94,6 +96,6 @@ pub fn result_for(sea: Sea, floe: Floe, lane: Lane) -> Text {
   wave = sea.wave_in(lane) else return "Not used"
   if wave == sea.waves[0] { return "First wave" }
   lag = lag_of(wave, sea)
-  if lag.abs() <= 50 { return "On time" }
+  if lag.abs() <= leeway { return "On time" }
   "{in_seconds(lag.abs())} {if lag < 0 { "early" } else { "late" }}"
 }

@@ -60,7 +60,7 @@ fn advice_after(floe: Floe, runs: [Run]) -> Text { advice_for(sea_of(runs), floe
 
 const too_weak = "Even on time, these waves are too weak. Try more lanes, or deeper ones."
 const tips_the_pup = "Even on time, these waves tip the pup. Try other lanes."
-const only_just = "These lanes can win, but only just. Others leave more room."
+const narrow_win = "These lanes can win, but only just. Others leave more room."
 const late_roller: List<Run> = [(:ripple, 24_000, 1_000), (:roller, 20_043, 7_500)]
 
 const hush_trio: List<Run> = [
@@ -95,7 +95,7 @@ fn outcome_of(floe: Floe, runs: [Run]) -> (Bool, Bool, Text?) {
 
 test "lanes that win only when they're a little off aren't ruled out" {
   trio: List<Run> = [(:ripple, 12_000, 3_000), (:chop, 12_000, 6_600), (:roller, 12_000, 9_300)]
-  expect outcome_of(:aurora, trio + [(Lane.surge, 12_000, 11_200)]) == (false, false, only_just)
+  expect outcome_of(:aurora, trio + [(Lane.surge, 12_000, 11_200)]) == (false, false, narrow_win)
   expect outcome_of(:aurora, trio + [(Lane.surge, 12_000, 11_380)]) == (true, false, none)
 
   no_chop: List<Run> = [
@@ -103,10 +103,10 @@ test "lanes that win only when they're a little off aren't ruled out" {
     (:swell, 12_000, 13_500),
   ]
 
-  expect outcome_of(:aurora, no_chop) == (false, false, only_just)
+  expect outcome_of(:aurora, no_chop) == (false, false, narrow_win)
 
   ripple: Run = (:ripple, 20_000, 3_000)
-  expect outcome_of(:nursery, [ripple, (:surge, 20_000, 10_100)]) == (true, true, only_just)
+  expect outcome_of(:nursery, [ripple, (:surge, 20_000, 10_100)]) == (true, true, narrow_win)
   expect outcome_of(:nursery, [ripple, (:surge, 20_000, 10_220)]) == (true, false, none)
 }
 

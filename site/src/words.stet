@@ -25,5 +25,5 @@ pub table briefing_for(floe: Floe) -> Str {
   :aurora  => "The crate is frozen on. It will take four or five waves, all at once."
   :nursery => "Tip the crate, but not the seal pup. Choose two waves that are still apart as they pass it, and only meet at the crate."
   :sleeper => "This crate takes three waves, and the wrong three will tip the pup. Find lanes whose waves don't pile up on the way."
-  :hush    => "It takes four waves to shift this crate, and all five would tip the pup. Which lane will you leave out?"
+  :hush    => "It takes four waves to shift this crate, and all five are likely to tip the pup. Which lane will you leave out?"
 }

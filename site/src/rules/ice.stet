@@ -1,6 +1,7 @@
 // One piece of floating ice, and how it rides the water.
 import ./sea { Sea, sum_of_waves }
 import ./units { Millimeters, Slope, Time }
+import ./wave { Wave }
 
 // `grip` is the steepest slope on which whatever rides it holds still.
 pub data Ice { middle: Millimeters, width: Millimeters, grip: Slope } where width >= 2
@@ -34,5 +35,12 @@ pub fn Ice.pose_on(self, sea: Sea, time: Time) -> Pose {
 
   left = sea.height_at(@middle - @width / 4, time)
   right = sea.height_at(@middle + @width / 4, time)
-  Pose { heave: (left + right) / 2, tilt: (right - left) * 1_000 / (@width / 2) }
+  Pose { heave: (left + right) / 2, tilt: @tilt_for(right - left) }
 }
+
+// One wave's part in how much higher the right half floats than the left.
+pub fn Ice.rise_from(self, wave: Wave, time: Time) -> Millimeters {
+  wave.height_at(@middle + @width / 4, time) - wave.height_at(@middle - @width / 4, time)
+}
+
+pub fn Ice.tilt_for(self, rise: Millimeters) -> Slope { rise * 1_000 / (@width / 2) }

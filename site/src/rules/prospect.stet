@@ -1,21 +1,31 @@
-// What a choice of lanes would do if its timing and its pushes were perfect.
+// What a choice of lanes would do if its pushes were whole, and its crests on time.
 import ./floe { Floe, floe_place }
 import ./ice { Ice }
 import ./lane { Lane }
 import ./rider { Rider }
 import ./sea { Sea }
 import ./timing { place_to_be }
-import ./units { tick }
+import ./units { Millimeters, Milliseconds, tick }
 import ./wave { Wave, full_push, reach }
 
-pub type Prospect = tips_the_pup | too_weak | wins
+// Lanes that only just win lose if their crests arrive exactly together, but not if some are a
+// little off.
+pub type Prospect = tips_the_pup | too_weak | only_just_wins | wins
+
+// A crest that's no more than this early or late is on time.
+pub const leeway = 50
 
 // The waves set out this long before they arrive, and have left every floe this long after.
 const run_up = 12_000
 const run_out = 5_000
 
 pub fn prospect_of(lanes: [Lane], floe: Floe) -> Prospect {
-  sea = Sea.of(lanes.map(perfect_wave))
+  waves = lanes.sorted_by(lane => lane.speed()).map(perfect_wave)
+  exact = outcome_of(Sea.of(waves), floe)
+  if exact != :wins and does_any_mix_win(waves, floe) { :only_just_wins } else { exact }
+}
+
+fn outcome_of(sea: Sea, floe: Floe) -> Prospect {
   if floe.pup_ice() is some(ice) and tips_rider(sea, ice) { return :tips_the_pup }
   if tips_rider(sea, floe.crate_ice()) { :wins } else { :too_weak }
 }
@@ -37,4 +47,53 @@ fn tips_rider(sea: Sea, ice: Ice) -> Bool {
   for time in 0..=run_up + run_out by tick { rider.ride(ice, ice.pose_on(sea, time).tilt) }
 
   rider.is_overboard(ice)
+}
+
+fn does_any_mix_win(waves: [Wave], floe: Floe) -> Bool {
+  crate = Passage(waves, floe.crate_ice())
+  pup = floe.pup_ice().map(ice => Passage(waves, ice))
+  mixes_of(waves.size)
+    .any(lags => not (pup?.tips_rider(lags) else false) and crate.tips_rider(lags))
+}
+
+// Every way for each wave but the first, which is the slowest, to be early, exact or late.
+fn mixes_of(count: Int) -> List<List<Milliseconds>> {
+  var mixes: List<List<Milliseconds>> = [[]]
+  for i in 0..count {
+    lags: List<Milliseconds> = if i == 0 { [0] } else { [-leeway, 0, leeway] }
+    mixes = mixes.flat_map(mix => lags.map(lag => mix + [lag]))
+  }
+
+  mixes
+}
+
+// Five waves have 81 mixes, and working out the sea for each would hold up the card. So this has
+// each wave's `rises` under one piece of ice, tick by tick, and a mix only adds them up.
+data Passage { ice: Ice, rises: List<List<Millimeters>> }
+
+const passage_ticks = (run_up + run_out) / tick + 1
+const spare_ticks = leeway / tick
+
+fn Passage.new(waves: [Wave], ice: Ice) -> Passage {
+  rises = waves.map(
+    wave => List.filled_by(
+      passage_ticks + 2 * spare_ticks,
+      i => ice.rise_from(wave, (i - spare_ticks) * tick),
+    )
+  )
+
+  Passage { ice, rises }
+}
+
+fn Passage.tips_rider(self, lags: [Milliseconds]) -> Bool {
+  starts = lags.map(lag => spare_ticks - lag / tick)
+  var rider = Rider()
+  for step in 0..passage_ticks {
+    var rise = 0
+    for i, start in starts { rise += @rises[i][start + step] }
+
+    rider.ride(@ice, @ice.tilt_for(rise))
+  }
+
+  rider.is_overboard(@ice)
 }

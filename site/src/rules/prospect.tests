@@ -25,7 +25,7 @@ fn would_fall(crests: [Crest], middle: F64, width: F64, grip: F64) -> Bool {
   false
 }
 
-fn outcome_of(crests: [Crest], floe: Floe) -> Prospect {
+fn modeled(crests: [Crest], floe: Floe) -> Prospect {
   if floe.pup_place is some(place) and would_fall(crests, F64(place) / 1_000.0, 4.0, 0.34) {
     :tips_the_pup
   } else if would_fall(crests, 72.0, F64(floe.width) / 1_000.0, F64(floe.grip) / 1_000.0) {
@@ -43,7 +43,7 @@ fn can_win_on_time(lanes: [Lane], floe: Floe) -> Bool {
       crests.push((lane, [-0.05, 0.0, 0.05][mix / Int(3).pow(i) % 3]))
     }
 
-    if outcome_of(crests, floe) == :wins { return true }
+    if modeled(crests, floe) == :wins { return true }
   }
 
   false
@@ -60,12 +60,17 @@ test "every choice of lanes, at every floe, is judged as a plain model judges it
   set_time_limit(120s)
   floe = each(Floe.all)
   for lanes in choices_at(floe) {
-    wanted = outcome_of(lanes.map(lane => (lane, 0.0)), floe)
+    exact = modeled(lanes.map(lane => (lane, 0.0)), floe)
+    wanted: Prospect = if exact != :wins and can_win_on_time(lanes, floe) {
+      :only_just_wins
+    } else {
+      exact
+    }
 
     // The model doesn't round. In the game's whole millimeters, this crate stops 7 mm short.
     is_a_hair_short = floe == :aurora and lanes == [Lane.ripple, :roller, :surge, :swell]
     expect (lanes, prospect_of(lanes, floe))
-      == (lanes, if is_a_hair_short { :too_weak } else { wanted })
+      == (lanes, if is_a_hair_short { :only_just_wins } else { wanted })
   }
 }
 
@@ -74,7 +79,8 @@ test "lanes are ruled out just when no mix of early, exact and late crests wins"
   var misjudged = List<(Floe, List<Lane>)>()
   for floe in Floe.all {
     for lanes in choices_at(floe) {
-      is_ruled_out = prospect_of(lanes, floe) is :too_weak | :tips_the_pup
+      // She may raise them in any order.
+      is_ruled_out = prospect_of(lanes.reversed(), floe) is :too_weak | :tips_the_pup
       if is_ruled_out == can_win_on_time(lanes, floe) { misjudged.push((floe, lanes)) }
     }
   }
