@@ -61,6 +61,7 @@ fn advice_after(floe: Floe, runs: [Run]) -> Text { advice_for(sea_of(runs), floe
 const too_weak = "Even on time, these waves are too weak. Try more lanes, or deeper ones."
 const tips_the_pup = "Even on time, these waves tip the pup. Try other lanes."
 const narrow_win = "These lanes can win, but only just. Others leave more room."
+const tighten = "That was close. Tighten the timing a little more."
 const late_roller: List<Run> = [(:ripple, 24_000, 1_000), (:roller, 20_043, 7_500)]
 
 const hush_trio: List<Run> = [
@@ -87,8 +88,8 @@ test "lanes that could have won get advice on timing, even if the pup fell" {
 }
 
 // Whether the crate and the pup fell, and the advice if the dive was lost.
-fn outcome_of(floe: Floe, runs: [Run]) -> (Bool, Bool, Text?) {
-  dive = dive_of(floe, runs)
+fn outcome_of(floe: Floe, runs: [Run], pushes: [Int] = []) -> (Bool, Bool, Text?) {
+  dive = dive_of(floe, runs, pushes: pushes)
   advice = if dive.is_won() { none } else { advice_for(dive.sea, floe) }
   (dive.crate_fell_at is not none, dive.pup_fell_at is not none, advice)
 }
@@ -108,6 +109,41 @@ test "lanes that win only when they're a little off aren't ruled out" {
   ripple: Run = (:ripple, 20_000, 3_000)
   expect outcome_of(:nursery, [ripple, (:surge, 20_000, 10_100)]) == (true, true, narrow_win)
   expect outcome_of(:nursery, [ripple, (:surge, 20_000, 10_220)]) == (true, false, none)
+}
+
+fn hush_four(swell_start: Time) -> List<Run> {
+  [
+    (:ripple, 12_000, 3_000),
+    (:chop, 12_000, 6_600),
+    (:roller, 12_000, 9_300),
+    (:swell, 12_000, swell_start),
+  ]
+}
+
+test "a set that loses only for its short pushes is told to hold the first of them" {
+  push = each(1_000, 1_050)
+  expect outcome_of(:hush, hush_four(13_000)) == (true, false, none)
+  expect outcome_of(:hush, hush_four(13_000), pushes: [push; 4])
+    == (false, false, "Hold the ripple until its dial is full.")
+  expect outcome_of(:hush, hush_four(13_000), pushes: [1_200, push, push, push])
+    == (false, false, "Hold the chop until its dial is full.")
+}
+
+test "a short push isn't blamed if a whole one would have lost too" {
+  (_, has_pup_fallen, advice) = outcome_of(:hush, hush_four(12_600), pushes: [each(1_150, 1_200)])
+  expect has_pup_fallen and advice == tighten
+}
+
+test "whole pushes that lose on time are told that their lanes only just win" {
+  dive = dive_of(:hush, [
+    (:chop, 12_000, 3_000), (:roller, 13_000, 5_945), (:surge, 17_000, 8_625),
+    (:swell, 23_000, 11_115),
+  ])
+
+  expect dive.pup_fell_at is not none
+  expect Lane.all.map(lane => result_for(dive.sea, :hush, lane))
+    == ["Not used", "First wave", "On time", "On time", "On time"]
+  expect advice_for(dive.sea, :hush) == narrow_win
 }
 
 test "a wave that was let go too soon is judged as if it were fully grown" {

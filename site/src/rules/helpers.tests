@@ -31,12 +31,14 @@ pub fn sea_of(runs: [Run]) -> Sea {
   sea
 }
 
-// A whole dive, in which she swims to each place in its lane, and makes a whole run at its time.
-pub fn dive_of(floe: Floe, runs: [Run]) -> Dive {
+// A whole dive, in which she swims to each place in its lane, and makes a run at its time. The
+// first runs last as long as `pushes` says, and the rest are whole.
+pub fn dive_of(floe: Floe, runs: [Run], pushes: [Milliseconds] = []) -> Dive {
   var dive = Dive(floe)
-  for (lane, x, start) in runs {
+  for i, (lane, x, start) in runs {
+    push = pushes.get(i) else (full_push + tick)
     hold(edit dive, Controls { x, depth: lane.middle() }, start - dive.now)
-    hold(edit dive, Controls { x, depth: lane.middle(), is_pushing: true }, full_push + tick)
+    hold(edit dive, Controls { x, depth: lane.middle(), is_pushing: true }, push)
   }
 
   dive.come_up()
