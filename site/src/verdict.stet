@@ -63,6 +63,11 @@ fn describe_slide(rider: Str, farthest: Millimeters, ice: Ice) -> Text {
 
 // The change that would most help the next dive, after one that was lost.
 pub fn advice_for(sea: Sea, floe: Floe) -> Text {
+  // She's never told to tighten her timing while every card says that she was on time.
+  claim if every wave in sea.waves { lag_of(wave, sea).abs() <= 50 } {
+    result != "That was close. Tighten the timing a little more."
+  }
+
   worst = sea.waves.max_by(wave => lag_of(wave, sea).abs())
     else return "Swim into a colored lane, then press and hold."
 
@@ -92,6 +97,10 @@ pub fn advice_for(sea: Sea, floe: Floe) -> Text {
 
 // How a lane's wave did, for its card in the replay.
 pub fn result_for(sea: Sea, floe: Floe, lane: Lane) -> Text {
+  claim if result == "First wave" or result == "On time" {
+    sea.wave_in(lane) is some(wave) and lag_of(wave, sea).abs() <= 50
+  }
+
   if not floe.has_lane(lane) { return "Too shallow" }
   wave = sea.wave_in(lane) else return "Not used"
   if wave == sea.waves[0] { return "First wave" }

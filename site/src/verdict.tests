@@ -1,3 +1,8 @@
+import random
+import ./rules/coach { plan_for }
+import ./rules/rider { Rider }
+import ./rules/timing { place_to_be }
+import ./rules/wave { Wave }
 import ./rules/helpers { Run, dive_of, sea_of, slides_the_pup, spares_the_pup, tips_the_pup_first }
 import ./rules/review { find_meeting }
 import ./rules/units { Place, Time }
@@ -214,4 +219,47 @@ test riders_after {
   :nursery, slides_the_pup     => "The pup slid 0.8 m of the 2.0 m to the edge."
   :nursery, tips_the_pup_first => "The crate fell too."
   :hush, tips_the_pup_first    => "The crate didn't move."
+}
+
+fn is_tipped(sea: Sea, ice: Ice) -> Bool {
+  var rider = Rider()
+  for time in 0..40_000 by 5 { rider.ride(ice, ice.pose_on(sea, time).tilt) }
+
+  rider.is_overboard(ice)
+}
+
+fn would_win(sea: Sea, floe: Floe) -> Bool {
+  is_tipped(sea, floe.crate_ice()) and not (floe.pup_ice() is some(ice) and is_tipped(sea, ice))
+}
+
+test "after a near miss, the advice is about what really went wrong" {
+  set_time_limit(120s)
+  var rng = random.new(1), seen = Set<Text>()
+  for floe in Floe.all {
+    for _ in 0..150 {
+      // These are lanes that can win, with every push nearly whole and no crest far off.
+      slack = [20, 60, 280][rng.below(3)]
+      sea = Sea.of(plan_for(floe).lanes.map(lane => {
+        born = 2_000 * Int(lane)
+        origin = place_to_be(lane, 18_000 - born + rng.below(2 * slack + 1) - slack)
+        Wave { lane, origin, born, pushed: [1_000, 1_100, 1_195, 1_200, 1_200][rng.below(5)] }
+      }))
+
+      if would_win(sea, floe) { continue }
+      whole = sea_of(sea.waves.map(wave => (wave.lane, wave.origin, wave.born)))
+      cards = sea.waves.map(wave => result_for(sea, floe, wave.lane))
+      wanted: Text = if would_win(whole, floe) {
+        "Hold the {sea.waves.filter(wave => wave.pushed < 1_200)[0].lane.name} until its dial is full."
+      } else if cards.all(card => card is "First wave" | "On time") {
+        narrow_win
+      } else {
+        tighten
+      }
+
+      expect (floe, sea, advice_for(sea, floe)) == (floe, sea, wanted)
+      seen.add(wanted)
+    }
+  }
+
+  expect seen.has(tighten) and seen.has("Hold the chop until its dial is full.")
 }
