@@ -50,6 +50,11 @@ lanes can win, but only just. Otherwise it says that they tip the pup, or else t
 weak. That's all that it tries, so other timings or shorter pushes may still win. Only if her lanes
 would win exactly on time does it speak of her timing or her pushes.
 
+It then names the wave that's most off, if that's by more than 0.6 s, or else the first push of less
+than 1 s. Failing that, if the same waves would have won with whole pushes, it names the first short
+one. If not, and every card reads "First wave" or "On time", it says that these lanes can win, but
+only just. Otherwise it tells her to tighten the timing.
+
 ## What the brief left open
 
 - There are five lanes, and each gives one wave a dive. Otherwise she could stack copies of one

@@ -3,11 +3,11 @@ import ./rules/dive { Dive }
 import ./rules/floe { Floe, floe_place }
 import ./rules/ice { Ice }
 import ./rules/lane { Lane }
-import ./rules/prospect { leeway, prospect_of }
+import ./rules/prospect { leeway, prospect_of, would_win_if_whole }
 import ./rules/review { Meeting, lag_of, steepest_tilt }
 import ./rules/sea { Sea }
 import ./rules/units { Millimeters }
-import ./rules/wave { full_push }
+import ./rules/wave { Wave, full_push }
 import ./words { in_degrees, in_meters, in_seconds }
 
 const counts: List<Text> = ["No", "One", "Two", "Three", "Four", "Five"]
@@ -88,11 +88,19 @@ pub fn advice_for(sea: Sea, floe: Floe) -> Text {
   }
 
   if lag < -600 { return "Start the {worst.lane.name} later, or farther left." }
-  if sea.waves.first_where(wave => wave.pushed < full_push * 5 / 6) is some(weak) {
+  if push_to_blame(sea, floe) is some(weak) {
     return "Hold the {weak.lane.name} until its dial is full."
   }
 
+  if lag.abs() <= leeway { return only_just }
   "That was close. Tighten the timing a little more."
+}
+
+// A push that's only a little short is blamed just if whole ones would have won.
+fn push_to_blame(sea: Sea, floe: Floe) -> Wave? {
+  if sea.waves.first_where(wave => wave.pushed < full_push * 5 / 6) is some(weak) { return weak }
+  short = try sea.waves.first_where(wave => wave.pushed < full_push)
+  if would_win_if_whole(sea, floe) { short } else { none }
 }
 
 // How a lane's wave did, for its card in the replay.

@@ -2,7 +2,6 @@ import random
 import ./rules/coach { plan_for }
 import ./rules/rider { Rider }
 import ./rules/timing { place_to_be }
-import ./rules/wave { Wave }
 import ./rules/helpers { Run, dive_of, sea_of, slides_the_pup, spares_the_pup, tips_the_pup_first }
 import ./rules/review { find_meeting }
 import ./rules/units { Place, Time }
@@ -20,11 +19,11 @@ fn told(sea: Sea) -> List<Text> {
   ]
 }
 
-expect told(ripple_then_swell(9_540)) == [
-  "Two waves met at the floe, 1.8 m high.",
-  "On time",
-  "That was close. Tighten the timing a little more.",
-]
+expect told(ripple_then_swell(9_540))
+  == ["Two waves met at the floe, 1.8 m high.", "On time", narrow_win]
+
+// A swell covers 0.312 m in 0.05 s.
+expect told(ripple_then_swell(9_540 - 340))[1..] == ["0.1 s late", tighten]
 
 // Each meter of head start brings the meeting 3.060 / 3.186 m nearer.
 expect told(ripple_then_swell(22_040)) == [
@@ -130,7 +129,7 @@ test "a set that loses only for its short pushes is told to hold the first of th
   expect outcome_of(:hush, hush_four(13_000)) == (true, false, none)
   expect outcome_of(:hush, hush_four(13_000), pushes: [push; 4])
     == (false, false, "Hold the ripple until its dial is full.")
-  expect outcome_of(:hush, hush_four(13_000), pushes: [1_200, push, push, push])
+  expect outcome_of(:hush, hush_four(13_000), pushes: [1_200, 1_000, 1_000, 1_000])
     == (false, false, "Hold the chop until its dial is full.")
 }
 
@@ -235,11 +234,13 @@ fn would_win(sea: Sea, floe: Floe) -> Bool {
 test "after a near miss, the advice is about what really went wrong" {
   set_time_limit(120s)
   var rng = random.new(1), seen = Set<Text>()
-  for floe in Floe.all {
+  var choices = Floe.all.map(floe => (floe, plan_for(floe).lanes))
+  choices.push((:hush, [:chop, :roller, :surge, :swell]))
+  for (floe, lanes) in choices {
     for _ in 0..150 {
       // These are lanes that can win, with every push nearly whole and no crest far off.
       slack = [20, 60, 280][rng.below(3)]
-      sea = Sea.of(plan_for(floe).lanes.map(lane => {
+      sea = Sea.of(lanes.map(lane => {
         born = 2_000 * Int(lane)
         origin = place_to_be(lane, 18_000 - born + rng.below(2 * slack + 1) - slack)
         Wave { lane, origin, born, pushed: [1_000, 1_100, 1_195, 1_200, 1_200][rng.below(5)] }
@@ -261,5 +262,7 @@ test "after a near miss, the advice is about what really went wrong" {
     }
   }
 
-  expect seen.has(tighten) and seen.has("Hold the chop until its dial is full.")
+  expect seen.has(tighten)
+    and seen.has(narrow_win)
+    and seen.has("Hold the chop until its dial is full.")
 }

@@ -1,4 +1,4 @@
-// What a choice of lanes would do if its pushes were whole, and its crests on time.
+// What her waves would have done if their pushes had been whole, or their crests on time too.
 import ./floe { Floe, floe_place }
 import ./ice { Ice }
 import ./lane { Lane }
@@ -25,6 +25,11 @@ pub fn prospect_of(lanes: [Lane], floe: Floe) -> Prospect {
   if exact != :wins and does_any_mix_win(waves, floe) { :only_just_wins } else { exact }
 }
 
+// The same waves, started at the same places and times.
+pub fn would_win_if_whole(sea: Sea, floe: Floe) -> Bool {
+  outcome_of(Sea.of(sea.waves.map(wave => Wave { ..wave, pushed: full_push })), floe) == :wins
+}
+
 fn outcome_of(sea: Sea, floe: Floe) -> Prospect {
   if floe.pup_ice() is some(ice) and tips_rider(sea, ice) { return :tips_the_pup }
   if tips_rider(sea, floe.crate_ice()) { :wins } else { :too_weak }
@@ -43,8 +48,9 @@ fn perfect_wave(lane: Lane) -> Wave {
 }
 
 fn tips_rider(sea: Sea, ice: Ice) -> Bool {
+  last_arrival = sea.waves.map(wave => wave.arrival_at(floe_place)).max() else return false
   var rider = Rider()
-  for time in 0..=run_up + run_out by tick { rider.ride(ice, ice.pose_on(sea, time).tilt) }
+  for time in 0..=last_arrival + run_out by tick { rider.ride(ice, ice.pose_on(sea, time).tilt) }
 
   rider.is_overboard(ice)
 }

@@ -1,3 +1,6 @@
+import ./coach { plan_for }
+import ./helpers { played }
+
 // A model in meters and seconds, which shares only the tables with the game. Each crest is a lane,
 // and the time when it's at 72 m.
 type Crest = (Lane, F64)
@@ -86,4 +89,12 @@ test "lanes are ruled out just when no mix of early, exact and late crests wins"
   }
 
   expect misjudged == []
+}
+
+test "whole waves are judged to win just when their dive is won" {
+  floe = each(Floe.all)
+  for lag in -2_000..=2_000 by 250 {
+    dive = played(floe, plan_for(floe), lag: lag)
+    expect (lag, would_win_if_whole(dive.sea, floe)) == (lag, dive.is_won())
+  }
 }
