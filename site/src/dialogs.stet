@@ -15,7 +15,11 @@ pub view Dialogs() {
 }
 
 view FloeList() {
-  <dialog.Dialog aria-label="Floes" on.close={game.close_dialog()} on.pointermove={game.leave_sky()}>
+  <dialog.Dialog
+    aria-label="Floes"
+    on.close={game.close_dialog()}
+    on.pointermove={game.leave_sky()}
+  >
     <h2>"Floes"</h2>
     <div class="floes">
       for floe in Floe.all { <FloeButton floe={floe}/> }
@@ -47,7 +51,11 @@ view FloeButton(floe: Floe) {
 }
 
 view Help() {
-  <dialog.Dialog aria-label="How to play" on.close={game.close_dialog()} on.pointermove={game.leave_sky()}>
+  <dialog.Dialog
+    aria-label="How to play"
+    on.close={game.close_dialog()}
+    on.pointermove={game.leave_sky()}
+  >
     <h2>"How to play"</h2>
     <ol class="steps">
       <li>"Dive into a shallow lane, and hold a push to raise a short, slow wave."</li>

@@ -1,5 +1,7 @@
-import test_tabs { becomes_true, css, wait }
-import ./helpers { hold_key, open_game, pick, point_to, raise_ripple, text_of, win_first_floe }
+import test_tabs { BrowserTab, becomes_true, css, wait }
+import ./helpers {
+  hold_key, open_game, open_phone, pick, point_to, raise_ripple, text_of, win_first_floe,
+}
 
 with test_tabs
 
@@ -148,4 +150,23 @@ test "Hush doesn't say that five waves can't win" {
   tab = open_game()
   pick(tab, :hush)
   expect tab.has_text(css(".notice"), "all five are likely to tip the pup")
+}
+
+fn is_in_view(tab: BrowserTab, selector: Str) -> Bool {
+  (part, dialog) = (tab.bounding_box(css(selector)), tab.bounding_box(css("dialog")))
+  max(0.0, dialog.y) <= part.y and part.y + part.height <= dialog.y + dialog.height
+}
+
+test "on a short screen, How to play opens at its title and first step, every time" {
+  set_time_limit(120s)
+  (width, height) = each((375, 553), (800, 380), (568, 320))
+  tab = open_phone(width, height)
+  for way_out in ["Close", "escape", "Close"] {
+    tab.tap("How to play")
+    expect is_in_view(tab, "dialog h2") and is_in_view(tab, ".steps li:first-child")
+    tab.scroll_by(css("dialog"), 0.0, 2_000.0)
+    expect is_in_view(tab, "dialog footer button")
+    if way_out == "Close" { tab.tap("Close") } else { tab.press("escape") }
+    expect tab.count(css("dialog")) == 0
+  }
 }
