@@ -421,3 +421,21 @@ test "a finger's touch on the sky sends her up at once, however short it is" {
 
   expect text_of(tab, ".breaths") == "1 breath"
 }
+
+test "in a window of any size, every dialog opens at its top" {
+  set_time_limit(120s)
+  tab = open_phone(1_280, 800)
+  button = each("Floes", "How to play")
+  var faults = List<Text>()
+  for (width, height) in window_sizes() + [(320, 256), (568, 200)] {
+    tab.resize(width, height)
+    tab.tap(button)
+    if not is_inside(tab.bounding_box(css("dialog h2")), tab.bounding_box(css("dialog"))) {
+      faults.push("{width}x{height}")
+    }
+
+    tab.press("escape")
+  }
+
+  expect faults.join(" ") == ""
+}
