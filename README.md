@@ -226,7 +226,7 @@ its edge, if they're within 2.5 m there.
   opening card leaves the orca, the floe and the crate in view, in windows of many sizes. Sounds are
   due at the right times, but nobody has listened to them.
 - Only tested, with emulated fingers: a tap does just what a click does, whatever other fingers do,
-  and one that slides off does nothing.
+  and one that slides off does nothing. Both dialogs open at their top, in windows of many sizes.
 - Nothing checks how the spray, bubbles and fish look.
 
 ## The code

@@ -129,9 +129,12 @@ h1, h2 { font-family: var(--font-heading) }
 svg.earned, .earned svg { fill: currentColor }
 
 dialog { width: min(36rem, 100% - 24px); max-width: none; background: #0b2336 }
+dialog h2:focus { outline: none }
 .floes { display: grid; grid-template-columns: repeat(auto-fit, minmax(9rem, 1fr)); gap: 10px }
 .floes button { display: grid; grid-template-columns: 1fr; gap: 2px; padding: 0 12px 10px; overflow: hidden; border-radius: 10px; background: var(--abyss); text-align: left }
 .floes button::before { content: ""; height: 44px; margin: 0 -12px 6px; background: linear-gradient(var(--zenith), var(--horizon)) }
+/* The first floe gets the focus, which mustn't scroll the title away. */
+.floes button:first-child { scroll-margin-top: 100dvh }
 .floes button:hover { background: #12354f }
 .floes [aria-current="true"] { box-shadow: 0 0 0 2px var(--primary) }
 .floes small, .floes .best { color: #9db8c8 }

@@ -56,7 +56,8 @@ view Help() {
     on.close={game.close_dialog()}
     on.pointermove={game.leave_sky()}
   >
-    <h2>"How to play"</h2>
+    // Otherwise Close would get the focus, and be scrolled to.
+    <h2 tabindex="-1" autofocus>"How to play"</h2>
     <ol class="steps">
       <li>"Dive into a shallow lane, and hold a push to raise a short, slow wave."</li>
       <li>"Go deeper. Each lane gives one wave a dive, longer and faster than the lane above."</li>
