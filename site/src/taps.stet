@@ -4,10 +4,11 @@ import browser
 
 const buttons = "button, .switch"
 
-// A finger that came down on a button. `view` is how the button was shown then.
+// A finger that came down on a button. `middle` and `zoom` are how the button was shown then.
 data Press {
   button: HTMLElement,
-  view: (F64, F64, F64?),
+  middle: (F64, F64),
+  zoom: F64?,
   is_alone: Bool,
   has_slid_off: Bool = false,
 }
@@ -31,7 +32,12 @@ fn land(event: TouchEvent) {
   for touch in event.changed_touches {
     _ = @presses.swap_remove(touch.identifier)
     button = button_under(touch) else continue
-    @presses[touch.identifier] = Press { button, view: view_of(button), is_alone }
+    @presses[touch.identifier] = Press {
+      button,
+      middle: middle_of(button),
+      zoom: page_zoom(),
+      is_alone,
+    }
   }
 }
 
@@ -52,7 +58,7 @@ fn lift(event: TouchEvent) {
 
     // This stops any click of the browser's own, which would be a second one, or one too many.
     if event.cancelable { event.prevent_default() }
-    if not press.has_slid_off and view_of(press.button) == press.view { click(press.button) }
+    if not press.has_slid_off and not press.has_moved_page() { click(press.button) }
   }
 }
 
@@ -66,8 +72,16 @@ fn button_under(touch: Touch) -> HTMLElement? {
   (try element.closest(buttons)).as<HTMLElement>()
 }
 
-// A finger that scrolls or pinches stays on its button, but changes this.
-fn view_of(button: HTMLElement) -> (F64, F64, F64?) {
-  box = button.get_bounding_client_rect()
-  (box.left, box.top, window.visual_viewport?.scale)
+// A finger that scrolls or pinches stays on its button, since the page moves with it.
+fn Press.has_moved_page(self) -> Bool {
+  (x, y) = middle_of(@button)
+  (x - @middle.0).hypot(y - @middle.1) > 1.0 or page_zoom() != @zoom
 }
+
+// A button shrinks toward this as it's pressed.
+fn middle_of(button: HTMLElement) -> (F64, F64) {
+  box = button.get_bounding_client_rect()
+  (box.left + box.width / 2.0, box.top + box.height / 2.0)
+}
+
+fn page_zoom() -> F64? { window.visual_viewport?.scale }

@@ -190,3 +190,17 @@ test "a second finger pushes until it lifts, wherever the first rests or has sli
   wait(200ms)
   expect text_of(tab, ".hint") == "This lane is spent. Go deeper for a faster wave."
 }
+
+// Only the mouse can hold an emulated button in its pressed look, as a real finger does.
+test "a button that shrinks as it's pressed still takes the tap" {
+  tab = open_dive()
+  width = tab.bounding_box("Start over").width
+  rest_thumb(tab, "sea")
+  tab.finger_down("Start over", 15.0, 15.0, finger: 2)
+  tab.hover("Start over")
+  tab.pointer_down()
+  wait(500ms)
+  expect tab.bounding_box("Start over").width < width
+  tab.finger_up(finger: 2)
+  expect text_of(tab, ".breaths") == "1 breath"
+}
