@@ -99,9 +99,10 @@ rules below is.
 
 Two gaps apply to all of the rules:
 
-- No proof covers a pixel, the controls, the browser's storage, or the code in game.stet,
-  breaths.stet and replay.stet that passes presses, time and saved counts on to the rules. Those are
-  tested in Chromium, where the canvas is read back at chosen moments of chosen dives.
+- No proof covers a pixel, the buttons and keys, the browser's storage, or the code in game.stet,
+  stage.stet, breaths.stet and replay.stet that passes presses, time and saved counts on to the
+  rules. Those are tested in Chromium, where the canvas is read back at chosen moments of chosen
+  dives.
 - Pressing Surface, starting over and choosing another floe all send her up. It's only tested that
   this leaves her waves as they were, so that they can still win.
 
@@ -215,18 +216,31 @@ its edge, if they're within 2.5 m there.
 - Only tested: the mark, the card and the replay's stop use that meeting. The card leaves the water
   and the mark's label in view, in windows of many sizes.
 
+**One tap does one thing, and a mouse can cross the sky.**
+
+- Proved: no move of the mouse aims her at the surface by itself. Waiting does so just when its stay
+  in the sky has lasted one second, counted a tick at a time.
+- Only tested: a stay begins as the mouse enters the sky, ends as it leaves or the keys take over,
+  and stands still behind a dialog. A tap does just what a click does, whatever other fingers do,
+  and one that slides off does nothing. Those fingers are emulated, and no test has a stylus.
+
+**She's never told to tighten her timing while every card says that she was on time.**
+
+- Proved: a card reads "First wave" or "On time" only if its crest arrives within 0.05 s of the
+  first wave's. If every crest does, the advice isn't to tighten the timing.
+- Only tested: which advice she gets instead. The advice on her lanes agrees with a plain model, for
+  every choice of lanes at every floe. After drawn near misses, a push of 1 s or more is blamed just
+  when whole ones would have won.
+
 **The rest.**
 
 - Proved: a lane gives at most one wave a dive, which starts 30 m or more from the middle of the
   floe. She comes up by herself at just the times under "What the brief left open", though she
   finishes a run first if she has air. A wave that starts on a ring gets to the floe along with the
   first wave that still has 4 s to go.
-- Only tested: the rings appear, every floe can be won, and a demo's hints say what she's doing. The
-  advice on her lanes agrees with a plain model, for every choice of lanes at every floe. The
-  opening card leaves the orca, the floe and the crate in view, in windows of many sizes. Sounds are
-  due at the right times, but nobody has listened to them.
-- Only tested, with emulated fingers: a tap does just what a click does, whatever other fingers do,
-  and one that slides off does nothing. Both dialogs open at their top, in windows of many sizes.
+- Only tested: the rings appear, every floe can be won, and a demo's hints say what she's doing. In
+  windows of many sizes, the opening card leaves the orca, the floe and the crate in view, and both
+  dialogs open at their top. Sounds are due at the right times, but nobody has listened to them.
 - Nothing checks how the spray, bubbles and fish look.
 
 ## The code
@@ -234,11 +248,12 @@ its edge, if they're within 2.5 m there.
 site/src/rules has the game, with no vars or views. There a Session holds the player's Hunt, which
 holds a Dive, and the claims on those types bind any code that's added later. The crate and the pup
 are each a Rider on a piece of Ice. site/src/paint turns any moment of a dive into a picture. Beside
-them, game.stet, breaths.stet and replay.stet hold the state, and the other files have the views and
-their words.
+them, game.stet, breaths.stet and replay.stet hold the state, taps.stet makes clicks of the taps that
+a browser ignores, and the other files have the views and their words.
 
 The page uses Stet's look, icons, dialogs and tooltips. It leaves out widgets/shortcuts, which goes
 by the letter that's typed. The game's keys go by where they are, so on some layouts a key for
 swimming would start over. Start over has the browser's own tooltip, since Stet's stayed over the
 ripple's card while she swam. It leaves out extra/zoomable, since the game moves the camera itself.
 The five wave cards are a legend with nothing to sort or filter, so they aren't an extra/data_table.
+It leaves out extra/gestures, which takes a second finger for a pinch, and not for a tap.
