@@ -1,5 +1,5 @@
 import test_tabs { css, wait }
-import ./helpers { hold_key, is_colored, open_game, pixel, point_to, raise_ripple, text_of }
+import ./helpers { hold_key, is_colored, open_game, pick, pixel, point_to, raise_ripple, text_of }
 
 with test_tabs
 
@@ -126,4 +126,43 @@ test "while Start over has the focus, Space still pushes, and a held Enter start
   tab.key_repeat("enter")
   tab.key_up("enter")
   expect text_of(tab, ".air span") == "29.0 s" and text_of(tab, ".breaths") == "2 breaths"
+}
+
+test "at The shallows, the deep lanes are too shallow, and the hints treat the roller's as the last" {
+  tab = open_game()
+  pick(tab, :shelf)
+  expect tab.texts(css(".waves p"))[3..] == ["Too shallow", "Too shallow"]
+  tab.click("Dive")
+  point_to(tab, 20.0, 18.6)
+  wait(3s)
+  expect text_of(tab, ".hint") == "Nothing can catch a wave from this deep. Start higher up."
+  hold_key(tab, "space", 1_300ms)
+  expect tab.texts(css(".raised b")) == ["Roller"]
+  expect text_of(tab, ".hint") == "This lane is spent. Try one higher up."
+}
+
+test "the waves' cards say when there's no room, which lanes went unused, and what has arrived" {
+  set_time_limit(120s)
+  tab = open_game()
+  raise_ripple(tab)
+  point_to(tab, 50.0, 7.8)
+  wait(3_700ms)
+  expect text_of(tab, ".waves p") == "Due in 10.7 s | No room | No room | No room | No room"
+  tab.click("Surface")
+  expect text_of(tab, ".waves p") == "Due in 10.7 s | Not used | Not used | Not used | Not used"
+  wait(11s)
+  expect text_of(tab, ".raised p") == "Arrived"
+}
+
+test "the air turns red with less than 4 s left" {
+  tab = open_game()
+  pick(tab, :squall)
+  tab.click("Dive")
+  wait(4_900ms)
+  expect text_of(tab, ".air:not(.low) span") == "4.1 s"
+  wait(200ms)
+  expect text_of(tab, ".air.low span") == "3.9 s"
+  tab.click("Surface")
+  wait(3s)
+  expect text_of(tab, ".advice") == "Swim into a colored lane, then press and hold."
 }

@@ -202,3 +202,30 @@ test "with a pup, each floe has a labeled chart of its own tilt, against its own
   expect text_of(tab, ".readout span") == "9.6 s | Crate 0° | Pup 20°"
   expect tab.attribute(css("{pup} polyline"), "points")?.contains(" 9600,-369 ") == true
 }
+
+test "with no meeting, the replay plays the whole dive" {
+  set_time_limit(120s)
+  tab = open_game()
+  raise_ripple(tab)
+  for button in ["Surface", "Skip ahead"] { tab.click(button) }
+
+  expect text_of(tab, ".summary")
+    == "Her wave had no other to meet. The ice tilted 13°, and the crate slips past 17°. The crate didn't move."
+  expect tab.texts(css(".readout span"))[0] == "0.0 s" and not tab.is_visible("Go to the meeting")
+  wait(21s)
+  expect tab.is_visible("Play") and tab.texts(css(".readout span"))[0] == "20.7 s"
+}
+
+test "at Light sleeper, the replay stops at the pup's fall, with the crate's floe still level" {
+  set_time_limit(120s)
+  tab = open_game()
+  pick(tab, :sleeper)
+  _ = make_runs(tab, [(:ripple, 20_000, 2_000), (:roller, 20_000, 7_450), (:swell, 20_000, 10_650)])
+  tab.click("Skip ahead")
+  expect text_of(tab, "h2") == "The pup fell in"
+  expect text_of(tab, ".summary").ends_with("The crate fell too.")
+  expect tab.texts(css("figcaption")) == ["Crate grip 26°", "Pup grip 19°"]
+  expect tab.texts(css(".readout span"))[0] == "10.4 s"
+  wait(4s)
+  expect tab.is_visible("Play") and text_of(tab, ".readout span") == "13.4 s | Crate 0° | Pup 26°"
+}
