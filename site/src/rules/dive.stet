@@ -2,11 +2,15 @@
 import ./floe { Floe, floe_place }
 import ./ice { Ice, rise_under }
 import ./lane { Lane, lane_at }
-import ./orca { Orca }
+import ./lookout { go_and_watch, way_up }
+import ./orca { Orca, is_in_ice }
+import ./passing {
+  is_level_once_passed, is_past_the_pup, passing_time, past_the_pup_at, stays_level_under_the_pup,
+}
 import ./rider { Rider }
 import ./sea { Sea, have_same_past }
 import ./units { Millimeters, Milliseconds, Slope, Time, tick }
-import ./wave { Wave, reach }
+import ./wave { Wave }
 
 // Where the player wants her to be, and whether they're asking for a run.
 pub data Controls { x: Millimeters, depth: Millimeters, is_pushing: Bool = false }
@@ -89,14 +93,6 @@ spec fn obeys_grip(ice: Ice, sea: Sea, time: Time, before: Rider, after: Rider) 
   if rise > 0 { after.offset < before.offset } else { after.offset > before.offset }
 }
 
-// Between either floe's edges, or less than 4 m outside one, and less than 4 m deep.
-spec fn is_in_ice(floe: Floe, orca: Orca) -> Bool {
-  (left, right) = (floe_place - floe.width / 2, floe_place + floe.width / 2)
-  is_by_crate = left - 4_000 < orca.x < right + 4_000
-  is_by_pup = floe.pup_place is some(middle) and middle - 6_000 < orca.x < middle + 6_000
-  (is_by_crate or is_by_pup) and orca.depth < 4_000
-}
-
 spec fn is_a_tick_so_far(event: Time?, now: Time) -> Bool {
   event is some(time) and 0 < time <= now and time % tick == 0
 }
@@ -110,9 +106,6 @@ pub const start_place = 24_000
 
 // No new wave could get to the floe in this time, so she may as well come up and look.
 pub const too_late = 4_000
-
-// The longest wave has cleared the widest floe this long after its crest arrived.
-const passing_time = 4_000
 
 pub fn Dive.new(floe: Floe) -> Dive {
   claim result.orca.is_under() and result.floe == floe
@@ -178,11 +171,6 @@ pub spec fn has_won(dive: Dive) -> Bool {
     and is_past_the_pup(dive.floe, dive.sea, dive.now)
 }
 
-spec fn is_past_the_pup(floe: Floe, sea: Sea, time: Time) -> Bool {
-  middle = floe.pup_place else return true
-  every wave in sea.waves { wave.crest_at(time) - reach(wave.lane) >= middle + 2_000 }
-}
-
 pub fn Dive.is_won(self) -> Bool {
   claim result == has_won(self)
 
@@ -190,25 +178,8 @@ pub fn Dive.is_won(self) -> Bool {
 }
 
 pub fn Dive.won_at(self) -> Time? {
-  time = max(try @crate_fell_at, @past_the_pup_at())
+  time = max(try @crate_fell_at, past_the_pup_at(@floe, @sea))
   if @pup_fell_at is none and time <= @now { time } else { none }
-}
-
-// When the tail of the last wave leaves the pup's ice. With no pup or no wave, that's at once.
-fn Dive.past_the_pup_at(self) -> Milliseconds {
-  claim every time: Time {
-    if time >= 0 { (time >= result) == is_past_the_pup(@floe, @sea, time) }
-  }
-
-  claim result <= 0 or any wave in @sea.waves { result <= wave.arrival_at(floe_place) + 4_000 }
-
-  ice = @floe.pup_ice() else return 0
-  far_edge = ice.middle + ice.width / 2
-  prove every wave in @sea.waves {
-    wave.arrival_at(far_edge + reach(wave.lane)) <= wave.arrival_at(floe_place) + 4_000
-  }
-
-  @sea.waves.map(wave => wave.arrival_at(far_edge + reach(wave.lane))).max() else 0
 }
 
 pub fn Dive.last_arrival(self) -> Time? {
@@ -264,36 +235,7 @@ pub fn Dive.is_over(self) -> Bool {
   }
 
   is_pup_settled = @now >= (@pup_fell_at.map(fell => fell + passing_time) else 0)
-  @now >= max(surfaced + 1_000, settled) and @now >= @past_the_pup_at() and is_pup_settled
-}
-
-proof fn is_level_once_passed(floe: Floe, sea: Sea, time: Time) {
-  require every wave in sea.waves { wave.arrival_at(floe_place) + passing_time <= time }
-
-  claim rise_under(floe.crate_ice(), sea, time) == 0
-
-  spec left = floe_place - floe.width / 4
-  spec right = floe_place + floe.width / 4
-  prove every wave in sea.waves {
-    wave.height_at(left, time) == 0 and wave.height_at(right, time) == 0
-  } by {
-    prove wave.lane.speed() * (time - wave.born)
-      >= (floe_place - wave.origin) * 1_000 + wave.lane.speed() * passing_time
-
-    // So the whole wave is beyond the floe.
-    prove wave.crest_at(time) >= right + reach(wave.lane)
-  }
-}
-
-proof fn stays_level_under_the_pup(floe: Floe, sea: Sea, now: Time, later: Time) {
-  require later >= now
-
-  claim if is_past_the_pup(floe, sea, now) {
-    is_past_the_pup(floe, sea, later)
-      and if floe.pup_ice() is some(ice) { ice.pose_on(sea, later).tilt == 0 }
-  }
-
-  prove every wave in sea.waves { wave.crest_at(later) >= wave.crest_at(now) }
+  @now >= max(surfaced + 1_000, settled) and @now >= past_the_pup_at(@floe, @sea) and is_pup_settled
 }
 
 // The lane that a run would take from where she is now.
@@ -376,25 +318,11 @@ pub fn Dive.step(edit self, controls: Controls) {
   orca = match @activity {
     :swimming => @swim(controls)
     :running(lane) => @run(lane, controls)
-    :watching => @go_and_watch()
+    :watching => go_and_watch(@orca, @floe)
   }
 
   @was_pushing = controls.is_pushing
   @end_tick(orca)
-}
-
-// What she has still to do to surface: stop sinking, rise, and where the ice holds her down, turn
-// toward its nearer end and get there. No part is ever negative, so this can't keep getting less.
-spec fn way_up(floe: Floe, orca: Orca) -> (Int, Int, Int, Int) {
-  ice = nearer_ice(floe, orca.x)
-  outward_speed = if orca.x < ice.middle { -orca.speed_right } else { orca.speed_right }
-  to_the_end = ice.width / 2 + 4_000 - (orca.x - ice.middle).abs()
-  (max(0, orca.speed_down - 17), orca.depth, max(0, 1_000 - outward_speed), max(0, to_the_end))
-}
-
-// This changes from one to the other in the open water between them.
-spec fn nearer_ice(floe: Floe, place: Millimeters) -> Ice {
-  if floe.pup_ice() is some(ice) and place < ice.middle + 7_000 { ice } else { floe.crate_ice() }
 }
 
 // Only surfacing or a lack of air cuts a run short.
@@ -448,36 +376,6 @@ fn Dive.run(edit self, lane: Lane, controls: Controls) -> Orca {
   wave = @sea.wave_in(lane) else panic("a run has no wave")
   var orca = @orca
   orca.run_under(wave.crest_at(@now + tick), lane, @floe)
-  orca
-}
-
-// She watches from this far inside her stretch of open water.
-const lookout_room = 3_500
-
-// She takes the end that's nearer to the crate, or the middle if it's a gap between two floes.
-fn Dive.go_and_watch(self) -> Orca {
-  claim not is_in_ice(@floe, result)
-  claim (result.x - @orca.x).abs() <= 55 and (result.depth - @orca.depth).abs() <= 35
-  claim if @orca.is_under() {
-    way_up(@floe, result) < way_up(@floe, @orca)
-  } else {
-    result.depth == 0
-  }
-
-  (left, right) = @floe.clearing_by(@orca.x)
-  lookout = if @orca.x < floe_place {
-    max(right - lookout_room, (left + right) / 2)
-  } else {
-    left + lookout_room
-  }
-
-  var orca = @orca
-  if orca.is_under() {
-    orca.swim_toward(lookout, -2_000, @floe)
-  } else {
-    orca.cruise_on_surface(lookout, @floe)
-  }
-
   orca
 }
 

@@ -34,6 +34,14 @@ const look_ahead = 12_000
 
 pub fn Orca.is_under(self) -> Bool { @depth > 0 }
 
+// Between either floe's edges, or less than 4 m outside one, and less than 4 m deep.
+pub spec fn is_in_ice(floe: Floe, orca: Orca) -> Bool {
+  (left, right) = (floe_place - floe.width / 2, floe_place + floe.width / 2)
+  is_by_crate = left - 4_000 < orca.x < right + 4_000
+  is_by_pup = floe.pup_place is some(middle) and middle - 6_000 < orca.x < middle + 6_000
+  (is_by_crate or is_by_pup) and orca.depth < 4_000
+}
+
 // Swims for one tick toward a point, which may be above the water, in the ice or below the seabed.
 pub fn Orca.swim_toward(edit self, x: Millimeters, depth: Millimeters, floe: Floe) {
   (goal_x, goal_depth) = @way_round(floe, x, min(depth, floe.deepest.bottom() - 1_200))
