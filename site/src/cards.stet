@@ -5,7 +5,7 @@ import ./hints { commentary_on, hint_for }
 import ./replay
 import ./rules/floe { Floe }
 import ./rules/logbook { Score }
-import ./verdict { advice_for, describe_meeting, describe_riders, describe_tilt }
+import ./verdict { advice_for, describe_meeting, describe_riders, describe_crate_tilt }
 import ./words { briefing_for, in_breaths }
 
 pub view Card() {
@@ -77,7 +77,7 @@ view Star(label: Str, is_earned: Bool) {
 }
 
 view Defeat() {
-  live has_pup_fallen = game.session.hunt.dive.pup_fell_at is not none
+  live has_pup_fallen = game.session.hunt.dive.pup?.fell_at is not none
 
   <section class="notice">
     <h2>
@@ -107,7 +107,7 @@ view YourTurn() {
 view Summary() {
   <p class="summary">
     {describe_meeting(replay.meeting, game.session.hunt.dive.sea, game.session.hunt.dive.floe)}
-    " {describe_tilt(game.session.hunt.dive)}"
+    " {describe_crate_tilt(game.session.hunt.dive)}"
     for sentence in describe_riders(game.session.hunt.dive) { " {sentence}" }
   </p>
 }

@@ -13,8 +13,8 @@ pub fn hint_for(dive: Dive, has_rings: Bool) -> Str {
     :swimming => swimming_hint(dive, has_rings)
     :running(_) => "Keep holding until the dial is full."
     :watching if dive.is_won() => "Overboard!"
-    :watching if dive.pup_fell_at is not none => "The pup is in the water."
-    :watching if dive.crate_fell_at is not none => "Will the pup stay on?"
+    :watching if dive.pup?.fell_at is not none => "The pup is in the water."
+    :watching if dive.crate.fell_at is not none => "Will the pup stay on?"
     :watching if dive.air_left() == 0 and dive.orca.is_under() => "Out of air!"
     :watching if dive.sea.waves.is_empty() => "Up for a breath."
     :watching => "The set is on its way."
@@ -24,7 +24,7 @@ pub fn hint_for(dive: Dive, has_rings: Bool) -> Str {
 // What she's doing in a demo, where there's nothing for the player to mend.
 pub fn commentary_on(dive: Dive) -> Text {
   if dive.activity is :running(lane) { return "She pushes the {lane.name} until the dial is full." }
-  if dive.crate_fell_at is not none { return hint_for(dive, true) }
+  if dive.crate.fell_at is not none { return hint_for(dive, true) }
   if not dive.orca.is_under() { return "She watches the set roll in." }
   next = plan_for(dive.floe).lanes.get(dive.sea.waves.size) else return "She comes up to watch."
   if dive.sea.waves.is_empty() { return "She swims to the {next.name} lane." }

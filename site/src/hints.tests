@@ -16,6 +16,6 @@ test "at every floe, a demo tells of each run in turn, and then of its win, and 
   }
 
   wanted += ["She comes up to watch.", "She watches the set roll in."]
-  if dive.won_at() != dive.crate_fell_at { wanted.push("Will the pup stay on?") }
+  if dive.won_at() != dive.crate.fell_at { wanted.push("Will the pup stay on?") }
   expect said == wanted + ["Overboard!"]
 }

@@ -21,7 +21,7 @@ pub live is_playing = @playing_to is not none
 pub fn open(dive: Dive) {
   @meeting = find_meeting(dive.sea, dive.now)
   @end = dive.now
-  stop = if dive.pup_fell_at is none { @meeting?.time } else { dive.pup_fell_at }
+  stop = if dive.pup?.fell_at is none { @meeting?.time } else { dive.pup?.fell_at }
   @position = F64(stop.map(moment => max(0, moment - lead_in)) else 0)
   @playing_to = stop else @end
 }

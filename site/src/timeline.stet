@@ -9,7 +9,7 @@ import ./rules/review { steepest_tilt }
 import ./words { in_degrees, in_seconds }
 
 pub view ReplayControls() {
-  live crate_ice = game.session.hunt.dive.floe.crate_ice()
+  live crate_ice = game.session.hunt.dive.crate.ice
   live pup_ice = game.session.hunt.dive.floe.pup_ice()
 
   <button

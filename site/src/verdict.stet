@@ -5,6 +5,7 @@ import ./rules/ice { Ice }
 import ./rules/lane { Lane }
 import ./rules/prospect { leeway, prospect_of, would_win_if_whole }
 import ./rules/review { Meeting, lag_of, steepest_tilt }
+import ./rules/rider { Rider }
 import ./rules/sea { Sea }
 import ./rules/units { Millimeters }
 import ./rules/wave { Wave, full_push }
@@ -33,32 +34,32 @@ pub fn describe_meeting(meeting: Meeting?, sea: Sea, floe: Floe) -> Text {
   "{counts[found.crests]} waves met {place}, {in_meters(sea.height_at(found.place, found.time))} high."
 }
 
-pub fn describe_tilt(dive: Dive) -> Text {
-  steepest = steepest_tilt(dive, dive.floe.crate_ice())
+pub fn describe_crate_tilt(dive: Dive) -> Text {
+  steepest = steepest_tilt(dive, dive.crate.ice)
   "The ice tilted {in_degrees(steepest)}, and the crate slips past {in_degrees(dive.floe.grip)}."
 }
 
 // What became of the crate and the pup, apart from what the card's title says.
 pub fn describe_riders(dive: Dive) -> List<Text> {
-  var sentences = List<Text>()
-  if dive.crate_fell_at is none {
-    sentences.push(describe_slide("crate", dive.farthest_slide(), dive.floe.crate_ice()))
-  } else if dive.pup_fell_at is not none {
-    sentences.push("The crate fell too.")
+  if dive.crate.fell_at is not none and dive.pup?.fell_at is not none {
+    return ["The crate fell too."]
   }
 
-  if dive.floe.pup_ice() is some(ice) and dive.pup_fell_at is none {
-    sentences.push(describe_slide("pup", dive.farthest_pup_slide(), ice))
-  }
-
-  sentences
+  Rider.all.filter_map(rider => {
+    track = try dive.track_of(rider)
+    if track.fell_at is none {
+      describe_slide(rider, track.farthest_slide(), track.ice)
+    } else {
+      none
+    }
+  })
 }
 
 // It's rounded down, so that a rider which fell short of the edge isn't said to have got there.
-fn describe_slide(rider: Str, farthest: Millimeters, ice: Ice) -> Text {
-  if farthest == 0 { return "The {rider} didn't move." }
+fn describe_slide(rider: Rider, farthest: Millimeters, ice: Ice) -> Text {
+  if farthest == 0 { return "The {rider.name} didn't move." }
   slid = if farthest < 100 { "less than 0.1 m" } else { in_meters(farthest / 100 * 100) }
-  "The {rider} slid {slid} of the {in_meters(ice.width / 2)} to the edge."
+  "The {rider.name} slid {slid} of the {in_meters(ice.width / 2)} to the edge."
 }
 
 // The change that would most help the next dive, after one that was lost.

@@ -1,6 +1,6 @@
 import random
 import ./rules/coach { plan_for }
-import ./rules/rider { Rider }
+import ./rules/rider { is_overboard, ride }
 import ./rules/timing { place_to_be }
 import ./rules/helpers { Run, dive_of, sea_of, slides_the_pup, spares_the_pup, tips_the_pup_first }
 import ./rules/review { find_meeting }
@@ -87,7 +87,7 @@ test advice_after {
 
 test "lanes that could have won get advice on timing, even if the pup fell" {
   dive = dive_of(:nursery, [(:chop, 24_000, 2_000), (:swell, 20_000, 4_800)])
-  expect dive.pup_fell_at is not none
+  expect dive.pup?.fell_at is not none
   expect advice_for(dive.sea, :nursery) == "Start the swell later, or farther left."
 }
 
@@ -95,7 +95,7 @@ test "lanes that could have won get advice on timing, even if the pup fell" {
 fn outcome_of(floe: Floe, runs: [Run], pushes: [Int] = []) -> (Bool, Bool, Text?) {
   dive = dive_of(floe, runs, pushes: pushes)
   advice = if dive.is_won() { none } else { advice_for(dive.sea, floe) }
-  (dive.crate_fell_at is not none, dive.pup_fell_at is not none, advice)
+  (dive.crate.fell_at is not none, dive.pup?.fell_at is not none, advice)
 }
 
 test "lanes that win only when they're a little off aren't ruled out" {
@@ -144,7 +144,7 @@ test "whole pushes that lose on time are told that their lanes only just win" {
     (:swell, 23_000, 11_115),
   ])
 
-  expect dive.pup_fell_at is not none
+  expect dive.pup?.fell_at is not none
   expect Lane.all.map(lane => result_for(dive.sea, :hush, lane))
     == ["Not used", "First wave", "On time", "On time", "On time"]
   expect advice_for(dive.sea, :hush) == narrow_win
@@ -191,7 +191,7 @@ test "five waves that meet near the floe are marked, though some pairs meet near
 }
 
 fn crate_slide(farthest: Millimeters, floe: Floe) -> Text {
-  describe_slide("crate", farthest, floe.crate_ice())
+  describe_slide(:crate, farthest, floe.crate_ice())
 }
 
 test crate_slide {
@@ -221,10 +221,10 @@ test riders_after {
 }
 
 fn is_tipped(sea: Sea, ice: Ice) -> Bool {
-  var rider = Rider()
-  for time in 0..40_000 by 5 { rider.ride(ice, ice.pose_on(sea, time).tilt) }
+  var offset = 0
+  for time in 0..40_000 by 5 { offset = ride(ice, offset, ice.pose_on(sea, time).tilt) }
 
-  rider.is_overboard(ice)
+  is_overboard(ice, offset)
 }
 
 fn would_win(sea: Sea, floe: Floe) -> Bool {

@@ -11,13 +11,13 @@ import ./whale { orca_point }
 pub fn paint_effects(pen: Pen, camera: Camera, dive: Dive, time: Time) {
   paint_bubbles(pen, camera, dive, time)
   if dive.surfaced_at is some(surfaced) {
-    orca = dive.frame_at(time).orca
+    orca = dive.orca_at(time)
     (x, y) = orca_point(camera, dive, orca, time)
     blowhole = (x + F64(orca.facing) / 500.0 * camera.meter(), y - 0.8 * camera.meter())
     paint_spray(pen, camera, blowhole, time - surfaced, 1.2)
   }
 
-  if dive.crate_fell_at is some(fell) {
+  if dive.crate.fell_at is some(fell) {
     splash = fell + 200
     paint_spray(pen, camera, fallen_crate_point(camera, dive, fell, splash), time - splash, 3.5)
     for fish in 0..fish_count { paint_loose_fish(pen, camera, dive, fell, fish, time) }
@@ -33,7 +33,7 @@ fn paint_bubbles(pen: Pen, camera: Camera, dive: Dive, time: Time) {
     made = i * bubble_gap
     is_run = dive.sea.waves.any(wave => wave.born <= made < wave.born + wave.pushed)
     if not is_run and i % 8 != 0 { continue }
-    orca = dive.frame_at(made).orca
+    orca = dive.orca_at(made)
     depth = orca.depth - (time - made) + (1_400.0 * (scatter(i, 30) - 0.5)).to_int_clamped()
     if depth < 1_800 { continue }
     tail = camera.x_of(orca.x) - F64(orca.facing) / 280.0 * camera.meter()
@@ -81,7 +81,7 @@ fn paint_loose_fish(pen: Pen, camera: Camera, dive: Dive, fell: Time, fish: Int,
     start.0 + (scatter(fish, 36) * 12.0 - 7.0) * meter,
     start.1 + (3.0 + scatter(fish, 37) * 8.0) * meter,
   )
-  orca = dive.frame_at(time).orca
+  orca = dive.orca_at(time)
   (x, y) = orca_point(camera, dive, orca, time)
   from = between(start, bend, part)
   to = between(bend, (x + F64(orca.facing) * 0.0032 * meter, y + 0.3 * meter), part)

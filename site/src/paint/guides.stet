@@ -99,7 +99,7 @@ pub fn paint_push_dial(pen: Pen, camera: Camera, dive: Dive) {
 pub fn paint_tilt_dial(pen: Pen, camera: Camera, dive: Dive) {
   radius = 34.0
   (x, y) = (camera.x_of(floe_place), max(radius + 64.0, camera.y_of_height(6_200) - 14.0))
-  tilt = dive.tilt_at(dive.now)
+  tilt = dive.crate.ice.pose_on(dive.sea, dive.now).tilt
   grip = (F64(dive.floe.grip) / 1_000.0).atan()
   for (half, color, width) in [(1.15, "#06172699", 11), (1.1, "#ff7a6b", 5), (grip, "#d9f3fb", 5)] {
     pen.begin_path()

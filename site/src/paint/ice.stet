@@ -47,7 +47,7 @@ pub fn point_on(
 
 // Where the middle of the crate is, when it's `offset` along the ice.
 fn crate_point(camera: Camera, dive: Dive, offset: Millimeters, time: Time) -> Point {
-  point_on(camera, dive.floe.crate_ice(), dive.sea, offset, crate_size / 2.0, time)
+  point_on(camera, dive.crate.ice, dive.sea, offset, crate_size / 2.0, time)
 }
 
 pub fn paint_ice(pen: Pen, camera: Camera, ice: Ice, sea: Sea, time: Time) {
@@ -67,12 +67,12 @@ pub fn paint_ice(pen: Pen, camera: Camera, ice: Ice, sea: Sea, time: Time) {
 fn widened(points: [Point], half: F64) -> List<Point> { points.map(((x, y)) => (x * half, y)) }
 
 pub fn paint_crate(pen: Pen, camera: Camera, dive: Dive, time: Time) {
-  offset = dive.frame_at(time).crate.offset
-  if dive.crate_fell_at is some(fell) and fell <= time {
+  offset = dive.crate.offset_at(time)
+  if dive.crate.fell_at is some(fell) and fell <= time {
     paint_fallen_crate(pen, camera, dive, fell, time)
   } else {
     point = crate_point(camera, dive, offset, time)
-    paint_box(pen, camera, point, angle_at(camera, dive.floe.crate_ice(), dive.sea, time), true)
+    paint_box(pen, camera, point, angle_at(camera, dive.crate.ice, dive.sea, time), true)
   }
 }
 
@@ -88,7 +88,7 @@ pub fn fallen_crate_point(camera: Camera, dive: Dive, fell: Time, time: Time) ->
 fn paint_fallen_crate(pen: Pen, camera: Camera, dive: Dive, fell: Time, time: Time) {
   spin = F64(dive.crate.offset).sign() * 2.2 * (1.0 - (-F64(time - fell) / 700.0).exp())
   point = fallen_crate_point(camera, dive, fell, time)
-  angle = angle_at(camera, dive.floe.crate_ice(), dive.sea, fell) + spin
+  angle = angle_at(camera, dive.crate.ice, dive.sea, fell) + spin
   paint_box(pen, camera, point, angle, time - fell < spill_delay)
 }
 

@@ -10,7 +10,7 @@ test "the crate is drawn standing on the middle of a level floe" {
 test "the crate is drawn going downhill as it slides, and falls from where it left the ice" {
   camera = Camera(860.0, 500.0)
   dive = played(:dawn, plan_for(:dawn))
-  fell = dive.crate_fell_at else panic("the coach should win")
+  fell = dive.crate.fell_at else panic("the coach should win")
   edge = crate_point(camera, dive, dive.crate.offset, fell)
   expect edge.1 > crate_point(camera, dive, 0, fell).1 + 5.0
   expect fallen_crate_point(camera, dive, fell, fell) == edge

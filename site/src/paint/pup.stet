@@ -1,8 +1,8 @@
 // The seal pup. Its points are in meters from its middle, with it facing left and y down.
 import browser
 import math { pi }
-import ../rules/dive { Dive }
-import ../rules/ice { Ice }
+import ../rules/sea { Sea }
+import ../rules/track { Track }
 import ../rules/units { Time, tick }
 import ./camera { Camera, mix }
 import ./ice as picture { angle_at, point_on }
@@ -16,12 +16,12 @@ const fright = 300
 // It takes this long to get from the edge into the water.
 const plunge = 400
 
-fn mood_at(dive: Dive, time: Time) -> Mood {
-  if dive.pup_fell_at is some(fell) and time >= fell + plunge { return :bobbing }
-  if dive.pup_fell_at is some(fell) and time >= fell { return :startled }
-  present = dive.frame_at(time).pup
+fn mood_at(pup: Track, time: Time) -> Mood {
+  if pup.fell_at is some(fell) and time >= fell + plunge { return :bobbing }
+  if pup.fell_at is some(fell) and time >= fell { return :startled }
+  present = pup.offset_at(time)
   for earlier in max(0, time - fright)..time by tick {
-    if dive.frame_at(earlier).pup != present { return :startled }
+    if pup.offset_at(earlier) != present { return :startled }
   }
 
   :asleep
@@ -30,16 +30,16 @@ fn mood_at(dive: Dive, time: Time) -> Mood {
 const half_height = 0.42
 
 // `seconds` only moves its bobbing and its snores.
-pub fn paint_pup(pen: Pen, camera: Camera, dive: Dive, ice: Ice, time: Time, seconds: F64) {
-  offset = dive.frame_at(time).pup.offset
-  left_ice_at = min(time, dive.pup_fell_at else time)
-  (x, y) = point_on(camera, ice, dive.sea, offset, half_height, left_ice_at)
-  angle = angle_at(camera, ice, dive.sea, left_ice_at)
+pub fn paint_pup(pen: Pen, camera: Camera, pup: Track, sea: Sea, time: Time, seconds: F64) {
+  offset = pup.offset_at(time)
+  left_ice_at = min(time, pup.fell_at else time)
+  (x, y) = point_on(camera, pup.ice, sea, offset, half_height, left_ice_at)
+  angle = angle_at(camera, pup.ice, sea, left_ice_at)
 
   // Once it's in, it floats upright beside the end that it slid off.
   side = F64(offset).sign()
-  afloat_x = camera.x_of(ice.middle + offset) + side * 1.1 * camera.meter()
-  afloat_y = camera.y_of_height(dive.sea.height_at(camera.place_at(afloat_x), time))
+  afloat_x = camera.x_of(pup.ice.middle + offset) + side * 1.1 * camera.meter()
+  afloat_y = camera.y_of_height(sea.height_at(camera.place_at(afloat_x), time))
     + (0.15 + 0.08 * (seconds * 3.0).sin()) * camera.meter()
 
   part = min(1.0, F64(time - left_ice_at) / F64(plunge))
@@ -47,7 +47,7 @@ pub fn paint_pup(pen: Pen, camera: Camera, dive: Dive, ice: Ice, time: Time, sec
   pen.translate(mix(x, afloat_x, part), mix(y, afloat_y, part))
   pen.rotate(mix(angle, 1.1, part))
   pen.scale(camera.meter(), camera.meter())
-  paint_body(pen, mood_at(dive, time), seconds)
+  paint_body(pen, mood_at(pup, time), seconds)
   pen.restore()
 }
 

@@ -62,14 +62,14 @@ fn paint_backdrop(pen: Pen, camera: Camera, dive: Dive, surface: [Point], second
 }
 
 fn paint_figures(pen: Pen, camera: Camera, dive: Dive, time: Time, seconds: F64) {
-  paint_ice(pen, camera, dive.floe.crate_ice(), dive.sea, time)
+  paint_ice(pen, camera, dive.crate.ice, dive.sea, time)
   paint_crate(pen, camera, dive, time)
   paint_orca(pen, camera, dive, time, seconds)
   paint_effects(pen, camera, dive, time)
 
   // These come last, since on a small screen she's drawn large enough to hide them.
-  if dive.floe.pup_ice() is some(ice) {
-    paint_ice(pen, camera, ice, dive.sea, time)
-    paint_pup(pen, camera, dive, ice, time, seconds)
+  if dive.pup is some(pup) {
+    paint_ice(pen, camera, pup.ice, dive.sea, time)
+    paint_pup(pen, camera, pup, dive.sea, time, seconds)
   }
 }

@@ -167,7 +167,7 @@ fn on_floe(
 // Lists each part of the floe and the crate that isn't where it should be at this time.
 fn misplaced_parts(tab: BrowserTab, sight: Sight, dive: Dive, time: Time) -> List<Text> {
   quarter = meters(dive.floe.width / 4) * sight.across
-  crate = meters(dive.frame_at(time).crate.offset) * sight.across
+  crate = meters(dive.crate.offset_at(time)) * sight.across
   snow = (255, 255, 255)
   dark_wood = (124, 63, 26)
   parts: List<(Str, F64, F64, (Int, Int, Int))> = [
@@ -193,8 +193,8 @@ test "in the replay, each floe tilts with the water, and its crate slides off it
   set_time_limit(120s)
   floe = each(Floe.dawn, :dusk, :aurora)
   dive = played(floe, plan_for(floe))
-  last = (dive.crate_fell_at else panic("the coach should win")) / 50 * 50 - 50
-  expect dive.frame_at(last - 700).crate.offset == 0 and dive.frame_at(last).crate.offset > 2_000
+  last = (dive.crate.fell_at else panic("the coach should win")) / 50 * 50 - 50
+  expect dive.crate.offset_at(last - 700) == 0 and dive.crate.offset_at(last) > 2_000
 
   tab = open_demo(floe)
   tab.click("Skip ahead")
@@ -245,7 +245,7 @@ test "a crate that slides one way and then the other is drawn so, in the dive an
   tab = open_game()
   dive = rock_without_winning(tab)
   times = [16_000, 16_300, 17_100, 17_400]
-  offsets = times.map(time => dive.frame_at(time).crate.offset)
+  offsets = times.map(time => dive.crate.offset_at(time))
   expect offsets[1] > 400 and offsets[3] < -2_000 and not dive.is_won()
 
   var now = 5_500
@@ -301,9 +301,13 @@ test "a meeting that's short of the floe is marked where it was" {
 
 const pup_coat = (214, 203, 184)
 
+fn pup_offset(dive: Dive, time: Time) -> Int {
+  dive.pup?.offset_at(time) else panic("there's no pup")
+}
+
 // How the nursery's pup looks on its ice, going by its back, and by the red mark of its fright.
 fn pup_on_ice(tab: BrowserTab, sight: Sight, dive: Dive, time: Time) -> Str {
-  run = meters(dive.frame_at(time).pup.offset) * sight.across
+  run = meters(pup_offset(dive, time)) * sight.across
   back = on_floe(sight, dive, time, run, 1.0, is_pups: true)
   mark = on_floe(sight, dive, time, run + 0.05 * sight.up, 2.1, is_pups: true)
   if not has_line(tab, back.0, back.1, pup_coat) { return "gone" }
@@ -314,8 +318,8 @@ test "the replay has the pup where it was, startled as it slides and asleep othe
   set_time_limit(120s)
   dive = dive_of(:nursery, slides_the_pup)
   times = List.filled_by(dive.now / 50, i => i * 50)
-  farthest = times.max_by(time => dive.frame_at(time).pup.offset.abs()) else panic("no times")
-  expect dive.frame_at(farthest).pup.offset.abs() > 800
+  farthest = times.max_by(time => pup_offset(dive, time).abs()) else panic("no times")
+  expect pup_offset(dive, farthest).abs() > 800
 
   tab = open_game()
   pick(tab, :nursery)

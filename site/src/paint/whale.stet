@@ -53,7 +53,7 @@ fn pitch_of(dive: Dive, orca: Orca, time: Time) -> F64 {
 }
 
 pub fn paint_orca(pen: Pen, camera: Camera, dive: Dive, time: Time, seconds: F64) {
-  orca = dive.frame_at(time).orca
+  orca = dive.orca_at(time)
   (x, y) = orca_point(camera, dive, orca, time)
   facing = (F64(orca.facing) / 1_000.0 * 1.57).sin()
   beat = F64(orca.strokes) / 1_000.0 + seconds * 0.8

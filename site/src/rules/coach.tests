@@ -10,7 +10,7 @@ test "following the rings brings the waves in together, and wins every floe" {
 
   first = dive.sea.waves[0].arrival_at(floe_place)
   expect dive.sea.waves.all(wave => (wave.arrival_at(floe_place) - first).abs() < 100)
-  expect dive.is_won() and dive.pup.offset == 0
+  expect dive.is_won() and (dive.pup?.offset else 0) == 0
 }
 
 // Two floes each have one narrow gap, where the crate is rocked both ways and reaches neither edge.
@@ -19,7 +19,7 @@ test "being a meter or so off the rings, either way, still wins" {
   lag = 250 * each(-5..=5)
   dive = played(floe, plan_for(floe), lag: lag)
   expect dive.is_won() == ((floe, lag) is not (:sleeper, -1_000) | (:hush, -750))
-  expect dive.pup_fell_at is none
+  expect dive.pup?.fell_at is none
 }
 
 test "the same waves lose if they come in apart" {

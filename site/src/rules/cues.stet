@@ -2,6 +2,7 @@
 import ./dive { Dive }
 import ./floe { floe_place }
 import ./lane { Lane }
+import ./rider { Rider }
 import ./units { Time }
 
 pub type Cue = run(Lane) | arrival(Lane) | breath | overboard
@@ -15,7 +16,9 @@ pub fn cues_between(dive: Dive, from: Time, to: Time) -> List<Cue> {
   }
 
   if dive.surfaced_at is some(time) and from <= time < to { cues.push(:breath) }
-  if dive.crate_fell_at is some(time) and from <= time < to { cues.push(:overboard) }
-  if dive.pup_fell_at is some(time) and from <= time < to { cues.push(:overboard) }
+  for rider in Rider.all {
+    if dive.track_of(rider)?.fell_at is some(time) and from <= time < to { cues.push(:overboard) }
+  }
+
   cues
 }

@@ -17,7 +17,7 @@ test "each cue sounds in the tick when it happens" {
   dive = played(:dawn, plan_for(:dawn))
   [ripple, surge] = dive.sea.waves else panic("there should be two waves")
   for now in 0..dive.now by tick {
-    (earlier, present) = (dive.frame_at(max(0, now - tick)), dive.frame_at(now))
+    earlier = max(0, now - tick)
     var due = List<Cue>()
     for wave in [ripple, surge] {
       if wave.size_at(now) == 0 and wave.size_at(now + tick) > 0 { due.push(:run(wave.lane)) }
@@ -26,8 +26,8 @@ test "each cue sounds in the tick when it happens" {
       }
     }
 
-    if earlier.orca.depth > 0 and present.orca.depth == 0 { due.push(:breath) }
-    if earlier.crate.offset <= 3_000 < present.crate.offset { due.push(:overboard) }
+    if dive.orca_at(earlier).depth > 0 and dive.orca_at(now).depth == 0 { due.push(:breath) }
+    if dive.crate.offset_at(earlier) <= 3_000 < dive.crate.offset_at(now) { due.push(:overboard) }
     expect cues_between(dive, now, now + tick) == due
   }
 }

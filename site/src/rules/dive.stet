@@ -9,7 +9,8 @@ import ./passing {
 }
 import ./rider { Rider }
 import ./sea { Sea, have_same_past }
-import ./units { Millimeters, Milliseconds, Slope, Time, tick }
+import ./track { Track, has_ridden, rides_one_tick }
+import ./units { Millimeters, Milliseconds, Time, has_come, is_a_tick_so_far, tick }
 import ./wave { Wave }
 
 // Where the player wants her to be, and whether they're asking for a run.
@@ -20,84 +21,43 @@ pub type Activity = swimming | running(Lane) | watching
 // Why she can't start a run where she is.
 pub type Obstacle = too_shallow | too_near | churned(Lane)
 
-// What can't be worked out again from the waves, and so is kept for the replay.
-pub data Frame { orca: Orca, crate: Rider, pup: Rider }
-
 pub type Dive {
   pub readonly floe: Floe,
   pub readonly now: Time,
   pub readonly sea: Sea,
   pub readonly orca: Orca,
-  pub readonly crate: Rider,
-  pub readonly pup: Rider,
+  pub readonly crate: Track,
+  pub readonly pup: Track?,
   pub readonly activity: Activity,
   pub readonly surfaced_at: Time?,
-  pub readonly crate_fell_at: Time?,
-  pub readonly pup_fell_at: Time?,
-  frames: List<Frame>,
+  // The replay's record of the orca, who can't be worked out again from the waves.
+  path: List<Orca>,
   was_pushing: Bool,
 }
-  // The replay has a frame for the start, and one for each tick since.
-  claim @frames.size * tick == @now + tick
-  // Its first frame has the crate and the pup in the middle, and its last is the present.
-  claim @frames[0].crate.offset == 0 and @frames[0].pup.offset == 0
-  claim @frames[@frames.size - 1] == Frame { orca: @orca, crate: @crate, pup: @pup }
-  // She's at the surface in just the frames from `surfaced_at` on.
+  // Her path has the start, and each tick since, so it ends with the present.
+  claim @path.size * tick == @now + tick and @path[@path.size - 1] == @orca
+  // She's at the surface from `surfaced_at` on, and never before.
   claim @surfaced_at is none or is_a_tick_so_far(@surfaced_at, @now)
-  claim every i, frame in @frames { (frame.orca.depth == 0) == has_come(@surfaced_at, i * tick) }
+  claim every i, orca in @path { (orca.depth == 0) == has_come(@surfaced_at, i * tick) }
   // She's never inside the ice.
-  claim every frame in @frames { not is_in_ice(@floe, frame.orca) }
-  // The crate is past the edge in just the frames from `crate_fell_at` on, and lies where it fell.
-  claim @crate_fell_at is none or is_a_tick_so_far(@crate_fell_at, @now)
-  claim every i, frame in @frames {
-    if has_come(@crate_fell_at, i * tick) {
-      frame.crate.offset.abs() > @floe.width / 2 and frame.crate == @crate
-    } else {
-      frame.crate.offset.abs() <= @floe.width / 2
-    }
-  }
-  // From each frame to the next, the crate obeys its grip on the sea that the replay shows.
-  claim every i in 1..@frames.size {
-    obeys_grip(@floe.crate_ice(), @sea, i * tick, @frames[i - 1].crate, @frames[i].crate)
-  }
-  // The pup keeps the same rules on its own ice. Where there's no pup, none moves or falls.
-  claim @pup_fell_at is none or is_a_tick_so_far(@pup_fell_at, @now)
-  claim if @floe.pup_ice() is none { @pup_fell_at is none and @pup.offset == 0 }
-  claim every i, frame in @frames {
-    if has_come(@pup_fell_at, i * tick) {
-      frame.pup.offset.abs() > 2_000 and frame.pup == @pup
-    } else {
-      frame.pup.offset.abs() <= 2_000
-    }
-  }
-  claim every i in 1..@frames.size {
-    if @floe.pup_ice() is some(ice) {
-      obeys_grip(ice, @sea, i * tick, @frames[i - 1].pup, @frames[i].pup)
-    }
-  }
+  claim every orca in @path { not is_in_ice(@floe, orca) }
+  // Each rider is on its own ice, and there's a pup just where the floe has one.
+  claim @crate.ice == Ice { middle: floe_place, width: @floe.width, grip: @floe.grip }
+  claim @pup?.ice == @floe.pup_ice()
+  // In every tick, each obeyed its grip on the sea that the replay shows.
+  claim has_ridden(@crate, @sea, @now)
+  claim if @pup is some(pup) { has_ridden(pup, @sea, @now) }
   // Calm water never moves either.
-  claim if @sea.waves.is_empty() { @crate.offset == 0 and @pup.offset == 0 }
+  claim if @sea.waves.is_empty() { are_in_the_middle(@crate, @pup) }
   // Each lane gives one wave, which starts 30 m or more from the middle of the floe.
   claim every i, wave in @sea.waves {
     every earlier in 0..i { @sea.waves[earlier].lane != wave.lane }
   }
   claim every wave in @sea.waves { floe_place - wave.origin >= 30_000 }
 
-// A rider moves exactly when it's on its ice and the slope under it is past its grip, by at least a
-// millimeter a meter. It then moves toward the lower water.
-spec fn obeys_grip(ice: Ice, sea: Sea, time: Time, before: Rider, after: Rider) -> Bool {
-  rise = rise_under(ice, sea, time)
-  is_on_floe = before.offset.abs() <= ice.width / 2
-  is_past_grip = rise.abs() * 1_000 >= (ice.grip + 1) * (ice.width / 2)
-  if not (is_on_floe and is_past_grip) { return after.offset == before.offset }
-  if rise > 0 { after.offset < before.offset } else { after.offset > before.offset }
+pub spec fn are_in_the_middle(crate: Track, pup: Track?) -> Bool {
+  crate.offset == 0 and (pup?.offset else 0) == 0
 }
-
-spec fn is_a_tick_so_far(event: Time?, now: Time) -> Bool {
-  event is some(time) and 0 < time <= now and time % tick == 0
-}
-
-spec fn has_come(event: Time?, time: Int) -> Bool { event is some(start) and start <= time }
 
 // Any nearer to the floe than this, there's no room for a run.
 pub const open_water_end = 42_000
@@ -109,7 +69,7 @@ pub const too_late = 4_000
 
 pub fn Dive.new(floe: Floe) -> Dive {
   claim result.orca.is_under() and result.floe == floe
-  claim result.sea.waves.is_empty() and result.crate.offset == 0 and result.pup.offset == 0
+  claim result.sea.waves.is_empty() and are_in_the_middle(result.crate, result.pup)
   claim result.air_left() == floe.air and result.orca.x == 24_000
 
   orca = Orca { x: start_place, depth: 100 }
@@ -118,56 +78,43 @@ pub fn Dive.new(floe: Floe) -> Dive {
     now: 0,
     sea: Sea.calm(),
     orca,
-    crate: Rider(),
-    pup: Rider(),
+    crate: Track(floe.crate_ice()),
+    pup: floe.pup_ice().map(ice => Track(ice)),
     activity: :swimming,
     surfaced_at: none,
-    crate_fell_at: none,
-    pup_fell_at: none,
-    frames: [Frame { orca, crate: Rider(), pup: Rider() }],
+    path: [orca],
     was_pushing: false,
   }
 }
 
-pub fn Dive.tilt_at(self, time: Time) -> Slope { @floe.crate_ice().pose_on(@sea, time).tilt }
+// This is none for the pup, at a floe that has no pup.
+pub fn Dive.track_of(self, rider: Rider) -> read Track? {
+  match rider {
+    :crate => @crate
+    :pup => @pup
+  }
+}
 
-// The frame of the last tick at or before `time`.
-pub fn Dive.frame_at(self, time: Time) -> Frame {
-  claim every i, frame in @frames {
-    if i * tick <= time < (i + 1) * tick { result == frame }
+// The orca in the last tick at or before `time`.
+pub fn Dive.orca_at(self, time: Time) -> Orca {
+  claim every i, orca in @path {
+    if i * tick <= time < (i + 1) * tick { result == orca }
   }
 
-  claim if time == @now { result == Frame { orca: @orca, crate: @crate, pup: @pup } }
+  claim if time == @now { result == @orca }
 
-  // The spray and the splashes are drawn from these times, so they agree with every frame.
-  claim (result.orca.depth == 0) == has_come(@surfaced_at, time)
-  claim (result.crate.offset.abs() > @floe.width / 2) == has_come(@crate_fell_at, time)
-  claim (result.pup.offset.abs() > 2_000) == has_come(@pup_fell_at, time)
+  // Her spray is drawn from the time of her breath, so that agrees with the whole path.
+  claim (result.depth == 0) == has_come(@surfaced_at, time)
 
-  @frames[time / tick]
-}
-
-// The farthest that the crate has been from the middle, either way.
-pub fn Dive.farthest_slide(self) -> Millimeters {
-  claim every frame in @frames { frame.crate.offset.abs() <= result }
-  claim any frame in @frames { frame.crate.offset.abs() == result }
-
-  @frames.map(frame => frame.crate.offset.abs()).max() else panic("a dive has no frames")
-}
-
-pub fn Dive.farthest_pup_slide(self) -> Millimeters {
-  claim every frame in @frames { frame.pup.offset.abs() <= result }
-  claim any frame in @frames { frame.pup.offset.abs() == result }
-
-  @frames.map(frame => frame.pup.offset.abs()).max() else panic("a dive has no frames")
+  @path[time / tick]
 }
 
 pub fn Dive.air_left(self) -> Milliseconds { max(0, @floe.air - (@surfaced_at else @now)) }
 
 // The crate has fallen, and any pup is still on, with every wave wholly past its ice.
 pub spec fn has_won(dive: Dive) -> Bool {
-  dive.crate_fell_at is not none
-    and dive.pup_fell_at is none
+  dive.crate.fell_at is not none
+    and dive.pup?.fell_at is none
     and is_past_the_pup(dive.floe, dive.sea, dive.now)
 }
 
@@ -178,8 +125,8 @@ pub fn Dive.is_won(self) -> Bool {
 }
 
 pub fn Dive.won_at(self) -> Time? {
-  time = max(try @crate_fell_at, past_the_pup_at(@floe, @sea))
-  if @pup_fell_at is none and time <= @now { time } else { none }
+  time = max(try @crate.fell_at, past_the_pup_at(@floe, @sea))
+  if @pup?.fell_at is none and time <= @now { time } else { none }
 }
 
 pub fn Dive.last_arrival(self) -> Time? {
@@ -196,7 +143,7 @@ pub fn Dive.is_over(self) -> Bool {
   claim if result { @orca.depth == 0 }
 
   // Once she's up, it only waits for her waves to pass, and for whatever fell to settle.
-  spec last_fall = max(@crate_fell_at else 0, @pup_fell_at else 0)
+  spec last_fall = max(@crate.fell_at else 0, @pup?.fell_at else 0)
   claim if @surfaced_at is some(time) and @now >= max(time, last_fall) + 4_000 {
     result or any wave in @sea.waves { @now < wave.arrival_at(floe_place) + 4_000 }
   }
@@ -217,24 +164,24 @@ pub fn Dive.is_over(self) -> Bool {
   }
 
   claim if result {
-    has_won(self) == (@crate_fell_at is not none and @pup_fell_at is none)
+    has_won(self) == (@crate.fell_at is not none and @pup?.fell_at is none)
   }
 
   surfaced = @surfaced_at else return false
-  settled = match @crate_fell_at {
+  settled = match @crate.fell_at {
     some(fell) => fell + passing_time
     none => @last_arrival().map(arrival => arrival + passing_time) else 0
   }
 
   prove every later: Time {
-    if @crate_fell_at is none and later >= settled {
+    if @crate.fell_at is none and later >= settled {
       rise_under(@floe.crate_ice(), @sea, later) == 0
     }
   } by {
     is_level_once_passed(@floe, @sea, later)
   }
 
-  is_pup_settled = @now >= (@pup_fell_at.map(fell => fell + passing_time) else 0)
+  is_pup_settled = @now >= (@pup?.fell_at.map(fell => fell + passing_time) else 0)
   @now >= max(surfaced + 1_000, settled) and @now >= past_the_pup_at(@floe, @sea) and is_pup_settled
 }
 
@@ -257,7 +204,7 @@ pub fn Dive.come_up(edit self) {
 pub fn Dive.step(edit self, controls: Controls) {
   // Nothing changes the water that has already been seen, so the replay shows what happened.
   claim have_same_past(@sea, old @sea, old @now)
-  claim @frames == old @frames + [Frame { orca: @orca, crate: @crate, pup: @pup }]
+  claim @path == old @path + [@orca]
   claim @now == old @now + tick and @floe == old @floe
 
   // A wave that has been raised stays in the sea, and keeps its length and its course.
@@ -271,24 +218,22 @@ pub fn Dive.step(edit self, controls: Controls) {
   claim @sea.waves.size <= old @sea.waves.size + 1
   claim if @sea.waves.get(old @sea.waves.size) is some(wave) {
     controls.is_pushing
-      and old @crate_fell_at is none
-      and old @pup_fell_at is none
+      and old @crate.fell_at is none
+      and (old @pup)?.fell_at is none
       and wave == Wave { lane: wave.lane, origin: old @orca.x, born: old @now, pushed: tick }
       and wave.lane.top() <= old @orca.depth < wave.lane.bottom()
   }
 
-  // The crate moves exactly when it's on the floe, and the floe tilts past its grip.
-  spec was_on_floe = (old @crate.offset).abs() <= (old @floe).width / 2
-  claim (@crate != old @crate)
-    == (was_on_floe and @floe.crate_ice().pose_on(@sea, @now).tilt.abs() > @floe.grip)
-
-  // It only moves downhill, toward the side where the summed waves are lower.
-  claim if @crate.offset > old @crate.offset { rise_under(@floe.crate_ice(), @sea, @now) < 0 }
-  claim if @crate.offset < old @crate.offset { rise_under(@floe.crate_ice(), @sea, @now) > 0 }
+  // The crate and the pup keep the same rule.
+  claim every rider: Rider {
+    if (old self).track_of(rider) is some(before) {
+      @track_of(rider) is some(after) and rides_one_tick(before, after, @sea, @now)
+    }
+  }
 
   // A win is final, and so is the pup's fall.
-  claim if has_won(old self) { has_won(self) and @pup == old @pup }
-  claim if old @pup_fell_at is not none { @pup_fell_at == old @pup_fell_at }
+  claim if has_won(old self) { has_won(self) and @pup?.offset == (old @pup)?.offset }
+  claim if (old @pup)?.fell_at is not none { @pup?.fell_at == (old @pup)?.fell_at }
 
   // A set is built on one breath. Once she's up she stays up, and without air she raises nothing.
   claim if not old @orca.is_under() { not @orca.is_under() }
@@ -331,7 +276,7 @@ spec fn must_end_set(dive: Dive) -> Bool {
   is_out_of_lanes = waves.size == Int(dive.floe.deepest) + 1
   is_too_late = waves.size > 0
     and every wave in waves { wave.arrival_at(floe_place) < dive.now + 4_000 }
-  has_any_fallen = dive.crate_fell_at is not none or dive.pup_fell_at is not none
+  has_any_fallen = dive.crate.fell_at is not none or dive.pup?.fell_at is not none
   has_no_more_to_do = is_out_of_lanes or is_too_late or has_any_fallen
   dive.orca.depth == 0
     or dive.now >= dive.floe.air
@@ -344,7 +289,7 @@ fn Dive.has_finished_set(self) -> Bool {
   if not @orca.is_under() or @now >= @floe.air { return true }
   if @activity != :swimming { return false }
   is_too_late = @last_arrival() is some(arrival) and arrival - @now < too_late
-  has_any_fallen = @crate_fell_at is not none or @pup_fell_at is not none
+  has_any_fallen = @crate.fell_at is not none or @pup?.fell_at is not none
   is_too_late or has_any_fallen or @sea.waves.size == @floe.lanes().size
 }
 
@@ -379,14 +324,18 @@ fn Dive.run(edit self, lane: Lane, controls: Controls) -> Orca {
   orca
 }
 
-// The orca, the riders and their record all move on together, so that they never disagree.
+// The orca, the riders and their records all move on together, so that they never disagree.
 fn Dive.end_tick(edit self, take orca: Orca) {
   proved require @orca.is_under() or not orca.is_under()
   proved require not is_in_ice(@floe, orca)
 
+  claim @path == old @path + [@orca]
+
   // Once every wave has passed the pup, nothing moves it.
   claim if is_past_the_pup(@floe, @sea, old @now) {
-    is_past_the_pup(@floe, @sea, @now) and @pup == old @pup and @pup_fell_at == old @pup_fell_at
+    is_past_the_pup(@floe, @sea, @now)
+      and @pup?.offset == (old @pup)?.offset
+      and @pup?.fell_at == (old @pup)?.fell_at
   }
 
   spec before = @now
@@ -394,14 +343,7 @@ fn Dive.end_tick(edit self, take orca: Orca) {
   proof stays_level_under_the_pup(@floe, @sea, before, @now)
   @orca = orca
   if not @orca.is_under() and @surfaced_at is none { @surfaced_at = @now }
-
-  crate_ice = @floe.crate_ice()
-  @crate.ride(crate_ice, crate_ice.pose_on(@sea, @now).tilt)
-  if @crate.is_overboard(crate_ice) and @crate_fell_at is none { @crate_fell_at = @now }
-  if @floe.pup_ice() is some(pup_ice) {
-    @pup.ride(pup_ice, pup_ice.pose_on(@sea, @now).tilt)
-    if @pup.is_overboard(pup_ice) and @pup_fell_at is none { @pup_fell_at = @now }
-  }
-
-  @frames.push(Frame { orca: @orca, crate: @crate, pup: @pup })
+  @path.push(@orca)
+  @crate.step(@sea, @now)
+  if edit @pup is some(pup) { pup.step(@sea, @now) }
 }

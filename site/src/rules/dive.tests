@@ -94,11 +94,9 @@ test "however she's steered, she stays in the sea, and the dive ends" (floe: Flo
   while not dive.is_over() and dive.now < 60_000 { dive.step(Controls { x: 0, depth: 9_000 }) }
 
   expect dive.is_over()
-  expect dive.frames.all(frame => 0 < frame.orca.x < sea_width)
-  expect dive.frames.all(frame => frame.orca.depth < floe.deepest.bottom())
-  for i in 1..dive.frames.size {
-    expect is_one_stroke(dive.frames[i - 1].orca, dive.frames[i].orca)
-  }
+  expect dive.path.all(orca => 0 < orca.x < sea_width)
+  expect dive.path.all(orca => orca.depth < floe.deepest.bottom())
+  for i in 1..dive.path.size { expect is_one_stroke(dive.path[i - 1], dive.path[i]) }
 
   expect Set.of(dive.sea.waves.map(wave => wave.lane)).size == dive.sea.waves.size
 }
@@ -114,9 +112,8 @@ test "from under the big pan, she comes up beside it, however she's sent up" {
   controls = if way == "steered" { Controls { x: 72_000, depth: -2_000 } } else { below }
   while not dive.is_over() and dive.now < 60_000 { dive.step(controls) }
 
-  expect dive.frames.count(frame => 62_000 < frame.orca.x < 82_000 and frame.orca.depth < 4_000)
-    == 0
-  expect dive.frames.all(frame => frame.crate.offset == 0)
+  expect dive.path.count(orca => 62_000 < orca.x < 82_000 and orca.depth < 4_000) == 0
+  expect dive.crate.farthest_slide() == 0
   surfaced = dive.surfaced_at else panic("she should be up")
   expect dive.is_over() and surfaced < if way == "out of air" { 27_000 } else { 11_000 }
 }
@@ -142,21 +139,22 @@ test "however she's steered round the ice, she never enters it, jumps or fails t
   // Four seconds is enough, even with the pointer right over the floe.
   if is_called_up { dive.come_up() }
   hold(edit dive, Controls { x: start, depth: -2_000 }, 4_000)
-  surfaced = dive.frame_at(dive.surfaced_at else panic("she should be up")).orca
+  surfaced = dive.orca_at(dive.surfaced_at else panic("she should be up"))
   hold(edit dive, Controls { x: 2 * start - surfaced.x, depth: -2_000 }, 4_000)
   expect dive.is_over() and dive.orca.facing == if surfaced.x < 72_000 { 1_000 } else { -1_000 }
 
-  for i in 1..dive.frames.size {
-    (before, orca) = (dive.frames[i - 1].orca, dive.frames[i].orca)
+  for i in 1..dive.path.size {
+    (before, orca) = (dive.path[i - 1], dive.path[i])
     expect orca.depth >= 4_000 or (orca.x - 72_000).abs() >= floe.width / 2 + 4_000
     expect is_one_stroke(before, orca)
     expect orca.depth > 0 or (orca.x < 72_000) == (surfaced.x < 72_000)
-    expect 0 < orca.x < sea_width and dive.frames[i].crate.offset == 0
+    expect 0 < orca.x < sea_width
     pup = floe.pup_place else continue
     expect orca.depth >= 4_000 or (orca.x - pup).abs() >= 6_000
     expect orca.depth > 0 or (orca.x < pup) == (surfaced.x < pup)
-    expect dive.frames[i].pup.offset == 0
   }
+
+  expect dive.crate.farthest_slide() == 0 and (dive.pup?.farthest_slide() else 0) == 0
 }
 
 test "she passes under the ice both ways, even when she's steered straight at it" {
@@ -195,19 +193,20 @@ test "from under the pup, she surfaces on the nearer side, and watches from ther
   if each("steered", "called") == "called" { dive.come_up() }
   hold(edit dive, Controls { x, depth: -2_000 }, 8_000)
   expect dive.is_over()
-  for frame in dive.frames {
-    expect frame.orca.depth > 0 or least <= frame.orca.x <= most
-    is_by_ice = 50_000 < frame.orca.x < 62_000 or 65_000 < frame.orca.x < 79_000
-    expect frame.orca.depth >= 4_000 or not is_by_ice
-    expect frame.crate.offset == 0 and frame.pup.offset == 0
+  for orca in dive.path {
+    expect orca.depth > 0 or least <= orca.x <= most
+    is_by_ice = 50_000 < orca.x < 62_000 or 65_000 < orca.x < 79_000
+    expect orca.depth >= 4_000 or not is_by_ice
   }
+
+  expect dive.crate.farthest_slide() == 0 and dive.pup?.farthest_slide() == 0
 }
 
 // Whether a dive wins, when its crate and its pup fell, and where the pup ends up.
-fn outcome(floe: Floe, runs: [Run]) -> (Bool, Time?, Time?, Millimeters) {
+fn outcome(floe: Floe, runs: [Run]) -> (Bool, Time?, Time?, Millimeters?) {
   dive = dive_of(floe, runs)
   expect dive.sea.waves.map(wave => wave.pushed) == runs.map(_ => full_push)
-  (dive.is_won(), dive.crate_fell_at, dive.pup_fell_at, dive.pup.offset)
+  (dive.is_won(), dive.crate.fell_at, dive.pup?.fell_at, dive.pup?.offset)
 }
 
 const hush_trio: List<Run> = [
@@ -241,7 +240,7 @@ test outcome {
 test "the pup's ice changes no wave, and where there's no pup nothing falls but the crate" {
   (with_pup, without) = (dive_of(:nursery, tips_the_pup_first), dive_of(:dawn, tips_the_pup_first))
   expect with_pup.sea == without.sea
-  expect without.is_won() and without.frames.all(frame => frame.pup.offset == 0)
+  expect without.is_won() and without.pup is none
 }
 
 test "the pup's fall ends the set, though there's still time for another wave" {
@@ -257,7 +256,7 @@ test "the pup's fall ends the set, though there's still time for another wave" {
 
   while dive.activity != :watching { dive.step(Controls { x: 20_000, depth: 7_800 }) }
 
-  expect dive.pup_fell_at == dive.now - tick and dive.crate_fell_at is none
+  expect dive.pup?.fell_at == dive.now - tick and dive.crate.fell_at is none
   expect dive.last_arrival() is some(arrival) and arrival - dive.now > too_late
 }
 
@@ -272,5 +271,5 @@ test "a win waits until the last wave has wholly passed the pup" {
 test "a dive goes on after the crate has fallen, while a wave is still coming for the pup" {
   // The ripple's tail leaves the pup's ice once it has gone 51.149 m, at 3.06 m/s.
   dive = dive_of(:nursery, spares_the_pup + [(Lane.ripple, 12_000, 10_000)])
-  expect dive.crate_fell_at == 14_095 and dive.won_at() == 26_716 and dive.now == 26_720
+  expect dive.crate.fell_at == 14_095 and dive.won_at() == 26_716 and dive.now == 26_720
 }

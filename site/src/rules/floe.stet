@@ -27,7 +27,12 @@ pub fn Floe.next(self) -> Floe? { Floe.all.get(Int(self) + 1) }
 
 pub fn Floe.crate_ice(self) -> Ice { Ice { middle: floe_place, width: @width, grip: @grip } }
 
-pub fn Floe.pup_ice(self) -> Ice? { Ice { middle: try @pup_place, width: 4_000, grip: 340 } }
+pub fn Floe.pup_ice(self) -> Ice? {
+  // Claims and tests write out half of this width for themselves, as 2,000.
+  claim if result is some(ice) { ice.width / 2 == 2_000 }
+
+  Ice { middle: try @pup_place, width: 4_000, grip: 340 }
+}
 
 pub fn Floe.has_ice_between(self, from: Millimeters, to: Millimeters) -> Bool {
   @crate_ice().is_in_the_way(from, to) or (@pup_ice() is some(ice) and ice.is_in_the_way(from, to))

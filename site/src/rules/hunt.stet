@@ -1,5 +1,5 @@
 // A hunt is all the dives at one floe, until its crate is won. It counts her breaths.
-import ./dive { Controls, Dive }
+import ./dive { Controls, Dive, are_in_the_middle }
 import ./floe { Floe }
 import ./units { tick }
 
@@ -44,7 +44,7 @@ pub fn Hunt.dive_again(edit self) {
   claim if old @dive.orca.is_under() {
     identical(self, old self)
   } else {
-    @dive.sea.waves.is_empty() and @dive.crate.offset == 0 and @dive.pup.offset == 0
+    @dive.sea.waves.is_empty() and are_in_the_middle(@dive.crate, @dive.pup)
   }
 
   if @dive.orca.is_under() { return }

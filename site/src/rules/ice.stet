@@ -4,7 +4,7 @@ import ./units { Millimeters, Slope, Time }
 import ./wave { Wave }
 
 // `grip` is the steepest slope on which whatever rides it holds still.
-pub data Ice { middle: Millimeters, width: Millimeters, grip: Slope } where width >= 2
+pub data Ice { middle: Millimeters, width: Millimeters, grip: Slope } where width >= 2 and grip >= 0
 
 // The orca's middle stays this deep under the ice, and this far from its edges when she's higher.
 pub const ice_clearance = 4_000

@@ -34,7 +34,8 @@ const look_ahead = 12_000
 
 pub fn Orca.is_under(self) -> Bool { @depth > 0 }
 
-// Between either floe's edges, or less than 4 m outside one, and less than 4 m deep.
+// Between either floe's edges, or less than 4 m outside one, and less than 4 m deep. The
+// pup's ice reaches 2 m from its middle, which makes 6 m in all.
 pub spec fn is_in_ice(floe: Floe, orca: Orca) -> Bool {
   (left, right) = (floe_place - floe.width / 2, floe_place + floe.width / 2)
   is_by_crate = left - 4_000 < orca.x < right + 4_000

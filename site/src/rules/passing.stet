@@ -26,6 +26,7 @@ pub proof fn is_level_once_passed(floe: Floe, sea: Sea, time: Time) {
   }
 }
 
+// Every wave's tail is beyond the far edge of the pup's ice, which is 2 m from its middle.
 pub spec fn is_past_the_pup(floe: Floe, sea: Sea, time: Time) -> Bool {
   middle = floe.pup_place else return true
   every wave in sea.waves { wave.crest_at(time) - reach(wave.lane) >= middle + 2_000 }

@@ -2,7 +2,7 @@
 import ./floe { Floe, floe_place }
 import ./ice { Ice }
 import ./lane { Lane }
-import ./rider { Rider }
+import ./rider { is_overboard, ride }
 import ./sea { Sea }
 import ./timing { place_to_be }
 import ./units { Millimeters, Milliseconds, tick }
@@ -49,10 +49,12 @@ fn perfect_wave(lane: Lane) -> Wave {
 
 fn tips_rider(sea: Sea, ice: Ice) -> Bool {
   last_arrival = sea.waves.map(wave => wave.arrival_at(floe_place)).max() else return false
-  var rider = Rider()
-  for time in 0..=last_arrival + run_out by tick { rider.ride(ice, ice.pose_on(sea, time).tilt) }
+  var offset = 0
+  for time in 0..=last_arrival + run_out by tick {
+    offset = ride(ice, offset, ice.pose_on(sea, time).tilt)
+  }
 
-  rider.is_overboard(ice)
+  is_overboard(ice, offset)
 }
 
 fn does_any_mix_win(waves: [Wave], floe: Floe) -> Bool {
@@ -93,13 +95,13 @@ fn Passage.new(waves: [Wave], ice: Ice) -> Passage {
 
 fn Passage.tips_rider(self, lags: [Milliseconds]) -> Bool {
   starts = lags.map(lag => spare_ticks - lag / tick)
-  var rider = Rider()
+  var offset = 0
   for step in 0..passage_ticks {
     var rise = 0
     for i, start in starts { rise += @rises[i][start + step] }
 
-    rider.ride(@ice, @ice.tilt_for(rise))
+    offset = ride(@ice, offset, @ice.tilt_for(rise))
   }
 
-  rider.is_overboard(@ice)
+  is_overboard(@ice, offset)
 }

@@ -5,24 +5,21 @@ import ./sea { Sea }
 import ./units { tick }
 
 test "the crate holds at the limit of its grip, and slides downhill just past it" (floe: Floe) {
-  var crate = Rider()
-  crate.ride(floe.crate_ice(), floe.grip)
-  crate.ride(floe.crate_ice(), -floe.grip)
-  expect crate.offset == 0
-  crate.ride(floe.crate_ice(), floe.grip + 1)
-  expect crate.offset == -1
-  crate.ride(floe.crate_ice(), -floe.grip - 30)
-  expect crate.offset == 14
+  ice = floe.crate_ice()
+  expect ride(ice, 0, floe.grip) == 0 and ride(ice, 0, -floe.grip) == 0
+  expect ride(ice, 0, floe.grip + 1) == -1
+  expect ride(ice, -1, -floe.grip - 30) == 14
 }
 
 test "the crate falls once its middle is past the edge, and stays fallen" {
-  var crate = Rider { offset: Floe.dawn.width / 2 }
-  expect not crate.is_overboard(Floe.dawn.crate_ice())
-  crate.ride(Floe.dawn.crate_ice(), -1_000)
-  expect crate.is_overboard(Floe.dawn.crate_ice())
-  for _ in 0..100 { crate.ride(Floe.dawn.crate_ice(), 1_000) }
+  ice = Floe.dawn.crate_ice()
+  var offset = Floe.dawn.width / 2
+  expect not is_overboard(ice, offset)
+  offset = ride(ice, offset, -1_000)
+  expect is_overboard(ice, offset)
+  for _ in 0..100 { offset = ride(ice, offset, 1_000) }
 
-  expect crate.is_overboard(Floe.dawn.crate_ice())
+  expect is_overboard(ice, offset)
 }
 
 fn one_full_wave(lane: Lane) -> Sea {

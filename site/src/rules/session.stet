@@ -27,8 +27,8 @@ pub type Session {
   }
   // The player's own win has a score from the moment that it's won, and nothing else has one.
   claim (@score is not none) == (@set_aside is none and has_won(@hunt.dive))
-  // No dive in which the pup has fallen has one.
-  claim @score is none or @hunt.dive.pup.offset.abs() <= 2_000
+  // No dive in which the pup has fallen has one. Its ice reaches 2 m from its middle.
+  claim @score is none or (@hunt.dive.pup?.offset else 0).abs() <= 2_000
   // A score has every breath of the hunt, with the one that she's coming up for if she's still
   // under.
   claim if @score is some(score) {
@@ -98,7 +98,7 @@ pub fn Session.start_dive(edit self) {
   }
 
   // Tipping the pup never clears them.
-  claim if before.dive.pup_fell_at is not none { @own().breaths == before.breaths }
+  claim if before.dive.pup?.fell_at is not none { @own().breaths == before.breaths }
 
   claim @hunt.dive.floe == before.dive.floe and @has_rings == old @has_rings
 

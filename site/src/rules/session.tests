@@ -30,7 +30,7 @@ fn looks_won(dive: Dive) -> Bool {
   if dive.crate.offset.abs() <= dive.floe.width / 2 { return false }
   pup = dive.floe.pup_place else return true
   tails = dive.sea.waves.map(wave => wave.crest_at(dive.now) - wave.lane.length * 866 / 1_000)
-  dive.pup.offset.abs() <= 2_000 and tails.all(tail => tail >= pup + 2_000)
+  dive.pup is some(track) and track.offset.abs() <= 2_000 and tails.all(tail => tail >= pup + 2_000)
 }
 
 // At the nursery, these tip the crate as well.

@@ -20,3 +20,9 @@ pub const tick = 5
 
 // Places are measured rightward from the left end of the sea.
 pub const sea_width = 86_000
+
+pub spec fn is_a_tick_so_far(event: Time?, now: Int) -> Bool {
+  event is some(time) and 0 < time <= now and time % tick == 0
+}
+
+pub spec fn has_come(event: Time?, time: Int) -> Bool { event is some(start) and start <= time }
