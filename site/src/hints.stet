@@ -3,7 +3,7 @@ import ./rules/coach { plan_for }
 import ./rules/dive { Dive, Obstacle, open_water_end }
 import ./rules/floe { floe_place }
 import ./rules/lane { Lane }
-import ./rules/timing { can_add_to_set, is_on_time, lateness, ring_place, travel_time }
+import ./rules/timing { can_add_to_set, is_on_ring, lateness, ring_place, travel_time }
 import ./words { in_seconds }
 
 // The one thing that's most worth doing now.
@@ -45,7 +45,7 @@ fn swimming_hint(dive: Dive, has_rings: Bool) -> Str {
     return "This lane's ring has gone by."
   }
 
-  if is_on_time(dive, lane) { return "Now! Press and hold." }
+  if is_on_ring(dive, lane) { return "Now! Press and hold." }
   if late < 0 {
     "Too early. Wait for the ring, or swim left to it."
   } else {

@@ -3,7 +3,7 @@ import ./rules/dive { Dive }
 import ./rules/floe { Floe, floe_place }
 import ./rules/ice { Ice }
 import ./rules/lane { Lane }
-import ./rules/prospect { leeway, prospect_of, would_win_if_whole }
+import ./rules/prospect { crest_leeway, prospect_of, would_win_if_whole }
 import ./rules/review { Meeting, lag_of, steepest_tilt }
 import ./rules/rider { Rider }
 import ./rules/sea { Sea }
@@ -62,6 +62,11 @@ fn describe_slide(rider: Rider, farthest: Millimeters, ice: Ice) -> Text {
   "The {rider.name} slid {slid} of the {in_meters(ice.width / 2)} to the edge."
 }
 
+// The advice names a wave that's early or late by more than this, and then a push that's shorter
+// than this.
+const far_off = 600
+const short_push = 1_000
+
 // The change that would most help the next dive, after one that was lost.
 pub fn advice_for(sea: Sea, floe: Floe) -> Text {
   // She's never told to tighten her timing while every card says that she was on time.
@@ -84,22 +89,22 @@ pub fn advice_for(sea: Sea, floe: Floe) -> Text {
   }
 
   lag = lag_of(worst, sea)
-  if lag > 600 {
+  if lag > far_off {
     return "Start the {worst.lane.name} sooner, or farther right."
   }
 
-  if lag < -600 { return "Start the {worst.lane.name} later, or farther left." }
+  if lag < -far_off { return "Start the {worst.lane.name} later, or farther left." }
   if push_to_blame(sea, floe) is some(weak) {
     return "Hold the {weak.lane.name} until its dial is full."
   }
 
-  if lag.abs() <= leeway { return only_just }
+  if lag.abs() <= crest_leeway { return only_just }
   "That was close. Tighten the timing a little more."
 }
 
 // A push that's only a little short is blamed just if whole ones would have won.
 fn push_to_blame(sea: Sea, floe: Floe) -> Wave? {
-  if sea.waves.first_where(wave => wave.pushed < full_push * 5 / 6) is some(weak) { return weak }
+  if sea.waves.first_where(wave => wave.pushed < short_push) is some(weak) { return weak }
   short = try sea.waves.first_where(wave => wave.pushed < full_push)
   if would_win_if_whole(sea, floe) { short } else { none }
 }
@@ -114,6 +119,6 @@ pub fn result_for(sea: Sea, floe: Floe, lane: Lane) -> Text {
   wave = sea.wave_in(lane) else return "Not used"
   if wave == sea.waves[0] { return "First wave" }
   lag = lag_of(wave, sea)
-  if lag.abs() <= leeway { return "On time" }
+  if lag.abs() <= crest_leeway { return "On time" }
   "{in_seconds(lag.abs())} {if lag < 0 { "early" } else { "late" }}"
 }

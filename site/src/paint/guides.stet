@@ -4,7 +4,7 @@ import math { pi, tau }
 import ../rules/dive { Dive, open_water_end }
 import ../rules/floe { floe_place }
 import ../rules/lane { Lane, lane_at, lane_thickness }
-import ../rules/timing { is_on_time, ring_place }
+import ../rules/timing { is_on_ring, ring_place }
 import ../rules/wave { Wave, full_push }
 import ./camera { Camera }
 import ./colors { color_of }
@@ -50,7 +50,7 @@ pub fn paint_rings(pen: Pen, camera: Camera, dive: Dive) {
       continue
     }
 
-    is_lit = dive.open_lane() == lane and is_on_time(dive, lane)
+    is_lit = dive.open_lane() == lane and is_on_ring(dive, lane)
     fill_circle(pen, x, y, radius, if is_lit { "{color_of(lane)}aa" } else { "{color_of(lane)}22" })
     pen.stroke_style = if is_lit { "#ffffff" } else { color_of(lane) }
     pen.line_width = 3

@@ -28,19 +28,22 @@ pub spec fn rise_under(ice: Ice, sea: Sea, time: Time) -> Int {
 
 // Each half of the ice floats on the water under its own middle. So a wide floe bridges a short
 // wave, and hardly feels it.
+fn Ice.left_float(self) -> Millimeters { @middle - @width / 4 }
+fn Ice.right_float(self) -> Millimeters { @middle + @width / 4 }
+
 pub fn Ice.pose_on(self, sea: Sea, time: Time) -> Pose {
   // The tilt is the slope of the summed waves between those two places, to a millimeter a meter.
   spec rise = rise_under(self, sea, time)
   claim (result.tilt * (@width / 2) - rise * 1_000).abs() < @width / 2
 
-  left = sea.height_at(@middle - @width / 4, time)
-  right = sea.height_at(@middle + @width / 4, time)
+  left = sea.height_at(@left_float(), time)
+  right = sea.height_at(@right_float(), time)
   Pose { heave: (left + right) / 2, tilt: @tilt_for(right - left) }
 }
 
 // One wave's part in how much higher the right half floats than the left.
 pub fn Ice.rise_from(self, wave: Wave, time: Time) -> Millimeters {
-  wave.height_at(@middle + @width / 4, time) - wave.height_at(@middle - @width / 4, time)
+  wave.height_at(@right_float(), time) - wave.height_at(@left_float(), time)
 }
 
 pub fn Ice.tilt_for(self, rise: Millimeters) -> Slope { rise * 1_000 / (@width / 2) }

@@ -12,12 +12,16 @@ import ./wave { Wave, full_push, reach }
 // little off.
 pub type Prospect = tips_the_pup | too_weak | only_just_wins | wins
 
-// A crest that's no more than this early or late is on time.
-pub const leeway = 50
+// After a dive, a crest that got to the floe no more than this early or late is called on time.
+// The ring that she aims at during the dive allows more, which is `ring_leeway` in timing.stet.
+pub const crest_leeway = 50
 
 // The waves set out this long before they arrive, and have left every floe this long after.
 const run_up = 12_000
 const run_out = 5_000
+
+// How many ticks a rider has to be followed for, from time 0, if the last crest is due then.
+fn ticks_to_follow(last_arrival: Milliseconds) -> Int { (last_arrival + run_out) / tick + 1 }
 
 pub fn prospect_of(lanes: [Lane], floe: Floe) -> Prospect {
   waves = lanes.sorted_by(lane => lane.speed()).map(perfect_wave)
@@ -31,8 +35,8 @@ pub fn would_win_if_whole(sea: Sea, floe: Floe) -> Bool {
 }
 
 fn outcome_of(sea: Sea, floe: Floe) -> Prospect {
-  if floe.pup_ice() is some(ice) and tips_rider(sea, ice) { return :tips_the_pup }
-  if tips_rider(sea, floe.crate_ice()) { :wins } else { :too_weak }
+  if floe.pup_ice() is some(ice) and does_sea_tip(sea, ice) { return :tips_the_pup }
+  if does_sea_tip(sea, floe.crate_ice()) { :wins } else { :too_weak }
 }
 
 fn perfect_wave(lane: Lane) -> Wave {
@@ -47,11 +51,12 @@ fn perfect_wave(lane: Lane) -> Wave {
   Wave { lane, origin: place_to_be(lane, run_up), born: 0, pushed: full_push }
 }
 
-fn tips_rider(sea: Sea, ice: Ice) -> Bool {
+// Whether this sea tips a rider off the ice, whenever its waves arrive.
+fn does_sea_tip(sea: Sea, ice: Ice) -> Bool {
   last_arrival = sea.waves.map(wave => wave.arrival_at(floe_place)).max() else return false
   var offset = 0
-  for time in 0..=last_arrival + run_out by tick {
-    offset = ride(ice, offset, ice.pose_on(sea, time).tilt)
+  for step in 0..ticks_to_follow(last_arrival) {
+    offset = ride(ice, offset, ice.pose_on(sea, step * tick).tilt)
   }
 
   is_overboard(ice, offset)
@@ -61,14 +66,14 @@ fn does_any_mix_win(waves: [Wave], floe: Floe) -> Bool {
   crate = Passage(waves, floe.crate_ice())
   pup = floe.pup_ice().map(ice => Passage(waves, ice))
   mixes_of(waves.size)
-    .any(lags => not (pup?.tips_rider(lags) else false) and crate.tips_rider(lags))
+    .any(lags => not (pup?.does_mix_tip(lags) else false) and crate.does_mix_tip(lags))
 }
 
 // Every way for each wave but the first, which is the slowest, to be early, exact or late.
 fn mixes_of(count: Int) -> List<List<Milliseconds>> {
   var mixes: List<List<Milliseconds>> = [[]]
   for i in 0..count {
-    lags: List<Milliseconds> = if i == 0 { [0] } else { [-leeway, 0, leeway] }
+    lags: List<Milliseconds> = if i == 0 { [0] } else { [-crest_leeway, 0, crest_leeway] }
     mixes = mixes.flat_map(mix => lags.map(lag => mix + [lag]))
   }
 
@@ -79,8 +84,9 @@ fn mixes_of(count: Int) -> List<List<Milliseconds>> {
 // each wave's `rises` under one piece of ice, tick by tick, and a mix only adds them up.
 data Passage { ice: Ice, rises: List<List<Millimeters>> }
 
-const passage_ticks = (run_up + run_out) / tick + 1
-const spare_ticks = leeway / tick
+// Its waves are perfect ones, which are all due at `run_up`.
+const passage_ticks = ticks_to_follow(run_up)
+const spare_ticks = crest_leeway / tick
 
 fn Passage.new(waves: [Wave], ice: Ice) -> Passage {
   rises = waves.map(
@@ -93,7 +99,8 @@ fn Passage.new(waves: [Wave], ice: Ice) -> Passage {
   Passage { ice, rises }
 }
 
-fn Passage.tips_rider(self, lags: [Milliseconds]) -> Bool {
+// Whether its waves tip a rider off the ice, if each is late by its lag.
+fn Passage.does_mix_tip(self, lags: [Milliseconds]) -> Bool {
   starts = lags.map(lag => spare_ticks - lag / tick)
   var offset = 0
   for step in 0..passage_ticks {

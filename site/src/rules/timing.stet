@@ -57,8 +57,12 @@ pub fn lateness(dive: Dive, lane: Lane) -> Milliseconds? {
   travel_time(lane, dive.orca.x) - (try time_to_meet(dive))
 }
 
-pub fn is_on_time(dive: Dive, lane: Lane) -> Bool {
-  lateness(dive, lane) is some(late) and late.abs() <= 250
+// A ring lights up, and the hint says to push, while a run would be no more than this early or
+// late. The cards after the dive allow less, which is `crest_leeway` in prospect.stet.
+const ring_leeway = 250
+
+pub fn is_on_ring(dive: Dive, lane: Lane) -> Bool {
+  lateness(dive, lane) is some(late) and late.abs() <= ring_leeway
 }
 
 // This is false once every ring has left the open water.
