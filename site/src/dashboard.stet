@@ -74,6 +74,8 @@ view DiveControls() {
     <button
       class="primary push"
       on.pointerdown={game.hold(:push_button)}
+      // With this handler too, the button follows a mouse or a stylus that's dragged off it, and so
+      // still hears it let go.
       on.pointermove={}
       on.pointerup={game.let_go(:push_button)}
       on.pointercancel={game.let_go(:push_button)}

@@ -14,18 +14,22 @@ pub view Dialogs() {
   }
 }
 
+// The canvas hears nothing of a mouse while a dialog is open. So any move here ends its stay in the
+// sky, which would otherwise go on afterward and send her up, wherever the mouse had gone.
+view GameDialog(label: Str, children: view()) {
+  <dialog.Dialog aria-label={label} on.close={game.close_dialog()} on.pointermove={game.leave_sky()}>
+    children()
+  </dialog.Dialog>
+}
+
 view FloeList() {
-  <dialog.Dialog
-    aria-label="Floes"
-    on.close={game.close_dialog()}
-    on.pointermove={game.leave_sky()}
-  >
+  <GameDialog label="Floes">
     <h2>"Floes"</h2>
     <div class="floes">
       for floe in Floe.all { <FloeButton floe={floe}/> }
     </div>
     <footer><button on.click={game.close_dialog()}>"Close"</button></footer>
-  </dialog.Dialog>
+  </GameDialog>
 }
 
 view FloeButton(floe: Floe) {
@@ -51,11 +55,7 @@ view FloeButton(floe: Floe) {
 }
 
 view Help() {
-  <dialog.Dialog
-    aria-label="How to play"
-    on.close={game.close_dialog()}
-    on.pointermove={game.leave_sky()}
-  >
+  <GameDialog label="How to play">
     // Otherwise Close would get the focus, and be scrolled to.
     <h2 tabindex="-1" autofocus>"How to play"</h2>
     <ol class="steps">
@@ -74,5 +74,5 @@ view Help() {
       "breath and dive again at once, press R or Start over " <Icon name={icons.rotate_ccw}/> "."
     </p>
     <footer><button class="primary" on.click={game.close_dialog()}>"Close"</button></footer>
-  </dialog.Dialog>
+  </GameDialog>
 }

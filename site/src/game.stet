@@ -122,7 +122,7 @@ fn finish_dive() {
   @spare_ms = 0.0
 }
 
-pub fn point_at(place: Millimeters, depth: Millimeters) { @helm.point_at(place, depth) }
+pub fn touch_at(place: Millimeters, depth: Millimeters) { @helm.touch_at(place, depth) }
 pub fn hover_at(place: Millimeters, depth: Millimeters) { @helm.hover_at(place, depth) }
 pub fn leave_sky() { @helm.leave_sky() }
 pub fn hold(held: Hold) { @helm.hold(held) }

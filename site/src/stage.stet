@@ -31,7 +31,7 @@ pub view Stage() {
 fn steer(event: PointerEvent) {
   camera = Camera(event.width, event.height)
   (place, depth) = (camera.place_at(event.x), camera.depth_at(event.y))
-  if event.touch or (event.pen and event.pressure > 0.0) { return game.point_at(place, depth) }
+  if event.touch or (event.pen and event.pressure > 0.0) { return game.touch_at(place, depth) }
   game.hover_at(place, depth)
 
   // While its button is held, a mouse is heard even after it has left the canvas.

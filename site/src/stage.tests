@@ -101,6 +101,20 @@ test "a push ends when the mouse is let go outside the sea" {
   expect text_of(tab, ".hint") == "This lane is spent. Go deeper for a faster wave."
 }
 
+test "a push ends when the mouse is let go outside Hold to push" {
+  tab = open_phone(800, 380)
+  tab.click("Dive")
+  wait(1s)
+  tab.hover("Hold to push")
+  tab.pointer_down()
+  wait(200ms)
+  tab.hover(css(".waves"))
+  tab.pointer_up()
+  wait(200ms)
+  expect tab.count(css(".raised")) == 1
+  expect text_of(tab, ".hint") == "This lane is spent. Go deeper for a faster wave."
+}
+
 test "nothing that's clicked at random breaks the page" {
   set_time_limit(120s)
   open_game().run_random_steps(40)

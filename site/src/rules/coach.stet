@@ -3,6 +3,7 @@
 import ./dive { Controls, Dive }
 import ./floe { Floe }
 import ./lane { Lane }
+import ./orca { above_water }
 import ./timing { ring_place }
 import ./units { Millimeters }
 
@@ -28,7 +29,7 @@ pub fn Plan.controls(self, dive: Dive, lag: Millimeters = 0) -> Controls {
     return Controls { x: orca.x, depth: orca.depth, is_pushing: true }
   }
 
-  lane = @lanes.get(dive.sea.waves.size) else return Controls { x: orca.x, depth: -2_000 }
+  lane = @lanes.get(dive.sea.waves.size) else return Controls { x: orca.x, depth: above_water }
   ring = ring_place(dive, lane)
   goal = ring.map(place => place - lag * dive.sea.waves.size) else @start
 

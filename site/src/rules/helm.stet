@@ -2,6 +2,7 @@
 import ./dive { Controls, Dive }
 import ./floe { Floe }
 import ./lane { Lane, lanes_top }
+import ./orca { above_water }
 import ./units { Millimeters, Milliseconds, second, tick }
 
 // The things that can be held down. Each is let go by itself, so two that push don't cancel out.
@@ -20,8 +21,6 @@ pub type Helm {
   // A mouse that was left in the sky can't send her up while the keys are steering.
   claim if @pointer_place is none { @sky_stay is none }
 
-const above_water = -2_000
-
 // A pointer just under the surface holds her here, with only her fin showing.
 const skimming = 1_400
 
@@ -30,9 +29,9 @@ pub fn Helm.new() -> Helm {
   Helm { pointer_place: none, depth: Lane.ripple.middle(), held: Set(), sky_stay: none }
 }
 
-// The pointer takes over once it's in the water. Until then it's probably still on its way from the
-// Dive button, and following it would waste the breath.
-pub fn Helm.point_at(edit self, place: Millimeters, depth: Millimeters) {
+// This is how a finger steers: at once, even on the sky. It only takes over once it has been in the
+// lanes. Until then it's probably on its way from the Dive button, and would waste the breath.
+pub fn Helm.touch_at(edit self, place: Millimeters, depth: Millimeters) {
   claim @sky_stay is none
 
   if @pointer_place is none and depth < lanes_top { return }
@@ -41,13 +40,14 @@ pub fn Helm.point_at(edit self, place: Millimeters, depth: Millimeters) {
   @depth = if depth < 0 { above_water } else { max(depth, skimming) }
 }
 
-// A mouse has to cross the sky to get to the header, so there it only steers once it has stayed.
+// This is how a mouse steers. In the water it does as a finger does. But it has to cross the sky to
+// get to the header, so there it only steers once it has stayed.
 pub fn Helm.hover_at(edit self, place: Millimeters, depth: Millimeters) {
   // No move of its own sends her up, or adds to its time in the sky.
   claim if @depth < 0 { old @depth < 0 }
   claim if @sky_stay is some(stay) { depth < 0 and stay.time == ((old @sky_stay)?.time else 0) }
 
-  if depth >= 0 { return @point_at(place, depth) }
+  if depth >= 0 { return @touch_at(place, depth) }
   if @pointer_place is not none { @sky_stay = Stay { place, time: @sky_stay?.time else 0 } }
 }
 
@@ -60,7 +60,7 @@ pub fn Helm.step(edit self) {
 
   stay = @sky_stay else return
   time = stay.time + tick
-  if time >= second { @point_at(stay.place, above_water) }
+  if time >= second { @touch_at(stay.place, above_water) }
   @sky_stay = Stay { ..stay, time }
 }
 

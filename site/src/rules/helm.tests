@@ -5,11 +5,11 @@ fn goal(helm: Helm) -> (Millimeters, Millimeters) {
 
 test "a pointer in the sky is ignored until it has been in the water" {
   var helm = Helm()
-  helm.point_at(5_000, -3_000)
+  helm.touch_at(5_000, -3_000)
   expect goal(helm) == (24_000, 4_200)
-  helm.point_at(5_000, 9_000)
+  helm.touch_at(5_000, 9_000)
   expect goal(helm) == (5_000, 9_000)
-  helm.point_at(6_000, -1)
+  helm.touch_at(6_000, -1)
   expect goal(helm) == (6_000, above_water)
 }
 
@@ -29,7 +29,7 @@ test "the keys step between lanes, and only a fresh press surfaces" {
 
 test "the keys take over from a pointer that was left below the seabed" {
   var helm = Helm()
-  helm.point_at(5_000, 21_000)
+  helm.touch_at(5_000, 21_000)
   helm.go_up_a_lane(:shelf, true)
   expect goal(helm) == (24_000, Lane.chop.middle())
 }

@@ -1,7 +1,7 @@
 // Once her set has ended, the orca swims clear of the ice, comes up, and finds a place to watch.
 import ./floe { Floe, floe_place }
 import ./ice { Ice }
-import ./orca { Orca, is_in_ice }
+import ./orca { Orca, above_water, is_in_ice }
 import ./units { Millimeters }
 
 // She watches from this far inside her stretch of open water.
@@ -27,7 +27,7 @@ pub fn go_and_watch(orca: Orca, floe: Floe) -> Orca {
   lookout = lookout_from(orca.x, floe)
   var moved = orca
   if moved.is_under() {
-    moved.swim_toward(lookout, -2_000, floe)
+    moved.swim_toward(lookout, above_water, floe)
   } else {
     moved.cruise_on_surface(lookout, floe)
   }

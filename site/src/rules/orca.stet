@@ -23,6 +23,9 @@ pub data Orca {
   strokes: Int = 0,
 }
 
+// The depth to steer her at, to send her up.
+pub const above_water = -2_000
+
 const margin = 3_500
 
 // She stops a little short of any goal, so she aims this far beside the ice, and this far below it.
