@@ -14,7 +14,7 @@ import ./words { in_breaths }
 view Page() {
   <main
     class="dark"
-    class.has-pup={game.session.hunt.dive.floe.pup_place is not none}
+    class.has-pup={game.dive.floe.pup_place is not none}
     on.mount={taps.listen()}
     on.keydown={keys.press(event)}
     on.keyup={keys.release(event)}

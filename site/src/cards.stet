@@ -1,21 +1,22 @@
 // The card that hangs in the sky before and after a dive.
 import icons { Icon }
+import ./briefings { briefing_for }
 import ./game
 import ./hints { commentary_on, hint_for }
 import ./replay
 import ./rules/floe { Floe }
 import ./rules/logbook { Score }
 import ./verdict { advice_for, describe_meeting, describe_riders, describe_crate_tilt }
-import ./words { briefing_for, in_breaths }
+import ./words { in_breaths }
 
 pub view Card() {
   match game.phase {
     :ready => <Briefing/>
     :diving => <p class="hint" role="status">
       if game.is_demo {
-        {commentary_on(game.session.hunt.dive)}
+        {commentary_on(game.dive)}
       } else {
-        {hint_for(game.session.hunt.dive, game.shows_rings)}
+        {hint_for(game.dive, game.shows_rings)}
       }
     </p>
     :reviewing if game.is_demo => <YourTurn/>
@@ -28,7 +29,7 @@ pub view Card() {
 }
 
 view Briefing() {
-  live floe = game.session.hunt.dive.floe
+  live floe = game.dive.floe
 
   <section class="notice">
     <h2>{@floe.title}" "<small>"Floe {Int(@floe) + 1} of {Floe.all.size}"</small></h2>
@@ -57,7 +58,7 @@ view Victory(score: Score) {
       <Star label="No rings" is_earned={score.is_unaided}/>
     </ul>
     <div class="row">
-      if game.session.hunt.dive.floe.next() is some(next) {
+      if game.dive.floe.next() is some(next) {
         <button class="primary" autofocus on.click={game.choose(next)}>"Next floe"</button>
       } else {
         <button class="primary" autofocus on.click={game.show(:floes)}>"See your stars"</button>
@@ -77,14 +78,14 @@ view Star(label: Str, is_earned: Bool) {
 }
 
 view Defeat() {
-  live has_pup_fallen = game.session.hunt.dive.pup?.fell_at is not none
+  live has_pup_fallen = game.dive.pup?.fell_at is not none
 
   <section class="notice">
     <h2>
       if @has_pup_fallen { "The pup fell in" } else { "The crate held on" }
     </h2>
     <Summary/>
-    <p class="advice">{advice_for(game.session.hunt.dive.sea, game.session.hunt.dive.floe)}</p>
+    <p class="advice">{advice_for(game.dive.sea, game.dive.floe)}</p>
     <div class="row">
       <button class="primary" autofocus on.click={game.start_dive()}>"Dive again"</button>
       <button on.click={game.start_demo()}>"Show me"</button>
@@ -106,9 +107,9 @@ view YourTurn() {
 
 view Summary() {
   <p class="summary">
-    {describe_meeting(replay.meeting, game.session.hunt.dive.sea, game.session.hunt.dive.floe)}
-    " {describe_crate_tilt(game.session.hunt.dive)}"
-    for sentence in describe_riders(game.session.hunt.dive) { " {sentence}" }
+    {describe_meeting(replay.meeting, game.dive.sea, game.dive.floe)}
+    " {describe_crate_tilt(game.dive)}"
+    for sentence in describe_riders(game.dive) { " {sentence}" }
   </p>
 }
 

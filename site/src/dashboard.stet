@@ -24,9 +24,9 @@ pub view Dashboard() {
 view WaveCard(lane: Lane) {
   <li
     style.--wave={color_of(lane)}
-    class.raised={game.session.hunt.dive.sea.wave_in(lane) is not none}
-    class.here={game.phase == :diving and game.session.hunt.dive.open_lane() == lane}
-    class.absent={not game.session.hunt.dive.floe.has_lane(lane)}
+    class.raised={game.dive.sea.wave_in(lane) is not none}
+    class.here={game.phase == :diving and game.dive.open_lane() == lane}
+    class.absent={not game.dive.floe.has_lane(lane)}
   >
     <b>{lane.title}</b>
     <small>
@@ -35,9 +35,9 @@ view WaveCard(lane: Lane) {
     </small>
     <p>
       if game.phase == :reviewing {
-        {result_for(game.session.hunt.dive.sea, game.session.hunt.dive.floe, lane)}
+        {result_for(game.dive.sea, game.dive.floe, lane)}
       } else {
-        {countdown_for(game.session.hunt.dive, lane)}
+        {countdown_for(game.dive, lane)}
       }
     </p>
   </li>
@@ -57,11 +57,11 @@ view StartOver() {
 }
 
 view AirGauge() {
-  live air = game.session.hunt.dive.air_left()
+  live air = game.dive.air_left()
 
   <label class="air" class.low={@air < 4_000}>
     "Air"
-    <progress max={game.session.hunt.dive.floe.air} value={@air}></progress>
+    <progress max={game.dive.floe.air} value={@air}></progress>
     <span>{in_seconds(@air)}</span>
   </label>
 }

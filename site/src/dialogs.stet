@@ -17,7 +17,11 @@ pub view Dialogs() {
 // The canvas hears nothing of a mouse while a dialog is open. So any move here ends its stay in the
 // sky, which would otherwise go on afterward and send her up, wherever the mouse had gone.
 view GameDialog(label: Str, children: view()) {
-  <dialog.Dialog aria-label={label} on.close={game.close_dialog()} on.pointermove={game.leave_sky()}>
+  <dialog.Dialog
+    aria-label={label}
+    on.close={game.close_dialog()}
+    on.pointermove={game.leave_sky()}
+  >
     children()
   </dialog.Dialog>
 }
@@ -38,7 +42,7 @@ view FloeButton(floe: Floe) {
 
   <button
     class="plain"
-    aria-current={floe == game.session.hunt.dive.floe}
+    aria-current={floe == game.dive.floe}
     style.--zenith={light_at(floe).zenith}
     style.--horizon={light_at(floe).horizon}
     on.click={game.choose(floe)}

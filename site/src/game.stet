@@ -15,6 +15,9 @@ pub type Dialog = floes | help
 pub live logbook = storage.slot("logbook", Logbook {})
 
 pub var session = session_at(@logbook.value.first_unwon())
+
+// The dive that's on the screen.
+pub live dive = @session.hunt.dive
 pub live phase = @session.phase
 pub live is_demo = @session.is_demo()
 pub live can_skip = @session.can_skip()

@@ -20,11 +20,11 @@ type Turn =
 
 fn take_turn(tab: BrowserTab, turn: Turn) {
   // After a win, the card's first button is for the next floe.
-  dive = if tab.is_visible("Play again") { "Play again" } else { css(".notice .primary") }
+  dive_button = if tab.is_visible("Play again") { "Play again" } else { css(".notice .primary") }
   match turn {
-    :lose => for button in [dive, "Surface", "Skip ahead"] { tab.click(button) }
+    :lose => for button in [dive_button, "Surface", "Skip ahead"] { tab.click(button) }
     :win => {
-      tab.focus(dive)
+      tab.focus(dive_button)
       win_first_floe(tab)
     }
     :demo => for button in ["Show me", "Skip ahead"] { tab.click(button) }
@@ -33,7 +33,7 @@ fn take_turn(tab: BrowserTab, turn: Turn) {
       pick(tab, floe)
     }
     :leave_a_dive_for(floe) => {
-      for button in [dive, "Surface"] { tab.click(button) }
+      for button in [dive_button, "Surface"] { tab.click(button) }
 
       pick(tab, floe)
     }

@@ -54,6 +54,8 @@ fn paint(canvas: HTMLCanvasElement, pen: CanvasRenderingContext2D, clock: F64) {
   (width, height) = fit(canvas, pen)
   is_calm = Window.matches_media("(prefers-reduced-motion: reduce)")
   seconds = if is_calm { 0.0 } else { clock }
+
+  // Going through `game.dive` here makes each frame's script about 5% slower.
   dive = game.session.hunt.dive
   zoom = if is_calm or game.phase == :reviewing { 0.0 } else { zoom_for(dive) }
   camera = Camera(width, height, zoom: zoom, pup_place: dive.floe.pup_place)

@@ -9,8 +9,8 @@ import ./rules/review { steepest_tilt }
 import ./words { in_degrees, in_seconds }
 
 pub view ReplayControls() {
-  live crate_ice = game.session.hunt.dive.crate.ice
-  live pup_ice = game.session.hunt.dive.floe.pup_ice()
+  live crate_ice = game.dive.crate.ice
+  live pup_ice = game.dive.pup?.ice
 
   <button
     class="icon"
@@ -59,7 +59,7 @@ pub view ReplayControls() {
 }
 
 view TiltNow(label: Str, ice: Ice) {
-  <span>"{label} {in_degrees(ice.pose_on(game.session.hunt.dive.sea, replay.time).tilt)}"</span>
+  <span>"{label} {in_degrees(ice.pose_on(game.dive.sea, replay.time).tilt)}"</span>
 }
 
 const slider_step = 50
@@ -76,7 +76,7 @@ view LabeledChart(rider: Str, ice: Ice) {
 
 // The chart's units are milliseconds across and slope down. The rider holds inside the band.
 view TiltChart(ice: Ice) {
-  live limit = max(ice.grip, steepest_tilt(game.session.hunt.dive, ice)) * 9 / 8
+  live limit = max(ice.grip, steepest_tilt(game.dive, ice)) * 9 / 8
 
   <svg
     viewBox="0 {-@limit} {slider_end()} {2 * @limit}"
@@ -84,7 +84,7 @@ view TiltChart(ice: Ice) {
     aria-hidden="true"
   >
     <rect x="0" y={-ice.grip} width={slider_end()} height={2 * ice.grip}/>
-    for wave in game.session.hunt.dive.sea.waves key wave.lane {
+    for wave in game.dive.sea.waves key wave.lane {
       <path d="M {wave.born} 0 h {wave.pushed}" class="run" stroke={color_of(wave.lane)}/>
       <path
         d="M {wave.arrival_at(ice.middle)} {-@limit} v {2 * @limit}"
@@ -92,7 +92,7 @@ view TiltChart(ice: Ice) {
         stroke={color_of(wave.lane)}
       />
     }
-    <polyline points={tilt_points(game.session.hunt.dive, ice)}/>
+    <polyline points={tilt_points(game.dive, ice)}/>
   </svg>
 }
 
