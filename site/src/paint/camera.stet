@@ -24,7 +24,8 @@ const shown_left = 19_200
 const shown_right = 12_800
 const shown_left_of_pup = 14_000
 
-// A pup on top of all five waves is this high, and has to stay under the hint's lowest pixel.
+// A pup on top of all five waves is this high, and has to stay under the hint's lowest pixel. That
+// comes from the place and size of `.hint`, in style.css.
 const highest_pup = 6_000.0
 const hint_bottom = 64.0
 
