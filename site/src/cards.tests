@@ -1,5 +1,7 @@
 import test_tabs { css }
 import ./helpers { make_runs, open_game, pick, text_of }
+import ./rules/helpers as rules { slow_trio }
+import ./rules/lane { Lane }
 
 with test_tabs
 
@@ -7,11 +9,7 @@ test "a win at the last floe leads to the list of floes, which shows its stars" 
   set_time_limit(120s)
   tab = open_game()
   pick(tab, :hush)
-  _ = make_runs(tab, [
-    (:ripple, 12_000, 3_000), (:chop, 12_000, 6_600), (:roller, 12_000, 9_300),
-    (:swell, 12_000, 13_000),
-  ])
-
+  _ = make_runs(tab, slow_trio + [(Lane.swell, 12_000, 13_000)])
   tab.click("Skip ahead")
   expect text_of(tab, "h2") == "The fish are hers in 1 breath"
   expect tab.texts(css(".notice button")) == ["See your stars", "Play again"]

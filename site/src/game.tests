@@ -4,7 +4,10 @@ import ./helpers {
   hold_key, make_runs, open_game, pick, point_to, raise_ripple, text_of, win_first_floe,
 }
 import ./rules/floe { Floe }
-import ./rules/helpers as rules { Run, spares_the_pup, tips_the_pup_first, tips_the_pup_last }
+import ./rules/helpers as rules {
+  Run, slow_trio, spares_the_pup, tips_the_pup_first, tips_the_pup_last,
+}
+import ./rules/lane { Lane }
 import ./words { in_breaths }
 
 with test_tabs
@@ -361,10 +364,7 @@ test "a pup that falls after the crate loses the dive, even if the player has le
 // All five lanes at Light sleeper are the most work to judge, since each of their 81 mixes loses.
 test "the card of a loss gives its advice" {
   set_time_limit(120s)
-  five: List<Run> = [
-    (:ripple, 12_000, 3_000), (:chop, 12_000, 6_600), (:roller, 12_000, 9_300),
-    (:surge, 12_000, 11_200), (:swell, 12_000, 13_000),
-  ]
+  five: List<Run> = slow_trio + [(Lane.surge, 12_000, 11_200), (Lane.swell, 12_000, 13_000)]
 
   (floe, runs, advice) = each(
     (Floe.sleeper, five, "Even on time, these waves tip the pup. Try other lanes."),

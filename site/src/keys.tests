@@ -171,7 +171,7 @@ test "Space that's held through R raises nothing until it's pressed afresh" {
   expect tab.texts(css(".raised b")) == ["Ripple"]
 }
 
-test "nor does the mouse's button, if it's held from a run into the new dive" {
+test "the mouse's button that's held through R raises nothing until it's pressed afresh" {
   tab = open_game()
   tab.click("Dive")
   point_to(tab, 24.0, 4.2)

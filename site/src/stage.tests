@@ -7,7 +7,8 @@ import ./helpers {
 
 import ./paint/camera { Camera }
 import ./rules/floe { Floe }
-import ./rules/helpers as rules { Run, slides_the_pup, tips_the_pup_last }
+import ./rules/helpers as rules { Run, slides_the_pup, slow_trio, tips_the_pup_last }
+import ./rules/lane { Lane }
 
 with test_tabs
 
@@ -274,9 +275,7 @@ fn pup_fault(tab: BrowserTab, floe: Floe) -> Text? {
 }
 
 // These slide both the crate and the pup, and are too weak, so they get the most words.
-const wordiest_loss: List<Run> = [
-  (:ripple, 12_000, 3_000), (:chop, 12_000, 6_600), (:roller, 12_000, 9_400),
-]
+const wordiest_loss: List<Run> = slow_trio[..2].list() + [(Lane.roller, 12_000, 9_400)]
 
 test "in a window of any size, the longest cards leave the water and the pup in view" {
   set_time_limit(120s)

@@ -5,7 +5,9 @@ import ./helpers {
 }
 
 import ./rules/floe { Floe }
-import ./rules/helpers as rules { Run, slides_the_pup, spares_the_pup, tips_the_pup_first }
+import ./rules/helpers as rules {
+  Run, slides_the_pup, spares_the_pup, tips_the_pup_first, wakes_the_sleeper,
+}
 
 with test_tabs
 
@@ -220,7 +222,7 @@ test "at Light sleeper, the replay stops at the pup's fall, with the crate's flo
   set_time_limit(120s)
   tab = open_game()
   pick(tab, :sleeper)
-  _ = make_runs(tab, [(:ripple, 20_000, 2_000), (:roller, 20_000, 7_450), (:swell, 20_000, 10_650)])
+  _ = make_runs(tab, wakes_the_sleeper)
   tab.click("Skip ahead")
   expect text_of(tab, "h2") == "The pup fell in"
   expect text_of(tab, ".summary").ends_with("The crate fell too.")

@@ -2,7 +2,9 @@ import random
 import ./rules/coach { plan_for }
 import ./rules/rider { is_overboard, ride }
 import ./rules/timing { place_to_be }
-import ./rules/helpers { Run, dive_of, sea_of, slides_the_pup, spares_the_pup, tips_the_pup_first }
+import ./rules/helpers {
+  Run, dive_of, sea_of, slides_the_pup, slow_trio, spares_the_pup, tips_the_pup_first,
+}
 import ./rules/review { find_meeting }
 import ./rules/units { Place, Time }
 
@@ -68,14 +70,14 @@ const narrow_win = "These lanes can win, but only just. Others leave more room."
 const tighten = "That was close. Tighten the timing a little more."
 const late_roller: List<Run> = [(:ripple, 24_000, 1_000), (:roller, 20_043, 7_500)]
 
-const hush_trio: List<Run> = [
-  (:ripple, 12_043, 3_000), (:chop, 12_043, 6_600), (:roller, 12_043, 9_300),
-]
+// These go straight into a sea, so they start where she really stops, 43 mm short.
+const slow_trio_as_swum: List<Run> =
+  slow_trio.map(((lane, x, start)) => (lane, Place(x + 43), start))
 
 test advice_after {
   :dawn, late_roller           => "Start the roller sooner, or farther right."
   :noon, late_roller           => too_weak
-  :hush, hush_trio             => too_weak
+  :hush, slow_trio_as_swum     => too_weak
   :nursery, tips_the_pup_first => tips_the_pup
 
   // These would leave the crate on as well, but the pup comes first.
@@ -99,9 +101,9 @@ fn outcome_of(floe: Floe, runs: [Run], pushes: [Int] = []) -> (Bool, Bool, Text?
 }
 
 test "lanes that win only when they're a little off aren't ruled out" {
-  trio: List<Run> = [(:ripple, 12_000, 3_000), (:chop, 12_000, 6_600), (:roller, 12_000, 9_300)]
-  expect outcome_of(:aurora, trio + [(Lane.surge, 12_000, 11_200)]) == (false, false, narrow_win)
-  expect outcome_of(:aurora, trio + [(Lane.surge, 12_000, 11_380)]) == (true, false, none)
+  expect outcome_of(:aurora, slow_trio + [(Lane.surge, 12_000, 11_200)])
+    == (false, false, narrow_win)
+  expect outcome_of(:aurora, slow_trio + [(Lane.surge, 12_000, 11_380)]) == (true, false, none)
 
   no_chop: List<Run> = [
     (:ripple, 12_000, 3_000), (:roller, 12_000, 9_300), (:surge, 12_000, 11_200),
@@ -115,14 +117,7 @@ test "lanes that win only when they're a little off aren't ruled out" {
   expect outcome_of(:nursery, [ripple, (:surge, 20_000, 10_220)]) == (true, false, none)
 }
 
-fn hush_four(swell_start: Time) -> List<Run> {
-  [
-    (:ripple, 12_000, 3_000),
-    (:chop, 12_000, 6_600),
-    (:roller, 12_000, 9_300),
-    (:swell, 12_000, swell_start),
-  ]
-}
+fn hush_four(swell_start: Time) -> List<Run> { slow_trio + [(Lane.swell, 12_000, swell_start)] }
 
 test "a set that loses only for its short pushes is told to hold the first of them" {
   push = each(1_000, 1_050)
@@ -159,14 +154,14 @@ test "a wave that was let go too soon is judged as if it were fully grown" {
 
 // Whether a dive at the first floe wins, what's said of its meeting, and that place to half a
 // meter.
-fn met_in(runs: [(Lane, Place, Time)]) -> (Bool, Text, Int?) {
+fn met_in(runs: [Run]) -> (Bool, Text, Int?) {
   dive = dive_of(:dawn, runs)
   meeting = find_meeting(dive.sea, dive.now)
   (words, _) = describe_meeting(meeting, dive.sea, :dawn).cut(',')
   (dive.is_won(), words, meeting.map(found => (found.place + 250) / 500 * 500))
 }
 
-const early_trio: List<(Lane, Place, Time)> = [
+const early_trio: List<Run> = [
   (:ripple, 24_000, 1_000),
   (:chop, 27_000, 3_500),
   (:surge, 31_000, 6_000),

@@ -1,5 +1,6 @@
 import ./helpers {
-  Run, dive_of, hold, slides_the_pup, spares_the_pup, tips_the_pup_first, tips_the_pup_last,
+  Run, dive_of, hold, slides_the_pup, slow_trio, spares_the_pup, tips_the_pup_first,
+  tips_the_pup_last, wakes_the_sleeper,
 }
 import ./units { sea_width }
 import ./wave { full_push }
@@ -209,19 +210,11 @@ fn outcome(floe: Floe, runs: [Run]) -> (Bool, Time?, Time?, Millimeters?) {
   (dive.is_won(), dive.crate.fell_at, dive.pup?.fell_at, dive.pup?.offset)
 }
 
-const hush_trio: List<Run> = [
-  (:ripple, 12_000, 3_000), (:chop, 12_000, 6_600), (:roller, 12_000, 9_300),
-]
-
 const hush_surge: Run = (:surge, 13_000, 11_450)
 const hush_swell: Run = (:swell, 17_000, 13_800)
 
 const sleeper_spares: List<Run> = [
   (:ripple, 20_000, 2_000), (:chop, 20_000, 5_100), (:surge, 20_000, 9_200),
-]
-
-const sleeper_tips: List<Run> = [
-  (:ripple, 20_000, 2_000), (:roller, 20_000, 7_450), (:swell, 20_000, 10_650),
 ]
 
 test outcome {
@@ -231,10 +224,10 @@ test outcome {
   :nursery, tips_the_pup_last                 => (false, 14_300, 17_100, 2_039)
   :nursery, tips_the_pup_last[..2]            => (true, 14_300, none, 0)
   :sleeper, sleeper_spares                    => (true, 18_445, none, 0)
-  :sleeper, sleeper_tips                      => (false, 18_365, 13_445, -2_039)
-  :hush, hush_trio                            => (false, none, none, 1_046)
-  :hush, hush_trio + [hush_swell]             => (true, 22_055, none, 0)
-  :hush, hush_trio + [hush_surge, hush_swell] => (false, 21_865, 16_525, -2_026)
+  :sleeper, wakes_the_sleeper                 => (false, 18_365, 13_445, -2_039)
+  :hush, slow_trio                            => (false, none, none, 1_046)
+  :hush, slow_trio + [hush_swell]             => (true, 22_055, none, 0)
+  :hush, slow_trio + [hush_surge, hush_swell] => (false, 21_865, 16_525, -2_026)
 }
 
 test "the pup's ice changes no wave, and where there's no pup nothing falls but the crate" {

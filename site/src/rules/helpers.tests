@@ -20,12 +20,12 @@ pub fn played(floe: Floe, plan: Plan, lag: Millimeters = 0) -> Dive {
   dive
 }
 
-// A sea of whole waves, each given by its lane, where it starts and when.
-pub fn sea_of(runs: [Run]) -> Sea {
+// A sea of waves, each given by its lane, where it starts and when. Each is pushed for `push`.
+pub fn sea_of(runs: [Run], push: Milliseconds = full_push) -> Sea {
   var sea = Sea.calm()
   for (lane, origin, born) in runs {
     sea.raise(lane, origin, born)
-    for now in born..born + full_push by tick { _ = sea.push(now) }
+    for now in born..born + push by tick { _ = sea.push(now) }
   }
 
   sea
@@ -47,6 +47,11 @@ pub fn dive_of(floe: Floe, runs: [Run], pushes: [Milliseconds] = []) -> Dive {
   dive
 }
 
+// The three slowest waves, from 12 m. Their crests get to the floe together.
+pub const slow_trio: List<Run> = [
+  (:ripple, 12_000, 3_000), (:chop, 12_000, 6_600), (:roller, 12_000, 9_300),
+]
+
 // Dives at the nursery. She stops 43 mm short of each place that she swims to.
 pub const spares_the_pup: List<Run> = [(:chop, 24_000, 2_000), (:swell, 20_000, 6_500)]
 pub const slides_the_pup: List<Run> = [(:ripple, 24_000, 1_000), (:swell, 20_000, 8_350)]
@@ -57,4 +62,9 @@ pub const tips_the_pup_last: List<Run> = [
   (:chop, 38_000, 5_700),
   (:surge, 16_000, 10_500),
   (:swell, 22_000, 13_050),
+]
+
+// A dive at Light sleeper.
+pub const wakes_the_sleeper: List<Run> = [
+  (:ripple, 20_000, 2_000), (:roller, 20_000, 7_450), (:swell, 20_000, 10_650),
 ]

@@ -1,7 +1,7 @@
 import ./floe { Floe, floe_place }
+import ./helpers { sea_of }
 import ./ice { Pose }
 import ./lane { Lane }
-import ./sea { Sea }
 import ./units { tick }
 
 test "the crate holds at the limit of its grip, and slides downhill just past it" (floe: Floe) {
@@ -22,16 +22,8 @@ test "the crate falls once its middle is past the edge, and stays fallen" {
   expect is_overboard(ice, offset)
 }
 
-fn one_full_wave(lane: Lane) -> Sea {
-  var sea = Sea.calm(), now = 0
-  sea.raise(lane, floe_place - 40_000, now)
-  while sea.push(now) { now += tick }
-
-  sea
-}
-
 test "a wave lifts the near side of the floe first, and the far side last" {
-  sea = one_full_wave(:swell)
+  sea = sea_of([(:swell, 32_000, 0)])
   arrival = sea.waves[0].arrival_at(floe_place)
   expect Floe.dawn.crate_ice().pose_on(sea, 1_000) == Pose { heave: 0, tilt: 0 }
   expect Floe.dawn.crate_ice().pose_on(sea, arrival - 800).tilt < -200
@@ -41,9 +33,9 @@ test "a wave lifts the near side of the floe first, and the far side last" {
   expect 1_271 <= Floe.dawn.crate_ice().pose_on(sea, arrival).heave <= 1_274
 }
 
-test "no wave can move a crate by itself" {
+test "no whole wave can move a crate by itself" {
   floe = each(Floe.all)
-  sea = one_full_wave(each(floe.lanes()))
+  sea = sea_of([(each(floe.lanes()), 32_000, 0)])
   for time in 0..20_000 by tick {
     expect floe.crate_ice().pose_on(sea, time).tilt.abs() <= floe.grip
   }
@@ -53,27 +45,21 @@ type OpenWater = Int where 0 <= it <= 42_000
 type Ticks = Int where 1 <= it <= 240
 
 // A long wave that starts near the floe is already under it as it grows.
-test "nor can one that starts anywhere else, or is let go early" (
+test "no wave can move a crate by itself, wherever it starts and however early it's let go" (
   floe: Floe,
   lane: Lane,
   origin: OpenWater,
   ticks: Ticks,
 ) {
-  var sea = Sea.calm()
-  sea.raise(lane, origin, 0)
-  for now in 0..ticks * tick by tick { _ = sea.push(now) }
-
+  sea = sea_of([(lane, origin, 0)], push: ticks * tick)
   if not floe.has_lane(lane) { return }
   for time in 0..28_000 by tick {
     expect floe.crate_ice().pose_on(sea, time).tilt.abs() <= floe.grip
   }
 }
 
-test "nor can one move a pup" (lane: Lane, origin: OpenWater, ticks: Ticks) {
-  var sea = Sea.calm()
-  sea.raise(lane, origin, 0)
-  for now in 0..ticks * tick by tick { _ = sea.push(now) }
-
+test "no wave can move a pup by itself" (lane: Lane, origin: OpenWater, ticks: Ticks) {
+  sea = sea_of([(lane, origin, 0)], push: ticks * tick)
   for ice in Floe.all.filter_map(floe => floe.pup_ice()) {
     for time in 0..22_000 by tick { expect ice.pose_on(sea, time).tilt.abs() <= 340 }
   }
