@@ -1,5 +1,8 @@
 import test_tabs { css, open_tab, wait }
-import ./helpers { hold_key, is_orca_at, open_game, pick, point_to, text_of, win_first_floe }
+import ./helpers {
+  count_stars, end_dive, hold_key, is_orca_at, lose_dive, open_at, open_game, pick, point_to,
+  text_of, win_first_floe,
+}
 
 with test_tabs
 
@@ -54,8 +57,7 @@ test "each way of surfacing counts one breath" {
 
   tab.click("Dive again")
   wait(1s)
-  tab.click("Surface")
-  tab.click("Skip ahead")
+  end_dive(tab)
   expect text_of(tab, ".breaths") == "3 breaths"
 }
 
@@ -69,9 +71,7 @@ test "a pointer that's still in the sky after pressing Dive doesn't waste the br
 
 test "Show me plays a winning dive, which costs no breath and earns no star" {
   tab = open_game()
-  tab.click("Dive")
-  tab.click("Surface")
-  tab.click("Skip ahead")
+  lose_dive(tab)
   tab.click("Show me")
 
   // The player's keys do nothing to it.
@@ -83,16 +83,14 @@ test "Show me plays a winning dive, which costs no breath and earns no star" {
 
   tab.click("Dive")
   expect text_of(tab, ".breaths") == "1 breath" and tab.count(css(".raised")) == 0
-  tab.click("Floes")
-  expect tab.count(css(".best .earned")) == 0
+  expect count_stars(tab) == 0
 }
 
 test "choosing another floe in the middle of a demo ends it" {
   tab = open_game()
   tab.click("Show me")
   wait(1s)
-  tab.click("Floes")
-  tab.click(css(".floes b", text: "Short of breath"))
+  pick(tab, :squall)
   tab.click("Dive")
   wait(1s)
   expect text_of(tab, ".air span") == "8.0 s" and text_of(tab, ".breaths") == "0 breaths"
@@ -157,9 +155,7 @@ test "no key that's held over from a dive presses a card's button, though a fres
 
 test "from under the big pan, she surfaces beside it with one breath, and the replay opens" {
   set_time_limit(120s)
-  tab = open_game()
-  tab.click("Floes")
-  tab.click(css(".floes b", text: "The big pan"))
+  tab = open_at(:dusk)
   tab.click("Dive")
   (place, lookout) = each((72.0, 58.5), (75.0, 82.5))
   point_to(tab, place, 6.0)
@@ -176,8 +172,7 @@ test "from under the big pan, she surfaces beside it with one breath, and the re
 
 test "from under the pup, she surfaces beside its floe with one breath" {
   set_time_limit(120s)
-  tab = open_game()
-  pick(tab, :nursery)
+  tab = open_at(:nursery)
   tab.click("Dive")
   point_to(tab, 56.0, 6.0)
   wait(5s)

@@ -1,5 +1,7 @@
 import test_tabs { css, wait }
-import ./helpers { hold_key, is_colored, open_game, pick, pixel, point_to, raise_ripple, text_of }
+import ./helpers {
+  hold_key, is_colored, open_at, open_game, pixel, point_to, raise_ripple, text_of,
+}
 
 with test_tabs
 
@@ -65,9 +67,7 @@ test "a push near the floe raises nothing, and the hint says why" {
 }
 
 test "she comes up by herself when her air runs out, and that's one breath" {
-  tab = open_game()
-  tab.click("Floes")
-  tab.click(css(".floes b", text: "Short of breath"))
+  tab = open_at(:squall)
   tab.click("Dive")
   point_to(tab, 20.0, 18.6)
   wait(8s)
@@ -129,8 +129,7 @@ test "while Start over has the focus, Space still pushes, and a held Enter start
 }
 
 test "at The shallows, the deep lanes are too shallow, and the hints treat the roller's as the last" {
-  tab = open_game()
-  pick(tab, :shelf)
+  tab = open_at(:shelf)
   expect tab.texts(css(".waves p"))[3..] == ["Too shallow", "Too shallow"]
   tab.click("Dive")
   point_to(tab, 20.0, 18.6)
@@ -155,8 +154,7 @@ test "the waves' cards say when there's no room, which lanes went unused, and wh
 }
 
 test "the air turns red with less than 4 s left" {
-  tab = open_game()
-  pick(tab, :squall)
+  tab = open_at(:squall)
   tab.click("Dive")
   wait(4_900ms)
   expect text_of(tab, ".air:not(.low) span") == "4.1 s"

@@ -1,15 +1,14 @@
-import test_tabs { BrowserTab, becomes_true, css, wait }
+import test_tabs { becomes_true, css, wait }
 import ./helpers {
-  hold_key, open_game, open_phone, pick, point_to, raise_ripple, text_of, win_first_floe,
+  bests, count_stars, hold_key, is_in_dialog, lose_dive, open_at, open_game, open_phone, pick,
+  pick_from_list, raise_ripple, raise_winning_set, text_of, win_first_floe,
 }
 
 with test_tabs
 
 test "a win is scored, and is still there after a reload" {
   tab = open_game()
-  tab.click("Dive")
-  tab.click("Surface")
-  tab.click("Skip ahead")
+  lose_dive(tab)
   win_first_floe(tab)
   expect text_of(tab, "h2") == "The fish are hers in 2 breaths"
   expect tab.texts(css("li.earned")) == ["Crate won", "Crests within 0.3 s"]
@@ -20,9 +19,8 @@ test "a win is scored, and is still there after a reload" {
 
   tab.reload()
   expect text_of(tab, "h2") == "Rough ice Floe 2 of 9"
-  tab.click("Floes")
-  expect tab.texts(css(".best")) == ["2 breaths", "", "", "", "", "", "", "", ""]
-  expect tab.count(css(".best .earned")) == 2
+  expect bests(tab) == ["2 breaths", "", "", "", "", "", "", "", ""]
+  expect count_stars(tab) == 2
 }
 
 test "a win without rings earns the third star, and the next floe is a new hunt" {
@@ -36,16 +34,21 @@ test "a win without rings earns the third star, and the next floe is a new hunt"
   expect text_of(tab, ".air span") == "26.0 s"
 }
 
-test "the list gives each floe's grip and air, and the shallows have no deep lanes" {
+test "the list gives each floe's name, grip and air, and the shallows have no deep lanes" {
   tab = open_game()
   tab.click("Floes")
+  expect tab.texts(css(".floes b")) == [
+    "First light", "Rough ice", "The shallows", "Short of breath", "The big pan", "All together",
+    "The nursery", "Light sleeper", "Hush",
+  ]
+
   expect tab.texts(css(".floes small")) == [
     "Grip 17° · Air 30 s", "Grip 24° · Air 26 s", "Grip 27° · Air 24 s", "Grip 26° · Air 9 s",
     "Grip 21° · Air 24 s", "Grip 39° · Air 24 s", "Grip 18° · Air 24 s", "Grip 26° · Air 24 s",
     "Grip 35° · Air 24 s",
   ]
 
-  tab.click(css(".floes b", text: "The shallows"))
+  pick_from_list(tab, :shelf)
   expect tab.texts(css(".absent b")) == ["Surge", "Swell"]
 }
 
@@ -54,7 +57,7 @@ test "a dialog pauses the dive, and choosing the same floe carries on with it" {
   raise_ripple(tab)
   tab.click("Floes")
   wait(2s)
-  tab.click(css(".floes b", text: "First light"))
+  pick_from_list(tab, :dawn)
   expect text_of(tab, ".air span") == "27.7 s" and tab.count(css(".raised")) == 1
 
   // The focus is back on the Floes button, but Space still pushes.
@@ -84,45 +87,31 @@ test "a logbook that can't be read starts again from the first floe" {
 
 test "a winning set still counts if the player leaves for another floe before it lands" {
   tab = open_game()
-  raise_ripple(tab)
-  point_to(tab, 20.0, 11.4)
-  wait(2_900ms)
-  hold_key(tab, "space", 1_300ms)
+  raise_winning_set(tab)
   tab.click("Surface")
-  tab.click("Floes")
-  tab.click(css(".floes b", text: "The big pan"))
+  pick(tab, :dusk)
   expect text_of(tab, "h2") == "The big pan Floe 5 of 9"
-  tab.click("Floes")
-  expect tab.texts(css(".best")) == ["1 breath", "", "", "", "", "", "", "", ""]
+  expect bests(tab) == ["1 breath", "", "", "", "", "", "", "", ""]
 }
 
 test "a winning set counts too if the player leaves before she has started up" {
   tab = open_game()
-  raise_ripple(tab)
-  point_to(tab, 20.0, 11.4)
-  wait(2_900ms)
-  hold_key(tab, "space", 1_300ms)
+  raise_winning_set(tab)
   wait(5_600ms)
   expect text_of(tab, ".hint") == "The set is on its way." and tab.is_visible("Surface")
-  tab.click("Floes")
-  tab.click(css(".floes b", text: "The big pan"))
+  pick(tab, :dusk)
   expect text_of(tab, "h2") == "The big pan Floe 5 of 9"
-  tab.click("Floes")
-  expect tab.texts(css(".best")) == ["1 breath", "", "", "", "", "", "", "", ""]
+  expect bests(tab) == ["1 breath", "", "", "", "", "", "", "", ""]
 }
 
 test "a win is kept if the page is reloaded as soon as the crate falls" {
   set_time_limit(120s)
   tab = open_game()
-  raise_ripple(tab)
-  point_to(tab, 20.0, 11.4)
-  wait(2_900ms)
-  hold_key(tab, "space", 1_300ms)
+  raise_winning_set(tab)
   expect becomes_true(15s, () => text_of(tab, ".hint") == "Overboard!")
   tab.reload()
-  tab.click("Floes")
-  expect tab.texts(css(".best")) == ["1 breath", "", "", "", "", "", "", "", ""]
-  expect tab.count(css(".best .earned")) == 2
+  expect bests(tab) == ["1 breath", "", "", "", "", "", "", "", ""]
+  expect count_stars(tab) == 2
 }
 
 test "a logbook with the first six floes won opens at the nursery, with its stars kept" {
@@ -134,9 +123,8 @@ test "a logbook with the first six floes won opens at the nursery, with its star
   tab.store(:local, "breaths/aurora", "4")
   tab.reload()
   expect text_of(tab, "h2") == "The nursery Floe 7 of 9" and text_of(tab, ".breaths") == "0 breaths"
-  tab.click("Floes")
-  expect tab.count(css(".best .earned")) == 12
-  tab.click(css(".floes b", text: "All together"))
+  expect count_stars(tab) == 12
+  pick(tab, :aurora)
   expect text_of(tab, ".breaths") == "4 breaths"
 }
 
@@ -147,14 +135,8 @@ test "How to play tells of both ways to start over" {
 }
 
 test "Hush doesn't say that five waves can't win" {
-  tab = open_game()
-  pick(tab, :hush)
+  tab = open_at(:hush)
   expect tab.has_text(css(".notice"), "all five are likely to tip the pup")
-}
-
-fn is_in_view(tab: BrowserTab, selector: Str) -> Bool {
-  (part, dialog) = (tab.bounding_box(css(selector)), tab.bounding_box(css("dialog")))
-  max(0.0, dialog.y) <= part.y and part.y + part.height <= dialog.y + dialog.height
 }
 
 test "on a short screen, How to play opens at its title and first step, every time" {
@@ -163,9 +145,9 @@ test "on a short screen, How to play opens at its title and first step, every ti
   tab = open_phone(width, height)
   for way_out in ["Close", "escape", "Close"] {
     tab.tap("How to play")
-    expect is_in_view(tab, "dialog h2") and is_in_view(tab, ".steps li:first-child")
+    expect is_in_dialog(tab, "dialog h2") and is_in_dialog(tab, ".steps li:first-child")
     tab.scroll_by(css("dialog"), 0.0, 2_000.0)
-    expect is_in_view(tab, "dialog footer button")
+    expect is_in_dialog(tab, "dialog footer button")
     if way_out == "Close" { tab.tap("Close") } else { tab.press("escape") }
     expect tab.count(css("dialog")) == 0
   }

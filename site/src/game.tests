@@ -1,9 +1,10 @@
 import random
 import test_tabs { BrowserTab, becomes_true, css, wait }
 import ./helpers {
-  hold_key, make_runs, open_game, pick, point_to, raise_ripple, text_of, win_first_floe,
+  bests, count_stars, counts, dive_button, end_dive, hold_key, lose_dive, make_runs, open_at,
+  open_game, pick, play_runs, point_to, raise_ripple, raise_winning_set, skip_demo, text_of,
+  win_first_floe,
 }
-import ./rules/floe { Floe }
 import ./rules/helpers as rules {
   Run, slow_trio, spares_the_pup, tips_the_pup_first, tips_the_pup_last,
 }
@@ -12,46 +13,43 @@ import ./words { in_breaths }
 
 with test_tabs
 
+// What a player does between two readings of the count.
 type Turn =
   | lose
   | win
   | demo
-  | leave_a_demo_for(Floe)
-  | leave_a_dive_for(Floe)
   | go_to(Floe)
+  | leave_a_demo_for(Floe)
+  | surface_and_go_to(Floe)
+  | dive_and_go_to(Floe)
   | reload
+  | dive_and_reload
+  | dive_and_start_over
 
 fn take_turn(tab: BrowserTab, turn: Turn) {
-  // After a win, the card's first button is for the next floe.
-  dive_button = if tab.is_visible("Play again") { "Play again" } else { css(".notice .primary") }
+  if turn is :surface_and_go_to(_) | :dive_and_go_to(_) | :dive_and_reload {
+    tab.click(dive_button(tab))
+  }
+
   match turn {
-    :lose => for button in [dive_button, "Surface", "Skip ahead"] { tab.click(button) }
+    :lose => lose_dive(tab)
     :win => {
-      tab.focus(dive_button)
+      tab.focus(dive_button(tab))
       win_first_floe(tab)
     }
-    :demo => for button in ["Show me", "Skip ahead"] { tab.click(button) }
+    :demo => skip_demo(tab)
+    :go_to(floe) | :dive_and_go_to(floe) => pick(tab, floe)
     :leave_a_demo_for(floe) => {
       tab.click("Show me")
       pick(tab, floe)
     }
-    :leave_a_dive_for(floe) => {
-      for button in [dive_button, "Surface"] { tab.click(button) }
-
+    :surface_and_go_to(floe) => {
+      tab.click("Surface")
       pick(tab, floe)
     }
-    :go_to(floe) => pick(tab, floe)
-    :reload => tab.reload()
+    :reload | :dive_and_reload => tab.reload()
+    :dive_and_start_over => for _ in 0..2 { tab.press("r") }
   }
-}
-
-// The count in the header, and then the best at each floe that has been won.
-fn counts(tab: BrowserTab) -> Text {
-  header = text_of(tab, ".breaths")
-  tab.click("Floes")
-  bests = tab.texts(css(".best")).filter(best => not best.is_empty())
-  tab.click("Close")
-  ([header] + bests).join(", best ")
 }
 
 fn take_turns(turns: [(Turn, Str)]) {
@@ -88,7 +86,7 @@ test "another floe gets none of the last one's breaths, however it's left" {
     (:lose, "1 breath"),
     (:leave_a_demo_for(:noon), "0 breaths"),
     (:lose, "1 breath"),
-    (:leave_a_dive_for(:shelf), "0 breaths"),
+    (:surface_and_go_to(:shelf), "0 breaths"),
     (:lose, "1 breath"),
     (:demo, "Demo"),
     (:go_to(:dawn), "1 breath"),
@@ -99,9 +97,8 @@ test "another floe gets none of the last one's breaths, however it's left" {
 }
 
 test "a win goes in the logbook at its own floe" {
-  tab = open_game()
-  pick(tab, :noon)
-  take_turn(tab, :lose)
+  tab = open_at(:noon)
+  lose_dive(tab)
   tab.focus("Dive again")
   raise_ripple(tab)
 
@@ -112,16 +109,15 @@ test "a win goes in the logbook at its own floe" {
     hold_key(tab, "space", 1_300ms)
   }
 
-  for button in ["Surface", "Skip ahead", "Floes"] { tab.click(button) }
-
-  expect tab.texts(css(".best")) == ["", "2 breaths", "", "", "", "", "", "", ""]
+  end_dive(tab)
+  expect bests(tab) == ["", "2 breaths", "", "", "", "", "", "", ""]
 }
 
 test "two tabs that win side by side count their own breaths, and both add to the logbook" {
   set_time_limit(120s)
   aided = open_game()
   unaided = open_game()
-  take_turn(unaided, :lose)
+  lose_dive(unaided)
   unaided.click("Timing rings")
   unaided.focus("Dive again")
   unaided.press("enter")
@@ -130,13 +126,12 @@ test "two tabs that win side by side count their own breaths, and both add to th
   unaided.click("Floes")
   win_first_floe(aided)
   unaided.click("Close")
-  for button in ["Surface", "Skip ahead"] { unaided.click(button) }
-
-  take_turn(unaided, :win)
+  end_dive(unaided)
+  unaided.focus("Dive again")
+  win_first_floe(unaided)
   expect counts(aided) == "1 breath, best 1 breath"
   expect counts(unaided) == "3 breaths, best 1 breath"
-  aided.click("Floes")
-  expect aided.count(css(".best .earned")) == 3
+  expect count_stars(aided) == 3
 }
 
 // The other tests run at ten frames a second, where a frame is a whole number of ticks.
@@ -147,8 +142,7 @@ test "the dive and its replay keep real time, at any screen's frame rate" {
   tab.click("Dive")
   wait(1s)
   expect text_of(tab, ".air span") == "29.0 s"
-  for button in ["Surface", "Skip ahead"] { tab.click(button) }
-
+  end_dive(tab)
   wait(1s)
   expect text_of(tab, ".readout span") == "1.0 s | Tilt 0°"
 }
@@ -159,7 +153,7 @@ test "each floe keeps its breaths through a reload and a visit elsewhere, until 
     (:lose, "1 breath"),
     (:lose, "2 breaths"),
     (:reload, "2 breaths"),
-    (:leave_a_dive_for(:noon), "0 breaths"),
+    (:surface_and_go_to(:noon), "0 breaths"),
     (:lose, "1 breath"),
     (:go_to(:dawn), "3 breaths"),
     (:demo, "Demo"),
@@ -172,7 +166,7 @@ test "each floe keeps its breaths through a reload and a visit elsewhere, until 
 test "a reload adds no breath while she's under, and ends the hunt once the crate has fallen" {
   set_time_limit(120s)
   tab = open_game()
-  take_turn(tab, :lose)
+  lose_dive(tab)
   tab.click("Dive again")
   wait(1s)
   tab.reload()
@@ -181,10 +175,7 @@ test "a reload adds no breath while she's under, and ends the hunt once the crat
   tab.set_frame_rate(10)
   wait(200ms)
   tab.focus("Dive")
-  raise_ripple(tab)
-  point_to(tab, 20.0, 11.4)
-  wait(2_900ms)
-  hold_key(tab, "space", 1_300ms)
+  raise_winning_set(tab)
   expect becomes_true(15s, () => text_of(tab, ".hint") == "Overboard!")
   tab.reload()
   pick(tab, :dawn)
@@ -212,8 +203,7 @@ test "a logbook from before counts were saved keeps its stars, and has no breath
     expect counts(tab) == "0 breaths, best 2 breaths, best 7 breaths"
   }
 
-  tab.click("Floes")
-  expect tab.count(css(".best .earned")) == 5
+  expect count_stars(tab) == 5
 }
 
 test "if a count can't be saved, the player is told, and it lasts while the page is open" {
@@ -221,7 +211,7 @@ test "if a count can't be saved, the player is told, and it lasts while the page
   tab.set_storage_full(true)
   warning = "Your changes couldn't be saved on this device."
   expect not tab.has_text(css("body"), warning)
-  take_turn(tab, :lose)
+  lose_dive(tab)
   expect tab.has_text(css("body"), warning)
   for floe in [Floe.noon, :dawn] { pick(tab, floe) }
 
@@ -232,43 +222,21 @@ test "a count that can't be read starts again from none" {
   tab = open_game()
   tab.store(:local, "breaths/dawn", each("-3", "many"))
   tab.reload()
-  take_turn(tab, :lose)
+  lose_dive(tab)
   expect counts(tab) == "1 breath"
 }
-
-type Errand =
-  | lose
-  | demo
-  | go_to(Floe)
-  | dive_and_go_to(Floe)
-  | reload
-  | dive_and_reload
-  | dive_and_start_over
 
 // Where a tab is, and the count that it should have.
 data Visit { floe: Floe = :dawn, breaths: Int = 0 }
 
-fn run_errand(tab: BrowserTab, errand: Errand, edit visit: Visit, edit saved: Map<Floe, Int>) {
-  if errand is :dive_and_go_to(_) | :dive_and_reload { tab.click(css(".notice .primary")) }
-  match errand {
-    :lose => take_turn(tab, :lose)
-    :demo => if tab.is_visible("Show me") { take_turn(tab, :demo) }
-    :go_to(floe) | :dive_and_go_to(floe) => pick(tab, floe)
-    :reload | :dive_and_reload => tab.reload()
-    :dive_and_start_over => for _ in 0..2 { tab.press("r") }
-  }
-
-  // Starting over leaves her under, and so does choosing the floe that she's at.
-  if tab.is_visible("Surface") {
-    for button in ["Surface", "Skip ahead"] { tab.click(button) }
-  }
-
-  if errand is :lose | :dive_and_go_to(_) | :dive_and_start_over {
-    visit.breaths += if errand == :dive_and_start_over { 2 } else { 1 }
+// A model of the counts, for the turns that the walks below take.
+fn count_turn(turn: Turn, edit visit: Visit, edit saved: Map<Floe, Int>) {
+  if turn is :lose | :dive_and_go_to(_) | :dive_and_start_over {
+    visit.breaths += if turn == :dive_and_start_over { 2 } else { 1 }
     saved[visit.floe] = visit.breaths
   }
 
-  arrival: Floe = match errand {
+  arrival: Floe = match turn {
     :go_to(floe) | :dive_and_go_to(floe) if floe != visit.floe => floe
     :reload | :dive_and_reload => :dawn
     else => return
@@ -280,19 +248,25 @@ fn run_errand(tab: BrowserTab, errand: Errand, edit visit: Visit, edit saved: Ma
 // A page is slow to open, so this takes a few long walks, each of which goes to every floe.
 test "whatever two tabs do, each floe has the count that was last saved there" {
   set_time_limit(120s)
-  var errands: List<Errand> =
-    Floe.all.flat_map(floe => [Errand.go_to(floe), :dive_and_go_to(floe), :lose])
+  var turns: List<Turn> =
+    Floe.all.flat_map(floe => [Turn.go_to(floe), :dive_and_go_to(floe), :lose])
 
-  errands += [Errand.demo, :demo, :reload, :reload, :dive_and_reload, :dive_and_reload]
-  errands += [Errand.dive_and_start_over, :dive_and_start_over]
+  turns += [Turn.demo, :demo, :reload, :reload, :dive_and_reload, :dive_and_reload]
+  turns += [Turn.dive_and_start_over, :dive_and_start_over]
   var rng = random.new(each(1, 2, 3))
-  rng.shuffle(edit errands)
+  rng.shuffle(edit turns)
 
   tabs = [open_game(), open_game()]
   var visits = [Visit {}, Visit {}], saved = Map<Floe, Int>()
-  for errand in errands {
+  for turn in turns {
     acting = rng.below(2)
-    run_errand(tabs[acting], errand, edit visits[acting], edit saved)
+
+    // A demo's own card has no Show me.
+    if turn != :demo or tabs[acting].is_visible("Show me") { take_turn(tabs[acting], turn) }
+
+    // Starting over leaves her under, and so does choosing the floe that she's at.
+    if tabs[acting].is_visible("Surface") { end_dive(tabs[acting]) }
+    count_turn(turn, edit visits[acting], edit saved)
     for i, tab in tabs {
       wanted = if tab.is_visible("Your turn") { "Demo" } else { in_breaths(visits[i].breaths) }
       expect text_of(tab, ".breaths") == wanted
@@ -306,12 +280,6 @@ test "whatever two tabs do, each floe has the count that was last saved there" {
   }
 }
 
-fn open_nursery() -> BrowserTab {
-  tab = open_game()
-  pick(tab, :nursery)
-  tab
-}
-
 test "a win at the nursery is neither announced nor saved until the waves have passed the pup" {
   set_time_limit(120s)
 
@@ -321,30 +289,27 @@ test "a win at the nursery is neither announced nor saved until the waves have p
     (17_000, "Overboard!", 2, "0 breaths, best 1 breath"),
   )
 
-  tab = open_nursery()
+  tab = open_at(:nursery)
   wait(Duration.from_ms(time - make_runs(tab, spares_the_pup)))
   expect text_of(tab, ".hint") == hint
   tab.reload()
   pick(tab, :nursery)
   expect counts(tab) == saved
-  tab.click("Floes")
-  expect tab.count(css(".best .earned")) == stars
+  expect count_stars(tab) == stars
 }
 
 test "a dive that tips the pup earns nothing, and its breath counts toward the next" {
   set_time_limit(120s)
-  tab = open_nursery()
-  _ = make_runs(tab, tips_the_pup_first)
-  tab.click("Skip ahead")
+  tab = open_at(:nursery)
+  play_runs(tab, tips_the_pup_first)
   expect counts(tab) == "1 breath"
-  _ = make_runs(tab, spares_the_pup)
-  tab.click("Skip ahead")
+  play_runs(tab, spares_the_pup)
   expect text_of(tab, "h2") == "The fish are hers in 2 breaths"
 }
 
 test "a pup that falls after the crate loses the dive, even if the player has left by then" {
   set_time_limit(120s)
-  tab = open_nursery()
+  tab = open_at(:nursery)
 
   // The crate falls at 14.3 s, and the pup at 17.1 s.
   wait(Duration.from_ms(15_000 - make_runs(tab, tips_the_pup_last)))
@@ -371,9 +336,7 @@ test "the card of a loss gives its advice" {
     (Floe.aurora, five[..4].list(), "These lanes can win, but only just. Others leave more room."),
   )
 
-  tab = open_game()
-  pick(tab, floe)
-  _ = make_runs(tab, runs)
-  tab.click("Skip ahead")
+  tab = open_at(floe)
+  play_runs(tab, runs)
   expect tab.count(css(".raised")) == runs.size and text_of(tab, ".advice") == advice
 }

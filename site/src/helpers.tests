@@ -1,4 +1,4 @@
-import test_tabs { BrowserTab, css, open_blank_tab, open_tab, wait }
+import test_tabs { BoundingBox, BrowserTab, css, open_blank_tab, open_tab, wait }
 import ./rules/floe { Floe }
 import ./rules/helpers as rules { Run }
 
@@ -7,6 +7,12 @@ pub fn open_game() -> BrowserTab {
   tab = open_tab("/")
   tab.set_frame_rate(10)
   wait(200ms)
+  tab
+}
+
+pub fn open_at(floe: Floe) -> BrowserTab {
+  tab = open_game()
+  pick(tab, floe)
   tab
 }
 
@@ -20,7 +26,69 @@ pub fn open_phone(width: Int, height: Int, browser: Str = "tab") -> BrowserTab {
   tab
 }
 
+pub fn pick(tab: BrowserTab, floe: Floe) {
+  tab.click("Floes")
+  pick_from_list(tab, floe)
+}
+
+pub fn pick_from_list(tab: BrowserTab, floe: Floe) { tab.click(css(".floes b", text: floe.title)) }
+
+// After a win, the card's first button is for the next floe.
+pub fn dive_button(tab: BrowserTab) -> Text {
+  if tab.is_visible("Play again") { "Play again" } else { css(".notice .primary") }
+}
+
+// Brings her up, and skips to the replay.
+pub fn end_dive(tab: BrowserTab) {
+  tab.click("Surface")
+  tab.click("Skip ahead")
+}
+
+pub fn lose_dive(tab: BrowserTab) {
+  tab.click(dive_button(tab))
+  end_dive(tab)
+}
+
+pub fn skip_demo(tab: BrowserTab) {
+  tab.click("Show me")
+  tab.click("Skip ahead")
+}
+
 pub fn text_of(tab: BrowserTab, selector: Str) -> Text { tab.texts(css(selector)).join(" | ") }
+
+// The stars at all of the floes together.
+pub fn count_stars(tab: BrowserTab) -> Int {
+  tab.click("Floes")
+  count = tab.count(css(".best .earned"))
+  tab.click("Close")
+  count
+}
+
+// The fewest breaths at each floe, which is blank where it hasn't been won.
+pub fn bests(tab: BrowserTab) -> List<Text> {
+  tab.click("Floes")
+  texts = tab.texts(css(".best"))
+  tab.click("Close")
+  texts
+}
+
+// The count in the header, and then the best at each floe that has been won.
+pub fn counts(tab: BrowserTab) -> Text {
+  ([text_of(tab, ".breaths")] + bests(tab).filter(best => not best.is_empty())).join(", best ")
+}
+
+pub fn is_inside(part: BoundingBox, whole: BoundingBox) -> Bool {
+  whole.x <= part.x
+    and whole.y <= part.y
+    and part.x + part.width <= whole.x + whole.width
+    and part.y + part.height <= whole.y + whole.height
+}
+
+// Whether this part of the open dialog can be seen without scrolling.
+pub fn is_in_dialog(tab: BrowserTab, selector: Str) -> Bool {
+  part = tab.bounding_box(css(selector))
+  part.y >= 0.0 and is_inside(part, tab.bounding_box(css("dialog")))
+}
 
 // Where a place and a depth, in meters, are on the canvas when it shows the whole sea. This is
 // worked out here, so that it checks the camera.
@@ -71,13 +139,18 @@ pub fn raise_roller(tab: BrowserTab, after: Duration) {
 // Raises that roller, and skips to the replay.
 pub fn send_roller(tab: BrowserTab, after: Duration) {
   raise_roller(tab, after)
-  tab.click("Surface")
-  tab.click("Skip ahead")
+  end_dive(tab)
+}
+
+// Dives at First light, and leaves her under with a set on its way that will win.
+pub fn raise_winning_set(tab: BrowserTab) {
+  raise_ripple(tab)
+  raise_roller(tab, 2_900ms)
 }
 
 pub fn win_first_floe(tab: BrowserTab) {
-  raise_ripple(tab)
-  send_roller(tab, 2_900ms)
+  raise_winning_set(tab)
+  end_dive(tab)
 }
 
 // Whether the surface on the first floe's sea is within 0.15 m of `height` at `place`. There, the
@@ -90,16 +163,11 @@ pub fn is_surface_at(tab: BrowserTab, place: F64, height: F64) -> Bool {
   above.r > 120 and below.r < 120
 }
 
-pub fn pick(tab: BrowserTab, floe: Floe) {
-  tab.click("Floes")
-  tab.click(css(".floes b", text: floe.title))
-}
-
 // Dives, makes each run whole at its place and time, and presses Surface. Returns the time by then.
 pub fn make_runs(tab: BrowserTab, runs: [Run]) -> Int {
   tab.set_frame_rate(20)
   wait(200ms)
-  tab.click(if tab.is_visible("Play again") { "Play again" } else { css(".notice .primary") })
+  tab.click(dive_button(tab))
   var now = 0
   for (lane, place, start) in runs {
     point_to(tab, F64(place) / 1_000.0, F64(lane.middle()) / 1_000.0)
@@ -111,4 +179,10 @@ pub fn make_runs(tab: BrowserTab, runs: [Run]) -> Int {
   if tab.is_visible("Surface") { tab.click("Surface") }
   tab.set_frame_rate(10)
   now
+}
+
+// Makes those runs, and skips to the replay.
+pub fn play_runs(tab: BrowserTab, runs: [Run]) {
+  _ = make_runs(tab, runs)
+  tab.click("Skip ahead")
 }

@@ -1,7 +1,7 @@
 import test_tabs { BrowserTab, css, wait }
 import ./helpers {
-  hold_key, is_orca_at, is_surface_at, open_game, pick, pixel, point_to, raise_ripple, raise_roller,
-  text_of, win_first_floe,
+  count_stars, hold_key, is_orca_at, is_surface_at, open_at, open_game, pixel, point_to,
+  raise_ripple, raise_roller, raise_winning_set, skip_demo, text_of, win_first_floe,
 }
 
 with test_tabs
@@ -22,13 +22,6 @@ fn is_new_dive(tab: BrowserTab, air: Str) -> Bool {
     and tab.is_visible("Surface")
     and text_of(tab, ".air span") == air
     and tab.texts(css(".waves p"))[0] == "Takes 15.7 s"
-}
-
-fn stars(tab: BrowserTab) -> Int {
-  tab.click("Floes")
-  count = tab.count(css(".best .earned"))
-  tab.click("Close")
-  count
 }
 
 test "R starts a new dive with nothing left of the old, and its win counts both breaths" {
@@ -60,15 +53,13 @@ test "on a winning card, R plays the same floe again, and its stars are kept" {
   win_first_floe(tab)
   tab.press("r")
   expect is_new_dive(tab, "30.0 s") and text_of(tab, ".breaths") == "0 breaths"
-  expect stars(tab) == 2
+  expect count_stars(tab) == 2
 }
 
 test "on a loss's card or a demo's, R dives, and adds no breath" {
   tab = open_spoiled_dive()
   tab.click("Skip ahead")
-  if each("loss", "demo") == "demo" {
-    for button in ["Show me", "Skip ahead"] { tab.click(button) }
-  }
+  if each("loss", "demo") == "demo" { skip_demo(tab) }
 
   tab.press("r")
   expect is_new_dive(tab, "30.0 s") and text_of(tab, ".breaths") == "1 breath"
@@ -89,12 +80,11 @@ test "R while she's under takes one breath, which is saved, and puts her back at
 
 test "a winning set still earns its stars if the player starts over before it lands" {
   tab = open_game()
-  raise_ripple(tab)
-  raise_roller(tab, 2_900ms)
+  raise_winning_set(tab)
   tab.press("r")
   expect is_new_dive(tab, "30.0 s") and text_of(tab, ".breaths") == "0 breaths"
   tab.reload()
-  expect stars(tab) == 2 and tab.texts(css("h2")) == ["Rough ice Floe 2 of 9"]
+  expect count_stars(tab) == 2 and tab.texts(css("h2")) == ["Rough ice Floe 2 of 9"]
 }
 
 test "holding R starts just one dive, with the rings as they were" {
@@ -125,15 +115,14 @@ test "holding R starts just one dive, with the rings as they were" {
 }
 
 test "in a demo, R starts the player's own dive, and the demo earns nothing" {
-  tab = open_game()
-  pick(tab, :hush)
+  tab = open_at(:hush)
   tab.click("Show me")
   wait(5s)
   expect text_of(tab, ".breaths") == "Demo" and tab.count(css(".raised")) > 0
   tab.press("r")
   expect is_new_dive(tab, "24.0 s") and text_of(tab, ".breaths") == "0 breaths"
   wait(6s)
-  expect tab.count(css(".raised")) == 0 and stars(tab) == 0
+  expect tab.count(css(".raised")) == 0 and count_stars(tab) == 0
 }
 
 test "R does nothing while a dialog is open" {

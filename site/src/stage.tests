@@ -1,11 +1,10 @@
 import random
 import test_tabs { BoundingBox, BrowserTab, css, open_blank_tab, wait }
 import ./helpers {
-  is_colored, is_orca_at, is_surface_at, make_runs, open_game, open_phone, pick, pixel, point_to,
-  raise_ripple, text_of, send_roller, win_first_floe,
+  end_dive, is_colored, is_in_dialog, is_inside, is_orca_at, is_surface_at, open_at, open_game,
+  open_phone, pick, pixel, play_runs, point_to, raise_ripple, send_roller, skip_demo, text_of,
+  win_first_floe,
 }
-
-import ./paint/camera { Camera }
 import ./rules/floe { Floe }
 import ./rules/helpers as rules { Run, slides_the_pup, slow_trio, tips_the_pup_last }
 import ./rules/lane { Lane }
@@ -144,8 +143,7 @@ test "the surface has the same crests and troughs in the dive and in its replay"
   shape = [(30.0, 0.0), (36.3, -0.27), (38.7, 0.36), (42.3, -0.27), (50.0, 0.0)]
   for (place, height) in shape { expect is_surface_at(tab, place, height) }
 
-  tab.click("Surface")
-  tab.click("Skip ahead")
+  end_dive(tab)
   tab.type("Replay time", "6000")
   wait(200ms)
   for (place, height) in shape { expect is_surface_at(tab, place, height) }
@@ -192,7 +190,7 @@ test "in a window of any size, the card leaves all of the replay's water in view
       raise_ripple(tab)
       send_roller(tab, 1s)
     }
-    else => for button in ["Show me", "Skip ahead"] { tab.click(button) }
+    else => skip_demo(tab)
   }
 
   for (width, height) in window_sizes() {
@@ -286,10 +284,8 @@ test "in a window of any size, the longest cards leave the water and the pup in 
     (Floe.nursery, tips_the_pup_last),
   )
 
-  tab = open_game()
-  pick(tab, floe)
-  _ = make_runs(tab, runs)
-  tab.click("Skip ahead")
+  tab = open_at(floe)
+  play_runs(tab, runs)
   var faults = List<Text>()
   for (width, height) in window_sizes() + [(1_279, 700), (1_280, 700), (1_279, 821)] {
     tab.resize(width, height)
@@ -302,8 +298,7 @@ test "in a window of any size, the longest cards leave the water and the pup in 
 
 test "in a window of any size, the longest hint is above a pup that's afloat on all five waves" {
   set_time_limit(120s)
-  tab = open_game()
-  pick(tab, :hush)
+  tab = open_at(:hush)
   tab.click("Dive")
   point_to(tab, 20.0, 18.6)
   wait(3s)
@@ -314,13 +309,6 @@ test "in a window of any size, the longest hint is above a pup that's afloat on 
     pup_top = sea.y + Camera(sea.width, sea.height, pup_place: 52_000).y_of_height(4_250 + 900)
     expect (width, height, hint.y + hint.height <= pup_top) == (width, height, true)
   }
-}
-
-fn is_inside(part: BoundingBox, whole: BoundingBox) -> Bool {
-  whole.x <= part.x
-    and whole.y <= part.y
-    and part.x + part.width <= whole.x + whole.width
-    and part.y + part.height <= whole.y + whole.height
 }
 
 fn is_white(tab: BrowserTab, x: F64, y: F64) -> Bool {
@@ -342,8 +330,7 @@ fn label_box(tab: BrowserTab, place: F64) -> BoundingBox? {
 test "the card doesn't cover the label of a meeting that's far short of the floe" {
   set_time_limit(120s)
   tab = open_game()
-  _ = make_runs(tab, [(:ripple, 24_000, 1_000), (:chop, 28_000, 3_000)])
-  tab.click("Skip ahead")
+  play_runs(tab, [(:ripple, 24_000, 1_000), (:chop, 28_000, 3_000)])
   expect text_of(tab, ".summary").starts_with("Two waves met 32 m short of the floe")
   place = 39.8
   for (width, height) in [
@@ -443,10 +430,7 @@ test "in a window of any size, every dialog opens at its top" {
   for (width, height) in window_sizes() + [(320, 256), (568, 200)] {
     tab.resize(width, height)
     tab.tap(button)
-    if not is_inside(tab.bounding_box(css("dialog h2")), tab.bounding_box(css("dialog"))) {
-      faults.push("{width}x{height}")
-    }
-
+    if not is_in_dialog(tab, "dialog h2") { faults.push("{width}x{height}") }
     tab.press("escape")
   }
 

@@ -1,9 +1,8 @@
 import test_tabs { BrowserTab, css, wait }
 import ./helpers {
-  hold_key, is_colored, make_runs, open_game, pick, pixel, point_to, raise_ripple, send_roller,
-  text_of, win_first_floe,
+  end_dive, hold_key, is_colored, open_at, open_game, pixel, play_runs, point_to, raise_ripple,
+  send_roller, skip_demo, text_of, win_first_floe,
 }
-
 import ./rules/floe { Floe }
 import ./rules/helpers as rules {
   Run, slides_the_pup, spares_the_pup, tips_the_pup_first, wakes_the_sleeper,
@@ -89,11 +88,8 @@ test "the replay can be paused, dragged and played again, and takes no breath" {
 }
 
 test "the demo meets at every floe, and its replay can be drawn from start to end" {
-  tab = open_game()
-  tab.click("Floes")
-  tab.click(css(".floes b", text: each(Floe.all).title))
-  tab.click("Show me")
-  tab.click("Skip ahead")
+  tab = open_at(each(Floe.all))
+  skip_demo(tab)
   for time in 0..25_000 by 3_100 {
     tab.type("Replay time", "{min(time, last_time(tab))}")
     wait(100ms)
@@ -109,8 +105,7 @@ fn last_time(tab: BrowserTab) -> Int {
 test "the chart shows the grip, each run and arrival, and the tilt that the readout gives" {
   tab = open_game()
   raise_ripple(tab)
-  tab.click("Surface")
-  tab.click("Skip ahead")
+  end_dive(tab)
   expect tab.attribute(css(".timeline rect"), "y") == "-300"
   expect tab.attribute(css(".timeline rect"), "height") == "600"
   expect tab.attribute(css(".timeline .run"), "d") == "M 1000 0 h 1200"
@@ -137,8 +132,7 @@ test "a pair that wins at the floe is marked there, though one passed a stray wa
     hold_key(tab, "space", 1_300ms)
   }
 
-  for button in ["Surface", "Skip ahead"] { tab.click(button) }
-
+  end_dive(tab)
   expect text_of(tab, "h2") == "The fish are hers in 1 breath"
   expect text_of(tab, ".summary").starts_with("Two waves met at the floe")
   wait(4s)
@@ -152,10 +146,8 @@ test "a pair that wins at the floe is marked there, though one passed a stray wa
 }
 
 fn replay_at_nursery(runs: [Run]) -> BrowserTab {
-  tab = open_game()
-  pick(tab, :nursery)
-  _ = make_runs(tab, runs)
-  tab.click("Skip ahead")
+  tab = open_at(:nursery)
+  play_runs(tab, runs)
   tab
 }
 
@@ -209,8 +201,7 @@ test "with no meeting, the replay plays the whole dive" {
   set_time_limit(120s)
   tab = open_game()
   raise_ripple(tab)
-  for button in ["Surface", "Skip ahead"] { tab.click(button) }
-
+  end_dive(tab)
   expect text_of(tab, ".summary")
     == "Her wave had no other to meet. The ice tilted 13°, and the crate slips past 17°. The crate didn't move."
   expect tab.texts(css(".readout span"))[0] == "0.0 s" and not tab.is_visible("Go to the meeting")
@@ -220,10 +211,8 @@ test "with no meeting, the replay plays the whole dive" {
 
 test "at Light sleeper, the replay stops at the pup's fall, with the crate's floe still level" {
   set_time_limit(120s)
-  tab = open_game()
-  pick(tab, :sleeper)
-  _ = make_runs(tab, wakes_the_sleeper)
-  tab.click("Skip ahead")
+  tab = open_at(:sleeper)
+  play_runs(tab, wakes_the_sleeper)
   expect text_of(tab, "h2") == "The pup fell in"
   expect text_of(tab, ".summary").ends_with("The crate fell too.")
   expect tab.texts(css("figcaption")) == ["Crate grip 26°", "Pup grip 19°"]

@@ -2,8 +2,8 @@
 // is worked out without any of the code that paints it.
 import test_tabs { BrowserTab, css, wait }
 import ../helpers {
-  hold_key, is_colored, make_runs, open_game, pick, pixel, point_to, raise_ripple, send_roller,
-  text_of,
+  count_stars, hold_key, is_colored, make_runs, open_at, open_game, pixel, play_runs, point_to,
+  raise_ripple, send_roller, text_of, win_first_floe,
 }
 import ../rules/coach { plan_for }
 import ../rules/dive { Controls }
@@ -44,8 +44,7 @@ fn place_under(sight: Sight, x: F64) -> Int {
 }
 
 fn open_demo(floe: Floe) -> BrowserTab {
-  tab = open_game()
-  pick(tab, floe)
+  tab = open_at(floe)
   tab.click("Show me")
   tab
 }
@@ -131,8 +130,7 @@ test "the dive itself has a surface that's the sum of all five waves" {
 
 test "the replay draws no line for a lane that she didn't use" {
   tab = open_game()
-  raise_ripple(tab)
-  send_roller(tab, 2_900ms)
+  win_first_floe(tab)
   seek(tab, 0)
   shown = Lane.all.filter(lane => {
     (depth, rgb) = look_of(lane)
@@ -321,10 +319,8 @@ test "the replay has the pup where it was, startled as it slides and asleep othe
   farthest = times.max_by(time => pup_offset(dive, time).abs()) else panic("no times")
   expect pup_offset(dive, farthest).abs() > 800
 
-  tab = open_game()
-  pick(tab, :nursery)
-  _ = make_runs(tab, slides_the_pup)
-  tab.click("Skip ahead")
+  tab = open_at(:nursery)
+  play_runs(tab, slides_the_pup)
   for (time, look) in [(0, "asleep"), (farthest, "startled"), (20_000, "asleep")] {
     seek(tab, time)
     expect (time, pup_on_ice(tab, whole_sea(tab), dive, time)) == (time, look)
@@ -343,8 +339,7 @@ fn is_pup_afloat(tab: BrowserTab, sight: Sight, dive: Dive, time: Time) -> Bool 
 test "a pup that has fallen bobs beside its floe, and is back on it for the next dive" {
   set_time_limit(120s)
   dive = dive_of(:nursery, tips_the_pup_first)
-  tab = open_game()
-  pick(tab, :nursery)
+  tab = open_at(:nursery)
   wait(Duration.from_ms(15_000 - make_runs(tab, tips_the_pup_first)))
 
   // Here the close-up runs from 14 m left of the pup to 12.8 m right of the crate.
@@ -374,8 +369,7 @@ test "a pup that has fallen bobs beside its floe, and is back on it for the next
 
 test "Start over, with the pup in the water, shows the whole sea with both riders back in place" {
   set_time_limit(120s)
-  tab = open_game()
-  pick(tab, :nursery)
+  tab = open_at(:nursery)
   wait(Duration.from_ms(11_500 - make_runs(tab, tips_the_pup_first)))
   expect text_of(tab, ".hint") == "The pup is in the water."
   expect text_of(tab, ".breaths") == "1 breath"
@@ -387,6 +381,5 @@ test "Start over, with the pup in the water, shows the whole sea with both rider
   expect pup_on_ice(tab, whole_sea(tab), Dive(:nursery), 0) == "asleep"
   expect misplaced_parts(tab, whole_sea(tab), Dive(:nursery), 0).is_empty()
   expect misplaced_surface(tab, whole_sea(tab), [], 0).is_empty()
-  tab.click("Floes")
-  expect tab.count(css(".best .earned")) == 0
+  expect count_stars(tab) == 0
 }
