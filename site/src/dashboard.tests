@@ -98,36 +98,6 @@ test "a demo's hints say what she's doing" {
   ]
 }
 
-test "Start over keeps its place through a dive or a demo, and isn't there with a card" {
-  tab = open_game()
-  expect not tab.is_visible("Start over")
-  tab.click("Show me")
-  place = tab.bounding_box("Start over")
-  wait(2s)
-  tab.click("Start over")
-  expect text_of(tab, ".breaths") == "0 breaths" and text_of(tab, ".air span") == "30.0 s"
-  expect tab.bounding_box("Start over") == place
-  tab.click("Surface")
-  expect tab.bounding_box("Start over") == place
-  tab.click("Skip ahead")
-  expect not tab.is_visible("Start over")
-}
-
-test "while Start over has the focus, Space still pushes, and a held Enter starts one dive" {
-  tab = open_game()
-  tab.click("Dive")
-  tab.click("Start over")
-  wait(1s)
-  hold_key(tab, "space", 500ms)
-  expect tab.is_focused("Start over") and tab.texts(css(".raised b")) == ["Ripple"]
-
-  tab.key_down("enter")
-  wait(1s)
-  tab.key_repeat("enter")
-  tab.key_up("enter")
-  expect text_of(tab, ".air span") == "29.0 s" and text_of(tab, ".breaths") == "2 breaths"
-}
-
 test "at The shallows, the deep lanes are too shallow, and the hints treat the roller's as the last" {
   tab = open_at(:shelf)
   expect tab.texts(css(".waves p"))[3..] == ["Too shallow", "Too shallow"]

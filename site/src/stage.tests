@@ -71,22 +71,6 @@ fn strip_fault(tab: BrowserTab, width: Int, height: Int) -> Text? {
   none
 }
 
-test "a finger that's on Hold to push through a new start raises nothing until it presses again" {
-  tab = open_phone(375, 553)
-  tab.tap("Dive")
-  wait(1s)
-  tab.finger_down("Hold to push", 20.0, 20.0)
-  wait(300ms)
-  expect tab.count(css(".raised")) == 1
-  tab.click("Start over")
-  wait(2s)
-  expect tab.count(css(".raised")) == 0 and text_of(tab, ".air span") == "28.0 s"
-  tab.finger_up()
-  tab.finger_down("Hold to push", 20.0, 20.0)
-  wait(300ms)
-  expect tab.texts(css(".raised b")) == ["Ripple"]
-}
-
 test "a push ends when the mouse is let go outside the sea" {
   tab = open_game()
   tab.click("Dive")

@@ -2,8 +2,8 @@
 // is worked out without any of the code that paints it.
 import test_tabs { BrowserTab, css, wait }
 import ../helpers {
-  count_stars, hold_key, is_colored, make_runs, open_at, open_game, pixel, play_runs, point_to,
-  raise_ripple, send_roller, text_of, win_first_floe,
+  hold_key, is_colored, make_runs, open_at, open_game, pixel, play_runs, point_to, raise_ripple,
+  send_roller, win_first_floe,
 }
 import ../rules/coach { plan_for }
 import ../rules/dive { Controls }
@@ -16,9 +16,9 @@ with test_tabs
 
 // How the canvas shows the sea: where the floe's place and calm water are, and the pixels in a
 // meter across, up and down.
-data Sight { floe_x: F64, calm_y: F64, across: F64, up: F64, down: F64 }
+pub data Sight { floe_x: F64, calm_y: F64, across: F64, up: F64, down: F64 }
 
-fn whole_sea(tab: BrowserTab) -> Sight {
+pub fn whole_sea(tab: BrowserTab) -> Sight {
   (floe_x, calm_y) = pixel(tab, 72.0, 0.0)
   across = floe_x / 72.0
   Sight { floe_x, calm_y, across, up: 1.3 * across, down: pixel(tab, 0.0, 1.0).1 - calm_y }
@@ -96,7 +96,7 @@ fn misplaced_layers(tab: BrowserTab, sight: Sight, waves: [Wave], time: Time) ->
 }
 
 // Lists each column where the surface isn't the sum of these waves.
-fn misplaced_surface(tab: BrowserTab, sight: Sight, waves: [Wave], time: Time) -> List<F64> {
+pub fn misplaced_surface(tab: BrowserTab, sight: Sight, waves: [Wave], time: Time) -> List<F64> {
   columns_read.filter(x => {
     sum = waves.sum(wave => wave.height_at(place_under(sight, x + 0.5), time))
     y = sight.calm_y - meters(sum) * sight.up
@@ -163,7 +163,7 @@ fn on_floe(
 }
 
 // Lists each part of the floe and the crate that isn't where it should be at this time.
-fn misplaced_parts(tab: BrowserTab, sight: Sight, dive: Dive, time: Time) -> List<Text> {
+pub fn misplaced_parts(tab: BrowserTab, sight: Sight, dive: Dive, time: Time) -> List<Text> {
   quarter = meters(dive.floe.width / 4) * sight.across
   crate = meters(dive.crate.offset_at(time)) * sight.across
   snow = (255, 255, 255)
@@ -304,7 +304,7 @@ fn pup_offset(dive: Dive, time: Time) -> Int {
 }
 
 // How the nursery's pup looks on its ice, going by its back, and by the red mark of its fright.
-fn pup_on_ice(tab: BrowserTab, sight: Sight, dive: Dive, time: Time) -> Str {
+pub fn pup_on_ice(tab: BrowserTab, sight: Sight, dive: Dive, time: Time) -> Str {
   run = meters(pup_offset(dive, time)) * sight.across
   back = on_floe(sight, dive, time, run, 1.0, is_pups: true)
   mark = on_floe(sight, dive, time, run + 0.05 * sight.up, 2.1, is_pups: true)
@@ -365,21 +365,4 @@ test "a pup that has fallen bobs beside its floe, and is back on it for the next
   tab.click("Dive again")
   wait(200ms)
   expect pup_on_ice(tab, whole_sea(tab), Dive(:nursery), 0) == "asleep"
-}
-
-test "Start over, with the pup in the water, shows the whole sea with both riders back in place" {
-  set_time_limit(120s)
-  tab = open_at(:nursery)
-  wait(Duration.from_ms(11_500 - make_runs(tab, tips_the_pup_first)))
-  expect text_of(tab, ".hint") == "The pup is in the water."
-  expect text_of(tab, ".breaths") == "1 breath"
-  expect not misplaced_parts(tab, whole_sea(tab), Dive(:nursery), 0).is_empty()
-
-  tab.click("Start over")
-  expect text_of(tab, ".air span") == "24.0 s" and text_of(tab, ".breaths") == "1 breath"
-  wait(100ms)
-  expect pup_on_ice(tab, whole_sea(tab), Dive(:nursery), 0) == "asleep"
-  expect misplaced_parts(tab, whole_sea(tab), Dive(:nursery), 0).is_empty()
-  expect misplaced_surface(tab, whole_sea(tab), [], 0).is_empty()
-  expect count_stars(tab) == 0
 }
