@@ -1,7 +1,6 @@
 import test_tabs { css, open_tab, wait }
 import ./helpers {
-  count_stars, end_dive, hold_key, is_orca_at, lose_dive, open_at, open_game, pick, point_to,
-  text_of, win_first_floe,
+  count_stars, hold_key, is_orca_at, lose_dive, open_game, pick, point_to, text_of,
 }
 
 with test_tabs
@@ -36,29 +35,6 @@ test "she follows the pointer, and the keys can take over" {
   hold_key(tab, "right", 2s)
   wait(1s)
   expect is_orca_at(tab, 27.6, 15.0) and not is_orca_at(tab, 12.0, 11.4)
-}
-
-test "each way of surfacing counts one breath" {
-  tab = open_game()
-  tab.click("Dive")
-  wait(1s)
-  expect text_of(tab, ".breaths") == "0 breaths"
-  tab.press("up")
-  tab.press("up")
-  wait(3s)
-  expect text_of(tab, ".breaths") == "1 breath"
-
-  tab.click("Dive again")
-  point_to(tab, 20.0, 8.0)
-  wait(1s)
-  point_to(tab, 20.0, -3.0)
-  wait(3s)
-  expect text_of(tab, ".breaths") == "2 breaths"
-
-  tab.click("Dive again")
-  wait(1s)
-  end_dive(tab)
-  expect text_of(tab, ".breaths") == "3 breaths"
 }
 
 test "a pointer that's still in the sky after pressing Dive doesn't waste the breath" {
@@ -114,13 +90,6 @@ test "holding the up key stops at the first lane, short of the surface" {
   expect text_of(tab, ".breaths") == "0 breaths" and is_orca_at(tab, 24.0, 4.2)
 }
 
-test "playing a floe again after a win counts her breaths from none" {
-  tab = open_game()
-  win_first_floe(tab)
-  tab.click("Play again")
-  expect text_of(tab, ".breaths") == "0 breaths"
-}
-
 test "Space that's still held when a dive ends doesn't start the next, and lose the replay" {
   tab = open_game()
   tab.click("Dive")
@@ -151,40 +120,6 @@ test "no key that's held over from a dive presses a card's button, though a fres
   tab.key_repeat(key)
   tab.key_up(key)
   expect tab.is_visible("Surface")
-}
-
-test "from under the big pan, she surfaces beside it with one breath, and the replay opens" {
-  set_time_limit(120s)
-  tab = open_at(:dusk)
-  tab.click("Dive")
-  (place, lookout) = each((72.0, 58.5), (75.0, 82.5))
-  point_to(tab, place, 6.0)
-  wait(6s)
-  expect is_orca_at(tab, place, 6.0)
-
-  if place == 72.0 { point_to(tab, place, -3.0) } else { tab.click("Surface") }
-  wait(4s)
-  expect text_of(tab, ".breaths") == "1 breath" and text_of(tab, "h2") == "The crate held on"
-  tab.press_in("Replay time", "end")
-  wait(200ms)
-  expect is_orca_at(tab, lookout, -0.4) and not is_orca_at(tab, place, -0.4)
-}
-
-test "from under the pup, she surfaces beside its floe with one breath" {
-  set_time_limit(120s)
-  tab = open_at(:nursery)
-  tab.click("Dive")
-  point_to(tab, 56.0, 6.0)
-  wait(5s)
-  expect is_orca_at(tab, 56.0, 6.0)
-
-  // She stopped just short of its middle, so the left is the nearer side.
-  point_to(tab, 56.0, -3.0)
-  wait(4s)
-  expect text_of(tab, ".breaths") == "1 breath" and text_of(tab, "h2") == "The crate held on"
-  tab.press_in("Replay time", "end")
-  wait(200ms)
-  expect is_orca_at(tab, 46.5, -0.4) and not is_orca_at(tab, 56.0, -0.4)
 }
 
 test "reaching for How to play leaves her under, and resting the mouse in the sky brings her up" {

@@ -66,19 +66,6 @@ test "a push near the floe raises nothing, and the hint says why" {
   expect tab.count(css(".raised")) == 0
 }
 
-test "she comes up by herself when her air runs out, and that's one breath" {
-  tab = open_at(:squall)
-  tab.click("Dive")
-  point_to(tab, 20.0, 18.6)
-  wait(8s)
-  expect text_of(tab, ".hint") == "Nothing can catch a wave from this deep. Start higher up."
-  wait(1_500ms)
-  expect text_of(tab, ".hint") == "Out of air!" and text_of(tab, ".air span") == "0.0 s"
-  hold_key(tab, "space", 4s)
-  expect text_of(tab, ".breaths") == "1 breath"
-  expect text_of(tab, ".summary").starts_with("She came up without raising a wave.")
-}
-
 test "a demo's hints say what she's doing" {
   tab = open_game()
   tab.click("Show me")

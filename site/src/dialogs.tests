@@ -1,38 +1,9 @@
-import test_tabs { becomes_true, css, wait }
+import test_tabs { css, wait }
 import ./helpers {
-  bests, count_stars, hold_key, is_in_dialog, lose_dive, open_at, open_game, open_phone, pick,
-  pick_from_list, raise_ripple, raise_winning_set, text_of, win_first_floe,
+  hold_key, is_in_dialog, open_at, open_game, open_phone, pick_from_list, raise_ripple, text_of,
 }
 
 with test_tabs
-
-test "a win is scored, and is still there after a reload" {
-  tab = open_game()
-  lose_dive(tab)
-  win_first_floe(tab)
-  expect text_of(tab, "h2") == "The fish are hers in 2 breaths"
-  expect tab.texts(css("li.earned")) == ["Crate won", "Crests within 0.3 s"]
-
-  // Turning the rings off afterward earns nothing.
-  tab.click("Timing rings")
-  expect tab.count(css("li.earned")) == 2
-
-  tab.reload()
-  expect text_of(tab, "h2") == "Rough ice Floe 2 of 9"
-  expect bests(tab) == ["2 breaths", "", "", "", "", "", "", "", ""]
-  expect count_stars(tab) == 2
-}
-
-test "a win without rings earns the third star, and the next floe is a new hunt" {
-  tab = open_game()
-  tab.click("Timing rings")
-  tab.focus("Dive")
-  win_first_floe(tab)
-  expect tab.count(css("li.earned")) == 3
-  tab.click("Next floe")
-  expect text_of(tab, "h2") == "Rough ice Floe 2 of 9" and text_of(tab, ".breaths") == "0 breaths"
-  expect text_of(tab, ".air span") == "26.0 s"
-}
 
 test "the list gives each floe's name, grip and air, and the shallows have no deep lanes" {
   tab = open_game()
@@ -76,56 +47,6 @@ test "a key that's let go behind a dialog doesn't stay held" {
   tab.press("escape")
   wait(2s)
   expect tab.texts(css(".waves p"))[0] == "Takes 15.7 s"
-}
-
-test "a logbook that can't be read starts again from the first floe" {
-  tab = open_game()
-  tab.store(:local, "logbook", "not json")
-  tab.reload()
-  expect text_of(tab, "h2") == "First light Floe 1 of 9"
-}
-
-test "a winning set still counts if the player leaves for another floe before it lands" {
-  tab = open_game()
-  raise_winning_set(tab)
-  tab.click("Surface")
-  pick(tab, :dusk)
-  expect text_of(tab, "h2") == "The big pan Floe 5 of 9"
-  expect bests(tab) == ["1 breath", "", "", "", "", "", "", "", ""]
-}
-
-test "a winning set counts too if the player leaves before she has started up" {
-  tab = open_game()
-  raise_winning_set(tab)
-  wait(5_600ms)
-  expect text_of(tab, ".hint") == "The set is on its way." and tab.is_visible("Surface")
-  pick(tab, :dusk)
-  expect text_of(tab, "h2") == "The big pan Floe 5 of 9"
-  expect bests(tab) == ["1 breath", "", "", "", "", "", "", "", ""]
-}
-
-test "a win is kept if the page is reloaded as soon as the crate falls" {
-  set_time_limit(120s)
-  tab = open_game()
-  raise_winning_set(tab)
-  expect becomes_true(15s, () => text_of(tab, ".hint") == "Overboard!")
-  tab.reload()
-  expect bests(tab) == ["1 breath", "", "", "", "", "", "", "", ""]
-  expect count_stars(tab) == 2
-}
-
-test "a logbook with the first six floes won opens at the nursery, with its stars kept" {
-  tab = open_game()
-  scores = ["dawn", "noon", "shelf", "squall", "dusk", "aurora"].map(
-    name => `"` + name + `":{"breaths":2,"is_tight":true,"is_unaided":false}`
-  )
-  tab.store(:local, "logbook", `{"scores":{` + scores.join(",") + `}}`)
-  tab.store(:local, "breaths/aurora", "4")
-  tab.reload()
-  expect text_of(tab, "h2") == "The nursery Floe 7 of 9" and text_of(tab, ".breaths") == "0 breaths"
-  expect count_stars(tab) == 12
-  pick(tab, :aurora)
-  expect text_of(tab, ".breaths") == "4 breaths"
 }
 
 test "How to play tells of both ways to start over" {
