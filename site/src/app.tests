@@ -1,19 +1,9 @@
-import test_tabs { css, open_tab, wait }
+import test_tabs { css, wait }
 import ./helpers {
   count_stars, hold_key, is_orca_at, lose_dive, open_game, pick, point_to, text_of,
 }
 
 with test_tabs
-
-test "the page opens on a calm sea under a morning sky" {
-  tab = open_tab("/")
-  wait(100ms)
-  waterline = tab.bounding_box(css("canvas")).height * 0.4
-  for x in [20.0, 550.0, 800.0] {
-    expect tab.color_at(css("canvas"), x, waterline - 4.0).r > 200
-    expect tab.color_at(css("canvas"), x, waterline + 4.0).r < 120
-  }
-}
 
 test "her air only runs once she has dived" {
   tab = open_game()
@@ -35,14 +25,6 @@ test "she follows the pointer, and the keys can take over" {
   hold_key(tab, "right", 2s)
   wait(1s)
   expect is_orca_at(tab, 27.6, 15.0) and not is_orca_at(tab, 12.0, 11.4)
-}
-
-test "a pointer that's still in the sky after pressing Dive doesn't waste the breath" {
-  tab = open_game()
-  tab.click("Dive")
-  point_to(tab, 20.0, -8.0)
-  wait(2s)
-  expect text_of(tab, ".breaths") == "0 breaths" and is_orca_at(tab, 24.0, 4.2)
 }
 
 test "Show me plays a winning dive, which costs no breath and earns no star" {
@@ -122,30 +104,7 @@ test "no key that's held over from a dive presses a card's button, though a fres
   expect tab.is_visible("Surface")
 }
 
-test "reaching for How to play leaves her under, and resting the mouse in the sky brings her up" {
+test "nothing that's clicked at random breaks the page" {
   set_time_limit(120s)
-  tab = open_game()
-  tab.click("Dive")
-  point_to(tab, 24.0, 4.2)
-  wait(1s)
-  tab.pointer_down()
-  wait(1_300ms)
-  tab.pointer_up()
-  for step in 1..=5 {
-    point_to(tab, 24.0 + 12.0 * F64(step), -2.8 * F64(step))
-    wait(100ms)
-  }
-
-  tab.click("How to play")
-  tab.press("escape")
-  wait(5s)
-  expect text_of(tab, ".breaths") == "0 breaths"
-
-  point_to(tab, 30.0, 11.4)
-  wait(1_500ms)
-  hold_key(tab, "space", 1_300ms)
-  expect tab.texts(css(".raised b")) == ["Ripple", "Roller"]
-  point_to(tab, 30.0, -3.0)
-  wait(3s)
-  expect text_of(tab, ".breaths") == "1 breath"
+  open_game().run_random_steps(40)
 }

@@ -1,6 +1,7 @@
 import test_tabs { css, wait }
 import ./helpers {
   hold_key, is_in_dialog, open_at, open_game, open_phone, pick_from_list, raise_ripple, text_of,
+  window_sizes,
 }
 
 with test_tabs
@@ -72,4 +73,19 @@ test "on a short screen, How to play opens at its title and first step, every ti
     if way_out == "Close" { tab.tap("Close") } else { tab.press("escape") }
     expect tab.count(css("dialog")) == 0
   }
+}
+
+test "in a window of any size, every dialog opens at its top" {
+  set_time_limit(120s)
+  tab = open_phone(1_280, 800)
+  button = each("Floes", "How to play")
+  var faults = List<Text>()
+  for (width, height) in window_sizes() + [(320, 256), (568, 200)] {
+    tab.resize(width, height)
+    tab.tap(button)
+    if not is_in_dialog(tab, "dialog h2") { faults.push("{width}x{height}") }
+    tab.press("escape")
+  }
+
+  expect faults.join(" ") == ""
 }

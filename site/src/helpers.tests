@@ -186,3 +186,12 @@ pub fn play_runs(tab: BrowserTab, runs: [Run]) {
   _ = make_runs(tab, runs)
   tab.click("Skip ahead")
 }
+
+// These lie on each side of the style sheet's breakpoints, and at real phones'.
+pub fn window_sizes() -> List<(Int, Int)> {
+  heights = [320, 380, 520, 521, 568, 699, 700, 820, 821]
+  [320, 375, 568, 760, 761, 999, 1_000, 1_920]
+      .flat_map(width => heights.map(height => (width, height)))
+      .filter(((width, height)) => width + height >= 880)
+    + [(375, 553), (800, 380)]
+}

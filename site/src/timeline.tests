@@ -1,7 +1,7 @@
 import test_tabs { BrowserTab, css, wait }
 import ./helpers {
-  end_dive, hold_key, is_colored, open_at, open_game, pixel, play_runs, point_to, raise_ripple,
-  send_roller, skip_demo, text_of, win_first_floe,
+  end_dive, hold_key, open_at, open_game, pixel, play_runs, point_to, raise_ripple, send_roller,
+  skip_demo, text_of, win_first_floe,
 }
 import ./rules/floe { Floe }
 import ./rules/helpers as rules {
@@ -44,28 +44,6 @@ test "a crate that slides out and back is said to have gone as far as it got" {
   expect text_of(tab, "h2") == "The crate held on"
   expect text_of(tab, ".summary").starts_with("The waves never met.")
   expect text_of(tab, ".summary").ends_with("17°. The crate slid 2.0 m of the 3.0 m to the edge.")
-}
-
-test "the replay draws each wave in its color, where its speed had taken it" {
-  tab = open_game()
-  win_first_floe(tab)
-  tab.type("Replay time", "10000")
-  wait(200ms)
-
-  // A meter of height is drawn as 1.3 meters across.
-  meter = 1.3 * pixel(tab, 1.0, 0.0).0
-  ripple = pixel(tab, 24.0 + 9.0 * 3.06, 4.2)
-  roller = pixel(tab, 20.0 + 4.8 * 4.504, 11.4)
-  expect is_colored(tab, (ripple.0, ripple.1 - 0.45 * meter), (255, 228, 102))
-  expect is_colored(tab, (roller.0, roller.1 - 0.8 * meter), (255, 122, 168))
-
-  // At the meeting, the surface is as high as the two together.
-  tab.click("Go to the meeting")
-  wait(200ms)
-  (x, calm) = pixel(tab, 72.0, 0.0)
-  expect is_colored(tab, (x, calm - 1.25 * meter), (242, 253, 255))
-  expect tab.color_at(css("canvas"), x, pixel(tab, 72.0, 17.0).1).r
-    > tab.color_at(css("canvas"), x - 40.0, pixel(tab, 72.0, 17.0).1).r + 15
 }
 
 test "the replay can be paused, dragged and played again, and takes no breath" {

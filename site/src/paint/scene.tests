@@ -1,9 +1,9 @@
 // These read the canvas, and compare it with a dive that's played here. Where each thing should be
 // is worked out without any of the code that paints it.
-import test_tabs { BrowserTab, css, wait }
+import test_tabs { BrowserTab, css, open_blank_tab, open_tab, wait }
 import ../helpers {
-  hold_key, is_colored, make_runs, open_at, open_game, pixel, play_runs, point_to, raise_ripple,
-  send_roller, win_first_floe,
+  end_dive, hold_key, is_colored, is_surface_at, make_runs, open_at, open_game, pixel, play_runs,
+  point_to, raise_ripple, send_roller, win_first_floe,
 }
 import ../rules/coach { plan_for }
 import ../rules/dive { Controls }
@@ -365,4 +365,81 @@ test "a pup that has fallen bobs beside its floe, and is back on it for the next
   tab.click("Dive again")
   wait(200ms)
   expect pup_on_ice(tab, whole_sea(tab), Dive(:nursery), 0) == "asleep"
+}
+
+test "the page opens on a calm sea under a morning sky" {
+  tab = open_tab("/")
+  wait(100ms)
+  waterline = tab.bounding_box(css("canvas")).height * 0.4
+  for x in [20.0, 550.0, 800.0] {
+    expect tab.color_at(css("canvas"), x, waterline - 4.0).r > 200
+    expect tab.color_at(css("canvas"), x, waterline + 4.0).r < 120
+  }
+}
+
+test "the crate is drawn on the ice until it falls" {
+  tab = open_game()
+  (x, y) = pixel(tab, 72.0, 0.0)
+  middle = (x - 7.0, y - 1.35 * 1.3 * pixel(tab, 1.0, 0.0).0)
+  expect is_colored(tab, middle, (217, 128, 58))
+  win_first_floe(tab)
+  tab.press_in("Replay time", "end")
+  wait(200ms)
+  expect not is_colored(tab, middle, (217, 128, 58))
+  tab.press_in("Replay time", "home")
+  wait(200ms)
+  expect is_colored(tab, middle, (217, 128, 58))
+}
+
+test "the surface has the same crests and troughs in the dive and in its replay" {
+  tab = open_game()
+  raise_ripple(tab)
+  wait(3_700ms)
+
+  // Six seconds in, the crest is at 39.3 m. It's read a little to one side of its tag.
+  shape = [(30.0, 0.0), (36.3, -0.27), (38.7, 0.36), (42.3, -0.27), (50.0, 0.0)]
+  for (place, height) in shape { expect is_surface_at(tab, place, height) }
+
+  end_dive(tab)
+  tab.type("Replay time", "6000")
+  wait(200ms)
+  for (place, height) in shape { expect is_surface_at(tab, place, height) }
+}
+
+test "the tilt dial's needle leans the way that the floe does" {
+  tab = open_blank_tab()
+  tab.set_reduced_motion(true)
+  tab.visit("/")
+  tab.set_frame_rate(10)
+  wait(200ms)
+  raise_ripple(tab)
+  tab.click("Surface")
+
+  // At 16.2 s the floe leans 13° to the right. With less motion, the camera hasn't moved.
+  wait(13_900ms)
+  (x, calm) = pixel(tab, 72.0, 0.0)
+  pivot = calm - 6.2 * 1.3 * pixel(tab, 1.0, 0.0).0 - 14.0
+  expect is_colored(tab, (x + 23.0 * 0.232, pivot - 23.0 * 0.973), (255, 255, 255))
+}
+
+test "the replay draws each wave in its color, where its speed had taken it" {
+  tab = open_game()
+  win_first_floe(tab)
+  tab.type("Replay time", "10000")
+  wait(200ms)
+
+  // A meter of height is drawn as 1.3 meters across.
+  meter = 1.3 * pixel(tab, 1.0, 0.0).0
+  ripple = pixel(tab, 24.0 + 9.0 * 3.06, 4.2)
+  roller = pixel(tab, 20.0 + 4.8 * 4.504, 11.4)
+  expect is_colored(tab, (ripple.0, ripple.1 - 0.45 * meter), (255, 228, 102))
+  expect is_colored(tab, (roller.0, roller.1 - 0.8 * meter), (255, 122, 168))
+
+  // At the meeting, the surface is as high as the two together.
+  tab.click("Go to the meeting")
+  wait(200ms)
+  (x, calm) = pixel(tab, 72.0, 0.0)
+  expect is_colored(tab, (x, calm - 1.25 * meter), (242, 253, 255))
+  expect tab.color_at(css("canvas"), x, pixel(tab, 72.0, 17.0).1).r
+    > tab.color_at(css("canvas"), x - 40.0, pixel(tab, 72.0, 17.0).1).r + 15
 }
