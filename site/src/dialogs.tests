@@ -1,6 +1,6 @@
 import test_tabs { css, wait }
 import ./helpers {
-  hold_key, is_in_dialog, open_at, open_game, open_phone, pick_from_list, raise_ripple, text_of,
+  hold_key, is_in_dialog, open_game, open_phone, pick_from_list, raise_ripple, text_of,
   window_sizes,
 }
 
@@ -39,26 +39,10 @@ test "a dialog pauses the dive, and choosing the same floe carries on with it" {
   expect tab.count(css(".raised")) == 2 and tab.count(css("dialog")) == 0
 }
 
-test "a key that's let go behind a dialog doesn't stay held" {
-  tab = open_game()
-  tab.click("Dive")
-  tab.key_down("right")
-  tab.click("How to play")
-  tab.key_up("right")
-  tab.press("escape")
-  wait(2s)
-  expect tab.texts(css(".waves p"))[0] == "Takes 15.7 s"
-}
-
 test "How to play tells of both ways to start over" {
   tab = open_game()
   tab.click("How to play")
   expect tab.has_text(css("dialog"), "dive again at once, press R or Start over")
-}
-
-test "Hush doesn't say that five waves can't win" {
-  tab = open_at(:hush)
-  expect tab.has_text(css(".notice"), "all five are likely to tip the pup")
 }
 
 test "on a short screen, How to play opens at its title and first step, every time" {

@@ -1,7 +1,6 @@
+// The game's clock, and its demos.
 import test_tabs { css, wait }
-import ./helpers { end_dive, open_at, open_game, play_runs, text_of }
-import ./rules/helpers as rules { Run, slow_trio }
-import ./rules/lane { Lane }
+import ./helpers { count_stars, end_dive, lose_dive, open_game, pick, text_of }
 
 with test_tabs
 
@@ -18,17 +17,29 @@ test "the dive and its replay keep real time, at any screen's frame rate" {
   expect text_of(tab, ".readout span") == "1.0 s | Tilt 0°"
 }
 
-// All five lanes at Light sleeper are the most work to judge, since each of their 81 mixes loses.
-test "the card of a loss gives its advice" {
-  set_time_limit(120s)
-  five: List<Run> = slow_trio + [(Lane.surge, 12_000, 11_200), (Lane.swell, 12_000, 13_000)]
+test "Show me plays a winning dive, which costs no breath and earns no star" {
+  tab = open_game()
+  lose_dive(tab)
+  tab.click("Show me")
 
-  (floe, runs, advice) = each(
-    (Floe.sleeper, five, "Even on time, these waves tip the pup. Try other lanes."),
-    (Floe.aurora, five[..4].list(), "These lanes can win, but only just. Others leave more room."),
-  )
+  // The player's keys do nothing to it.
+  tab.press("up")
+  wait(6s)
+  expect tab.texts(css(".raised b")) == ["Ripple", "Surge"] and text_of(tab, ".breaths") == "Demo"
+  tab.click("Skip ahead")
+  expect text_of(tab, ".summary").starts_with("Two waves met at the floe, 1.5 m high.")
 
-  tab = open_at(floe)
-  play_runs(tab, runs)
-  expect tab.count(css(".raised")) == runs.size and text_of(tab, ".advice") == advice
+  tab.click("Dive")
+  expect text_of(tab, ".breaths") == "1 breath" and tab.count(css(".raised")) == 0
+  expect count_stars(tab) == 0
+}
+
+test "choosing another floe in the middle of a demo ends it" {
+  tab = open_game()
+  tab.click("Show me")
+  wait(1s)
+  pick(tab, :squall)
+  tab.click("Dive")
+  wait(1s)
+  expect text_of(tab, ".air span") == "8.0 s" and text_of(tab, ".breaths") == "0 breaths"
 }

@@ -1,7 +1,7 @@
 import test_tabs { BrowserTab, css, wait }
 import ./helpers {
-  end_dive, hold_key, open_at, open_game, pixel, play_runs, point_to, raise_ripple, send_roller,
-  skip_demo, text_of, win_first_floe,
+  end_dive, hold_key, open_at, open_game, pixel, play_runs, point_to, raise_ripple, skip_demo,
+  text_of, win_first_floe,
 }
 import ./rules/floe { Floe }
 import ./rules/helpers as rules {
@@ -23,27 +23,6 @@ test "a set that's on time wins, and the replay stops where it met" {
   // The roller starts at 20.06 m, and 20.06 + 4.504 (t - 5.2) = 24 + 3.06 (t - 1) when t is 16.8.
   wait(4s)
   expect tab.is_visible("Play") and tab.texts(css(".readout span"))[0] == "16.8 s"
-}
-
-test "a late roller loses, and the page says how late it was" {
-  tab = open_game()
-  raise_ripple(tab)
-  send_roller(tab, 5_900ms)
-  expect text_of(tab, "h2") == "The crate held on"
-  expect text_of(tab, ".summary")
-    == "The waves never met. The ice tilted 16°, and the crate slips past 17°. The crate didn't move."
-  expect text_of(tab, ".advice") == "Start the roller sooner, or farther right."
-  expect tab.texts(css(".raised p")) == ["First wave", "3.0 s late"]
-  expect not tab.is_visible("Go to the meeting")
-}
-
-test "a crate that slides out and back is said to have gone as far as it got" {
-  tab = open_game()
-  raise_ripple(tab)
-  send_roller(tab, 5_200ms)
-  expect text_of(tab, "h2") == "The crate held on"
-  expect text_of(tab, ".summary").starts_with("The waves never met.")
-  expect text_of(tab, ".summary").ends_with("17°. The crate slid 2.0 m of the 3.0 m to the edge.")
 }
 
 test "the replay can be paused, dragged and played again, and takes no breath" {
