@@ -121,7 +121,8 @@ she's nearer to, and watches from that side, which may be between the two floes.
 
 ### Wins and stars
 
-Each floe has three stars, which are kept in the browser.
+Each floe has three stars, which are kept in the browser. The fish don't come to her until the dive
+is won.
 
 - Proved: a dive is won just when the crate has fallen and, where there's a pup, the pup hasn't and
   the tail of every wave is past the far edge of its ice. So if the pup falls, before the crate or
@@ -135,7 +136,6 @@ Each floe has three stars, which are kept in the browser.
   and nothing better, and changes no other floe.
 - Only tested: the page saves each win at once, at its own floe, and keeps it through a reload or a
   win in another tab. It saves and announces nothing sooner, so until then there's no "Overboard!".
-  The fish don't come to her until then either, which nothing checks.
 
 ### Counting breaths
 
