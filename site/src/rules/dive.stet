@@ -330,6 +330,10 @@ fn Dive.end_tick(edit self, take orca: Orca) {
   proved require not is_in_ice(@floe, orca)
 
   claim @path == old @path + [@orca]
+  claim rides_one_tick(old @crate, @crate, @sea, @now)
+  claim if old @pup is some(before) {
+    @pup is some(after) and rides_one_tick(before, after, @sea, @now)
+  }
 
   // Once every wave has passed the pup, nothing moves it.
   claim if is_past_the_pup(@floe, @sea, old @now) {
